@@ -1,0 +1,38 @@
+// A client for the tests. It's written from PROTOCOL.md, and uses none of the server's encoders.
+import cursor { Cursor }
+import leb128
+import server/scenarios { write_bytes }
+
+pub type Notice = welcome(member: Int, invitation: Text) | goodbye(Text)
+
+pub fn frame(letter: u8, numbers: [Int] = [], rest: [u8] = []) -> List<u8> {
+  var body = List<u8>(), bytes: List<u8> = [letter]
+  for number in numbers { leb128.put(edit body, u64(number)) }
+  cursor.put_length_prefixed(edit bytes, concat([body, rest]))
+  bytes
+}
+
+// Sends bytes on the named connection, and returns what arrives within a second.
+pub fn send(connection: Str, bytes: [u8]) -> List<Notice> {
+  reply = write_bytes(connection, bytes, 1s).bytes()
+  var frames = cursor.new(reply), notices = List<Notice>()
+  while not frames.is_at_end() {
+    letter = frames.u8()
+    notices.push(read_notice(letter, frames.length_prefixed()))
+  }
+
+  notices
+}
+
+pub fn receive(connection: Str) -> List<Notice> { send(connection, []) }
+
+fn read_notice(letter: u8, body: [u8]) -> Notice {
+  var fields = cursor.new(body)
+  match letter {
+    'W' => :welcome(number(edit fields), fields.rest.utf8_lossy())
+    'B' => :goodbye(body.utf8_lossy())
+    else => panic("unknown letter")
+  }
+}
+
+fn number(edit fields: Cursor) -> Int { Int(fields.varint()) }

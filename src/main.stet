@@ -1,0 +1,30 @@
+// mirror --listen HOST:PORT
+//
+// Turns a host's terminal output into a screen that their partners share. See PROTOCOL.md.
+
+import cli
+import net
+import tasks
+import server/listener
+import ./sessions { Sessions }
+import ./talk
+
+data Options is cli.Cli {
+  listen: net.Address,  // where hosts and viewers connect
+}
+
+// The exit code is 2 for a bad option, and 1 for any other failure.
+fn main() {
+  Options { listen: address } = cli.read<Options>("mirror")
+  with Sessions = sessions.new() {
+    has_listened = listener.serve(
+      address.host,
+      address.port,
+      talk.options,
+      port => Console.line("listening on {address.line_with_port(port)}"),
+      connection => talk.handle_connection(edit connection),
+      talk.send_goodbye,
+    )
+    if not has_listened { tasks.quit(1) }
+  }
+}

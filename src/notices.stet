@@ -1,0 +1,31 @@
+// Writes the frames that the server sends.
+import cursor
+import leb128
+import ./session { MemberId }
+
+pub type Goodbye =
+  | bad_frame
+  | no_such_session
+  | session_full
+  | server_full
+  | timed_out
+  | shutting_down
+
+pub fn welcome(member: MemberId, invitation: Str) -> List<u8> {
+  var body = List<u8>()
+  put_numbers(edit body, [member])
+  body.extend(invitation)
+  frame('W', body)
+}
+
+pub fn goodbye(reason: Goodbye) -> List<u8> { frame('B', reason.name) }
+
+fn frame(letter: u8, body: [u8]) -> List<u8> {
+  var bytes: List<u8> = [letter]
+  cursor.put_length_prefixed(edit bytes, body)
+  bytes
+}
+
+fn put_numbers(edit body: List<u8>, numbers: [Int]) {
+  for number in numbers { leb128.put(edit body, u64(number)) }
+}

@@ -1,0 +1,47 @@
+// Reads the frames that clients send.
+import cursor { Cursor }
+import ./session { Name }
+import ./sessions { invitation_size }
+
+pub const max_body_size = 64 << 10
+
+pub type Request = host(Name) | join(invitation: Text, name: Name)
+pub data BadFrame {}
+
+// Returns the first request in `input` and the size of its frame, or none if more has to arrive.
+pub fn parse(input: [u8]) -> (Request, Size)? fails BadFrame {
+  var frame = cursor.new(input)
+  (letter, body) = read_frame(edit frame) catch cursor.Error(e) {
+    if e.kind is :truncated { return none }
+    fail BadFrame {}
+  }
+
+  var fields = cursor.new(body)
+  request = read_request(letter, edit fields) catch _ { fail BadFrame {} }
+  if not fields.is_at_end() { fail BadFrame {} }
+  (request, frame.position())
+}
+
+fn read_frame(edit frame: Cursor) -> (u8, [u8]) {
+  letter = frame.u8()
+  if letter is not 'a'..='z' { fail BadFrame {} }
+  size = frame.varint()
+  if size > max_body_size { fail BadFrame {} }
+  (letter, frame.bytes(Int(size)))
+}
+
+fn read_request(letter: u8, edit fields: Cursor) -> Request {
+  match letter {
+    'h' => :host(read_name(edit fields))
+    'j' => {
+      invitation = fields.bytes(invitation_size).utf8() else fail BadFrame {}
+      :join(invitation, read_name(edit fields))
+    }
+    else => fail BadFrame {}
+  }
+}
+
+fn read_name(edit fields: Cursor) -> Name {
+  text = fields.bytes(fields.remaining()).utf8() else fail BadFrame {}
+  Name.of(text) else fail BadFrame {}
+}
