@@ -18,10 +18,15 @@ A name has 1 to 64 bytes, and no control characters.
 | Letter | Body | Meaning |
 |-|-|-|
 | `W` | member, invitation… | Welcome. `member` is your number, and the host's is 0. |
+| `M` | for each member: number, size of name, name | Who is here. Names needn't differ, but a number is never used again. |
 | `B` | reason… | Goodbye. The server closes the connection. |
+
+The server sends `M` after the welcome, and again when it changes. A client that's behind gets only
+the latest.
 
 | Goodbye | Why |
 |-|-|
+| `host_left` | The session is over. |
 | `bad_frame` | A frame was malformed or too large, or isn't one that you may send now. |
 | `no_such_session` | The invitation is wrong, or the host has left. |
 | `session_full` | The session has 64 members. |

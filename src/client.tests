@@ -3,7 +3,10 @@ import cursor { Cursor }
 import leb128
 import server/scenarios { write_bytes }
 
-pub type Notice = welcome(member: Int, invitation: Text) | goodbye(Text)
+pub type Notice =
+  | welcome(member: Int, invitation: Text)
+  | members(List<(Int, Text)>)
+  | goodbye(Text)
 
 pub fn frame(letter: u8, numbers: [Int] = [], rest: [u8] = []) -> List<u8> {
   var body = List<u8>(), bytes: List<u8> = [letter]
@@ -30,6 +33,14 @@ fn read_notice(letter: u8, body: [u8]) -> Notice {
   var fields = cursor.new(body)
   match letter {
     'W' => :welcome(number(edit fields), fields.rest.utf8_lossy())
+    'M' => {
+      var members = List<(Int, Text)>()
+      while not fields.is_at_end() {
+        members.push((number(edit fields), fields.length_prefixed().utf8_lossy()))
+      }
+
+      :members(members)
+    }
     'B' => :goodbye(body.utf8_lossy())
     else => panic("unknown letter")
   }

@@ -33,6 +33,20 @@ test "only an invitation opens a session, and only until its host leaves" with s
   })
 }
 
+test "members are told who comes and goes, and the session ends with its host" with scenarios {
+  with_server(() => {
+    invitation = host("ana")
+    expect join("João", invitation).has(:members([(0, "ana"), (1, "João")]))
+    _ = join("bea", invitation)
+    close("João")
+    expect receive("bea") == [:members([(0, "ana"), (2, "bea")])]
+    expect receive("ana").last() == :members([(0, "ana"), (2, "bea")])
+
+    close("ana")
+    expect receive("bea") == [:members([(2, "bea")]), :goodbye("host_left")]
+  })
+}
+
 test "viewers who join at once each get their own number" with scenarios {
   with_server(() => {
     invitation = host("ana")

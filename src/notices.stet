@@ -1,9 +1,10 @@
 // Writes the frames that the server sends.
 import cursor
 import leb128
-import ./session { MemberId }
+import ./session { Member, MemberId }
 
 pub type Goodbye =
+  | host_left
   | bad_frame
   | no_such_session
   | session_full
@@ -16,6 +17,16 @@ pub fn welcome(member: MemberId, invitation: Str) -> List<u8> {
   put_numbers(edit body, [member])
   body.extend(invitation)
   frame('W', body)
+}
+
+pub fn members(present: [Member]) -> List<u8> {
+  var body = List<u8>()
+  for member in present {
+    put_numbers(edit body, [member.id])
+    cursor.put_length_prefixed(edit body, member.name)
+  }
+
+  frame('M', body)
 }
 
 pub fn goodbye(reason: Goodbye) -> List<u8> { frame('B', reason.name) }

@@ -2,6 +2,7 @@
 import net
 import tasks
 import server/listener { Connection }
+import ./feed { Feed }
 import ./notices { Goodbye }
 import ./requests { BadFrame, Request }
 import ./session { JoinError }
@@ -28,27 +29,38 @@ pub fn handle_connection(edit connection: Connection) {
 }
 
 fn serve(edit connection: Connection) -> Goodbye {
-  seat = match read_request(edit connection) {
+  var seat = match read_first_request(edit connection) {
     :host(name) => sessions.open(name)
     :join(invitation, name) => sessions.join(invitation, name)
   }
 
-  connection.idle_timeout = forever  // A member may only watch. TCP keepalive drops a dead one.
   connection.send(notices.welcome(seat.member, seat.invitation))
-  _ = read_request(edit connection)
-  :bad_frame
+  var feed = Feed()
+  loop {
+    latest = seat.look()
+    connection.send(feed.catch_up(latest))
+    if latest.is_over() { return :host_left }
+
+    // A member may only watch, so there's no time limit. TCP keepalive drops a dead one.
+    connection.mark_idle()
+    event = connection.wait_for_more_input_or(seat.changes(), forever, () => seat.has_news())
+    if event is :input and take_request(edit connection) is not none { fail BadFrame {} }
+  }
 }
 
-fn read_request(edit connection: Connection) -> Request {
+fn read_first_request(edit connection: Connection) -> Request {
   connection.mark_idle()
   loop {
-    if requests.parse(connection.buffered()) is some((request, size)) {
-      connection.skip(size)
-      return request
-    }
-
+    if take_request(edit connection) is some(request) { return request }
     connection.fill_buffer()
   }
+}
+
+// Returns the next request, if all of it has arrived.
+fn take_request(edit connection: Connection) -> Request? {
+  (request, size) = try requests.parse(connection.buffered())
+  connection.skip(size)
+  request
 }
 
 // The listener calls this whenever a connection ends, unless handle_connection returned normally.
