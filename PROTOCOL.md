@@ -33,3 +33,17 @@ the latest.
 | `server_full` | The server has no room for another connection. |
 | `timed_out` | You were silent for a minute before your first frame, or partway through a frame. |
 | `shutting_down` | The server is stopping. |
+
+## The host's output
+The output is UTF-8 with these codes, which act as they do in xterm. `CSI` is `ESC [`.
+
+| For | Codes |
+|-|-|
+| The cursor | BS, HT, CR; `CSI` `A` `B` `C` `D` `E` `F` `G` `H` `d` `f`; `ESC 7`, `ESC 8`, `CSI s`, `CSI u`; `CSI ?25h`, `CSI ?25l` |
+| Erasing and editing | `CSI` `J` `K` `X` `@` `P`; `ESC c` |
+| Scrolling | LF, VT, FF; `ESC D`, `ESC E`, `ESC M`; `CSI` `r` `S` `T` `L` `M` |
+
+Any other code is read to its end and ignored, and so is a sequence with a colon or with more than 32
+parameters. Bytes that aren't UTF-8 become U+FFFD. A wide character takes two cells. A combining mark
+is kept only if Unicode has one character for it and its letter. Characters that aren't safe to print,
+such as those that change the direction of text, are dropped.

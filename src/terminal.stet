@@ -1,0 +1,228 @@
+// Carries out the host's output on a screen. PROTOCOL.md lists the codes.
+import unicode
+import ./cell { Cell, Style, right_half }
+import ./codes { Code, Parser }
+import ./screen { Cursor, Height, Screen, Width }
+
+const backspace: u8 = 0x08
+const vertical_tab: u8 = 0x0b
+const form_feed: u8 = 0x0c
+const tab_size = 8
+const cursor_mode: u16 = 25
+
+// The rows that scroll. `bottom` is the row below the last of them.
+data Region { top: Size, bottom: Size }
+data SavedCursor { cursor: Cursor = Cursor {}, pen: Style = Style {} }
+
+pub type Terminal {
+  pub readonly screen: Screen,
+  region: Region,
+  parser: Parser = Parser(),
+  pen: Style = Style {},
+  saved: SavedCursor = SavedCursor {},
+  is_wrap_due: Bool = false,  // The last column was written, so the next character starts a line.
+}
+
+pub fn Terminal.new(width: Width, height: Height) -> Terminal {
+  Terminal { screen: Screen(width, height), region: Region { top: 0, bottom: height } }
+}
+
+pub fn Terminal.write(edit self, output: [u8]) {
+  for byte in output { @write_byte(byte) }
+}
+
+fn Terminal.write_byte(edit self, byte: u8) {
+  if @parser.is_cut_off_by(byte) { @print(codes.replacement) }
+  match @parser.read(byte) else return {
+    :print(char) => @print(char)
+    :control(control) => @run_control(control)
+    :escaped(letter) => @run_escaped(letter)
+    :sequence(letter, parameters) => @run_sequence(letter, parameters)
+    :private_mode(letter, modes) => {
+      if letter is 'h' | 'l' {
+        for mode in modes { @set_mode(mode, letter == 'h') }
+      }
+    }
+  }
+}
+
+fn Terminal.print(edit self, char: Char) {
+  if char.is_unsafe_to_print() { return }  // Viewers copy cells to their own terminals.
+  size = unicode.char_width(char)
+  if size == 0 { return @add_accent(char) }
+  if @is_wrap_due or @screen.cursor.column + size > @screen.width {
+    @move_to(@screen.cursor.row, 0)
+    @line_feed()
+  }
+
+  Cursor { row, column, .. } = @screen.cursor
+  @screen.put(row, column, Cell { char, style: @pen }, size)
+  @screen.move_cursor(row, column + size)
+  @is_wrap_due = column + size == @screen.width
+}
+
+// A cell holds one character, so a combining mark is kept only if Unicode has one for the pair.
+fn Terminal.add_accent(edit self, mark: Char) {
+  row = @screen.cursor.row
+  var column = if @is_wrap_due { @screen.cursor.column } else { @screen.cursor.column - 1 }
+  if column < 0 { return }
+  size = if @screen.rows[row][column].char == right_half { 2 } else { 1 }
+  column -= size - 1
+  base = @screen.rows[row][column]
+  char = unicode.compose_chars(base.char, mark) else return
+  @screen.put(row, column, Cell { ..base, char }, size)
+}
+
+fn Terminal.run_control(edit self, control: u8) {
+  Cursor { row, column, .. } = @screen.cursor
+  match control {
+    '\r' => @move_to(row, 0)
+    '\n' | terminal.vertical_tab | terminal.form_feed => @line_feed()
+    terminal.backspace => @move_to(row, column - 1)
+    '\t' => @screen.move_cursor(row, (column + 1).round_up(tab_size))
+    else => {}
+  }
+}
+
+fn Terminal.run_escaped(edit self, letter: u8) {
+  match letter {
+    'D' => @line_feed()
+    'E' => {
+      @move_to(@screen.cursor.row, 0)
+      @line_feed()
+    }
+    'M' => @reverse_line_feed()
+    '7' => @save_cursor()
+    '8' => @restore_cursor()
+    'c' => @reset()
+    else => {}
+  }
+}
+
+fn Terminal.run_sequence(edit self, letter: u8, parameters: [u16]) {
+  Cursor { row, column, .. } = @screen.cursor
+  count = parameter(parameters, 0, 1)
+  blank = @pen.blank()
+  match letter {
+    'A' => @move_to(@row_above(count), column)
+    'B' => @move_to(@row_below(count), column)
+    'C' => @move_to(row, column + count)
+    'D' => @move_to(row, column - count)
+    'E' => @move_to(@row_below(count), 0)
+    'F' => @move_to(@row_above(count), 0)
+    'G' => @move_to(row, count - 1)
+    'd' => @move_to(count - 1, column)
+    'H' | 'f' => @move_to(count - 1, parameter(parameters, 1, 1) - 1)
+    's' => @save_cursor()
+    'u' => @restore_cursor()
+
+    'J' => @erase_in_screen(parameter(parameters, 0, 0))
+    'K' => @erase_in_line(parameter(parameters, 0, 0))
+    'X' => @screen.erase_cells(column, min(column + count, @screen.width), blank)
+    '@' => @screen.insert_cells(count, blank)
+    'P' => @screen.delete_cells(count, blank)
+
+    'r' => @set_region(count - 1, parameter(parameters, 1, @screen.height()))
+    'S' => @screen.scroll_up(@region.top, @region.bottom, count, blank)
+    'T' => @screen.scroll_down(@region.top, @region.bottom, count, blank)
+    'L' if @region.has(row) => {
+      @screen.scroll_down(row, @region.bottom, count, blank)
+      @move_to(row, 0)
+    }
+    'M' if @region.has(row) => {
+      @screen.scroll_up(row, @region.bottom, count, blank)
+      @move_to(row, 0)
+    }
+    else => {}
+  }
+
+  if letter is 'J' | 'K' | 'X' | '@' | 'P' { @is_wrap_due = false }
+}
+
+// A parameter that's 0 or left out has its default.
+fn parameter(parameters: [u16], index: Size, default: Size) -> Size {
+  if parameters.get(index) is some(given) and given != 0 { given } else { default }
+}
+
+fn Terminal.set_mode(edit self, mode: u16, is_on: Bool) {
+  if mode == cursor_mode { @screen.show_cursor(is_on) }
+}
+
+fn Terminal.move_to(edit self, row: Int, column: Int) {
+  @screen.move_cursor(row, column)
+  @is_wrap_due = false
+}
+
+// The cursor can enter the scrolling region, but stops at its far edge.
+fn Terminal.row_above(self, count: Size) -> Int {
+  row = @screen.cursor.row
+  if row >= @region.top { max(row - count, @region.top) } else { row - count }
+}
+
+fn Terminal.row_below(self, count: Size) -> Int {
+  row = @screen.cursor.row
+  if row < @region.bottom { min(row + count, @region.bottom - 1) } else { row + count }
+}
+
+fn Terminal.line_feed(edit self) {
+  if @screen.cursor.row == @region.bottom - 1 {
+    @screen.scroll_up(@region.top, @region.bottom, 1, @pen.blank())
+  }
+
+  @move_to(@row_below(1), @screen.cursor.column)
+}
+
+fn Terminal.reverse_line_feed(edit self) {
+  if @screen.cursor.row == @region.top {
+    @screen.scroll_down(@region.top, @region.bottom, 1, @pen.blank())
+  }
+
+  @move_to(@row_above(1), @screen.cursor.column)
+}
+
+fn Region.has(self, row: Int) -> Bool { @top <= row < @bottom }
+
+fn Terminal.set_region(edit self, top: Size, wanted_bottom: Size) {
+  bottom = min(wanted_bottom, @screen.height())
+  if bottom - top < 2 { return }
+  @region = Region { top, bottom }
+  @move_to(0, 0)
+}
+
+fn Terminal.erase_in_line(edit self, part: Size) {
+  column = @screen.cursor.column
+  match part {
+    0 => @screen.erase_cells(column, @screen.width, @pen.blank())
+    1 => @screen.erase_cells(0, column + 1, @pen.blank())
+    2 => @screen.erase_cells(0, @screen.width, @pen.blank())
+    else => {}
+  }
+}
+
+fn Terminal.erase_in_screen(edit self, part: Size) {
+  Cursor { row, column, .. } = @screen.cursor
+  (top, bottom) = match part {
+    0 => (if column == 0 { row } else { row + 1 }, @screen.height())
+    1 => (0, row)
+    2 => (0, @screen.height())
+    else => return
+  }
+
+  @erase_in_line(part)
+  @screen.erase_lines(top, bottom, @pen.blank())
+}
+
+fn Terminal.save_cursor(edit self) { @saved = SavedCursor { cursor: @screen.cursor, pen: @pen } }
+
+fn Terminal.restore_cursor(edit self) {
+  @pen = @saved.pen
+  @move_to(@saved.cursor.row, @saved.cursor.column)
+}
+
+fn Terminal.reset(edit self) {
+  @region = Region { top: 0, bottom: @screen.height() }
+  @saved = SavedCursor {}
+  @restore_cursor()
+  @screen.show_cursor(true)
+  @erase_in_screen(2)
+}

@@ -1,0 +1,63 @@
+import ./showing { show }
+
+// In these tests, `^` stands for ESC.
+fn terminal_after(output: Str) -> Terminal {
+  var terminal = Terminal(5, 3)
+  terminal.write(output.replace("^", "\u{1b}"))
+  terminal
+}
+
+fn after(output: Str) -> Text { show(terminal_after(output).screen.rows) }
+
+const full = "abcdefghijklmno^[2;3H"  // The cursor is on the h.
+
+test "text wraps, but only once there's more of it" {
+  expect after("abcdef") == "abcde|f....|....."
+  expect after("abcde\r\nf") == "abcde|f....|....."
+  expect after("abcde\rX") == "Xbcde|.....|....."
+  expect after("abcdefghijklmnop") == "fghij|klmno|p...."
+}
+
+test "the cursor moves, and stops at the edges" {
+  expect after("a\nb\u{8}\u{8}c\td") == "a....|cb..d|....."
+  expect after("^[2;2Ha^[Ab^[2Bc^[9Dd^[Ce") == "..b..|.a...|d.ec."
+  expect after("^[99;99Ha^[0;0fb^[3Gc^[2dd") == "b.c..|...d.|....a"
+  expect after("ab^[2Ec^[Fd^Ee") == "ab...|d....|e...."
+  expect after(each("a^7^[3;1Hb^8c", "a^[s^[3;1Hb^[uc")) == "ac...|.....|b...."
+  expect not terminal_after("^[?25l").screen.cursor.is_visible
+  expect terminal_after("^[?25l^[?25h").screen.cursor.is_visible
+}
+
+test "parts of a line or of the screen are erased" {
+  expect after("{full}^[K") == "abcde|fg...|klmno"
+  expect after("{full}^[1K") == "abcde|...ij|klmno"
+  expect after("{full}^[2K") == "abcde|.....|klmno"
+  expect after("{full}^[J") == "abcde|fg...|....."
+  expect after("{full}^[1J") == ".....|...ij|klmno"
+  expect after("{full}^[2Jx") == ".....|..x..|....."
+  expect after("{full}^[3J") == "abcde|fghij|klmno"
+  expect after("{full}^[2X") == "abcde|fg..j|klmno"
+  expect after("{full}^[@") == "abcde|fg.hi|klmno"
+  expect after("{full}^[P") == "abcde|fgij.|klmno"
+  expect after("{full}^[1;2r^cx\n\ny") == "x....|.....|.y..."
+}
+
+test "only the scrolling region scrolls" {
+  expect after("{full}^[S") == "fghij|klmno|....."
+  expect after("{full}^[2T") == ".....|.....|abcde"
+  expect after("{full}^[Lx") == "abcde|x....|fghij"
+  expect after("{full}^[Mx") == "abcde|xlmno|....."
+  expect after("{full}^M^Mx") == "..x..|abcde|fghij"
+  expect after("{full}^[1;2r\n^Dx") == "fghij|x....|klmno"
+  expect after("{full}^[1;2r^[3;1H\n^[Lx") == "abcde|fghij|xlmno"
+  expect after("{full}^[2;3r^[9B^[9Ax^M") == "abcde|.....|xghij"
+  expect after("{full}^[3;2rx") == "abcde|fgxij|klmno"
+}
+
+test "a wide character takes two cells, and an accent joins its letter" {
+  expect after("a日本語") == "a日>本>|語>...|....."
+  expect after("abcd日") == "abcd.|日>...|....."
+  expect after("Joa\u{303}oc\u{327}") == "Joãoç|.....|....."
+  expect after("\u{303}q\u{303}か\u{3099}") == "qが>..|.....|....."
+  expect after("a\u{9b}\u{202e}b") == "ab...|.....|....."
+}
