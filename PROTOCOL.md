@@ -40,6 +40,7 @@ The output is UTF-8 with these codes, which act as they do in xterm. `CSI` is `E
 | For | Codes |
 |-|-|
 | The cursor | BS, HT, CR; `CSI` `A` `B` `C` `D` `E` `F` `G` `H` `d` `f`; `ESC 7`, `ESC 8`, `CSI s`, `CSI u`; `CSI ?25h`, `CSI ?25l` |
+| Colors | `CSI m`, with 16 colors, `38;5;n`, `38;2;r;g;b` and their backgrounds, bold, dim, italic, underlined and reversed |
 | Erasing and editing | `CSI` `J` `K` `X` `@` `P`; `ESC c` |
 | Scrolling | LF, VT, FF; `ESC D`, `ESC E`, `ESC M`; `CSI` `r` `S` `T` `L` `M` |
 

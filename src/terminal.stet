@@ -2,6 +2,7 @@
 import unicode
 import ./cell { Cell, Style, right_half }
 import ./codes { Code, Parser }
+import ./colors
 import ./screen { Cursor, Height, Screen, Width }
 
 const backspace: u8 = 0x08
@@ -115,6 +116,8 @@ fn Terminal.run_sequence(edit self, letter: u8, parameters: [u16]) {
     'H' | 'f' => @move_to(count - 1, parameter(parameters, 1, 1) - 1)
     's' => @save_cursor()
     'u' => @restore_cursor()
+
+    'm' => @pen = colors.restyled(@pen, parameters)
 
     'J' => @erase_in_screen(parameter(parameters, 0, 0))
     'K' => @erase_in_line(parameter(parameters, 0, 0))

@@ -61,3 +61,10 @@ test "a wide character takes two cells, and an accent joins its letter" {
   expect after("\u{303}q\u{303}か\u{3099}") == "qが>..|.....|....."
   expect after("a\u{9b}\u{202e}b") == "ab...|.....|....."
 }
+
+test "text takes the pen's style, and erasing takes only its background" {
+  rows = terminal_after("^[1;31;44ma^7^[K^[mb^[2;1H^8^[Cc").screen.rows
+  pen = Style { foreground: :indexed(1), background: :indexed(4), is_bold: true }
+  expect rows[0][..4].map(cell => cell.style)
+    == [pen, Style {}, pen, Style { background: :indexed(4) }]
+}

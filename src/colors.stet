@@ -1,0 +1,46 @@
+// The codes that set colors and attributes, as in `ESC [ 1 ; 31 m`.
+import ./cell { Color, Style }
+
+// Returns the style after the parameters. A malformed color ends them, since there's no telling
+// where the next one begins.
+pub fn restyled(before: Style, parameters: [u16]) -> Style {
+  if parameters.is_empty() { return Style {} }
+  var style = before, rest = parameters
+  while rest.first() is some(code) {
+    rest = rest[1..]
+    match code {
+      0 => style = Style {}
+      1 => style.is_bold = true
+      2 => style.is_dim = true
+      3 | 23 => style.is_italic = code == 3
+      4 | 24 => style.is_underlined = code == 4
+      7 | 27 => style.is_reversed = code == 7
+      22 => style = Style { ..style, is_bold: false, is_dim: false }
+      30..=37 => style.foreground = :indexed(u8(code - 30))
+      40..=47 => style.background = :indexed(u8(code - 40))
+      90..=97 => style.foreground = :indexed(u8(code - 90 + 8))
+      100..=107 => style.background = :indexed(u8(code - 100 + 8))
+      39 => style.foreground = :default
+      49 => style.background = :default
+      38 | 48 | 58 => {
+        (color, size) = extended_color(rest) else return style
+        rest = rest[size..]
+
+        // 58 is the underline's color, which is only skipped.
+        if code == 38 { style.foreground = color } else if code == 48 { style.background = color }
+      }
+      else => {}
+    }
+  }
+
+  style
+}
+
+// Returns the color that the parameters begin with, and how many of them it takes.
+fn extended_color(parameters: [u16]) -> (Color, Size)? {
+  match parameters {
+    [5, index, ..] => (:indexed(try u8.of(index)), 2)
+    [2, red, green, blue, ..] => (:rgb(try u8.of(red), try u8.of(green), try u8.of(blue)), 4)
+    else => none
+  }
+}
