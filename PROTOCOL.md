@@ -43,6 +43,7 @@ The output is UTF-8 with these codes, which act as they do in xterm. `CSI` is `E
 | Colors | `CSI m`, with 16 colors, `38;5;n`, `38;2;r;g;b` and their backgrounds, bold, dim, italic, underlined and reversed |
 | Erasing and editing | `CSI` `J` `K` `X` `@` `P`; `ESC c` |
 | Scrolling | LF, VT, FF; `ESC D`, `ESC E`, `ESC M`; `CSI` `r` `S` `T` `L` `M` |
+| The alternate screen | `CSI ?1049h`, `CSI ?1049l` |
 
 Any other code is read to its end and ignored, and so is a sequence with a colon or with more than 32
 parameters. Bytes that aren't UTF-8 become U+FFFD. A wide character takes two cells. A combining mark

@@ -120,6 +120,13 @@ pub fn Screen.scroll_down(edit self, top: Size, bottom: Size, count: Size, blank
   @erase_lines(top, top + shift, blank)
 }
 
+// Goes back to an earlier copy of this screen, without handing out any line's id a second time.
+pub fn Screen.restore(edit self, take earlier: Screen) {
+  earlier.next_line_id = @next_line_id
+  earlier.cursor.is_visible = @cursor.is_visible
+  self = earlier
+}
+
 // Blanks a wide character whose second half is at `column`, since an edit is about to split it.
 fn cut_before(edit cells: [Cell], column: Size) {
   if 0 < column < cells.size and cells[column].char == right_half {

@@ -10,6 +10,7 @@ const vertical_tab: u8 = 0x0b
 const form_feed: u8 = 0x0c
 const tab_size = 8
 const cursor_mode: u16 = 25
+const alternate_screen_mode: u16 = 1049
 
 // The rows that scroll. `bottom` is the row below the last of them.
 data Region { top: Size, bottom: Size }
@@ -18,6 +19,7 @@ data SavedCursor { cursor: Cursor = Cursor {}, pen: Style = Style {} }
 pub type Terminal {
   pub readonly screen: Screen,
   region: Region,
+  main_screen: Screen? = none,  // It's set aside while an editor or a pager has the screen.
   parser: Parser = Parser(),
   pen: Style = Style {},
   saved: SavedCursor = SavedCursor {},
@@ -149,6 +151,19 @@ fn parameter(parameters: [u16], index: Size, default: Size) -> Size {
 
 fn Terminal.set_mode(edit self, mode: u16, is_on: Bool) {
   if mode == cursor_mode { @screen.show_cursor(is_on) }
+  if mode == alternate_screen_mode {
+    if is_on { @enter_alternate_screen() } else { @leave_alternate_screen() }
+  }
+}
+
+fn Terminal.enter_alternate_screen(edit self) {
+  if @main_screen is none { @main_screen = @screen }
+  @screen.erase_lines(0, @screen.height(), @pen.blank())
+}
+
+fn Terminal.leave_alternate_screen(edit self) {
+  @screen.restore(@main_screen.take() else return)
+  @is_wrap_due = false
 }
 
 fn Terminal.move_to(edit self, row: Int, column: Int) {
@@ -223,6 +238,7 @@ fn Terminal.restore_cursor(edit self) {
 }
 
 fn Terminal.reset(edit self) {
+  @main_screen = none
   @region = Region { top: 0, bottom: @screen.height() }
   @saved = SavedCursor {}
   @restore_cursor()

@@ -68,3 +68,10 @@ test "text takes the pen's style, and erasing takes only its background" {
   expect rows[0][..4].map(cell => cell.style)
     == [pen, Style {}, pen, Style { background: :indexed(4) }]
 }
+
+test "the screen and its cursor come back after an editor" {
+  expect after("{full}^[?1049hx") == ".....|..x..|....."
+  expect after("{full}^[?1049h^[Hvi^[?1049h\n\n\n^[?1049lx") == "abcde|fgxij|klmno"
+  expect after("{full}^[?1049lx") == "abcde|fgxij|klmno"
+  expect after("{full}^[?1049h^c^[?1049l") == ".....|.....|....."
+}
