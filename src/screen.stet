@@ -98,9 +98,11 @@ pub fn Screen.erase_lines(edit self, top: Size, bottom: Size, blank: Cell) {
   for row in top..bottom {
     @rows[row].fill(blank)
     @line_ids[row] = @next_line_id
-    @next_line_id += 1
+    @next_line_id = @next_line_id.checked_add(1) else line_ids_ran_out()
   }
 }
+
+pub fn line_ids_ran_out() -> never { panic("a session used 2^64 lines") }
 
 pub fn Screen.scroll_up(edit self, top: Size, bottom: Size, count: Size, blank: Cell) {
   require top <= bottom <= @rows.size

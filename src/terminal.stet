@@ -25,13 +25,39 @@ pub type Terminal {
   saved: SavedCursor = SavedCursor {},
   is_wrap_due: Bool = false,  // The last column was written, so the next character starts a line.
 }
+  claim @region.top < @region.bottom <= @screen.rows.size
+  claim if @main_screen is some(main) { main.rows.size == @screen.rows.size }
 
 pub fn Terminal.new(width: Width, height: Height) -> Terminal {
   Terminal { screen: Screen(width, height), region: Region { top: 0, bottom: height } }
 }
 
 pub fn Terminal.write(edit self, output: [u8]) {
-  for byte in output { @write_byte(byte) }
+  claim self == after_output(old self, output)
+  claim never panics except [screen.line_ids_ran_out]
+
+  for at, byte in output {
+    invariant self == after_output(old self, output[..at])
+
+    @write_byte(byte)
+  }
+}
+
+// Two writes leave the terminal just as one write of both would, wherever the output is split.
+pub proof fn split_is_ignored(start: Terminal, first: [u8], second: [u8]) {
+  claim after_output(after_output(start, first), second) == after_output(start, first + second)
+
+  if second.size > 0 { split_is_ignored(start, first, second[..second.size - 1]) }
+}
+
+spec fn after_output(start: Terminal, output: [u8]) -> Terminal {
+  last = output.last() else return start
+  after_byte(after_output(start, output[..output.size - 1]), last)
+}
+
+fn after_byte(take start: Terminal, byte: u8) -> Terminal {
+  start.write_byte(byte)
+  start
 }
 
 fn Terminal.write_byte(edit self, byte: u8) {
@@ -69,7 +95,7 @@ fn Terminal.add_accent(edit self, mark: Char) {
   row = @screen.cursor.row
   var column = if @is_wrap_due { @screen.cursor.column } else { @screen.cursor.column - 1 }
   if column < 0 { return }
-  size = if @screen.rows[row][column].char == right_half { 2 } else { 1 }
+  size = if column > 0 and @screen.rows[row][column].char == right_half { 2 } else { 1 }
   column -= size - 1
   base = @screen.rows[row][column]
   char = unicode.compose_chars(base.char, mark) else return

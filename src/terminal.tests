@@ -1,3 +1,5 @@
+import sim
+import ./outputs { Piece, output_of }
 import ./showing { show }
 
 // In these tests, `^` stands for ESC.
@@ -74,4 +76,31 @@ test "the screen and its cursor come back after an editor" {
   expect after("{full}^[?1049h^[Hvi^[?1049h\n\n\n^[?1049lx") == "abcde|fgxij|klmno"
   expect after("{full}^[?1049lx") == "abcde|fgxij|klmno"
   expect after("{full}^[?1049h^c^[?1049l") == ".....|.....|....."
+}
+
+test "output can be split anywhere" (pieces: List<Piece>) {
+  output = output_of(pieces)
+  var whole = Terminal(7, 4), split = Terminal(7, 4)
+  whole.write(output)
+  for part in output.chunks(1 + Sim.below(5)) { split.write(part) }
+  expect split == whole
+}
+
+test "no output leaves a control character, half a character or two lines with one id" (
+  pieces: List<Piece>,
+) {
+  var terminal = Terminal(7, 4)
+  for piece in pieces {
+    terminal.write(output_of([piece]))
+    expect Set.of(terminal.screen.line_ids).size == 4
+    for cells in terminal.screen.rows {
+      for column, cell in cells {
+        follows_wide = column > 0 and unicode.char_width(cells[column - 1].char) == 2
+        expect (cell.char == right_half) == follows_wide
+        expect follows_wide or not cell.char.is_unsafe_to_print()
+      }
+
+      expect unicode.char_width(cells[6].char) < 2
+    }
+  }
 }
