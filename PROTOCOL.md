@@ -34,6 +34,32 @@ the latest.
 | `timed_out` | You were silent for a minute before your first frame, or partway through a frame. |
 | `shutting_down` | The server is stopping. |
 
+## Repaints
+A repaint turns the screen that a viewer last confirmed into the server's. Rows and columns count from
+0. It has, in order:
+
+1. The width and the height, and the cursor's row, its column, and 1 if it's visible or else 0.
+2. The number of moves, and each move's `from`, `to` and `count`.
+3. Patches, to the end of the body. Each is a row, a column, some runs, and a 0.
+
+To apply it, make a new screen of that size. Each row starts as a copy of the same row of the old
+screen, except that a move makes the rows `to..to+count` start as the old screen's `from..from+count`.
+Moves always read the old screen, and a cell that it doesn't have is a space in the default style. A
+new viewer's screen has no cells. Then write each patch's runs from left to right.
+
+A run starts with the number `4 * cells + 2 * is_repeat + has_style`. A style follows if `has_style`
+is 1, and otherwise the run has the style of the one before it in this repaint, or at first the
+default. Then comes a UTF-8 character for each cell, or just one for them all if `is_repeat` is 1.
+U+0000 stands for the second cell of a wide character.
+
+A style is a byte of flags (1 bold, 2 dim, 4 italic, 8 underlined, 16 reversed), the foreground and
+the background. A color is the byte 0 for the default, 1 and a byte for its index, or 2 and a byte
+each for red, green and blue.
+
+This one scrolls up a line, and writes `ok` and a bold, red `=====` below it:
+
+    80 2 1 7 1   1  1 0 1   1 0  8 'o' 'k'  23 1 1 1 0 '='  0
+
 ## The host's output
 The output is UTF-8 with these codes, which act as they do in xterm. `CSI` is `ESC [`.
 

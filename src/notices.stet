@@ -1,6 +1,6 @@
 // Writes the frames that the server sends.
 import cursor
-import leb128
+import ./repaint_bytes { put_numbers }
 import ./session { Member, MemberId }
 
 pub type Goodbye =
@@ -35,8 +35,4 @@ fn frame(letter: u8, body: [u8]) -> List<u8> {
   var bytes: List<u8> = [letter]
   cursor.put_length_prefixed(edit bytes, body)
   bytes
-}
-
-fn put_numbers(edit body: List<u8>, numbers: [Int]) {
-  for number in numbers { leb128.put(edit body, u64(number)) }
 }
