@@ -9,8 +9,10 @@ The first frame is `h` or `j`, and neither may come again.
 
 | Letter | Body | Meaning |
 |-|-|-|
-| `h` | name… | Host a new session. |
+| `h` | width, height, name… | Host a new session. The screen is 2 to 500 columns by 1 to 200 rows. |
 | `j` | invitation (32 bytes), name… | Join a session as a viewer. |
+| `o` | bytes… | The host's terminal output, split anywhere. |
+| `c` | repaint | A viewer confirms that it has applied the repaint with this number. |
 
 A name has 1 to 64 bytes, and no control characters.
 
@@ -19,19 +21,20 @@ A name has 1 to 64 bytes, and no control characters.
 |-|-|-|
 | `W` | member, invitation… | Welcome. `member` is your number, and the host's is 0. |
 | `M` | for each member: number, size of name, name | Who is here. Names needn't differ, but a number is never used again. |
+| `R` | number, repaint… | A repaint, for a viewer. They're numbered from 1, and the next is sent only once this one is confirmed. |
 | `B` | reason… | Goodbye. The server closes the connection. |
 
 The server sends `M` after the welcome, and again when it changes. A client that's behind gets only
-the latest.
+the latest. One that reads nothing for a minute while the server has more to send is disconnected.
 
 | Goodbye | Why |
 |-|-|
-| `host_left` | The session is over. |
+| `host_left` | The session is over, and you've been sent its last screen. |
 | `bad_frame` | A frame was malformed or too large, or isn't one that you may send now. |
 | `no_such_session` | The invitation is wrong, or the host has left. |
 | `session_full` | The session has 64 members. |
 | `server_full` | The server has no room for another connection. |
-| `timed_out` | You were silent for a minute before your first frame, or partway through a frame. |
+| `timed_out` | You were silent for a minute before your first frame, or partway through a frame. Or you were behind when the host left, and didn't confirm within 30 seconds. |
 | `shutting_down` | The server is stopping. |
 
 ## Repaints

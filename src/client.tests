@@ -6,6 +6,7 @@ import server/scenarios { write_bytes }
 pub type Notice =
   | welcome(member: Int, invitation: Text)
   | members(List<(Int, Text)>)
+  | repaint(number: Int, bytes: List<u8>)
   | goodbye(Text)
 
 pub fn frame(letter: u8, numbers: [Int] = [], rest: [u8] = []) -> List<u8> {
@@ -41,6 +42,7 @@ fn read_notice(letter: u8, body: [u8]) -> Notice {
 
       :members(members)
     }
+    'R' => :repaint(number(edit fields), fields.rest)
     'B' => :goodbye(body.utf8_lossy())
     else => panic("unknown letter")
   }

@@ -1,11 +1,20 @@
 // What one member has been told. Nothing is queued for a member: whenever their connection can take
 // more, they're sent the difference between this and the session, however much they've missed.
 import ./notices
-import ./session { Member, Session }
+import ./repaint
+import ./screen { Screen }
+import ./session { Member, Session, Snapshot }
 
-pub type Feed { members: List<Member> = [] }
+// A viewer has one repaint on its way at most, so each is paced by their own connection.
+pub type Feed {
+  wants_repaints: Bool,  // The host has a terminal of their own.
+  members: List<Member> = [],
+  confirmed: Snapshot? = none,
+  unconfirmed: Snapshot? = none,
+  repaint_count: Int = 0,
+}
 
-pub fn Feed.new() -> Feed { Feed {} }
+pub fn Feed.new(wants_repaints: Bool) -> Feed { Feed { wants_repaints } }
 
 // Returns the frames that bring the member up to date.
 pub fn Feed.catch_up(edit self, latest: Session) -> List<u8> {
@@ -15,5 +24,32 @@ pub fn Feed.catch_up(edit self, latest: Session) -> List<u8> {
     frames.append(notices.members(@members))
   }
 
+  if @unconfirmed is none and not @has_sent(latest.snapshot) {
+    frames.append(@start_repaint(latest.snapshot))
+  }
+
   frames
+}
+
+fn Feed.start_repaint(edit self, latest: Snapshot) -> List<u8> {
+  difference = match @confirmed {
+    some(confirmed) => repaint.between(confirmed.screen, latest.screen)
+    none => repaint.between(Screen(latest.screen.width, latest.screen.height()), latest.screen)
+  }
+
+  @unconfirmed = latest
+  @repaint_count += 1
+  notices.repaint(@repaint_count, difference)
+}
+
+// Returns whether the member needs no more repaints to reach that snapshot.
+pub fn Feed.has_sent(self, snapshot: Snapshot) -> Bool {
+  not @wants_repaints or (@unconfirmed?.version else @confirmed?.version) == snapshot.version
+}
+
+// Returns false if that isn't the repaint that's waiting to be confirmed.
+pub fn Feed.confirm(edit self, number: Int) -> Bool {
+  if @unconfirmed is none or number != @repaint_count { return false }
+  @confirmed = @unconfirmed.take()
+  true
 }

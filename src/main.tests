@@ -3,6 +3,8 @@
 import tasks
 import server/scenarios { checkpoint, close, send_sigterm, wait, write_bytes }
 import ./client { Notice, frame, receive, send }
+import ./showing { show }
+import ./viewer { Viewer }
 
 fn with_server<E>(scenario: fn() fails E) {
   scenarios.run(main, settings: ["--listen", "127.0.0.1:8090"], () => {
@@ -11,13 +13,28 @@ fn with_server<E>(scenario: fn() fails E) {
 }
 
 // Opens a session, and returns its invitation.
-fn host(name: Str) -> Text {
-  [:welcome(0, invitation), ..] = send(name, frame('h', [], name)) else panic("no welcome")
+fn host(name: Str, width: Int = 8, height: Int = 3) -> Text {
+  [:welcome(0, invitation), ..] =
+    send(name, frame('h', [width, height], name)) else panic("no welcome")
   invitation
 }
 
 fn join(name: Str, invitation: Str) -> List<Notice> {
   send(name, frame('j', [], "{invitation}{name}"))
+}
+
+fn output(name: Str, text: Str) { _ = send(name, frame('o', [], text)) }
+
+// Applies and confirms the repaints among `notices` and any that follow. Returns how many came.
+fn Viewer.follow(edit self, name: Str, notices: [Notice]) -> Int {
+  var count = 0
+  for notice in notices {
+    :repaint(number, bytes) = notice else continue
+    @apply(bytes)
+    count += 1 + @follow(name, send(name, frame('c', [number])))
+  }
+
+  count
 }
 
 test "only an invitation opens a session, and only until its host leaves" with scenarios {
@@ -44,6 +61,92 @@ test "members are told who comes and goes, and the session ends with its host" w
 
     close("ana")
     expect receive("bea") == [:members([(2, "bea")]), :goodbye("host_left")]
+  })
+}
+
+test "a viewer gets the screen so far, and then each change" with scenarios {
+  with_server(() => {
+    invitation = host("ana")
+    output("ana", "um\r\ndois")
+    var bea = Viewer {}
+    expect bea.follow("bea", join("bea", invitation)) == 1
+    expect show(bea.rows) == "um......|dois....|........"
+
+    for byte in "\r\ntrês\r\n\u{1b}[32m$".bytes { _ = send("ana", frame('o', [], [byte])) }
+    _ = bea.follow("bea", receive("bea"))
+    expect show(bea.rows) == "dois....|três....|$......."
+    expect bea.rows[2][0].style.foreground == :indexed(2)
+
+    // Output that changes nothing, and another session's, aren't sent.
+    output("ana", "\u{1b}[0m")
+    _ = host("rui")
+    output("rui", "secret")
+    expect receive("bea") == []
+  })
+}
+
+test "a viewer who is slow to confirm skips to the latest screen" with scenarios {
+  with_server(() => {
+    invitation = host("ana")
+    var fast = Viewer {}, slow = Viewer {}
+    first = join("slow", invitation)
+    _ = fast.follow("fast", join("fast", invitation))
+    for line in 1..=20 {
+      output("ana", "\r\n{line}")
+      expect fast.follow("fast", receive("fast")) == 1
+    }
+
+    expect not receive("slow").any(notice => notice is :repaint(..))
+    expect slow.follow("slow", first) == 2
+    expect show(slow.rows) == "18......|19......|20......"
+    expect slow == fast
+  })
+}
+
+test "a viewer who stops reading holds up nobody, and is dropped after a minute" with scenarios {
+  with_server(() => {
+    // This screen's repaint is more than a connection buffers.
+    invitation = host("ana", 250, 60)
+    for _ in 0..3 { output("ana", "\u{1b}[31ma\u{1b}[32mb".repeat(2500)) }
+    var bea = Viewer {}
+    _ = bea.follow("bea", join("bea", invitation))
+    _ = write_bytes("stuck", frame('j', [], "{invitation}stuck"), 0s)
+
+    for digit in "123".chars {
+      output("ana", "\u{1b}[H{digit}")
+      expect bea.follow("bea", receive("bea")) == 1
+      expect bea.rows[0][0].char == digit
+    }
+
+    wait(3m)
+    expect receive("bea") == [:members([(0, "ana"), (1, "bea")])]
+  })
+}
+
+test "a viewer who is behind when the host leaves gets 30 s to fetch the last screen"
+    with scenarios {
+  with_server(() => {
+    invitation = host("ana")
+    first = join("bea", invitation)
+    _ = join("caio", invitation)
+    output("ana", "adeus")
+    close("ana")
+    wait(20s)
+
+    var bea = Viewer {}
+    expect bea.follow("bea", first) == 2
+    expect show(bea.rows) == "adeus...|........|........"
+    wait(10s)
+    expect receive("caio").last() == :goodbye("timed_out")
+  })
+}
+
+test "a viewer can't write to the screen, or confirm what it wasn't sent" with scenarios {
+  with_server(() => {
+    _ = join("bea", host("ana"))
+    twice = frame('c', [1]) + frame('c', [1])
+    bad = each(frame('o', [], "x"), frame('c', [2]), frame('c', [1, 0]), twice)
+    expect send("bea", bad) == [:goodbye("bad_frame")]
   })
 }
 
@@ -76,9 +179,15 @@ test "a bad first frame closes the connection" with scenarios {
   with_server(() => {
     bad_frames = [
       frame('h'),
-      frame('h', [], "a".repeat(65)),
-      frame('h', [], "\u{1b}[2J"),
-      frame('h', [], [0xff]),
+      frame('h', [8, 3]),
+      frame('h', [1, 3], "ana"),
+      frame('h', [501, 3], "ana"),
+      frame('h', [8, 0], "ana"),
+      frame('h', [8, 201], "ana"),
+      frame('o', [], "hello"),
+      frame('h', [8, 3], "a".repeat(65)),
+      frame('h', [8, 3], "\u{1b}[2J"),
+      frame('h', [8, 3], [0xff]),
       frame('j', [], "short"),
       frame('z'),
       ['h', 0x81, 0x80, 0x04],  // It says that 65,537 bytes will follow.

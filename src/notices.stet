@@ -1,6 +1,7 @@
 // Writes the frames that the server sends.
 import cursor
-import ./repaint_bytes { put_numbers }
+import ./repaint { Repaint }
+import ./repaint_bytes { put_numbers, put_repaint }
 import ./session { Member, MemberId }
 
 pub type Goodbye =
@@ -27,6 +28,13 @@ pub fn members(present: [Member]) -> List<u8> {
   }
 
   frame('M', body)
+}
+
+pub fn repaint(number: Int, difference: Repaint) -> List<u8> {
+  var body = List<u8>()
+  put_numbers(edit body, [number])
+  put_repaint(edit body, difference)
+  frame('R', body)
 }
 
 pub fn goodbye(reason: Goodbye) -> List<u8> { frame('B', reason.name) }

@@ -1,11 +1,17 @@
 // Reads the frames that clients send.
 import cursor { Cursor }
+import ./screen { Height, Width }
 import ./session { Name }
 import ./sessions { invitation_size }
 
 pub const max_body_size = 64 << 10
 
-pub type Request = host(Name) | join(invitation: Text, name: Name)
+pub type Request =
+  | host(width: Width, height: Height, name: Name)
+  | join(invitation: Text, name: Name)
+  | output(List<u8>)
+  | confirm(repaint: Int)
+
 pub data BadFrame {}
 
 // Returns the first request in `input` and the size of its frame, or none if more has to arrive.
@@ -32,14 +38,22 @@ fn read_frame(edit frame: Cursor) -> (u8, [u8]) {
 
 fn read_request(letter: u8, edit fields: Cursor) -> Request {
   match letter {
-    'h' => :host(read_name(edit fields))
+    'h' => {
+      width = Width.of(read_number(edit fields)) else fail BadFrame {}
+      height = Height.of(read_number(edit fields)) else fail BadFrame {}
+      :host(width, height, read_name(edit fields))
+    }
     'j' => {
       invitation = fields.bytes(invitation_size).utf8() else fail BadFrame {}
       :join(invitation, read_name(edit fields))
     }
+    'o' => :output(fields.bytes(fields.remaining()))
+    'c' => :confirm(read_number(edit fields))
     else => fail BadFrame {}
   }
 }
+
+fn read_number(edit fields: Cursor) -> Size { Size.of(fields.varint()) else fail BadFrame {} }
 
 fn read_name(edit fields: Cursor) -> Name {
   text = fields.bytes(fields.remaining()).utf8() else fail BadFrame {}

@@ -2,6 +2,7 @@
 import codec
 import shared_state { SharedState, Table, Visitor }
 import tasks
+import ./screen { Screen }
 import ./session { JoinError, MemberId, Name, Session }
 
 pub const invitation_size = 32
@@ -24,9 +25,9 @@ pub unique type Seat {
   seen_version: Int? = none,
 } cleanup leave(invitation, member)
 
-pub fn open(host_name: Name) -> Seat {
+pub fn open(host_name: Name, first_screen: Screen) -> Seat {
   invitation = codec.hex(Random.bytes(invitation_size / 2))
-  entry = Entry { session: Session(host_name) }
+  entry = Entry { session: Session(host_name, first_screen) }
   shared_state.change(Sessions, (state, _) => state.entries.put(invitation, entry))
   Seat { invitation, member: session.host }
 }
@@ -54,6 +55,15 @@ fn leave(invitation: Str, member: MemberId) {
 fn Entry.announce_change(edit self, edit tx: shared_state.Tx, invitation: Str) {
   @version += 1
   tx.wake_all(session_changed.derive_from_text(invitation))
+}
+
+// Changes the session and wakes its members. If `f` fails, nothing changes.
+pub fn Seat.change<E>(self, f: pure fn(edit Session) fails E) fails E {
+  shared_state.change(Sessions, (state, tx) => {
+    edit entry = state.entries.at_to_edit(@invitation)
+    f(edit entry.session)
+    entry.announce_change(edit tx, @invitation)
+  })
 }
 
 // Returns what to wait on for `has_news` to become true.

@@ -2,16 +2,19 @@
 import net
 import tasks
 import server/listener { Connection }
-import ./feed { Feed }
 import ./notices { Goodbye }
+import ./participant
 import ./requests { BadFrame, Request }
 import ./session { JoinError }
-import ./sessions { Seat }
+
+// How long a viewer has, once the host has left, to confirm a repaint and so get the last screen.
+const last_screen_timeout = 30s
 
 pub const options: listener.Options = listener.Options {
   read_timeout: 60s,
   shutdown_timeout: 4s,
   files_per_connection: 0,
+  memory_per_connection: 8 << 20,  // The largest screen takes 1.6 MB, and a member may hold a few.
   limits: tasks.Limits { cpu: :per_slice(10s), memory: 64 << 20 },
 }
 
@@ -29,22 +32,30 @@ pub fn handle_connection(edit connection: Connection) {
 }
 
 fn serve(edit connection: Connection) -> Goodbye {
-  var seat = match read_first_request(edit connection) {
-    :host(name) => sessions.open(name)
-    :join(invitation, name) => sessions.join(invitation, name)
-  }
-
-  connection.send(notices.welcome(seat.member, seat.invitation))
-  var feed = Feed()
+  var member = participant.admit(read_first_request(edit connection))
+  connection.send(notices.welcome(member.seat.member, member.seat.invitation))
+  var deadline: MonotonicTime? = none
   loop {
-    latest = seat.look()
-    connection.send(feed.catch_up(latest))
-    if latest.is_over() { return :host_left }
+    latest = member.seat.look()
+    connection.send(member.feed.catch_up(latest))
+    if latest.is_over() {
+      if member.feed.has_sent(latest.snapshot) { return :host_left }
+      deadline = deadline else Clock.monotonic() + last_screen_timeout
+    }
 
-    // A member may only watch, so there's no time limit. TCP keepalive drops a dead one.
+    // Until then a member may only watch, with no time limit. TCP keepalive drops a dead one.
+    timeout = deadline.map(time => time - Clock.monotonic()) else forever
+    if timeout <= 0s { return :timed_out }
     connection.mark_idle()
-    event = connection.wait_for_more_input_or(seat.changes(), forever, () => seat.has_news())
-    if event is :input and take_request(edit connection) is not none { fail BadFrame {} }
+    event = connection.wait_for_more_input_or(
+      member.seat.changes(),
+      timeout,
+      () => member.seat.has_news(),
+    )
+    if event is :input {
+      while take_request(edit connection) is some(request) { member.handle(request) }
+      member.publish()
+    }
   }
 }
 
