@@ -1,4 +1,5 @@
 // The rules of one pairing session.
+import ./keyboard { Keyboard, Turn, TypingError }
 import ./screen { Screen }
 
 const max_members = 64
@@ -11,6 +12,7 @@ pub type Name = Text where 1 <= it.size <= 64 and not it.chars.any(c => c.is_uns
 
 pub data Member { id: MemberId, name: Name }
 pub type JoinError = no_such_session | session_full
+pub type PassError = not_yours_to_pass | no_such_member
 
 // The screen at one moment. All the viewers that have it share one copy.
 pub data Snapshot { version: Int, screen: Frozen<Screen> }
@@ -18,10 +20,17 @@ pub data Snapshot { version: Int, screen: Frozen<Screen> }
 pub type Session {
   pub readonly members: List<Member>,
   pub readonly snapshot: Snapshot,
+  pub readonly keyboard: Keyboard = Keyboard(host),
   next_id: MemberId,
 }
   claim @members.size <= max_members
   claim every member in @members { member.id < @next_id }
+
+  // The keyboard is never stranded with someone who has left.
+  claim @keyboard.turn.holder == host or @has(@keyboard.turn.holder)
+  claim every method {
+    @keyboard.turn == old @keyboard.turn or @keyboard.turn.number > old @keyboard.turn.number
+  }
 
 pub fn Session.new(host_name: Name, first_screen: Screen) -> Session {
   Session {
@@ -49,7 +58,30 @@ pub fn Session.join(edit self, name: Name) -> MemberId fails JoinError {
   id
 }
 
-pub fn Session.leave(edit self, id: MemberId) { @members.retain(member => member.id != id) }
+pub fn Session.leave(edit self, id: MemberId) {
+  claim not @has(id)
+
+  if @keyboard.turn.holder == id { @keyboard.pass_to(host) }
+  @members.retain(member => member.id != id)
+}
+
+pub fn Session.pass_keyboard(edit self, by: MemberId, to: MemberId) fails PassError {
+  claim succeeds == ((by == host or by == old @keyboard.turn.holder) and @has(to))
+  claim if succeeds { @keyboard.turn.holder == to } else { @keyboard == old @keyboard }
+
+  if by != host and by != @keyboard.turn.holder { fail PassError.not_yours_to_pass }
+  if not @has(to) { fail PassError.no_such_member }
+  @keyboard.pass_to(to)
+}
+
+pub fn Session.type_keys(edit self, typed_in: Turn, keys: [u8]) fails TypingError {
+  claim if typed_in != old @keyboard.turn { fails and @keyboard == old @keyboard }
+
+  if @is_over() { fail TypingError.not_your_turn }
+  @keyboard.type_keys(typed_in, keys)
+}
+
+pub fn Session.mark_keys_delivered(edit self, count: Size) { @keyboard.mark_delivered(count) }
 
 pub fn Session.show(edit self, drawn: Frozen<Screen>) {
   claim @snapshot.screen == drawn
