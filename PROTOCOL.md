@@ -13,6 +13,8 @@ The first frame is `h` or `j`, and neither may come again.
 | `j` | invitation (32 bytes), name… | Join a session as a viewer. |
 | `o` | bytes… | The host's terminal output, split anywhere. |
 | `c` | repaint | A viewer confirms that it has applied the repaint with this number. |
+| `k` | turn, bytes… | Keystrokes, with the number of the turn that they were typed in. |
+| `g` | member | Give the keyboard to a member. Its holder may, and the host always may. |
 
 A name has 1 to 64 bytes, and no control characters.
 
@@ -22,10 +24,23 @@ A name has 1 to 64 bytes, and no control characters.
 | `W` | member, invitation… | Welcome. `member` is your number, and the host's is 0. |
 | `M` | for each member: number, size of name, name | Who is here. Names needn't differ, but a number is never used again. |
 | `R` | number, repaint… | A repaint, for a viewer. They're numbered from 1, and the next is sent only once this one is confirmed. |
+| `T` | member, turn | Who holds the keyboard. The host does at first, and when its holder leaves. Each handover starts a new turn. |
+| `K` | bytes… | Keystrokes, for the host. They include the host's own `k` frames. |
+| `N` | reason… | A request was refused, and changed nothing. The connection stays open. |
 | `B` | reason… | Goodbye. The server closes the connection. |
 
-The server sends `M` after the welcome, and again when it changes. A client that's behind gets only
+The server sends `M` and `T` after the welcome, and again when they change. A client that's behind gets only
 the latest. One that reads nothing for a minute while the server has more to send is disconnected.
+
+Keystrokes reach the host only if their sender holds the keyboard and names the current turn. The host
+gets all of a turn's keystrokes before any later `T`, and may get some before that turn's own. If 64 KB
+of them are waiting for the host, the server stops reading from the typist until there's room.
+
+| Refusal | Why |
+|-|-|
+| `not_your_turn` | You don't hold the keyboard, or you named another turn. The keystrokes are dropped. |
+| `not_yours_to_pass` | You're neither the holder nor the host. |
+| `no_such_member` | That member isn't here. |
 
 | Goodbye | Why |
 |-|-|

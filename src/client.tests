@@ -7,6 +7,9 @@ pub type Notice =
   | welcome(member: Int, invitation: Text)
   | members(List<(Int, Text)>)
   | repaint(number: Int, bytes: List<u8>)
+  | turn(holder: Int, number: Int)
+  | keys(Text)
+  | refused(Text)
   | goodbye(Text)
 
 pub fn frame(letter: u8, numbers: [Int] = [], rest: [u8] = []) -> List<u8> {
@@ -43,6 +46,9 @@ fn read_notice(letter: u8, body: [u8]) -> Notice {
       :members(members)
     }
     'R' => :repaint(number(edit fields), fields.rest)
+    'T' => :turn(number(edit fields), number(edit fields))
+    'K' => :keys(body.utf8_lossy())
+    'N' => :refused(body.utf8_lossy())
     'B' => :goodbye(body.utf8_lossy())
     else => panic("unknown letter")
   }

@@ -1,5 +1,6 @@
 // What one member has been told. Nothing is queued for a member: whenever their connection can take
 // more, they're sent the difference between this and the session, however much they've missed.
+import ./keyboard { Turn }
 import ./notices
 import ./repaint
 import ./screen { Screen }
@@ -9,6 +10,7 @@ import ./session { Member, Session, Snapshot }
 pub type Feed {
   wants_repaints: Bool,  // The host has a terminal of their own.
   members: List<Member> = [],
+  turn: Turn? = none,
   confirmed: Snapshot? = none,
   unconfirmed: Snapshot? = none,
   repaint_count: Int = 0,
@@ -22,6 +24,11 @@ pub fn Feed.catch_up(edit self, latest: Session) -> List<u8> {
   if @members != latest.members {
     @members = latest.members
     frames.append(notices.members(@members))
+  }
+
+  if @turn != latest.keyboard.turn {
+    @turn = latest.keyboard.turn
+    frames.append(notices.turn(latest.keyboard.turn))
   }
 
   if @unconfirmed is none and not @has_sent(latest.snapshot) {

@@ -25,6 +25,22 @@ fn join(name: Str, invitation: Str) -> List<Notice> {
 
 fn output(name: Str, text: Str) { _ = send(name, frame('o', [], text)) }
 
+fn keys(turn: Int, typed: Str) -> List<u8> { frame('k', [turn], typed) }
+
+fn give(to: Int) -> List<u8> { frame('g', [to]) }
+
+fn keys_in(notices: [Notice]) -> Text {
+  notices.filter_map(notice => if notice is :keys(typed) { copy typed } else { none }).join("")
+}
+
+// Ana hosts Bea (1) and Caio (2), and has given Bea the keyboard for turn 1.
+fn start_pairing() {
+  invitation = host("ana")
+  for name in ["bea", "caio"] { _ = join(name, invitation) }
+  _ = send("ana", give(1))
+  for name in ["bea", "caio"] { expect receive(name).last() == :turn(1, 1) }
+}
+
 // Applies and confirms the repaints among `notices` and any that follow. Returns how many came.
 fn Viewer.follow(edit self, name: Str, notices: [Notice]) -> Int {
   var count = 0
@@ -147,6 +163,98 @@ test "a viewer can't write to the screen, or confirm what it wasn't sent" with s
     twice = frame('c', [1]) + frame('c', [1])
     bad = each(frame('o', [], "x"), frame('c', [2]), frame('c', [1, 0]), twice)
     expect send("bea", bad) == [:goodbye("bad_frame")]
+  })
+}
+
+test "only the holder's keys are passed on, and only to the host" with scenarios {
+  with_server(() => {
+    start_pairing()
+    expect send("bea", keys(1, "ls") + keys(1, "\r")) == []
+    expect send("caio", keys(1, "rm")) == [:refused("not_your_turn")]
+    expect keys_in(receive("ana")) == "ls\r"
+    expect send("ana", keys(1, "cd")) == [:refused("not_your_turn")]
+  })
+}
+
+test "the holder and the host can pass the keyboard, and nobody else" with scenarios {
+  with_server(() => {
+    start_pairing()
+    expect send("caio", give(2)) == [:refused("not_yours_to_pass")]
+    expect send("bea", give(7)) == [:refused("no_such_member")]
+    expect send("bea", give(1) + give(2)) == [:turn(2, 2)]
+    _ = receive("ana")
+    expect send("ana", give(0) + keys(3, "q")) == [:keys("q"), :turn(0, 3)]
+  })
+}
+
+test "keys before a handover reach the host, and keys after it never do" with scenarios {
+  with_server(() => {
+    start_pairing()
+    _ = send("bea", keys(1, "before") + give(2) + keys(1, "after") + keys(2, "guess"))
+    expect receive("ana") == [:keys("before"), :turn(2, 2)]
+
+    // Bea gets the keyboard back while keys from her first turn are still on their way.
+    _ = send("caio", give(1))
+    _ = send("bea", keys(1, "late") + keys(3, "new"))
+    expect keys_in(receive("ana")) == "new"
+  })
+}
+
+test "the keyboard goes back to the host when its holder leaves" with scenarios {
+  with_server(() => {
+    start_pairing()
+    close("bea")
+    expect receive("ana") == [:members([(0, "ana"), (2, "caio")]), :turn(0, 2)]
+  })
+}
+
+test "when typing races with handovers, no key follows the end of its turn" with scenarios {
+  with_server(() => {
+    start_pairing()
+    (taken, _, _) = simulate(
+      only: [],
+      () => tasks.all(
+        () => send("ana", give(0)),
+        () => send("bea", keys(1, "b") + give(2) + keys(1, "x")),
+        () => send("caio", keys(2, "c")),
+      ),
+    )
+    seen = taken + receive("ana")
+    expect keys_in(seen) is "" | "b" | "bc"
+    expect seen.last() is some(:turn(0, _))
+  })
+}
+
+test "a paste that's more than the host can take is held back, and arrives whole" with scenarios {
+  with_server(() => {
+    start_pairing()
+    parts = ["a", "b", "c", "d", "e"].map(letter => letter.repeat(40_000))
+    _ = send("bea", parts.flat_map(part => keys(1, part)) + give(2))
+    expect receive("caio") == []
+    expect keys_in(receive("ana")) == parts.join("")
+    expect receive("caio") == [:turn(2, 2)]
+  })
+}
+
+test "a host who takes the keyboard during a paste stops the rest of it" with scenarios {
+  with_server(() => {
+    start_pairing()
+    parts = "abcdefghijklmnop".char_list().map(letter => "{letter}".repeat(40_000))
+
+    // The host goes on reading while the handover travels, so the paste has to outlast that.
+    (replies, seen) = tasks.all(
+      () => send("bea", parts.flat_map(part => keys(1, part))),
+      () => {
+        wait(500ms)
+        send("ana", give(0))
+      },
+    )
+
+    refused = (replies + receive("bea")).count(notice => notice == :refused("not_your_turn"))
+    expect refused > 0
+    expect keys_in(seen) == parts[..parts.size - refused].join("")
+    expect seen.last() == :turn(0, 2)
+    expect receive("ana") == []
   })
 }
 

@@ -1,5 +1,6 @@
 // Writes the frames that the server sends.
 import cursor
+import ./keyboard { Turn }
 import ./repaint { Repaint }
 import ./repaint_bytes { put_numbers, put_repaint }
 import ./session { Member, MemberId }
@@ -12,6 +13,8 @@ pub type Goodbye =
   | server_full
   | timed_out
   | shutting_down
+
+pub type Refusal = not_your_turn | not_yours_to_pass | no_such_member
 
 pub fn welcome(member: MemberId, invitation: Str) -> List<u8> {
   var body = List<u8>()
@@ -36,6 +39,16 @@ pub fn repaint(number: Int, difference: Repaint) -> List<u8> {
   put_repaint(edit body, difference)
   frame('R', body)
 }
+
+pub fn turn(current: Turn) -> List<u8> {
+  var body = List<u8>()
+  put_numbers(edit body, [current.holder, current.number])
+  frame('T', body)
+}
+
+pub fn keys(typed: [u8]) -> List<u8> { frame('K', typed) }
+
+pub fn refusal(reason: Refusal) -> List<u8> { frame('N', reason.name) }
 
 pub fn goodbye(reason: Goodbye) -> List<u8> { frame('B', reason.name) }
 

@@ -3,7 +3,10 @@
 import tasks
 import server/listener
 import ./feed { Feed }
-import ./requests { BadFrame, Request }
+import ./keyboard { Turn }
+import ./notices { Refusal }
+import ./requests { BadFrame, Keystrokes, Request }
+import ./session { MemberId, Session }
 import ./sessions { Seat }
 import ./terminal { Terminal }
 
@@ -15,6 +18,11 @@ pub unique type Participant {
   pub feed: Feed,
   terminal: Terminal? = none,  // Only the host has one.
   has_unpublished_output: Bool = false,
+  refusals: List<Refusal> = [],
+
+  // Keys that the host has no room for yet. They wait, and later requests wait behind them, since a
+  // paste with a piece missing could be a different command.
+  pub readonly held_keys: Keystrokes? = none,
 }
 
 pub fn admit(first: Request) -> Participant {
@@ -32,11 +40,49 @@ pub fn admit(first: Request) -> Participant {
   }
 }
 
+// Returns all that the member has yet to be sent.
+pub fn Participant.take_frames(edit self, latest: Session) -> List<u8> {
+  var frames = replace(edit @refusals, []).flat_map(reason => notices.refusal(reason))
+
+  // Keys go first, so that the host never gets any from a turn that they've been told is over.
+  typed = latest.keyboard.pending
+  if @seat.member == session.host and not typed.is_empty() {
+    frames.append(notices.keys(typed))
+    @seat.change(shared => shared.mark_keys_delivered(typed.size))
+  }
+
+  frames + @feed.catch_up(latest)
+}
+
 pub fn Participant.handle(edit self, request: Request) {
+  let_others_run()
   match request {
     :host(..) | :join(..) => fail BadFrame {}
     :output(bytes) => @write_output(bytes)
     :confirm(number) => if not @feed.confirm(number) { fail BadFrame {} }
+    :keys(strokes) => @type_keys(strokes)
+    :give_keyboard(to) => @give_keyboard(to)
+  }
+}
+
+pub fn Participant.retry_held_keys(edit self) { @type_keys(@held_keys.take() else return) }
+
+fn Participant.type_keys(edit self, strokes: Keystrokes) {
+  typed_in = Turn { holder: @seat.member, number: strokes.turn }
+  @seat.change(shared => shared.type_keys(typed_in, strokes.keys)) catch e {
+    match e {
+      :not_your_turn => @refusals.push(:not_your_turn)
+      :host_is_behind => @held_keys = strokes
+    }
+  }
+}
+
+fn Participant.give_keyboard(edit self, to: MemberId) {
+  @seat.change(shared => shared.pass_keyboard(@seat.member, to)) catch e {
+    @refusals.push(match e {
+      :not_yours_to_pass => :not_yours_to_pass
+      :no_such_member => :no_such_member
+    })
   }
 }
 
@@ -45,8 +91,12 @@ fn Participant.write_output(edit self, output: [u8]) {
   @has_unpublished_output = true
   for slice in output.chunks(output_slice_size) {
     own.write(slice)
-    if not tasks.yield_now() { fail listener.EndReason.aborted }
+    let_others_run()
   }
+}
+
+fn let_others_run() {
+  if not tasks.yield_now() { fail listener.EndReason.aborted }
 }
 
 // Shows the viewers what the host's requests have drawn. It copies the screen, so it's called once

@@ -1,16 +1,20 @@
 // Reads the frames that clients send.
 import cursor { Cursor }
 import ./screen { Height, Width }
-import ./session { Name }
+import ./session { MemberId, Name }
 import ./sessions { invitation_size }
 
 pub const max_body_size = 64 << 10
+
+pub data Keystrokes { turn: Int, keys: List<u8> }
 
 pub type Request =
   | host(width: Width, height: Height, name: Name)
   | join(invitation: Text, name: Name)
   | output(List<u8>)
   | confirm(repaint: Int)
+  | keys(Keystrokes)
+  | give_keyboard(MemberId)
 
 pub data BadFrame {}
 
@@ -49,6 +53,11 @@ fn read_request(letter: u8, edit fields: Cursor) -> Request {
     }
     'o' => :output(fields.bytes(fields.remaining()))
     'c' => :confirm(read_number(edit fields))
+    'k' => :keys(Keystrokes {
+      turn: read_number(edit fields),
+      keys: fields.bytes(fields.remaining()),
+    })
+    'g' => :give_keyboard(read_number(edit fields))
     else => fail BadFrame {}
   }
 }

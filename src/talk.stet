@@ -3,12 +3,14 @@ import net
 import tasks
 import server/listener { Connection }
 import ./notices { Goodbye }
-import ./participant
+import ./participant { Participant }
 import ./requests { BadFrame, Request }
 import ./session { JoinError }
 
 // How long a viewer has, once the host has left, to confirm a repaint and so get the last screen.
 const last_screen_timeout = 30s
+const max_read_ahead = 256 << 10
+const shutdown_poll_interval = 500ms
 
 pub const options: listener.Options = listener.Options {
   read_timeout: 60s,
@@ -37,7 +39,9 @@ fn serve(edit connection: Connection) -> Goodbye {
   var deadline: MonotonicTime? = none
   loop {
     latest = member.seat.look()
-    connection.send(member.feed.catch_up(latest))
+
+    // A host may be blocked on writing output, and so not reading the keys that this sends.
+    connection.send_while_reading(member.take_frames(latest), max_read_ahead)
     if latest.is_over() {
       if member.feed.has_sent(latest.snapshot) { return :host_left }
       deadline = deadline else Clock.monotonic() + last_screen_timeout
@@ -46,17 +50,30 @@ fn serve(edit connection: Connection) -> Goodbye {
     // Until then a member may only watch, with no time limit. TCP keepalive drops a dead one.
     timeout = deadline.map(time => time - Clock.monotonic()) else forever
     if timeout <= 0s { return :timed_out }
-    connection.mark_idle()
-    event = connection.wait_for_more_input_or(
-      member.seat.changes(),
-      timeout,
-      () => member.seat.has_news(),
-    )
-    if event is :input {
-      while take_request(edit connection) is some(request) { member.handle(request) }
-      member.publish()
-    }
+    wait_for_work(edit connection, member, timeout)
+    handle_requests(edit connection, edit member)
   }
+}
+
+fn wait_for_work(edit connection: Connection, member: Participant, timeout: Duration) {
+  connection.mark_idle()
+  if listener.is_draining() { fail listener.EndReason.draining }
+  changes = member.seat.changes()
+  if member.held_keys is none {
+    _ = connection.wait_for_more_input_or(changes, timeout, () => member.seat.has_news())
+  } else {
+    // This stops reading, which slows the typist to the host's pace. SIGTERM doesn't end it.
+    _ = connection.wait_for(changes, shutdown_poll_interval, () => member.seat.has_news())
+  }
+}
+
+fn handle_requests(edit connection: Connection, edit member: Participant) {
+  member.retry_held_keys()
+  while member.held_keys is none and take_request(edit connection) is some(request) {
+    member.handle(request)
+  }
+
+  member.publish()
 }
 
 fn read_first_request(edit connection: Connection) -> Request {
