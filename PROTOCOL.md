@@ -15,6 +15,7 @@ The first frame is `h` or `j`, and neither may come again.
 | `c` | repaint | A viewer confirms that it has applied the repaint with this number. |
 | `k` | turn, bytes… | Keystrokes, with the number of the turn that they were typed in. |
 | `g` | member | Give the keyboard to a member. Its holder may, and the host always may. |
+| `p` | row, or nothing | Point at a line, or stop pointing. A viewer's row is on the screen that it last confirmed. |
 
 A name has 1 to 64 bytes, and no control characters.
 
@@ -26,6 +27,7 @@ A name has 1 to 64 bytes, and no control characters.
 | `R` | number, repaint… | A repaint, for a viewer. They're numbered from 1, and the next is sent only once this one is confirmed. |
 | `T` | member, turn | Who holds the keyboard. The host does at first, and when its holder leaves. Each handover starts a new turn. |
 | `K` | bytes… | Keystrokes, for the host. They include the host's own `k` frames. |
+| `P` | for each pointer: member, row | All the pointers, whenever they change. A viewer's rows are on the screen of the last repaint that it was sent. |
 | `N` | reason… | A request was refused, and changed nothing. The connection stays open. |
 | `B` | reason… | Goodbye. The server closes the connection. |
 
@@ -36,11 +38,15 @@ Keystrokes reach the host only if their sender holds the keyboard and names the 
 gets all of a turn's keystrokes before any later `T`, and may get some before that turn's own. If 64 KB
 of them are waiting for the host, the server stops reading from the typist until there's room.
 
+A pointer follows its line as it scrolls. It isn't shown on a screen that doesn't have that line,
+because the line scrolled off, was deleted, or was cleared with the screen.
+
 | Refusal | Why |
 |-|-|
 | `not_your_turn` | You don't hold the keyboard, or you named another turn. The keystrokes are dropped. |
 | `not_yours_to_pass` | You're neither the holder nor the host. |
 | `no_such_member` | That member isn't here. |
+| `no_such_row` | The row is below your screen, or you haven't confirmed a screen yet. |
 
 | Goodbye | Why |
 |-|-|

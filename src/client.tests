@@ -9,6 +9,7 @@ pub type Notice =
   | repaint(number: Int, bytes: List<u8>)
   | turn(holder: Int, number: Int)
   | keys(Text)
+  | pointers(List<(Int, Int)>)
   | refused(Text)
   | goodbye(Text)
 
@@ -48,6 +49,11 @@ fn read_notice(letter: u8, body: [u8]) -> Notice {
     'R' => :repaint(number(edit fields), fields.rest)
     'T' => :turn(number(edit fields), number(edit fields))
     'K' => :keys(body.utf8_lossy())
+    'P' => {
+      var pointers = List<(Int, Int)>()
+      while not fields.is_at_end() { pointers.push((number(edit fields), number(edit fields))) }
+      :pointers(pointers)
+    }
     'N' => :refused(body.utf8_lossy())
     'B' => :goodbye(body.utf8_lossy())
     else => panic("unknown letter")

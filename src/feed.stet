@@ -3,14 +3,15 @@
 import ./keyboard { Turn }
 import ./notices
 import ./repaint
-import ./screen { Screen }
-import ./session { Member, Session, Snapshot }
+import ./screen { LineId, Screen }
+import ./session { Member, Pointer, Session, Snapshot }
 
 // A viewer has one repaint on its way at most, so each is paced by their own connection.
 pub type Feed {
   wants_repaints: Bool,  // The host has a terminal of their own.
   members: List<Member> = [],
   turn: Turn? = none,
+  pointers: List<Pointer> = [],
   confirmed: Snapshot? = none,
   unconfirmed: Snapshot? = none,
   repaint_count: Int = 0,
@@ -33,6 +34,14 @@ pub fn Feed.catch_up(edit self, latest: Session) -> List<u8> {
 
   if @unconfirmed is none and not @has_sent(latest.snapshot) {
     frames.append(@start_repaint(latest.snapshot))
+  }
+
+  // A viewer who is behind sees each pointer on the row where they have its line.
+  shown = @unconfirmed else @confirmed else latest.snapshot
+  pointers = latest.pointers_on(shown.screen)
+  if @pointers != pointers {
+    @pointers = pointers
+    frames.append(notices.pointers(pointers))
   }
 
   frames
@@ -60,3 +69,6 @@ pub fn Feed.confirm(edit self, number: Int) -> Bool {
   @confirmed = @unconfirmed.take()
   true
 }
+
+// Returns the line on that row of the screen that the viewer last confirmed.
+pub fn Feed.line_at(self, row: Size) -> LineId? { (try @confirmed).screen.line_ids.get(row) }

@@ -258,6 +258,42 @@ test "a host who takes the keyboard during a paste stops the rest of it" with sc
   })
 }
 
+test "anyone can point at a line, until they stop or leave" with scenarios {
+  with_server(() => {
+    invitation = host("ana")
+    first = join("bea", invitation)
+    expect send("bea", frame('p', [0])) == [:refused("no_such_row")]  // She has no screen yet.
+    var bea = Viewer {}
+    _ = bea.follow("bea", first)
+    expect send("bea", frame('p', [3])) == [:refused("no_such_row")]
+    expect send("bea", frame('p', [2])) == [:pointers([(1, 2)])]
+    expect send("ana", frame('p', [0])).last() == :pointers([(0, 0), (1, 2)])
+    expect join("caio", invitation).last() == :pointers([(0, 0), (1, 2)])
+
+    _ = send("ana", frame('p'))
+    expect receive("caio") == [:pointers([(1, 2)])]
+    close("bea")
+    expect receive("caio").last() == :pointers([])
+  })
+}
+
+test "a pointer follows its line, whichever screen each member has" with scenarios {
+  with_server(() => {
+    invitation = host("ana")
+    output("ana", "um\r\ndois\r\ntrês")
+    var bea = Viewer {}
+    _ = bea.follow("bea", join("bea", invitation))
+    output("ana", "\n")
+    output("ana", "\n")
+
+    // Bea still has "três" on row 2. It's on row 1 in the repaint on its way, and 0 for Ana.
+    expect send("bea", frame('p', [2])).last() == :pointers([(1, 1)])
+    expect receive("ana") == [:pointers([(1, 0)])]
+    expect send("bea", frame('c', [2])).last() == :pointers([(1, 0)])
+    expect send("ana", frame('o', [], "\n")) == [:pointers([])]
+  })
+}
+
 test "viewers who join at once each get their own number" with scenarios {
   with_server(() => {
     invitation = host("ana")

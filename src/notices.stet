@@ -3,7 +3,7 @@ import cursor
 import ./keyboard { Turn }
 import ./repaint { Repaint }
 import ./repaint_bytes { put_numbers, put_repaint }
-import ./session { Member, MemberId }
+import ./session { Member, MemberId, Pointer }
 
 pub type Goodbye =
   | host_left
@@ -14,7 +14,7 @@ pub type Goodbye =
   | timed_out
   | shutting_down
 
-pub type Refusal = not_your_turn | not_yours_to_pass | no_such_member
+pub type Refusal = not_your_turn | not_yours_to_pass | no_such_member | no_such_row
 
 pub fn welcome(member: MemberId, invitation: Str) -> List<u8> {
   var body = List<u8>()
@@ -47,6 +47,12 @@ pub fn turn(current: Turn) -> List<u8> {
 }
 
 pub fn keys(typed: [u8]) -> List<u8> { frame('K', typed) }
+
+pub fn pointers(shown: [Pointer]) -> List<u8> {
+  var body = List<u8>()
+  for pointer in shown { put_numbers(edit body, [pointer.member, pointer.row]) }
+  frame('P', body)
+}
 
 pub fn refusal(reason: Refusal) -> List<u8> { frame('N', reason.name) }
 

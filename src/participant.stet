@@ -62,6 +62,8 @@ pub fn Participant.handle(edit self, request: Request) {
     :confirm(number) => if not @feed.confirm(number) { fail BadFrame {} }
     :keys(strokes) => @type_keys(strokes)
     :give_keyboard(to) => @give_keyboard(to)
+    :point(row) => @point_at(row)
+    :stop_pointing => @seat.change(shared => shared.point(@seat.member, none))
   }
 }
 
@@ -84,6 +86,13 @@ fn Participant.give_keyboard(edit self, to: MemberId) {
       :no_such_member => :no_such_member
     })
   }
+}
+
+// The row is on the screen that the member is looking at, which may have scrolled since.
+fn Participant.point_at(edit self, row: Size) {
+  found = if @terminal is some(own) { own.screen.line_ids.get(row) } else { @feed.line_at(row) }
+  line = found else return @refusals.push(:no_such_row)
+  @seat.change(shared => shared.point(@seat.member, line))
 }
 
 fn Participant.write_output(edit self, output: [u8]) {

@@ -15,6 +15,8 @@ pub type Request =
   | confirm(repaint: Int)
   | keys(Keystrokes)
   | give_keyboard(MemberId)
+  | point(row: Size)
+  | stop_pointing
 
 pub data BadFrame {}
 
@@ -58,6 +60,7 @@ fn read_request(letter: u8, edit fields: Cursor) -> Request {
       keys: fields.bytes(fields.remaining()),
     })
     'g' => :give_keyboard(read_number(edit fields))
+    'p' => if fields.is_at_end() { :stop_pointing } else { :point(read_number(edit fields)) }
     else => fail BadFrame {}
   }
 }

@@ -1,6 +1,6 @@
 // The rules of one pairing session.
 import ./keyboard { Keyboard, Turn, TypingError }
-import ./screen { Screen }
+import ./screen { LineId, Screen }
 
 const max_members = 64
 pub const host: MemberId = 0
@@ -11,6 +11,7 @@ pub type MemberId = Int where it >= 0
 pub type Name = Text where 1 <= it.size <= 64 and not it.chars.any(c => c.is_unsafe_to_print())
 
 pub data Member { id: MemberId, name: Name }
+pub data Pointer { member: MemberId, row: Size }
 pub type JoinError = no_such_session | session_full
 pub type PassError = not_yours_to_pass | no_such_member
 
@@ -21,6 +22,7 @@ pub type Session {
   pub readonly members: List<Member>,
   pub readonly snapshot: Snapshot,
   pub readonly keyboard: Keyboard = Keyboard(host),
+  pub readonly pointers: Map<MemberId, LineId> = Map(),
   next_id: MemberId,
 }
   claim @members.size <= max_members
@@ -63,6 +65,7 @@ pub fn Session.leave(edit self, id: MemberId) {
 
   if @keyboard.turn.holder == id { @keyboard.pass_to(host) }
   @members.retain(member => member.id != id)
+  @point(id, none)
 }
 
 pub fn Session.pass_keyboard(edit self, by: MemberId, to: MemberId) fails PassError {
@@ -82,6 +85,17 @@ pub fn Session.type_keys(edit self, typed_in: Turn, keys: [u8]) fails TypingErro
 }
 
 pub fn Session.mark_keys_delivered(edit self, count: Size) { @keyboard.mark_delivered(count) }
+
+pub fn Session.point(edit self, member: MemberId, target: LineId?) {
+  if target is some(line) { @pointers[member] = line } else { _ = @pointers.swap_remove(member) }
+}
+
+// Returns each member who is pointing at a line of that screen, and the line's row there.
+pub fn Session.pointers_on(self, shown: Screen) -> List<Pointer> {
+  @members.filter_map(member => {
+    Pointer { member: member.id, row: try shown.row_of(try @pointers.get(member.id)) }
+  })
+}
 
 pub fn Session.show(edit self, drawn: Frozen<Screen>) {
   claim @snapshot.screen == drawn
