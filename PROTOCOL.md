@@ -12,6 +12,7 @@ The first frame is `h` or `j`, and neither may come again.
 | `h` | width, height, name… | Host a new session. The screen is 2 to 500 columns by 1 to 200 rows. |
 | `j` | invitation (32 bytes), name… | Join a session as a viewer. |
 | `o` | bytes… | The host's terminal output, split anywhere. |
+| `s` | width, height | The host's terminal has a new size. Lines are cropped, and not wrapped again. |
 | `c` | repaint | A viewer confirms that it has applied the repaint with this number. |
 | `k` | turn, bytes… | Keystrokes, with the number of the turn that they were typed in. |
 | `g` | member | Give the keyboard to a member. Its holder may, and the host always may. |

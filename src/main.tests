@@ -101,6 +101,16 @@ test "a viewer gets the screen so far, and then each change" with scenarios {
   })
 }
 
+test "viewers follow the host's window as it's resized" with scenarios {
+  with_server(() => {
+    var bea = Viewer {}
+    _ = bea.follow("bea", join("bea", host("ana")))
+    _ = send("ana", frame('o', [], "um\r\ndois\r\ntrês") + frame('s', [3, 2]))
+    _ = bea.follow("bea", receive("bea"))
+    expect show(bea.rows) == "doi|trê"
+  })
+}
+
 test "a viewer who is slow to confirm skips to the latest screen" with scenarios {
   with_server(() => {
     invitation = host("ana")
@@ -161,7 +171,7 @@ test "a viewer can't write to the screen, or confirm what it wasn't sent" with s
   with_server(() => {
     _ = join("bea", host("ana"))
     twice = frame('c', [1]) + frame('c', [1])
-    bad = each(frame('o', [], "x"), frame('c', [2]), frame('c', [1, 0]), twice)
+    bad = each(frame('o', [], "x"), frame('s', [9, 9]), frame('c', [2]), frame('c', [1, 0]), twice)
     expect send("bea", bad) == [:goodbye("bad_frame")]
   })
 }

@@ -6,6 +6,7 @@ import ./feed { Feed }
 import ./keyboard { Turn }
 import ./notices { Refusal }
 import ./requests { BadFrame, Keystrokes, Request }
+import ./screen { Height, Width }
 import ./session { MemberId, Session }
 import ./sessions { Seat }
 import ./terminal { Terminal }
@@ -59,6 +60,7 @@ pub fn Participant.handle(edit self, request: Request) {
   match request {
     :host(..) | :join(..) => fail BadFrame {}
     :output(bytes) => @write_output(bytes)
+    :resize(width, height) => @resize(width, height)
     :confirm(number) => if not @feed.confirm(number) { fail BadFrame {} }
     :keys(strokes) => @type_keys(strokes)
     :give_keyboard(to) => @give_keyboard(to)
@@ -102,6 +104,12 @@ fn Participant.write_output(edit self, output: [u8]) {
     own.write(slice)
     let_others_run()
   }
+}
+
+fn Participant.resize(edit self, width: Width, height: Height) {
+  edit own = @terminal else fail BadFrame {}
+  @has_unpublished_output = true
+  own.resize(width, height)
 }
 
 fn let_others_run() {

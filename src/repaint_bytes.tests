@@ -1,3 +1,4 @@
+import sim
 import ./outputs { Piece, output_of }
 import ./repaint { Patch, between }
 import ./screen { Cursor, Screen }
@@ -22,6 +23,7 @@ test "the example in PROTOCOL.md" {
 test "a viewer that applies each repaint has the server's screen" (rounds: List<List<Piece>>) {
   var terminal = Terminal(9, 5), confirmed = Screen(9, 5), viewer = Viewer {}
   for pieces in rounds {
+    if Sim.below(4) == 0 { terminal.resize(2 + Sim.below(12), 1 + Sim.below(8)) }
     terminal.write(output_of(pieces))
     viewer.apply(bytes_of(between(confirmed, terminal.screen)))
     expect viewer == Viewer { rows: terminal.screen.rows, cursor: terminal.screen.cursor }

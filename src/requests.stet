@@ -12,6 +12,7 @@ pub type Request =
   | host(width: Width, height: Height, name: Name)
   | join(invitation: Text, name: Name)
   | output(List<u8>)
+  | resize(width: Width, height: Height)
   | confirm(repaint: Int)
   | keys(Keystrokes)
   | give_keyboard(MemberId)
@@ -45,8 +46,7 @@ fn read_frame(edit frame: Cursor) -> (u8, [u8]) {
 fn read_request(letter: u8, edit fields: Cursor) -> Request {
   match letter {
     'h' => {
-      width = Width.of(read_number(edit fields)) else fail BadFrame {}
-      height = Height.of(read_number(edit fields)) else fail BadFrame {}
+      (width, height) = read_dimensions(edit fields)
       :host(width, height, read_name(edit fields))
     }
     'j' => {
@@ -54,6 +54,10 @@ fn read_request(letter: u8, edit fields: Cursor) -> Request {
       :join(invitation, read_name(edit fields))
     }
     'o' => :output(fields.bytes(fields.remaining()))
+    's' => {
+      (width, height) = read_dimensions(edit fields)
+      :resize(width, height)
+    }
     'c' => :confirm(read_number(edit fields))
     'k' => :keys(Keystrokes {
       turn: read_number(edit fields),
@@ -66,6 +70,12 @@ fn read_request(letter: u8, edit fields: Cursor) -> Request {
 }
 
 fn read_number(edit fields: Cursor) -> Size { Size.of(fields.varint()) else fail BadFrame {} }
+
+fn read_dimensions(edit fields: Cursor) -> (Width, Height) {
+  width = Width.of(read_number(edit fields)) else fail BadFrame {}
+  height = Height.of(read_number(edit fields)) else fail BadFrame {}
+  (width, height)
+}
 
 fn read_name(edit fields: Cursor) -> Name {
   text = fields.bytes(fields.remaining()).utf8() else fail BadFrame {}

@@ -122,10 +122,36 @@ pub fn Screen.scroll_down(edit self, top: Size, bottom: Size, count: Size, blank
   @erase_lines(top, top + shift, blank)
 }
 
+// Crops or pads the screen at the right and the bottom, but drops lines from the top sooner than
+// lose the cursor's line.
+pub fn Screen.resize(edit self, width: Width, height: Height) {
+  claim @width == width and @rows.size == height
+
+  dropped = max(@cursor.row + 1 - height, 0)
+  kept = min(@rows.size - dropped, height)
+  rows =
+    List.filled_by(height, row => fitted(if row < kept { @rows[dropped + row] } else { [] }, width))
+  line_ids = List.filled_by(height, row => if row < kept { @line_ids[dropped + row] } else { 0 })
+  cursor = Cursor { ..@cursor, row: @cursor.row - dropped, column: min(@cursor.column, width - 1) }
+  self = Screen { width, rows, line_ids, cursor, next_line_id: @next_line_id }
+  @erase_lines(kept, height, Cell {})  // This gives the new lines their ids.
+}
+
+fn fitted(cells: [Cell], width: Width) -> List<Cell> {
+  claim result.size == width
+
+  var resized = copy cells
+  cut_before(edit resized, width)
+  resized.truncate(width)
+  resized.grow_to(width, Cell {})
+  resized
+}
+
 // Goes back to an earlier copy of this screen, without handing out any line's id a second time.
 pub fn Screen.restore(edit self, take earlier: Screen) {
   earlier.next_line_id = @next_line_id
   earlier.cursor.is_visible = @cursor.is_visible
+  earlier.resize(@width, @height())
   self = earlier
 }
 

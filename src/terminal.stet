@@ -26,10 +26,16 @@ pub type Terminal {
   is_wrap_due: Bool = false,  // The last column was written, so the next character starts a line.
 }
   claim @region.top < @region.bottom <= @screen.rows.size
-  claim if @main_screen is some(main) { main.rows.size == @screen.rows.size }
 
 pub fn Terminal.new(width: Width, height: Height) -> Terminal {
   Terminal { screen: Screen(width, height), region: Region { top: 0, bottom: height } }
+}
+
+pub fn Terminal.resize(edit self, width: Width, height: Height) {
+  if width == @screen.width and height == @screen.height() { return }
+  @screen.resize(width, height)
+  @region = Region { top: 0, bottom: height }
+  @is_wrap_due = false
 }
 
 pub fn Terminal.write(edit self, output: [u8]) {

@@ -104,3 +104,21 @@ test "no output leaves a control character, half a character or two lines with o
     }
   }
 }
+
+test "resizing crops and pads, and keeps the cursor's line" {
+  var terminal = terminal_after("ab日\r\nfghij\r\nk")
+  terminal.resize(3, 4)
+  expect show(terminal.screen.rows) == "ab.|fgh|k..|..."
+  terminal.resize(4, 2)
+  terminal.write("l\r\nm")
+  expect show(terminal.screen.rows) == "kl..|m..."
+}
+
+test "the screen that comes back after an editor has the new size, and new lines of its own" {
+  var terminal = terminal_after("{full}^[?1049h")
+  terminal.resize(3, 4)
+  editor_lines = terminal.screen.line_ids
+  terminal.write("\u{1b}[?1049l")
+  expect show(terminal.screen.rows) == "abc|fgh|klm|..."
+  expect not terminal.screen.line_ids.any(line => editor_lines.has(line))
+}
