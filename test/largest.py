@@ -1,0 +1,188 @@
+#!/usr/bin/env python3
+"""Runs the built server with the largest screen, frames and session, over real sockets.
+
+The client is written from PROTOCOL.md.
+"""
+import io
+import os
+import socket
+import subprocess
+import threading
+import time
+
+PORT = int(os.environ["PORT"])
+WIDTH, HEIGHT, MAX_BODY, MAX_MEMBERS = 500, 200, 65536, 64
+DEFAULT_STYLE = (0, (), ())
+BLANK = (" ", DEFAULT_STYLE)
+
+
+def varint(n):
+    return bytes([n]) if n < 128 else bytes([n & 127 | 128]) + varint(n >> 7)
+
+
+def read_varint(stream):
+    byte = stream.read(1)[0]
+    return byte if byte < 128 else byte - 128 + (read_varint(stream) << 7)
+
+
+def read_char(stream):
+    first = stream.read(1)
+    return (first + stream.read(sum(first[0] >= lead for lead in (0xC0, 0xE0, 0xF0)))).decode()
+
+
+def read_color(stream):
+    return tuple(stream.read([0, 1, 3][stream.read(1)[0]]))
+
+
+def applied(old_rows, repaint):
+    def start_row(row):
+        return ((old_rows[row] if row < len(old_rows) else []) + [BLANK] * width)[:width]
+
+    width, height, *_cursor = (read_varint(repaint) for _ in range(5))
+    rows = [start_row(row) for row in range(height)]
+    for _ in range(read_varint(repaint)):
+        source, to, count = (read_varint(repaint) for _ in range(3))
+        rows[to:to + count] = [start_row(source + i) for i in range(count)]
+
+    style, end = DEFAULT_STYLE, len(repaint.getvalue())
+    while repaint.tell() < end:
+        row, column = read_varint(repaint), read_varint(repaint)
+        while header := read_varint(repaint):
+            if header & 1:
+                style = (repaint.read(1)[0], read_color(repaint), read_color(repaint))
+            size = header >> 2
+            chars = read_char(repaint) * size if header & 2 else [read_char(repaint) for _ in range(size)]
+            rows[row][column:column + size] = [(char, style) for char in chars]
+            column += size
+    return rows
+
+
+class Client:
+    def __init__(self, letter, body):
+        self.socket = socket.create_connection(("127.0.0.1", PORT), timeout=60)
+        self.socket.setsockopt(socket.IPPROTO_TCP, socket.TCP_NODELAY, 1)
+        self.stream = self.socket.makefile("rb")
+        self.rows = []
+        self.send(letter, body)
+        self.member, self.invitation = (welcome := self.next(b"W"))[0], welcome[1:]
+
+    def send(self, letter, body):
+        self.socket.sendall(letter + varint(len(body)) + body)
+
+    def next(self, wanted):
+        """Returns the body of the next frame with that letter."""
+        while True:
+            letter, body = self.stream.read(1), self.stream.read(read_varint(self.stream))
+            if letter == wanted:
+                return body
+            assert letter not in (b"B", b"N"), body
+
+    def write(self, text):
+        output = text.encode()
+        for at in range(0, len(output), MAX_BODY):
+            self.send(b"o", output[at:at + MAX_BODY])
+
+    def follow(self):
+        """Applies and confirms one repaint, and returns its size."""
+        repaint = io.BytesIO(self.next(b"R"))
+        number = read_varint(repaint)
+        self.rows = applied(self.rows, repaint)
+        self.send(b"c", varint(number))
+        return repaint.tell()
+
+    def follow_until(self, rows):
+        while self.rows != rows:
+            self.follow()
+
+
+def new_host():
+    return Client(b"h", varint(WIDTH) + varint(HEIGHT) + b"host")
+
+
+def join(host):
+    return Client(b"j", host.invitation + b"v" * 64)
+
+
+def costliest_screen(seed):
+    """Returns output that gives each cell a four-byte character and its own colors, and its rows."""
+    rows = [
+        [(chr(0x1D400 + (x + seed) % 26), (0, (x % 256, y, seed), (seed, x % 7, y))) for x in range(WIDTH)]
+        for y in range(HEIGHT)
+    ]
+    cell = "\x1b[38;2;{};{};{};48;2;{};{};{}m{}"
+    return "\x1b[H" + "".join(cell.format(*s[1], *s[2], c) for row in rows for c, s in row), rows
+
+
+def stuck_viewers_hold_up_nobody():
+    host = new_host()
+    viewer = join(host)
+    output, rows = costliest_screen(1)
+    host.write(output)
+    viewer.follow_until(rows)
+
+    # Each of these is sent a repaint of over a megabyte, and reads none of it. Each gets a
+    # different screen, so together they hold more memory than the host's connection may use.
+    stuck = []
+    for i in range(MAX_MEMBERS - 2):
+        host.write(f"\x1b[H{i}")
+        host.send(b"k", b"\0sync")
+        host.next(b"K")
+        stuck.append(join(host))
+
+    output, rows = costliest_screen(2)
+    host.write(output)
+    viewer.follow_until(rows)
+
+    host.write("\x1b[m\r\n")
+    rows = rows[1:] + [[BLANK] * WIDTH]
+    assert viewer.follow() < 30 and viewer.rows == rows
+
+    stuck[0].follow_until(rows)
+
+
+def costly_output_holds_up_no_other_session():
+    busy, quiet = new_host(), new_host()
+    busy.write("\x1bc" * (MAX_BODY // 2))  # Each of these clears 100,000 cells.
+    busy.send(b"k", b"\0done")
+    finished = threading.Thread(target=busy.next, args=[b"K"])
+    finished.start()
+    time.sleep(0.05)
+    echoes = 0
+    while finished.is_alive():
+        quiet.send(b"k", b"\0x")
+        assert quiet.next(b"K") == b"x"
+        echoes += 1
+    assert echoes >= 10, echoes
+
+
+def a_large_paste_arrives_whole():
+    host = new_host()
+    typist = join(host)
+    host.send(b"g", varint(typist.member))
+    while typist.next(b"T") != bytes([typist.member, 1]):
+        pass
+
+    parts = [bytes([i]) * (MAX_BODY - 1) for i in range(256)]
+    threading.Thread(target=lambda: [typist.send(b"k", b"\1" + part) for part in parts], daemon=True).start()
+    time.sleep(0.5)  # The host falls behind.
+    pasted, received = b"".join(parts), bytearray()
+    while len(received) < len(pasted):
+        received += host.next(b"K")
+    assert received == pasted
+
+
+def main():
+    server = subprocess.Popen([os.environ["PROGRAM"], "--listen", f"127.0.0.1:{PORT}"], stdout=subprocess.PIPE)
+    try:
+        assert server.stdout.readline().startswith(b"listening on")
+        stuck_viewers_hold_up_nobody()
+        costly_output_holds_up_no_other_session()
+        a_large_paste_arrives_whole()
+        server.terminate()
+        assert server.wait(10) == 0
+    finally:
+        server.kill()
+
+
+if __name__ == "__main__":
+    main()
