@@ -20,6 +20,9 @@ The first frame is `h` or `j`, and neither may come again.
 
 A name has 1 to 64 bytes, and no control characters.
 
+To leave, close the connection. A host should close its sending side first and read to the end, since
+TCP may otherwise discard its last output.
+
 ## From the server
 | Letter | Body | Meaning |
 |-|-|-|

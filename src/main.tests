@@ -149,6 +149,23 @@ test "a viewer who stops reading holds up nobody, and is dropped after a minute"
   })
 }
 
+test "a request that arrives during a large repaint is handled after it" with scenarios {
+  with_server(() => {
+    var bea = Viewer {}
+    _ = bea.follow("bea", join("bea", host("ana", 500, 100)))
+    point = frame('p', [7])
+    cut = each(0, 2)
+
+    // The second repaint is the whole screen, and Bea only starts on it as she sends the rest.
+    output("ana", "x")
+    for _ in 0..10 { output("ana", "\u{1b}[31ma\u{1b}[32mb".repeat(2500)) }
+    _ = receive("bea")
+    _ = write_bytes("bea", frame('c', [2]) + point[..cut], 0s)
+    wait(1s)
+    expect send("bea", point[cut..]).last() is some(:pointers([(1, _)]))
+  })
+}
+
 test "a viewer who is behind when the host leaves gets 30 s to fetch the last screen"
     with scenarios {
   with_server(() => {

@@ -171,6 +171,16 @@ def a_large_paste_arrives_whole():
     assert received == pasted
 
 
+def output_just_before_the_host_leaves_is_shown():
+    host = new_host()
+    viewer = join(host)
+    output, rows = costliest_screen(3)
+    host.write(output)
+    host.socket.shutdown(socket.SHUT_WR)
+    viewer.follow_until(rows)
+    assert viewer.next(b"B") == b"host_left"
+
+
 def main():
     server = subprocess.Popen([os.environ["PROGRAM"], "--listen", f"127.0.0.1:{PORT}"], stdout=subprocess.PIPE)
     try:
@@ -178,6 +188,7 @@ def main():
         stuck_viewers_hold_up_nobody()
         costly_output_holds_up_no_other_session()
         a_large_paste_arrives_whole()
+        output_just_before_the_host_leaves_is_shown()
         server.terminate()
         assert server.wait(10) == 0
     finally:
