@@ -18,3 +18,13 @@
    after they have the keyboard back.
 6. What I type while I hold the keyboard reaches the host once, and in order.
 7. Nobody sees or types into my session without its invitation.
+
+## Other rules
+PROTOCOL.md gives the limits, the timeouts and the terminal codes.
+- A viewer gets one repaint for each round trip at most, and never sees the screens in between.
+- The host isn't sent repaints, since they have the terminal itself.
+- A session can't be resumed. A viewer who reconnects is a new member, and a host who does has a new
+  session with a new invitation.
+- Giving the keyboard to its holder doesn't start a new turn.
+- The host can't remove a viewer, other than by starting a new session.
+- Lines that scroll off the top aren't kept.
