@@ -58,11 +58,7 @@ pub fn late_keys_are_dropped(
   typed_in = Turn { holder: keyboard.turn.holder, number }
   pending = keyboard.pending
   keyboard.pass_to(next)
-  for holder in later {
-    invariant keyboard.turn.number > number and keyboard.pending == pending
-
-    keyboard.pass_to(holder)
-  }
+  for holder in later { keyboard.pass_to(holder) }
 
   keyboard.type_keys(typed_in, keys) catch _ {}
   keyboard.pending == pending

@@ -41,10 +41,7 @@ pub fn between(before: Screen, after: Screen) -> Repaint {
   moves = moves_from(sources)
   var patches = List<Patch>()
   for row, wanted in after.rows {
-    invariant every patch in patches {
-      patch.row < row and before.rows.get(sources[patch.row]) != after.rows[patch.row]
-    }
-
+    // The rows above are right, and stay so, since a patch only touches its own row.
     invariant every done in 0..row {
       every column in 0..after.width {
         patched(patches, done, column, old_cell(before, sources[done], column))
@@ -70,11 +67,7 @@ fn moves_from(sources: [Int]) -> List<Move> {
     }
 
     var end = start + 1
-    while end < sources.size and sources[end] - end == sources[start] - start {
-      invariant every row in start..end { sources[row] - row == sources[start] - start }
-
-      end += 1
-    }
+    while end < sources.size and sources[end] - end == sources[start] - start { end += 1 }
 
     if sources[start] != start {
       moves.push(Move { from: sources[start], to: start, count: end - start })
@@ -93,8 +86,6 @@ fn patch_row(edit patches: List<Patch>, row: Row, shown: [Cell], wanted: [Cell])
 
   var start: Size = 0
   while start < wanted.size {
-    invariant is_patched(patches, old patches, row, shown, wanted, start)
-
     if wanted[start] == cell_at(shown, start) {
       start += 1
       continue

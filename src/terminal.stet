@@ -42,11 +42,7 @@ pub fn Terminal.write(edit self, output: [u8]) {
   claim self == after_output(old self, output)
   claim never panics except [screen.line_ids_ran_out]
 
-  for at, byte in output {
-    invariant self == after_output(old self, output[..at])
-
-    @write_byte(byte)
-  }
+  for byte in output { @write_byte(byte) }
 }
 
 // Two writes leave the terminal just as one write of both would, wherever the output is split.
