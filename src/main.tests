@@ -66,6 +66,31 @@ test "only an invitation opens a session, and only until its host leaves" with s
   })
 }
 
+test "no digit of an invitation is fixed, or follows from another digit" with scenarios {
+  with_server(() => {
+    invitations = List.filled_by(48, i => host("host-{i}"))
+    for at in 0..32 {
+      expect Set.of(invitations.map(text => text[at])).size >= 8
+      for other in 0..at {
+        expect Set.of(invitations.map(text => (text[at], text[other]))).size > 16
+      }
+    }
+  })
+}
+
+test "an invitation with any one digit wrong opens nothing" with scenarios {
+  with_server(() => {
+    invitation = host("ana")
+    for at in 0..32 {
+      guess =
+        invitation[..at] + (if invitation[at] == '0' { "1" } else { "0" }) + invitation[at + 1..]
+      expect join("eve-{at}", guess) == [:goodbye("no_such_session")]
+    }
+
+    expect receive("ana") == []
+  })
+}
+
 test "members are told who comes and goes, and the session ends with its host" with scenarios {
   with_server(() => {
     invitation = host("ana")

@@ -26,6 +26,11 @@ pub unique type Seat {
 } cleanup leave(invitation, member)
 
 pub fn open(host_name: Name, first_screen: Screen) -> Seat {
+  // An invitation spells out 128 bits that were drawn for it, so it can't be guessed.
+  claim any Random.bytes(_) returned drawn {
+    drawn.size == 16 and codec.hex_decoded(result.invitation) == drawn
+  }
+
   invitation = codec.hex(Random.bytes(invitation_size / 2))
   entry = Entry { session: Session(host_name, first_screen) }
   shared_state.change(Sessions, (state, _) => state.entries.put(invitation, entry))
