@@ -91,6 +91,34 @@ test "an invitation with any one digit wrong opens nothing" with scenarios {
   })
 }
 
+// Returns all that Eve is sent as she guesses at an invitation and then uses a session of her own.
+fn what_eve_sees<E>(meanwhile: fn() fails E) -> List<Notice> {
+  invitation = host("eve")
+  meanwhile()
+  seen = join("guess", "0".repeat(32))
+    + join("friend", invitation)[1..]
+    + send("eve", frame('o', [], "olá") + frame('p', [0]) + give(2) + give(1))
+    + send("friend", frame('c', [1]) + keys(1, "rm"))
+    + receive("eve")
+  for name in ["eve", "guess", "friend"] { close(name) }
+  wait(1s)
+  seen
+}
+
+test "an outsider can't tell that a session exists, or type into it" with scenarios {
+  with_server(() => {
+    alone = what_eve_sees(() => {})
+    expect keys_in(alone) == "rm"
+    expect alone == what_eve_sees(() => {
+      start_pairing()
+      _ = send("ana", frame('o', [], "secret") + frame('p', [1]))
+      _ = send("bea", keys(1, "password"))
+    })
+
+    expect receive("ana") == [:keys("password")]
+  })
+}
+
 test "members are told who comes and goes, and the session ends with its host" with scenarios {
   with_server(() => {
     invitation = host("ana")

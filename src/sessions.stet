@@ -1,6 +1,6 @@
 // The table of sessions, which all connections share. A Seat is the only way to reach a session.
 import codec
-import shared_state { SharedState, Table, Visitor }
+import shared_state { SharedState, Table, Tx, Visitor }
 import tasks
 import ./screen { Screen }
 import ./session { JoinError, MemberId, Name, Session }
@@ -38,26 +38,39 @@ pub fn open(host_name: Name, first_screen: Screen) -> Seat {
 }
 
 pub fn join(invitation: Str, name: Name) -> Seat fails JoinError {
-  member = shared_state.change(Sessions, (state, tx) => {
-    edit entry = state.entries.get_to_edit(invitation) else fail JoinError.no_such_session
-    entry.announce_change(edit tx, invitation)
-    entry.session.join(name)
-  })
+  // A seat is at the session whose invitation was given, and is the one that it let in.
+  claim if succeeds {
+    result.invitation == invitation and State.join(invitation: invitation) returned result.member
+  }
 
+  member = shared_state.change(Sessions, (state, tx) => state.join(edit tx, invitation, name))
   Seat { invitation, member }
 }
 
-// A cleanup may run twice, so the session may be gone already.
-fn leave(invitation: Str, member: MemberId) {
-  shared_state.change(Sessions, (state, tx) => {
-    edit entry = state.entries.get_to_edit(invitation) else return
-    entry.announce_change(edit tx, invitation)
-    entry.session.leave(member)
-    if entry.session.members.is_empty() { state.entries.remove(invitation) }
-  })
+fn State.join(edit self, edit tx: Tx, invitation: Str, name: Name) -> MemberId fails JoinError {
+  claim if not (old @entries).has(invitation) { fails :no_such_session }
+  claim others_are_unchanged(self, old self, invitation)
+
+  edit entry = @entries.get_to_edit(invitation) else fail JoinError.no_such_session
+  entry.announce_change(edit tx, invitation)
+  entry.session.join(name)
 }
 
-fn Entry.announce_change(edit self, edit tx: shared_state.Tx, invitation: Str) {
+fn leave(invitation: Str, member: MemberId) {
+  shared_state.change(Sessions, (state, tx) => state.leave(edit tx, invitation, member))
+}
+
+// A cleanup may run twice, so the session may be gone already.
+fn State.leave(edit self, edit tx: Tx, invitation: Str, member: MemberId) {
+  claim others_are_unchanged(self, old self, invitation)
+
+  edit entry = @entries.get_to_edit(invitation) else return
+  entry.announce_change(edit tx, invitation)
+  entry.session.leave(member)
+  if entry.session.members.is_empty() { @entries.remove(invitation) }
+}
+
+fn Entry.announce_change(edit self, edit tx: Tx, invitation: Str) {
   @version += 1
   tx.wake_all(session_changed.derive_from_text(invitation))
 }
@@ -65,6 +78,8 @@ fn Entry.announce_change(edit self, edit tx: shared_state.Tx, invitation: Str) {
 // Changes the session and wakes its members. If `f` fails, nothing changes.
 pub fn Seat.change<E>(self, f: pure fn(edit Session) fails E) fails E {
   shared_state.change(Sessions, (state, tx) => {
+    claim others_are_unchanged(state, old state, @invitation)
+
     edit entry = state.entries.at_to_edit(@invitation)
     f(edit entry.session)
     entry.announce_change(edit tx, @invitation)
@@ -76,12 +91,58 @@ pub fn Seat.changes(self) -> tasks.Notify { session_changed.derive_from_text(@in
 
 // Returns whether the session has changed since the last `look`.
 pub fn Seat.has_news(self) -> Bool {
-  shared_state.read(Sessions, state => state.entries.at(@invitation).version) != @seen_version
+  shared_state.read(Sessions, state => state.entry_of(self).version) != @seen_version
 }
 
 // Returns a copy of the session as it is now.
 pub fn Seat.look(edit self) -> Session {
-  entry: Entry = shared_state.read(Sessions, state => copy state.entries.at(@invitation))
+  entry: Entry = shared_state.read(Sessions, state => copy state.entry_of(self))
   @seen_version = entry.version
   entry.session
+}
+
+fn State.entry_of(self, seat: Seat) -> read Entry { @entries.at(seat.invitation) }
+
+spec fn others_are_unchanged(now: State, before: State, invitation: Str) -> Bool {
+  every other: Text {
+    other == invitation or identical(now.entries.get(other), before.entries.get(other))
+  }
+}
+
+// What a member sees is the same whatever another session holds. This is only here to be proved.
+pub fn looking_keeps_secret(
+  edit state: State,
+  seat: Seat,
+  invitation: Str,
+  secret: Session,
+) -> ProofOnly<Bool> {
+  require seat.invitation != invitation
+  claim result
+
+  before = copy state.entry_of(seat)
+  state.entries.put(invitation, Entry { session: secret })
+  proof_only(identical(state.entry_of(seat), before))
+}
+
+// So is the answer to a guess at its invitation. This is only here to be proved.
+pub fn joining_keeps_secret(
+  take state: State,
+  edit tx: Tx,
+  guess: Str,
+  name: Name,
+  invitation: Str,
+  secret: Session,
+) -> Bool fails nothing {
+  require guess != invitation
+  claim result
+
+  before = answer_to(state, edit tx, guess, name)
+  state.entries.put(invitation, Entry { session: secret })
+  answer_to(state, edit tx, guess, name) == before
+}
+
+type Answer = joined(MemberId) | refused(JoinError)
+
+fn answer_to(take state: State, edit tx: Tx, guess: Str, name: Name) -> Answer {
+  :joined(state.join(edit tx, guess, name) catch e { return :refused(e) })
 }
