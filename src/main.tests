@@ -374,6 +374,19 @@ test "a pointer follows its line, whichever screen each member has" with scenari
   })
 }
 
+test "a pointer stays on its line as the window shrinks, and comes back after an editor"
+    with scenarios {
+  with_server(() => {
+    _ = host("ana")
+    output("ana", "um\r\ndois\r\ntrês")
+    expect send("ana", frame('p', [1])) == [:pointers([(0, 1)])]
+    expect send("ana", frame('s', [8, 2])) == [:pointers([(0, 0)])]
+    expect send("ana", frame('o', [], "\u{1b}[?1049h")) == [:pointers([])]
+    expect send("ana", frame('o', [], "\u{1b}[?1049l")) == [:pointers([(0, 0)])]
+    expect send("ana", frame('s', [8, 1]) + frame('s', [8, 3])) == [:pointers([])]
+  })
+}
+
 test "viewers who join at once each get their own number" with scenarios {
   with_server(() => {
     invitation = host("ana")

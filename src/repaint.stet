@@ -56,6 +56,14 @@ pub fn between(before: Screen, after: Screen) -> Repaint {
   Repaint { width: after.width, height: after.height(), cursor: after.cursor, moves, patches }
 }
 
+// However far a line has scrolled, a move brings it to its row, and no patch draws it again.
+pub proof fn kept_line_is_not_drawn(before: Screen, after: Screen, from: Row, row: Row) {
+  require after.has_line(row, before, from)
+  claim if between(before, after) returns repaint {
+    source_row(repaint.moves, row) == from and every patch in repaint.patches { patch.row != row }
+  }
+}
+
 // Returns the moves that bring each row from its source, with neighbors joined into one.
 fn moves_from(sources: [Int]) -> List<Move> {
   claim every row, source in sources { source_row(result, row) == source }

@@ -27,6 +27,18 @@ pub type Screen {
   claim every cells in @rows { cells.size == @width }
   claim @cursor.row < @rows.size and @cursor.column < @width
 
+  // No two lines have the same id, and a new line never gets the id of one that has gone.
+  claim every row, line in @line_ids {
+    every above in 0..row { @line_ids[above] != line }
+  }
+  claim every line in @line_ids { line < @next_line_id }
+  claim every method { @next_line_id >= old @next_line_id }
+
+  // Only these methods change which line is on a row, and each says how.
+  claim every method except [erase_lines, scroll_up, scroll_down, resize, restore] {
+    @line_ids == old @line_ids
+  }
+
 pub fn Screen.new(width: Width, height: Height) -> Screen {
   Screen {
     width,
@@ -94,8 +106,27 @@ pub fn Screen.delete_cells(edit self, count: Size, blank: Cell) {
 // Replaces the rows `top..bottom` with new, blank lines.
 pub fn Screen.erase_lines(edit self, top: Size, bottom: Size, blank: Cell) {
   require top <= bottom <= @rows.size
+  claim @rows.size == old @rows.size
+  claim every row in 0..@rows.size {
+    if top <= row < bottom { @is_new(row, old self) } else { @has_line(row, old self, row) }
+  }
 
   for row in top..bottom {
+    invariant @rows.size == old @rows.size
+      and @line_ids.size == @rows.size
+      and @next_line_id >= old @next_line_id
+    invariant every at, line in @line_ids {
+      line < @next_line_id and every above in 0..at { @line_ids[above] != line }
+    }
+
+    invariant every at in 0..@rows.size {
+      if top <= at < row {
+        @line_ids[at] >= old @next_line_id
+      } else {
+        @line_ids[at] == (old @line_ids)[at] and @rows[at] == (old @rows)[at]
+      }
+    }
+
     @rows[row].fill(blank)
     @line_ids[row] = @next_line_id
     @next_line_id = @next_line_id.checked_add(1) else line_ids_ran_out()
@@ -106,6 +137,7 @@ pub fn line_ids_ran_out() -> never { panic("a session used 2^64 lines") }
 
 pub fn Screen.scroll_up(edit self, top: Size, bottom: Size, count: Size, blank: Cell) {
   require top <= bottom <= @rows.size
+  claim @is_scrolled(old self, top, bottom, count)
 
   shift = min(count, bottom - top)
   @rows[top..bottom].rotate_left(shift)
@@ -115,6 +147,7 @@ pub fn Screen.scroll_up(edit self, top: Size, bottom: Size, count: Size, blank: 
 
 pub fn Screen.scroll_down(edit self, top: Size, bottom: Size, count: Size, blank: Cell) {
   require top <= bottom <= @rows.size
+  claim @is_scrolled(old self, top, bottom, -count)
 
   shift = min(count, bottom - top)
   @rows[top..bottom].rotate_right(shift)
@@ -126,19 +159,23 @@ pub fn Screen.scroll_down(edit self, top: Size, bottom: Size, count: Size, blank
 // lose the cursor's line.
 pub fn Screen.resize(edit self, width: Width, height: Height) {
   claim @width == width and @rows.size == height
+  claim @is_resized(old self)
 
   dropped = max(@cursor.row + 1 - height, 0)
   kept = min(@rows.size - dropped, height)
   rows =
     List.filled_by(height, row => fitted(if row < kept { @rows[dropped + row] } else { [] }, width))
-  line_ids = List.filled_by(height, row => if row < kept { @line_ids[dropped + row] } else { 0 })
+  next_line_id = @next_line_id.checked_add(u64(height - kept)) else line_ids_ran_out()
+  line_ids = List.filled_by(height, row => {
+    if row < kept { @line_ids[dropped + row] } else { @next_line_id + u64(row - kept) }
+  })
+
   cursor = Cursor { ..@cursor, row: @cursor.row - dropped, column: min(@cursor.column, width - 1) }
-  self = Screen { width, rows, line_ids, cursor, next_line_id: @next_line_id }
-  @erase_lines(kept, height, Cell {})  // This gives the new lines their ids.
+  self = Screen { width, rows, line_ids, cursor, next_line_id }
 }
 
 fn fitted(cells: [Cell], width: Width) -> List<Cell> {
-  claim result.size == width
+  claim result.size == width and is_fitted(result, cells)
 
   var resized = copy cells
   cut_before(edit resized, width)
@@ -149,7 +186,12 @@ fn fitted(cells: [Cell], width: Width) -> List<Cell> {
 
 // Goes back to an earlier copy of this screen, without handing out any line's id a second time.
 pub fn Screen.restore(edit self, take earlier: Screen) {
-  earlier.next_line_id = @next_line_id
+  claim @width == old @width and @rows.size == old @rows.size and @is_resized(earlier)
+  claim every row in 0..@rows.size {
+    @is_new(row, old self) or earlier.line_ids.has(@line_ids[row])
+  }
+
+  earlier.next_line_id = max(earlier.next_line_id, @next_line_id)
   earlier.cursor.is_visible = @cursor.is_visible
   earlier.resize(@width, @height())
   self = earlier
@@ -160,5 +202,55 @@ fn cut_before(edit cells: [Cell], column: Size) {
   if 0 < column < cells.size and cells[column].char == right_half {
     cells[column - 1].char = ' '
     cells[column].char = ' '
+  }
+}
+
+// This row has the line that `before` had on the row `from`, with its id and its cells.
+pub spec fn Screen.has_line(self, row: Int, before: Screen, from: Int) -> Bool {
+  0 <= row < @rows.size
+    and 0 <= from < before.rows.size
+    and @line_ids[row] == before.line_ids[from]
+    and @rows[row] == before.rows[from]
+}
+
+// This row's id had never been given out by the time of `before`.
+pub spec fn Screen.is_new(self, row: Int, before: Screen) -> Bool {
+  0 <= row < @rows.size and @line_ids[row] >= before.next_line_id
+}
+
+// The lines of `top..bottom` have gone `up` rows, or down if that's negative, and new ones have
+// filled the gap. The other lines are where they were.
+pub spec fn Screen.is_scrolled(self, before: Screen, top: Int, bottom: Int, up: Int) -> Bool {
+  @rows.size == before.rows.size and every row in 0..@rows.size {
+    if not top <= row < bottom {
+      @has_line(row, before, row)
+    } else if top <= row + up < bottom {
+      @has_line(row, before, row + up)
+    } else {
+      @is_new(row, before)
+    }
+  }
+}
+
+// The cursor is on the same line, and each line is as far from it as it was, with its id and the
+// cells that fit. Any other row is new.
+pub spec fn Screen.is_resized(self, before: Screen) -> Bool {
+  every row in 0..@rows.size {
+    from = row - @cursor.row + before.cursor.row
+    if 0 <= from < before.rows.size {
+      @line_ids[row] == before.line_ids[from] and is_fitted(@rows[row], before.rows[from])
+    } else {
+      @is_new(row, before)
+    }
+  }
+}
+
+// The last cell is blanked if it was the first half of a wide character.
+spec fn is_fitted(cells: [Cell], before: [Cell]) -> Bool {
+  every column, cell in cells {
+    cell == (before.get(column) else Cell {})
+      or (column == cells.size - 1
+        and before.get(column + 1)?.char == right_half
+        and cell.char == ' ')
   }
 }

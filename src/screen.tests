@@ -44,3 +44,13 @@ test "an edit never leaves half of a wide character" {
   screen.erase_cells(0, 4, Cell {})
   expect show(screen.rows) == "......"
 }
+
+test "a line keeps its id when the window shrinks past it, or grows" {
+  var screen = screen_of(["aa", "bb", "cc", "dd"])
+  screen.move_cursor(2, 0)
+  screen.resize(2, 2)
+  expect show(screen.rows) == "bb|cc" and screen.line_ids == [1, 2]
+
+  screen.resize(3, 4)
+  expect show(screen.rows) == "bb.|cc.|...|..." and screen.line_ids == [1, 2, 4, 5]
+}

@@ -87,11 +87,28 @@ pub fn Session.type_keys(edit self, typed_in: Turn, keys: [u8]) fails TypingErro
 pub fn Session.mark_keys_delivered(edit self, count: Size) { @keyboard.mark_delivered(count) }
 
 pub fn Session.point(edit self, member: MemberId, target: LineId?) {
+  claim @pointers.get(member) == target
+  claim every other: MemberId {
+    other == member or @pointers.get(other) == (old @pointers).get(other)
+  }
+
   if target is some(line) { @pointers[member] = line } else { _ = @pointers.swap_remove(member) }
 }
 
 // Returns each member who is pointing at a line of that screen, and the line's row there.
 pub fn Session.pointers_on(self, shown: Screen) -> List<Pointer> {
+  // No pointer is shown on another line, and none is left out.
+  claim every pointer in result {
+    pointer.row < shown.line_ids.size
+      and @pointers.get(pointer.member) == shown.line_ids[pointer.row]
+  }
+
+  claim every member in @members {
+    every row, line in shown.line_ids {
+      if @pointers.get(member.id) == line { result.has(Pointer { member: member.id, row }) }
+    }
+  }
+
   @members.filter_map(member => {
     Pointer { member: member.id, row: try shown.row_of(try @pointers.get(member.id)) }
   })

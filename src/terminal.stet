@@ -32,6 +32,8 @@ pub fn Terminal.new(width: Width, height: Height) -> Terminal {
 }
 
 pub fn Terminal.resize(edit self, width: Width, height: Height) {
+  claim @screen.width == width and @screen.rows.size == height and @screen.is_resized(old @screen)
+
   if width == @screen.width and height == @screen.height() { return }
   @screen.resize(width, height)
   @region = Region { top: 0, bottom: height }
@@ -131,6 +133,18 @@ fn Terminal.run_escaped(edit self, letter: u8) {
 }
 
 fn Terminal.run_sequence(edit self, letter: u8, parameters: [u16]) {
+  // The scrolling codes take each line's id along with its cells.
+  spec lines = max(Int(parameters.first() else 1), 1)
+  spec top = if letter is 'L' | 'M' { old @screen.cursor.row } else { old @region.top }
+  claim if letter is 'S' | 'T' | 'L' | 'M' and old @region.top <= top < old @region.bottom {
+    @screen.is_scrolled(
+      old @screen,
+      top,
+      @region.bottom,
+      if letter is 'S' | 'M' { lines } else { -lines },
+    )
+  }
+
   Cursor { row, column, .. } = @screen.cursor
   count = parameter(parameters, 0, 1)
   blank = @pen.blank()
@@ -211,6 +225,9 @@ fn Terminal.row_below(self, count: Size) -> Int {
 }
 
 fn Terminal.line_feed(edit self) {
+  spec up = if old @screen.cursor.row == old @region.bottom - 1 { 1 } else { 0 }
+  claim @screen.is_scrolled(old @screen, @region.top, @region.bottom, up)
+
   if @screen.cursor.row == @region.bottom - 1 {
     @screen.scroll_up(@region.top, @region.bottom, 1, @pen.blank())
   }
@@ -219,6 +236,9 @@ fn Terminal.line_feed(edit self) {
 }
 
 fn Terminal.reverse_line_feed(edit self) {
+  spec up = if old @screen.cursor.row == old @region.top { -1 } else { 0 }
+  claim @screen.is_scrolled(old @screen, @region.top, @region.bottom, up)
+
   if @screen.cursor.row == @region.top {
     @screen.scroll_down(@region.top, @region.bottom, 1, @pen.blank())
   }

@@ -122,3 +122,26 @@ test "the screen that comes back after an editor has the new size, and new lines
   expect show(terminal.screen.rows) == "abc|fgh|klm|..."
   expect not terminal.screen.line_ids.any(line => editor_lines.has(line))
 }
+
+// None of these draws anything.
+const line_movers =
+  "\n \u{b} \u{c} ^D ^E ^M ^[S ^[2T ^[2L ^[M ^[H ^[2B ^[2;4r ^[r ^[?1049h ^[?1049l"
+
+type Shift = code(u8) | resize(outputs.Small)
+
+test "a line's id stays with its text, however it's scrolled" (shifts: List<Shift>) {
+  var terminal = Terminal(3, 6)
+  terminal.write("0\r\n1\r\n2\r\n3\r\n4\r\n5")
+  first = terminal.screen
+  movers = line_movers.split(' ').list()
+  for shift in shifts {
+    match shift {
+      :code(index) => terminal.write(movers[index % movers.size].replace("^", "\u{1b}"))
+      :resize(size) => terminal.resize(2 + size % 3, 1 + size)
+    }
+
+    for row, cells in terminal.screen.rows {
+      expect first.row_of(terminal.screen.line_ids[row]) == "{cells[0].char}".to_int()
+    }
+  }
+}
