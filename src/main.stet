@@ -6,8 +6,14 @@ import cli
 import net
 import tasks
 import server/listener
+import ./participant
+import ./session
 import ./sessions { Sessions }
 import ./talk
+
+// There's no other way to type or to pass the keyboard than those whose claims say who is asking.
+claim never uses session.Session.type_keys except [participant.Participant.type_keys]
+claim never uses session.Session.pass_keyboard except [participant.Participant.give_keyboard]
 
 data Options is cli.Cli {
   listen: net.Address,  // where hosts and viewers connect

@@ -338,6 +338,17 @@ test "a host who takes the keyboard during a paste stops the rest of it" with sc
   })
 }
 
+test "a paste that's held back still arrives after its typist has left" with scenarios {
+  with_server(() => {
+    start_pairing()
+    parts = ["a", "b", "c", "d"].map(letter => letter.repeat(40_000))
+    _ = send("bea", parts.flat_map(part => keys(1, part)))
+    close("bea")
+    wait(1s)
+    expect keys_in(receive("ana")) == parts.join("")
+  })
+}
+
 test "anyone can point at a line, until they stop or leave" with scenarios {
   with_server(() => {
     invitation = host("ana")

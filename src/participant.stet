@@ -14,6 +14,9 @@ import ./terminal { Terminal }
 // Two bytes of output can clear a whole screen, so other tasks get their turn this often.
 const output_slice_size = 64
 
+// Held keys don't wait forever, since any frame's keys fit once the host has caught up.
+claim requests.max_body_size <= keyboard.max_pending_size
+
 pub unique type Participant {
   pub seat: Seat,
   pub feed: Feed,
@@ -56,6 +59,10 @@ pub fn Participant.take_frames(edit self, latest: Session) -> List<u8> {
 }
 
 pub fn Participant.handle(edit self, request: Request) {
+  proved require @held_keys is none
+  claim if succeeds { Participant.type_keys.calls.size == Int(request is :keys(_)) }
+  claim before Participant.type_keys(_, strokes) { request == :keys(strokes) }
+
   let_others_run()
   match request {
     :host(..) | :join(..) => fail BadFrame {}
@@ -69,11 +76,35 @@ pub fn Participant.handle(edit self, request: Request) {
   }
 }
 
-pub fn Participant.retry_held_keys(edit self) { @type_keys(@held_keys.take() else return) }
+pub fn Participant.retry_held_keys(edit self) {
+  claim Participant.type_keys.calls.size == Int(old @held_keys is not none)
+  claim before Participant.type_keys(_, strokes) { old @held_keys == strokes }
+
+  @type_keys(@held_keys.take() else return)
+}
 
 fn Participant.type_keys(edit self, strokes: Keystrokes) {
+  proved require @held_keys is none  // So no keys overtake those, or take their place.
+
+  // The keys are offered once and unchanged, in this member's name and with the turn they gave.
+  claim Seat.change.calls.size == 1
+  claim before Session.type_keys(_, typed_in, keys) {
+    typed_in.holder == old @seat.member and typed_in.number == strokes.turn and keys == strokes.keys
+  }
+
+  // They're kept for another try just if there was no room for them.
+  claim if Session.type_keys failed :host_is_behind {
+    @held_keys == strokes
+  } else {
+    @held_keys is none
+  }
+
   typed_in = Turn { holder: @seat.member, number: strokes.turn }
-  @seat.change(shared => shared.type_keys(typed_in, strokes.keys)) catch e {
+  @seat.change(shared => {
+    claim Session.type_keys.calls.size == 1
+
+    shared.type_keys(typed_in, strokes.keys)
+  }) catch e {
     match e {
       :not_your_turn => @refusals.push(:not_your_turn)
       :host_is_behind => @held_keys = strokes
@@ -82,6 +113,8 @@ fn Participant.type_keys(edit self, strokes: Keystrokes) {
 }
 
 fn Participant.give_keyboard(edit self, to: MemberId) {
+  claim before Session.pass_keyboard(_, by, next) { by == old @seat.member and next == to }
+
   @seat.change(shared => shared.pass_keyboard(@seat.member, to)) catch e {
     @refusals.push(match e {
       :not_yours_to_pass => :not_yours_to_pass

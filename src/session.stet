@@ -34,6 +34,15 @@ pub type Session {
     @keyboard.turn == old @keyboard.turn or @keyboard.turn.number > old @keyboard.turn.number
   }
 
+  // No handover, and nobody's coming or going, adds to the keys that wait for the host or drops
+  // any.
+  claim every method except [type_keys, mark_keys_delivered] {
+    @keyboard.pending == old @keyboard.pending
+  }
+
+  // A typist loses their turn only by a handover or by leaving.
+  claim every method except [pass_keyboard, leave] { @keyboard.turn == old @keyboard.turn }
+
 pub fn Session.new(host_name: Name, first_screen: Screen) -> Session {
   Session {
     members: [Member { id: host, name: host_name }],
@@ -62,6 +71,8 @@ pub fn Session.join(edit self, name: Name) -> MemberId fails JoinError {
 
 pub fn Session.leave(edit self, id: MemberId) {
   claim not @has(id)
+  claim every member in old @members { member.id == id or @has(member.id) }
+  claim if id != old @keyboard.turn.holder { @keyboard.turn == old @keyboard.turn }
 
   if @keyboard.turn.holder == id { @keyboard.pass_to(host) }
   @members.retain(member => member.id != id)
@@ -71,6 +82,7 @@ pub fn Session.leave(edit self, id: MemberId) {
 pub fn Session.pass_keyboard(edit self, by: MemberId, to: MemberId) fails PassError {
   claim succeeds == ((by == host or by == old @keyboard.turn.holder) and @has(to))
   claim if succeeds { @keyboard.turn.holder == to } else { @keyboard == old @keyboard }
+  claim if to == old @keyboard.turn.holder { @keyboard == old @keyboard }
 
   if by != host and by != @keyboard.turn.holder { fail PassError.not_yours_to_pass }
   if not @has(to) { fail PassError.no_such_member }
@@ -80,11 +92,25 @@ pub fn Session.pass_keyboard(edit self, by: MemberId, to: MemberId) fails PassEr
 pub fn Session.type_keys(edit self, typed_in: Turn, keys: [u8]) fails TypingError {
   claim if typed_in != old @keyboard.turn { fails and @keyboard == old @keyboard }
 
+  // The holder's keys are queued whole, behind the earlier ones, or else have to wait for room.
+  claim @keyboard.pending == old @keyboard.pending + if succeeds { keys } else { [] }
+  claim if typed_in != old @keyboard.turn or @is_over() {
+    fails :not_your_turn
+  } else if old @keyboard.pending.size + keys.size <= 65_536 {
+    succeeds
+  } else {
+    fails :host_is_behind
+  }
+
   if @is_over() { fail TypingError.not_your_turn }
   @keyboard.type_keys(typed_in, keys)
 }
 
-pub fn Session.mark_keys_delivered(edit self, count: Size) { @keyboard.mark_delivered(count) }
+pub fn Session.mark_keys_delivered(edit self, count: Size) {
+  claim @keyboard.pending == (old @keyboard.pending)[count..]
+
+  @keyboard.mark_delivered(count)
+}
 
 pub fn Session.point(edit self, member: MemberId, target: LineId?) {
   claim @pointers.get(member) == target

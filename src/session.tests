@@ -59,3 +59,12 @@ test "the host gets just the keys whose typist has held the keyboard since press
     expect delivered + session.keyboard.pending == expected
   }
 }
+
+test "once the host has left, nobody can join or type" {
+  var session = Session("ana", Screen(2, 1))
+  bea = session.join("bea")
+  session.pass_keyboard(host, bea)
+  session.leave(host)
+  expect session.join("caio") fails :no_such_session
+  expect session.type_keys(session.keyboard.turn, "ls") fails :not_your_turn
+}
