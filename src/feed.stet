@@ -5,6 +5,7 @@ import ./notices
 import ./repaint
 import ./screen { LineId, Screen }
 import ./session { Member, Pointer, Session, Snapshot }
+import ./wire { bodies_in, is_whole }
 
 // A viewer has one repaint on its way at most, so each is paced by their own connection.
 pub type Feed {
@@ -21,6 +22,8 @@ pub fn Feed.new(wants_repaints: Bool) -> Feed { Feed { wants_repaints } }
 
 // Returns the frames that bring the member up to date.
 pub fn Feed.catch_up(edit self, latest: Session) -> List<u8> {
+  claim is_whole(result) and bodies_in(result, 'K') == []
+
   var frames = List<u8>()
   if @members != latest.members {
     @members = latest.members

@@ -11,9 +11,10 @@ import ./session
 import ./sessions { Sessions }
 import ./talk
 
-// There's no other way to type or to pass the keyboard than those whose claims say who is asking.
+// There's no other way to type, to pass the keyboard or to take keys than these, which have claims.
 claim never uses session.Session.type_keys except [participant.Participant.type_keys]
 claim never uses session.Session.pass_keyboard except [participant.Participant.give_keyboard]
+claim never uses session.Session.mark_keys_delivered except [participant.Participant.take_frames]
 
 data Options is cli.Cli {
   listen: net.Address,  // where hosts and viewers connect

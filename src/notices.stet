@@ -1,9 +1,11 @@
 // Writes the frames that the server sends.
 import cursor
+import leb128
 import ./keyboard { Turn }
 import ./repaint { Repaint }
 import ./repaint_bytes { put_numbers, put_repaint }
 import ./session { Member, MemberId, Pointer }
+import ./wire { Frame, bodies_in, frames_in, has_only, is_whole }
 
 pub type Goodbye =
   | host_left
@@ -59,7 +61,12 @@ pub fn refusal(reason: Refusal) -> List<u8> { frame('N', reason.name) }
 pub fn goodbye(reason: Goodbye) -> List<u8> { frame('B', reason.name) }
 
 fn frame(letter: u8, body: [u8]) -> List<u8> {
+  claim is_whole(result) and frames_in(result) == [Frame { letter, body }]
+  claim has_only(result, letter) and bodies_in(result, letter) == [body]
+
+  proof wire.number_reads_back(body.size, body)
   var bytes: List<u8> = [letter]
   cursor.put_length_prefixed(edit bytes, body)
+  prove bytes[1..] == leb128.encoding(body.size) + body
   bytes
 }

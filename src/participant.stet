@@ -10,6 +10,7 @@ import ./screen { Height, Width }
 import ./session { MemberId, Session }
 import ./sessions { Seat }
 import ./terminal { Terminal }
+import ./wire { bodies_in, is_whole }
 
 // Two bytes of output can clear a whole screen, so other tasks get their turn this often.
 const output_slice_size = 64
@@ -46,13 +47,31 @@ pub fn admit(first: Request) -> Participant {
 
 // Returns all that the member has yet to be sent.
 pub fn Participant.take_frames(edit self, latest: Session) -> List<u8> {
-  var frames = replace(edit @refusals, []).flat_map(reason => notices.refusal(reason))
+  // The host is sent all the keys that wait, unchanged, and nobody else is sent any.
+  spec waiting = latest.keyboard.pending
+  spec has_keys = old @seat.member == session.host and waiting.size > 0
+  claim is_whole(result) and bodies_in(result, 'K') == if has_keys { [waiting] } else { [] }
+
+  // Just those are taken off the queue, so none is sent twice or lost.
+  claim Seat.change.calls.size == Int(has_keys)
+  claim before Session.mark_keys_delivered(_, count) { count == waiting.size }
+
+  var frames = List<u8>()
+  for reason in replace(edit @refusals, []) {
+    invariant is_whole(frames) and bodies_in(frames, 'K') == []
+
+    frames.append(notices.refusal(reason))
+  }
 
   // Keys go first, so that the host never gets any from a turn that they've been told is over.
   typed = latest.keyboard.pending
   if @seat.member == session.host and not typed.is_empty() {
     frames.append(notices.keys(typed))
-    @seat.change(shared => shared.mark_keys_delivered(typed.size))
+    @seat.change(shared => {
+      claim Session.mark_keys_delivered.calls.size == 1
+
+      shared.mark_keys_delivered(typed.size)
+    })
   }
 
   frames + @feed.catch_up(latest)

@@ -6,6 +6,7 @@ import ./notices { Goodbye }
 import ./participant { Participant }
 import ./requests { BadFrame, Request }
 import ./session { JoinError }
+import ./sessions { Seat }
 
 // How long a viewer has, once the host has left, to confirm a repaint and so get the last screen.
 const last_screen_timeout = 30s
@@ -34,6 +35,20 @@ pub fn handle_connection(edit connection: Connection) {
 }
 
 fn serve(edit connection: Connection) -> Goodbye {
+  // Each batch of frames is made from a new look at the session, and is sent once, as it is.
+  claim before Participant.take_frames(_, latest) {
+    last Seat.look returned seen
+      and identical(seen, latest)
+      and Seat.look.calls.size == Participant.take_frames.calls.size + 1
+      and Connection.send_while_reading.calls.size == Participant.take_frames.calls.size
+  }
+
+  claim before Connection.send_while_reading(_, bytes, _) {
+    last Participant.take_frames returned frames
+      and frames == bytes
+      and Participant.take_frames.calls.size == Connection.send_while_reading.calls.size + 1
+  }
+
   var member = participant.admit(read_first_request(edit connection))
   connection.send(notices.welcome(member.seat.member, member.seat.invitation))
   var deadline: MonotonicTime? = none
