@@ -20,7 +20,7 @@ pub data Repaint {
 pub fn between(before: Screen, after: Screen) -> Repaint {
   // Applying it gives the later screen, cell for cell.
   claim result.width == after.width and result.height == after.rows.size
-  claim result.cursor == after.cursor
+  claim result.cursor == after.cursor and fits(result)
   claim every row in 0..after.rows.size {
     every column in 0..after.width {
       applied(result, before, row, column) == after.rows[row][column]
@@ -67,6 +67,7 @@ pub proof fn kept_line_is_not_drawn(before: Screen, after: Screen, from: Row, ro
 // Returns the moves that bring each row from its source, with neighbors joined into one.
 fn moves_from(sources: [Int]) -> List<Move> {
   claim every row, source in sources { source_row(result, row) == source }
+  claim every move in result { move.to + move.count <= sources.size }
 
   var moves = List<Move>(), start: Size = 0
   while start < sources.size {
@@ -91,6 +92,9 @@ fn moves_from(sources: [Int]) -> List<Move> {
 fn patch_row(edit patches: List<Patch>, row: Row, shown: [Cell], wanted: [Cell]) {
   proved require every patch in patches { patch.row < row }
   claim is_patched(patches, old patches, row, shown, wanted, wanted.size)
+  claim every patch in patches {
+    (old patches).has(patch) or is_inside(patch, wanted.size, row + 1)
+  }
 
   var start: Size = 0
   while start < wanted.size {
@@ -138,6 +142,16 @@ fn end_of_change(shown: [Cell], wanted: [Cell], start: Size) -> Size {
   }
 
   end
+}
+
+// No move or patch goes past the edge of the new screen.
+pub spec fn fits(repaint: Repaint) -> Bool {
+  (every move in repaint.moves { move.to + move.count <= repaint.height })
+    and every patch in repaint.patches { is_inside(patch, repaint.width, repaint.height) }
+}
+
+pub spec fn is_inside(patch: Patch, width: Int, height: Int) -> Bool {
+  patch.row < height and patch.column < width and patch.column + patch.cells.size <= width
 }
 
 // What a viewer has in a cell once it has applied a repaint, as PROTOCOL.md says to.
