@@ -2,10 +2,12 @@
 // more, they're sent the difference between this and the session, however much they've missed.
 import ./keyboard { Turn }
 import ./notices
+import ./reading { paints }
 import ./repaint
+import ./repaint_bytes
 import ./screen { LineId, Screen }
 import ./session { Member, Pointer, Session, Snapshot }
-import ./wire { bodies_in, is_whole }
+import ./wire { after_number, bodies_in, first_number, has_number, has_only, is_whole }
 
 // A viewer has one repaint on its way at most, so each is paced by their own connection.
 pub type Feed {
@@ -17,12 +19,22 @@ pub type Feed {
   unconfirmed: Snapshot? = none,
   repaint_count: Int = 0,
 }
+  claim @repaint_count >= 0
+  claim every method except [confirm] { @confirmed == old @confirmed }
+  claim every method { @wants_repaints == old @wants_repaints }
 
-pub fn Feed.new(wants_repaints: Bool) -> Feed { Feed { wants_repaints } }
+pub fn Feed.new(wants_repaints: Bool) -> Feed {
+  claim result.confirmed is none and result.unconfirmed is none and result.repaint_count == 0
+  claim result.wants_repaints == wants_repaints
+
+  Feed { wants_repaints }
+}
 
 // Returns the frames that bring the member up to date.
 pub fn Feed.catch_up(edit self, latest: Session) -> List<u8> {
   claim is_whole(result) and bodies_in(result, 'K') == []
+  claim @has_repainted(old self, bodies_in(result, 'R'), latest.snapshot)
+  claim @pointers == latest.pointers_on((@unconfirmed else @confirmed else latest.snapshot).screen)
 
   var frames = List<u8>()
   if @members != latest.members {
@@ -50,7 +62,33 @@ pub fn Feed.catch_up(edit self, latest: Session) -> List<u8> {
   frames
 }
 
+// A viewer who has confirmed all their repaints, and hasn't got the latest screen, is sent one that
+// turns the screen they confirmed into it. Nobody else is sent any.
+pub spec fn Feed.has_repainted(self, before: Feed, bodies: [List<u8>], latest: Snapshot) -> Bool {
+  is_due = before.wants_repaints
+    and before.unconfirmed is none
+    and before.confirmed?.version != latest.version
+  if is_due {
+    @has_started(before, bodies, latest)
+  } else {
+    bodies.size == 0
+      and @unconfirmed == before.unconfirmed
+      and @repaint_count == before.repaint_count
+  }
+}
+
+spec fn Feed.has_started(self, before: Feed, bodies: [List<u8>], latest: Snapshot) -> Bool {
+  @unconfirmed == latest
+    and @repaint_count == before.repaint_count + 1
+    and bodies is [body]
+    and has_number(body)
+    and first_number(body) == @repaint_count
+    and paints(after_number(body), before.confirmed?.screen, latest.screen)
+}
+
 fn Feed.start_repaint(edit self, latest: Snapshot) -> List<u8> {
+  claim has_only(result, 'R') and @has_started(old self, bodies_in(result, 'R'), latest)
+
   difference = match @confirmed {
     some(confirmed) => repaint.between(confirmed.screen, latest.screen)
     none => repaint.between(Screen(latest.screen.width, latest.screen.height()), latest.screen)
@@ -58,6 +96,8 @@ fn Feed.start_repaint(edit self, latest: Snapshot) -> List<u8> {
 
   @unconfirmed = latest
   @repaint_count += 1
+  proof repaint_bytes.reads_back(difference)
+  proof wire.number_reads_back(@repaint_count, repaint_bytes.bytes_for(difference))
   notices.repaint(@repaint_count, difference)
 }
 
@@ -68,6 +108,15 @@ pub fn Feed.has_sent(self, snapshot: Snapshot) -> Bool {
 
 // Returns false if that isn't the repaint that's waiting to be confirmed.
 pub fn Feed.confirm(edit self, number: Int) -> Bool {
+  claim result == (old @unconfirmed is not none and number == old @repaint_count)
+  claim if result {
+    @confirmed == old @unconfirmed and @unconfirmed is none
+  } else {
+    identical(self, old self)
+  }
+
+  claim @repaint_count == old @repaint_count
+
   if @unconfirmed is none or number != @repaint_count { return false }
   @confirmed = @unconfirmed.take()
   true

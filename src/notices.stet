@@ -3,7 +3,7 @@ import cursor
 import leb128
 import ./keyboard { Turn }
 import ./repaint { Repaint }
-import ./repaint_bytes { put_numbers, put_repaint }
+import ./repaint_bytes { bytes_for, number_bytes, put_numbers, put_repaint }
 import ./session { Member, MemberId, Pointer }
 import ./wire { Frame, bodies_in, frames_in, has_only, is_whole }
 
@@ -36,6 +36,9 @@ pub fn members(present: [Member]) -> List<u8> {
 }
 
 pub fn repaint(number: Int, difference: Repaint) -> List<u8> {
+  claim has_only(result, 'R')
+    and bodies_in(result, 'R') == [number_bytes(number) + bytes_for(difference)]
+
   var body = List<u8>()
   put_numbers(edit body, [number])
   put_repaint(edit body, difference)

@@ -20,7 +20,7 @@ claim requests.max_body_size <= keyboard.max_pending_size
 
 pub unique type Participant {
   pub seat: Seat,
-  pub feed: Feed,
+  pub readonly feed: Feed,
   terminal: Terminal? = none,  // Only the host has one.
   has_unpublished_output: Bool = false,
   refusals: List<Refusal> = [],
@@ -29,6 +29,7 @@ pub unique type Participant {
   // paste with a piece missing could be a different command.
   pub readonly held_keys: Keystrokes? = none,
 }
+  claim every method except [take_frames, handle] { identical(@feed, old @feed) }
 
 pub fn admit(first: Request) -> Participant {
   match first {
@@ -56,9 +57,11 @@ pub fn Participant.take_frames(edit self, latest: Session) -> List<u8> {
   claim Seat.change.calls.size == Int(has_keys)
   claim before Session.mark_keys_delivered(_, count) { count == waiting.size }
 
+  claim @feed.has_repainted(old @feed, bodies_in(result, 'R'), latest.snapshot)
+
   var frames = List<u8>()
   for reason in replace(edit @refusals, []) {
-    invariant is_whole(frames) and bodies_in(frames, 'K') == []
+    invariant is_whole(frames) and bodies_in(frames, 'K') == [] and bodies_in(frames, 'R') == []
 
     frames.append(notices.refusal(reason))
   }
@@ -81,6 +84,8 @@ pub fn Participant.handle(edit self, request: Request) {
   proved require @held_keys is none
   claim if succeeds { Participant.type_keys.calls.size == Int(request is :keys(_)) }
   claim before Participant.type_keys(_, strokes) { request == :keys(strokes) }
+  claim before Feed.confirm(_, number) { request == :confirm(number) }
+  claim if request is not :confirm(_) { identical(@feed, old @feed) }
 
   let_others_run()
   match request {

@@ -1,8 +1,8 @@
 // How PROTOCOL.md says that a viewer reads a repaint's bytes. Only claims use this, and it shares
 // nothing but types with the code that writes them. It fails on anything that's off the screen.
 import ./cell { Cell, Color, Style }
-import ./repaint { Move, Patch }
-import ./screen { Height, Width, max_height, max_width }
+import ./repaint { Move, Patch, applied, only_moves_kept_lines }
+import ./screen { Height, Screen, Width, max_height, max_width }
 import ./wire { after_number, first_number, has_number }
 
 pub data Malformed {}
@@ -15,6 +15,25 @@ pub spec data Read {
   is_cursor_visible: Bool,
   moves: List<Move>,
   patches: List<Patch>,
+}
+
+// A viewer who has the screen `before`, or none yet, and applies these bytes has the screen
+// `after`.
+pub spec fn paints(bytes: [u8], before: Screen?, after: Screen) -> Bool {
+  read = read_repaint(bytes) catch _ { return false }
+  shown = before?.rows else []
+  read.width == after.width
+    and read.height == after.rows.size
+    and read.cursor_row == after.cursor.row
+    and read.cursor_column == after.cursor.column
+    and read.is_cursor_visible == after.cursor.is_visible
+    and (every row, cells in after.rows {
+      every column, cell in cells {
+        applied(read.moves, read.patches, shown, row, column) == cell
+      }
+    })
+    and (before is not some(earlier)
+      or only_moves_kept_lines(read.moves, read.patches, earlier, after))
 }
 
 // Each of these returns what it read, and the bytes that follow.

@@ -23,7 +23,7 @@ pub fn between(before: Screen, after: Screen) -> Repaint {
   claim result.cursor == after.cursor and fits(result)
   claim every row in 0..after.rows.size {
     every column in 0..after.width {
-      applied(result, before, row, column) == after.rows[row][column]
+      applied(result.moves, result.patches, before.rows, row, column) == after.rows[row][column]
     }
   }
 
@@ -37,6 +37,8 @@ pub fn between(before: Screen, after: Screen) -> Repaint {
       and before.rows.get(source_row(result.moves, patch.row)) != after.rows[patch.row]
   }
 
+  claim only_moves_kept_lines(result.moves, result.patches, before, after)
+
   sources = List.filled_by(after.height(), row => before.row_of(after.line_ids[row]) else row)
   moves = moves_from(sources)
   var patches = List<Patch>()
@@ -44,7 +46,7 @@ pub fn between(before: Screen, after: Screen) -> Repaint {
     // The rows above are right, and stay so, since a patch only touches its own row.
     invariant every done in 0..row {
       every column in 0..after.width {
-        patched(patches, done, column, old_cell(before, sources[done], column))
+        patched(patches, done, column, old_cell(before.rows, sources[done], column))
           == after.rows[done][column]
       }
     }
@@ -54,14 +56,6 @@ pub fn between(before: Screen, after: Screen) -> Repaint {
   }
 
   Repaint { width: after.width, height: after.height(), cursor: after.cursor, moves, patches }
-}
-
-// However far a line has scrolled, a move brings it to its row, and no patch draws it again.
-pub proof fn kept_line_is_not_drawn(before: Screen, after: Screen, from: Row, row: Row) {
-  require after.has_line(row, before, from)
-  claim if between(before, after) returns repaint {
-    source_row(repaint.moves, row) == from and every patch in repaint.patches { patch.row != row }
-  }
 }
 
 // Returns the moves that bring each row from its source, with neighbors joined into one.
@@ -144,6 +138,22 @@ fn end_of_change(shown: [Cell], wanted: [Cell], start: Size) -> Size {
   end
 }
 
+// However far a line has scrolled, a move brings it to its row, and no patch draws it again.
+pub spec fn only_moves_kept_lines(
+  moves: [Move],
+  patches: [Patch],
+  before: Screen,
+  after: Screen,
+) -> Bool {
+  every row in 0..after.rows.size {
+    every from in 0..before.rows.size {
+      if after.has_line(row, before, from) {
+        source_row(moves, row) == from and every patch in patches { patch.row != row }
+      }
+    }
+  }
+}
+
 // No move or patch goes past the edge of the new screen.
 pub spec fn fits(repaint: Repaint) -> Bool {
   (every move in repaint.moves { move.to + move.count <= repaint.height })
@@ -155,8 +165,14 @@ pub spec fn is_inside(patch: Patch, width: Int, height: Int) -> Bool {
 }
 
 // What a viewer has in a cell once it has applied a repaint, as PROTOCOL.md says to.
-pub spec fn applied(repaint: Repaint, before: Screen, row: Int, column: Int) -> Cell {
-  patched(repaint.patches, row, column, old_cell(before, source_row(repaint.moves, row), column))
+pub spec fn applied(
+  moves: [Move],
+  patches: [Patch],
+  shown: [List<Cell>],
+  row: Int,
+  column: Int,
+) -> Cell {
+  patched(patches, row, column, old_cell(shown, source_row(moves, row), column))
 }
 
 spec fn source_row(moves: [Move], row: Int) -> Int {
@@ -165,9 +181,9 @@ spec fn source_row(moves: [Move], row: Int) -> Int {
   source_row(moves[..moves.size - 1], row)
 }
 
-spec fn old_cell(before: Screen, row: Int, column: Int) -> Cell {
-  is_there = 0 <= row < before.rows.size and 0 <= column < before.rows[row].size
-  if is_there { before.rows[row][column] } else { Cell {} }
+spec fn old_cell(shown: [List<Cell>], row: Int, column: Int) -> Cell {
+  is_there = 0 <= row < shown.size and 0 <= column < shown[row].size
+  if is_there { shown[row][column] } else { Cell {} }
 }
 
 spec fn patched(patches: [Patch], row: Int, column: Int, under: Cell) -> Cell {

@@ -40,6 +40,12 @@ pub type Session {
     @keyboard.pending == old @keyboard.pending
   }
 
+  // A version stands for one screen, so a viewer who has the latest version has the latest screen.
+  claim every method {
+    @snapshot == old @snapshot or @snapshot.version > old @snapshot.version
+  }
+  claim every method except [show] { @snapshot == old @snapshot }
+
   // A typist loses their turn only by a handover or by leaving.
   claim every method except [pass_keyboard, leave] { @keyboard.turn == old @keyboard.turn }
 
