@@ -237,6 +237,20 @@ test "a viewer who is behind when the host leaves gets 30 s to fetch the last sc
   })
 }
 
+test "output before a bad frame is shown, whether or not they arrive together" with scenarios {
+  with_server(() => {
+    var bea = Viewer {}
+    _ = bea.follow("bea", join("bea", host("ana")))
+    last_words = frame('o', [], "adeus")
+    bytes = last_words + each(frame('z'), frame('c', [1]), frame('h', [8, 3], "ana"))
+    cut = each(last_words.size, 0)
+    _ = send("ana", bytes[..cut])
+    expect send("ana", bytes[cut..]) == [:goodbye("bad_frame")]
+    _ = bea.follow("bea", receive("bea"))
+    expect show(bea.rows) == "adeus...|........|........"
+  })
+}
+
 test "a viewer can't write to the screen, or confirm what it wasn't sent" with scenarios {
   with_server(() => {
     _ = join("bea", host("ana"))

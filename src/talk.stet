@@ -84,11 +84,18 @@ fn wait_for_work(edit connection: Connection, member: Participant, timeout: Dura
 
 fn handle_requests(edit connection: Connection, edit member: Participant) {
   member.retry_held_keys()
-  while member.held_keys is none and take_request(edit connection) is some(request) {
-    member.handle(request)
+  handle_buffered(edit connection, edit member) catch BadFrame(bad) {
+    member.publish()  // The output before it would have been shown if it had arrived by itself.
+    fail bad
   }
 
   member.publish()
+}
+
+fn handle_buffered(edit connection: Connection, edit member: Participant) {
+  while member.held_keys is none and take_request(edit connection) is some(request) {
+    member.handle(request)
+  }
 }
 
 fn read_first_request(edit connection: Connection) -> Request {
