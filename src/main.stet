@@ -16,6 +16,10 @@ claim never uses session.Session.type_keys except [participant.Participant.type_
 claim never uses session.Session.pass_keyboard except [participant.Participant.give_keyboard]
 claim never uses session.Session.mark_keys_delivered except [participant.Participant.take_frames]
 
+// Nor is there another way to take input, or to carry out a request.
+claim never uses listener.Connection.skip except [talk.take_request]
+claim never uses participant.Participant.handle except [talk.handle_buffered]
+
 data Options is cli.Cli {
   listen: net.Address,  // where hosts and viewers connect
 }

@@ -9,7 +9,7 @@ import ./requests { BadFrame, Keystrokes, Request }
 import ./screen { Height, Width }
 import ./session { MemberId, Session }
 import ./sessions { Seat }
-import ./terminal { Terminal }
+import ./terminal { Terminal, after_output, resized }
 import ./wire { bodies_in, is_whole }
 
 // Two bytes of output can clear a whole screen, so other tasks get their turn this often.
@@ -21,8 +21,8 @@ claim requests.max_body_size <= keyboard.max_pending_size
 pub unique type Participant {
   pub seat: Seat,
   pub readonly feed: Feed,
-  terminal: Terminal? = none,  // Only the host has one.
-  has_unpublished_output: Bool = false,
+  pub readonly terminal: Terminal? = none,  // Only the host has one.
+  pub readonly has_unpublished_output: Bool = false,
   refusals: List<Refusal> = [],
 
   // Keys that the host has no room for yet. They wait, and later requests wait behind them, since a
@@ -30,6 +30,13 @@ pub unique type Participant {
   pub readonly held_keys: Keystrokes? = none,
 }
   claim every method except [take_frames, handle] { identical(@feed, old @feed) }
+
+  // Only a request changes the terminal, and the change is owed to the viewers until it's
+  // published.
+  claim every pub method except [handle] { @terminal == old @terminal }
+  claim every method except [publish] {
+    @has_unpublished_output or (not old @has_unpublished_output and @terminal == old @terminal)
+  }
 
 pub fn admit(first: Request) -> Participant {
   match first {
@@ -86,6 +93,13 @@ pub fn Participant.handle(edit self, request: Request) {
   claim before Participant.type_keys(_, strokes) { request == :keys(strokes) }
   claim before Feed.confirm(_, number) { request == :confirm(number) }
   claim if request is not :confirm(_) { identical(@feed, old @feed) }
+  claim if succeeds and old @terminal is some(before) {
+    @terminal == match request {
+      :output(bytes) => after_output(before, bytes)
+      :resize(width, height) => resized(before, width, height)
+      else => before
+    }
+  }
 
   let_others_run()
   match request {
@@ -155,9 +169,20 @@ fn Participant.point_at(edit self, row: Size) {
 }
 
 fn Participant.write_output(edit self, output: [u8]) {
+  claim if succeeds {
+    old @terminal is some(before) and @terminal == after_output(before, output)
+  }
+
   edit own = @terminal else fail BadFrame {}
+  spec start = own
+  spec var written: List<u8> = []
   @has_unpublished_output = true
   for slice in output.chunks(output_slice_size) {
+    invariant own == after_output(start, written)
+    invariant written + _rest.remaining().flat_map(part => part) == output
+
+    proof terminal.split_is_ignored(start, written, slice)
+    spec written += slice
     own.write(slice)
     let_others_run()
   }
@@ -176,6 +201,10 @@ fn let_others_run() {
 // Shows the viewers what the host's requests have drawn. It copies the screen, so it's called once
 // for all the requests that arrived together.
 pub fn Participant.publish(edit self) {
+  claim not @has_unpublished_output
+  claim if old @has_unpublished_output and @terminal is not none { Session.show called }
+  claim before Session.show(_, drawn) { old @terminal is some(own) and drawn == own.screen }
+
   if replace(edit @has_unpublished_output, false) and @terminal is some(own) {
     drawn = Frozen.of(own.screen)
     @seat.change(shared => shared.show(drawn))

@@ -3,6 +3,7 @@ import cursor { Cursor }
 import ./screen { Height, Width }
 import ./session { MemberId, Name }
 import ./sessions { invitation_size }
+import ./wire { Frame, after_frame, after_number, first_frame, first_number, has_frame }
 
 pub const max_body_size = 64 << 10
 
@@ -23,6 +24,22 @@ pub data BadFrame {}
 
 // Returns the first request in `input` and the size of its frame, or none if more has to arrive.
 pub fn parse(input: [u8]) -> (Request, Size)? fails BadFrame {
+  claim if succeeds { (result is not none) == has_frame(input) }
+  claim if succeeds and result is some((request, size)) {
+    size <= input.size
+      and input[size..] == after_frame(input)
+      and means(first_frame(input), request)
+  }
+
+  // Output isn't refused, whether all of its frame has arrived or only the start.
+  claim every more: List<u8> {
+    if has_frame(input + more)
+        and first_frame(input + more).letter == 'o'
+        and first_frame(input + more).body.size <= 65_536 {
+      succeeds
+    }
+  }
+
   var frame = cursor.new(input)
   (letter, body) = read_frame(edit frame) catch cursor.Error(e) {
     if e.kind is :truncated { return none }
@@ -35,6 +52,28 @@ pub fn parse(input: [u8]) -> (Request, Size)? fails BadFrame {
   (request, frame.position())
 }
 
+// The request is what PROTOCOL.md says that the frame asks for.
+pub spec fn means(frame: Frame, request: Request) -> Bool {
+  Frame { letter, body } = frame
+  number = first_number(body)
+  rest = after_number(body)
+  match request {
+    :host(width, height, name) => letter == 'h'
+      and width == number
+      and height == first_number(rest)
+      and name.bytes == after_number(rest)
+    :join(invitation, name) =>
+      letter == 'j' and invitation.size == 32 and invitation.bytes + name.bytes == body
+    :output(bytes) => letter == 'o' and bytes == body
+    :resize(width, height) => letter == 's' and width == number and height == first_number(rest)
+    :confirm(repaint) => letter == 'c' and repaint == number
+    :keys(strokes) => letter == 'k' and strokes.turn == number and strokes.keys == rest
+    :give_keyboard(to) => letter == 'g' and to == number
+    :point(row) => letter == 'p' and body.size > 0 and row == number
+    :stop_pointing => letter == 'p' and body.size == 0
+  }
+}
+
 fn read_frame(edit frame: Cursor) -> (u8, [u8]) {
   letter = frame.u8()
   if letter is not 'a'..='z' { fail BadFrame {} }
@@ -44,6 +83,9 @@ fn read_frame(edit frame: Cursor) -> (u8, [u8]) {
 }
 
 fn read_request(letter: u8, edit fields: Cursor) -> Request {
+  claim if succeeds { means(Frame { letter, body: old fields.rest }, result) }
+  claim if letter == 'o' { succeeds and fields.rest.size == 0 }
+
   match letter {
     'h' => {
       (width, height) = read_dimensions(edit fields)

@@ -54,9 +54,14 @@ pub proof fn split_is_ignored(start: Terminal, first: [u8], second: [u8]) {
   if second.size > 0 { split_is_ignored(start, first, second[..second.size - 1]) }
 }
 
-spec fn after_output(start: Terminal, output: [u8]) -> Terminal {
+pub spec fn after_output(start: Terminal, output: [u8]) -> Terminal {
   last = output.last() else return start
   after_byte(after_output(start, output[..output.size - 1]), last)
+}
+
+pub fn resized(take start: Terminal, width: Width, height: Height) -> Terminal {
+  start.resize(width, height)
+  start
 }
 
 fn after_byte(take start: Terminal, byte: u8) -> Terminal {

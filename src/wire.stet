@@ -71,6 +71,29 @@ pub proof fn frame_stays(bytes: [u8], more: [u8]) {
   value_stays(bytes[1..], more, leb128.end(bytes[1..], 0))
 }
 
+pub proof fn frame_stands_alone(bytes: [u8]) {
+  require has_frame(bytes)
+
+  spec alone = bytes[..bytes.size - after_frame(bytes).size]
+  claim is_whole(alone) and frames_in(alone) == [first_frame(bytes)]
+
+  end_of_prefix(bytes[1..], alone.size - 1, 0)
+  prove alone[1..] == bytes[1..][..alone.size - 1]
+  prove bytes[1..] == alone[1..] + after_frame(bytes)
+  value_stays(alone[1..], after_frame(bytes), leb128.end(bytes[1..], 0))
+  prove has_frame(alone)
+    and first_frame(alone) == first_frame(bytes)
+    and after_frame(alone).size == 0
+}
+
+proof fn end_of_prefix(bytes: [u8], size: Int, at: Int) {
+  require 0 < leb128.end(bytes, at) <= size <= bytes.size
+  decreases 10 - at
+  claim at < leb128.end(bytes, at) and leb128.end(bytes[..size], at) == leb128.end(bytes, at)
+
+  if bytes[at] >= 128 { end_of_prefix(bytes, size, at + 1) }
+}
+
 proof fn end_stays(bytes: [u8], more: [u8], at: Int) {
   require leb128.end(bytes, at) > 0
   decreases 10 - at
