@@ -3,7 +3,9 @@
 import tasks
 import server/scenarios { checkpoint, close, send_sigterm, wait, write_bytes }
 import ./client { Notice, frame, receive, send }
+import ./outputs { Piece, Small, output_of }
 import ./showing { show }
+import ./terminal { Terminal }
 import ./viewer { Viewer }
 
 fn with_server<E>(scenario: fn() fails E) {
@@ -182,6 +184,72 @@ test "a viewer who is slow to confirm skips to the latest screen" with scenarios
   })
 }
 
+type Pieces = List<Piece> where it.size <= 6
+
+type Event =
+  | write(Pieces, frame_size: Small)
+  | resize(width: Small, height: Small)
+  | arrive(Small)  // That many more of the host's bytes reach the server.
+  | confirm        // The slow viewer gets around to the repaint that it was last sent.
+
+type Events = List<Event> where it.size <= 16
+
+test "a fast and a slow viewer end up with the host's screen, however its bytes were cut" (
+  events: Events,
+) with scenarios {
+  with_server(() => {
+    invitation = host("ana", 7, 4)
+    var own = Terminal(7, 4), on_the_way = List<u8>(), fast = Viewer {}, slow = Viewer {}
+    var unread = join("slow", invitation)
+    _ = fast.follow("fast", join("fast", invitation))
+    for event in events {
+      match event {
+        :write(pieces, frame_size) => {
+          bytes = output_of(pieces)
+          own.write(bytes)
+          for part in bytes.chunks(1 + Int(frame_size).pow(3)) {
+            on_the_way.append(frame('o', [], part))
+          }
+        }
+        :resize(width, height) => {
+          own.resize(2 + width, 1 + height)
+          on_the_way.append(frame('s', [2 + width, 1 + height]))
+        }
+        :arrive(size) => {
+          rest = on_the_way.split_off(min(1 + Int(size).pow(2), on_the_way.size))
+          _ = send("ana", replace(edit on_the_way, rest))
+          _ = fast.follow("fast", receive("fast"))
+        }
+        :confirm => {
+          for notice in replace(edit unread, []) + receive("slow") {
+            :repaint(number, bytes) = notice else continue
+            slow.apply(bytes)
+            unread = send("slow", frame('c', [number]))
+          }
+        }
+      }
+    }
+
+    _ = send("ana", on_the_way)
+    _ = fast.follow("fast", receive("fast"))
+    _ = slow.follow("slow", unread + receive("slow"))
+    expect fast == Viewer { rows: own.screen.rows, cursor: own.screen.cursor }
+    expect slow == fast
+  })
+}
+
+test "a frame can be cut after any byte, even inside its size" with scenarios {
+  with_server(() => {
+    bytes = frame('h', [200, 1], "ana") + frame('o', [], "\r".repeat(130) + "olá")
+    cut = each(1..=12)
+    replies = send("ana", bytes[..cut]) + send("ana", bytes[cut..])
+    [:welcome(0, invitation), ..] = replies else panic("no welcome")
+    var bea = Viewer {}
+    _ = bea.follow("bea", join("bea", invitation))
+    expect show(bea.rows) == "olá".pad_end(200, '.')
+  })
+}
+
 test "a viewer who stops reading holds up nobody, and is dropped after a minute" with scenarios {
   with_server(() => {
     // This screen's repaint is more than a connection buffers.
@@ -199,6 +267,29 @@ test "a viewer who stops reading holds up nobody, and is dropped after a minute"
 
     wait(3m)
     expect receive("bea") == [:members([(0, "ana"), (1, "bea")])]
+  })
+}
+
+test "a stuck viewer who has the keyboard holds up neither the host nor the next typist"
+    with scenarios {
+  with_server(() => {
+    // A write also reads what's buffered, so this repaint is more than twice that.
+    invitation = host("ana", 250, 120)
+    for _ in 0..6 { output("ana", "\u{1b}[31ma\u{1b}[32mb".repeat(2500)) }
+    _ = write_bytes("stuck", frame('j', [], "{invitation}stuck"), 0s)
+    wait(1s)
+    _ = join("bea", invitation)
+    expect send("ana", give(1)).last() == :turn(1, 1)
+
+    // These keys aren't read until the repaint has been, and by then their turn is over.
+    _ = write_bytes("stuck", keys(1, "late"), 0s)
+    expect send("ana", give(0) + keys(2, "mine")) == [:keys("mine"), :turn(0, 2)]
+    _ = send("ana", give(2))
+    _ = send("bea", keys(3, "hers"))
+    expect receive("ana") == [:keys("hers")]
+
+    expect write_bytes("stuck", [], 1s).bytes().contains(frame('N', [], "not_your_turn"))
+    expect receive("ana") == []
   })
 }
 
@@ -451,7 +542,10 @@ test "a bad first frame closes the connection" with scenarios {
       frame('h', [8, 3], "\u{1b}[2J"),
       frame('h', [8, 3], [0xff]),
       frame('j', [], "short"),
+      frame('j', [], List.filled(32, u8(0xff)) + "eve".bytes),
+      frame('h', [1 << 60, 3], "ana"),
       frame('z'),
+      concat(["h", List.filled(11, u8(0x80))]),
       ['h', 0x81, 0x80, 0x04],  // It says that 65,537 bytes will follow.
       [0],
     ]
