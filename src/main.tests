@@ -503,6 +503,14 @@ test "a pointer stays on its line as the window shrinks, and comes back after an
   })
 }
 
+test "a pointer at a line that was cleared isn't shown on a new one" with scenarios {
+  with_server(() => {
+    _ = host("ana")
+    expect send("ana", frame('p', [1])) == [:pointers([(0, 1)])]
+    expect send("ana", frame('o', [], each("\u{1b}c", "\u{1b}[2J"))) == [:pointers([])]
+  })
+}
+
 test "viewers who join at once each get their own number" with scenarios {
   with_server(() => {
     invitation = host("ana")

@@ -39,6 +39,8 @@ pub unique type Participant {
   }
 
 pub fn admit(first: Request) -> Participant {
+  claim before sessions.join(given, _) { first is :join(invitation, _) and given == invitation }
+
   match first {
     :host(width, height, name) => {
       own = Terminal(width, height)

@@ -32,7 +32,7 @@ pub type Screen {
     every above in 0..row { @line_ids[above] != line }
   }
   claim every line in @line_ids { line < @next_line_id }
-  claim every method { @next_line_id >= old @next_line_id }
+  claim every method { @follows(old self) }
 
   // Only these methods change which line is on a row, and each says how.
   claim every method except [erase_lines, scroll_up, scroll_down, resize, restore] {
@@ -217,6 +217,9 @@ pub spec fn Screen.has_line(self, row: Int, before: Screen, from: Int) -> Bool {
 pub spec fn Screen.is_new(self, row: Int, before: Screen) -> Bool {
   0 <= row < @rows.size and @line_ids[row] >= before.next_line_id
 }
+
+// No id that had been given out by the time of `before` will be given out again.
+pub spec fn Screen.follows(self, before: Screen) -> Bool { @next_line_id >= before.next_line_id }
 
 // The lines of `top..bottom` have gone `up` rows, or down if that's negative, and new ones have
 // filled the gap. The other lines are where they were.

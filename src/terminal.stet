@@ -27,6 +27,9 @@ pub type Terminal {
 }
   claim @region.top < @region.bottom <= @screen.rows.size
 
+  // No code starts the lines' ids again, which would put an old pointer on a new line.
+  claim every method { @screen.follows(old @screen) }
+
 pub fn Terminal.new(width: Width, height: Height) -> Terminal {
   Terminal { screen: Screen(width, height), region: Region { top: 0, bottom: height } }
 }
