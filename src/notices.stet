@@ -1,6 +1,5 @@
 // Writes the frames that the server sends.
 import cursor
-import leb128
 import ./keyboard { Turn }
 import ./repaint { Repaint }
 import ./repaint_bytes { bytes_for, number_bytes, put_numbers, put_repaint }
@@ -67,9 +66,7 @@ fn frame(letter: u8, body: [u8]) -> List<u8> {
   claim is_whole(result) and frames_in(result) == [Frame { letter, body }]
   claim has_only(result, letter) and bodies_in(result, letter) == [body]
 
-  proof wire.number_reads_back(body.size, body)
   var bytes: List<u8> = [letter]
   cursor.put_length_prefixed(edit bytes, body)
-  prove bytes[1..] == leb128.encoding(body.size) + body
   bytes
 }

@@ -61,21 +61,13 @@ pub proof fn reads_back(repaint: Repaint) {
 pub fn put_numbers(edit out: List<u8>, numbers: [Int]) {
   claim out == old out + numbers.flat_map(number_bytes)
 
-  for at, number in numbers {
-    invariant out == old out + numbers[..at].flat_map(number_bytes)
-
-    leb128.put(edit out, u64(number))
-  }
+  for number in numbers { leb128.put(edit out, u64(number)) }
 }
 
 fn put_moves(edit out: List<u8>, moves: [Move]) {
   claim out == old out + moves_bytes(moves)
 
-  for at, move in moves {
-    invariant out == old out + moves_bytes(moves[..at])
-
-    put_numbers(edit out, [move.from, move.to, move.count])
-  }
+  for move in moves { put_numbers(edit out, [move.from, move.to, move.count]) }
 }
 
 fn put_patches(edit out: List<u8>, patches: [Patch]) {
@@ -96,7 +88,6 @@ fn put_runs(edit out: List<u8>, edit pen: Style, cells: [Cell]) {
   var rest = cells
   while not rest.is_empty() {
     invariant out + runs_bytes(rest, pen) == old out + runs_bytes(cells, old pen)
-    invariant pen_after(rest, pen) == pen_after(cells, old pen)
 
     Run { size, is_repeat } = first_run(rest)
     put_run(edit out, rest[..size], is_repeat, pen)
@@ -123,12 +114,7 @@ fn put_chars(edit out: List<u8>, cells: [Cell]) {
   claim out == old out + chars_bytes(cells)
 
   var text = ""
-  for at, cell in cells {
-    invariant text.bytes == chars_bytes(cells[..at])
-
-    text.push_char(cell.char)
-  }
-
+  for cell in cells { text.push_char(cell.char) }
   out.extend(text)
 }
 

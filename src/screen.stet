@@ -112,21 +112,6 @@ pub fn Screen.erase_lines(edit self, top: Size, bottom: Size, blank: Cell) {
   }
 
   for row in top..bottom {
-    invariant @rows.size == old @rows.size
-      and @line_ids.size == @rows.size
-      and @next_line_id >= old @next_line_id
-    invariant every at, line in @line_ids {
-      line < @next_line_id and every above in 0..at { @line_ids[above] != line }
-    }
-
-    invariant every at in 0..@rows.size {
-      if top <= at < row {
-        @line_ids[at] >= old @next_line_id
-      } else {
-        @line_ids[at] == (old @line_ids)[at] and @rows[at] == (old @rows)[at]
-      }
-    }
-
     @rows[row].fill(blank)
     @line_ids[row] = @next_line_id
     @next_line_id = @next_line_id.checked_add(1) else line_ids_ran_out()

@@ -124,7 +124,6 @@ fn handle_buffered(edit connection: Connection, edit member: Participant) {
     spec input = connection.buffered()
     request = take_request(edit connection) else return
     spec bytes = input[..input.size - connection.buffered().size]
-    prove connection.consumed[(old connection).consumed.size..] == taken + bytes
     proof wire.frames_join(taken, bytes)
     member.handle(request)
   }
@@ -172,6 +171,7 @@ pub proof fn framing_is_ignored(
   if later.size > 0 {
     framing_is_ignored(start, earlier, first, second, later[..later.size - 1])
   } else {
+    // Two frames are two writes to the terminal.
     terminal.split_is_ignored(after_frames(start, earlier), first, second)
   }
 }

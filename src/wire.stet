@@ -55,8 +55,6 @@ pub proof fn number_reads_back(number: Int, rest: [u8]) {
 
   spec bytes = leb128.encoding(number) + rest
   claim has_number(bytes) and first_number(bytes) == number and after_number(bytes) == rest
-
-  leb128.reads_back(bytes, u64(number))
 }
 
 // What arrives later doesn't change a frame that's already whole.
@@ -64,8 +62,6 @@ pub proof fn frame_stays(bytes: [u8], more: [u8]) {
   require has_frame(bytes)
   claim has_frame(bytes + more) and first_frame(bytes + more) == first_frame(bytes)
   claim after_frame(bytes + more) == after_frame(bytes) + more
-
-  prove (bytes + more)[1..] == bytes[1..] + more
 
   end_stays(bytes[1..], more, 0)
   value_stays(bytes[1..], more, leb128.end(bytes[1..], 0))
@@ -78,12 +74,7 @@ pub proof fn frame_stands_alone(bytes: [u8]) {
   claim is_whole(alone) and frames_in(alone) == [first_frame(bytes)]
 
   end_of_prefix(bytes[1..], alone.size - 1, 0)
-  prove alone[1..] == bytes[1..][..alone.size - 1]
-  prove bytes[1..] == alone[1..] + after_frame(bytes)
   value_stays(alone[1..], after_frame(bytes), leb128.end(bytes[1..], 0))
-  prove has_frame(alone)
-    and first_frame(alone) == first_frame(bytes)
-    and after_frame(alone).size == 0
 }
 
 proof fn end_of_prefix(bytes: [u8], size: Int, at: Int) {

@@ -38,7 +38,7 @@ proof fn style_reads_back(style: Style, rest: [u8]) {
     == color_bytes(style.foreground) + (color_bytes(style.background) + rest)
 
   color_reads_back(style.foreground, color_bytes(style.background) + rest)
-  color_reads_back(style.background, rest)
+  color_reads_back(style.background, rest)  // The background follows the foreground.
 }
 
 proof fn char_reads_back(char: Char, rest: [u8]) {
@@ -130,7 +130,6 @@ proof fn runs_read_back(cells: [Cell], pen: Style, rest: [u8]) {
     number_reads_back(header, at_run)
     run_reads_back(cells[..size], is_repeat, pen, at_next)
     runs_read_back(cells[size..], cells[0].style, rest)
-    prove pen_after(cells[size..], cells[0].style) == pen_after(cells, pen)
   }
 }
 
@@ -148,11 +147,6 @@ proof fn patches_read_back(patches: [Patch], pen: Style, width: Width, height: H
 
   if patches.first() is some(patch) {
     at_next = patches_bytes(patches[1..], pen_after(patch.cells, pen))
-    at_runs = runs_bytes(patch.cells, pen) + at_next
-    at_column = number_bytes(patch.column) + at_runs
-    prove patches_bytes(patches, pen) == number_bytes(patch.row) + at_column
-    number_reads_back(patch.row, at_column)
-    number_reads_back(patch.column, at_runs)
     runs_read_back(patch.cells, pen, at_next)
     patches_read_back(patches[1..], pen_after(patch.cells, pen), width, height)
   }
