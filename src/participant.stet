@@ -31,6 +31,9 @@ pub unique type Participant {
 }
   claim every method except [take_frames, handle] { identical(@feed, old @feed) }
 
+  // Held keys are only let go by offering them again, and are kept if there's still no room.
+  claim every method except [handle, retry_held_keys, type_keys] { @held_keys == old @held_keys }
+
   // Only a request changes the terminal, and the change is owed to the viewers until it's
   // published.
   claim every pub method except [handle] { @terminal == old @terminal }
@@ -93,6 +96,12 @@ pub fn Participant.handle(edit self, request: Request) {
   proved require @held_keys is none
   claim if succeeds { Participant.type_keys.calls.size == Int(request is :keys(_)) }
   claim before Participant.type_keys(_, strokes) { request == :keys(strokes) }
+  claim if Session.type_keys failed :host_is_behind {
+    succeeds and @held_keys is some(strokes) and request == :keys(strokes)
+  } else {
+    @held_keys is none
+  }
+
   claim before Feed.confirm(_, number) { request == :confirm(number) }
   claim if request is not :confirm(_) { identical(@feed, old @feed) }
   claim if succeeds and old @terminal is some(before) {
@@ -119,6 +128,7 @@ pub fn Participant.handle(edit self, request: Request) {
 pub fn Participant.retry_held_keys(edit self) {
   claim Participant.type_keys.calls.size == Int(old @held_keys is not none)
   claim before Participant.type_keys(_, strokes) { old @held_keys == strokes }
+  claim @held_keys == if Session.type_keys failed :host_is_behind { old @held_keys } else { none }
 
   @type_keys(@held_keys.take() else return)
 }
