@@ -27,4 +27,5 @@ PROTOCOL.md gives the limits, the timeouts and the terminal codes.
   session with a new invitation.
 - Giving the keyboard to its holder doesn't start a new turn.
 - The host can't remove a viewer, other than by starting a new session.
+- A host's bad frame ends the session, and viewers still get all the output that came before it.
 - Lines that scroll off the top aren't kept.
