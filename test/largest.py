@@ -58,8 +58,12 @@ def applied(old_rows, repaint):
 
 
 class Client:
-    def __init__(self, letter, body):
-        self.socket = socket.create_connection(("127.0.0.1", PORT), timeout=60)
+    def __init__(self, letter, body, is_slow=False):
+        self.socket = socket.socket()
+        if is_slow:  # What it hasn't read yet stays with the server, as it does on a slow link.
+            self.socket.setsockopt(socket.SOL_SOCKET, socket.SO_RCVBUF, 2048)
+        self.socket.settimeout(60)
+        self.socket.connect(("127.0.0.1", PORT))
         self.socket.setsockopt(socket.IPPROTO_TCP, socket.TCP_NODELAY, 1)
         self.stream = self.socket.makefile("rb")
         self.rows = []
@@ -99,8 +103,8 @@ def new_host():
     return Client(b"h", varint(WIDTH) + varint(HEIGHT) + b"host")
 
 
-def join(host):
-    return Client(b"j", host.invitation + b"v" * 64)
+def join(host, is_slow=False):
+    return Client(b"j", host.invitation + b"v" * 64, is_slow)
 
 
 def costliest_screen(seed):
@@ -181,6 +185,20 @@ def output_just_before_the_host_leaves_is_shown():
     assert viewer.next(b"B") == b"host_left"
 
 
+def a_slow_viewer_gets_the_last_screen_whatever_they_send():
+    host = new_host()
+    viewer = join(host, is_slow=True)
+    viewer.follow()
+    line = "ab" * (WIDTH // 2)
+    rows = [[(char, DEFAULT_STYLE) for char in line]] * 40 + [[BLANK] * WIDTH] * (HEIGHT - 40)
+    host.write(line * 40)
+    host.socket.shutdown(socket.SHUT_WR)
+    time.sleep(4)
+    viewer.send(b"p", b"\0")
+    viewer.follow_until(rows)
+    assert viewer.next(b"B") == b"host_left"
+
+
 def main():
     server = subprocess.Popen([os.environ["PROGRAM"], "--listen", f"127.0.0.1:{PORT}"], stdout=subprocess.PIPE)
     try:
@@ -189,6 +207,7 @@ def main():
         costly_output_holds_up_no_other_session()
         a_large_paste_arrives_whole()
         output_just_before_the_host_leaves_is_shown()
+        a_slow_viewer_gets_the_last_screen_whatever_they_send()
         server.terminate()
         assert server.wait(10) == 0
     finally:
