@@ -23,6 +23,10 @@ pub const options: listener.Options = listener.Options {
   limits: tasks.Limits { cpu: :per_slice(10s), memory: 64 << 20 },
 }
 
+// A client has as long to read its last frames as any others. Once the socket is closed, whatever
+// the client sends resets the connection, and what was still on its way is lost.
+claim options.close_wait >= options.write_timeout
+
 pub fn handle_connection(edit connection: Connection) {
   reason: Goodbye = serve(edit connection) catch e {
     match e {

@@ -186,17 +186,21 @@ def output_just_before_the_host_leaves_is_shown():
 
 
 def a_slow_viewer_gets_the_last_screen_whatever_they_send():
+    requests = [(b"p", b"\0"), (b"p", b""), (b"k", b"\0x"), (b"g", b"\0"), (b"c", b"\2"), (b"z", b"")]
     host = new_host()
-    viewer = join(host, is_slow=True)
-    viewer.follow()
+    viewers = [join(host, is_slow=True) for _ in requests]
+    for viewer in viewers:
+        viewer.follow()
+
     line = "ab" * (WIDTH // 2)
     rows = [[(char, DEFAULT_STYLE) for char in line]] * 40 + [[BLANK] * WIDTH] * (HEIGHT - 40)
     host.write(line * 40)
     host.socket.shutdown(socket.SHUT_WR)
     time.sleep(4)
-    viewer.send(b"p", b"\0")
-    viewer.follow_until(rows)
-    assert viewer.next(b"B") == b"host_left"
+    for viewer, request in zip(viewers, requests):
+        viewer.send(*request)
+        viewer.follow_until(rows)
+        assert viewer.next(b"B") == b"host_left"
 
 
 def main():
