@@ -33,7 +33,7 @@ TCP may otherwise discard its last output.
 | `K` | bytes… | Keystrokes, for the host. They include the host's own `k` frames. |
 | `P` | for each pointer: member, row | All the pointers, whenever they change. A viewer's rows are on the screen of the last repaint that it was sent. |
 | `N` | reason… | A request was refused, and changed nothing. The connection stays open. |
-| `B` | reason… | Goodbye. The server closes the connection. |
+| `B` | reason… | Goodbye. The server closes the connection. A slow client has a minute to read this far, and what it sends meanwhile is ignored. |
 
 The server sends `M` and `T` after the welcome, and again when they change. A client that's behind gets only
 the latest. One that reads nothing for a minute while the server has more to send is disconnected.

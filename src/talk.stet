@@ -17,6 +17,7 @@ const shutdown_poll_interval = 500ms
 
 pub const options: listener.Options = listener.Options {
   read_timeout: 60s,
+  close_wait: 60s,
   shutdown_timeout: 4s,
   files_per_connection: 0,
   memory_per_connection: 8 << 20,  // The largest screen takes 1.6 MB, and a member may hold a few.
