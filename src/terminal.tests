@@ -78,6 +78,11 @@ test "the screen and its cursor come back after an editor" {
   expect after("{full}^[?1049h^c^[?1049l") == ".....|.....|....."
 }
 
+test "an editor's colors don't stay on once it has gone" {
+  rows = terminal_after("^[1m^[?1049h^[0;31;44mvi^[?1049l$").screen.rows
+  expect rows[0][0] == Cell { char: '$', style: Style { is_bold: true } }
+}
+
 test "output can be split anywhere" (pieces: List<Piece>) {
   output = output_of(pieces)
   var whole = Terminal(7, 4), split = Terminal(7, 4)
