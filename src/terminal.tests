@@ -83,6 +83,24 @@ test "an editor's colors don't stay on once it has gone" {
   expect rows[0][0] == Cell { char: '$', style: Style { is_bold: true } }
 }
 
+test "whatever an editor draws, the text after it is as if it had never run" (
+  before: List<Piece>,
+  editor: List<Piece>,
+) {
+  var plain = Terminal(7, 4)
+  plain.write(concat([output_of(before), "\u{1b}[?1049l\r"]))
+  var edited = copy plain
+  edited.write("\u{1b}[?1049h")
+  for byte in output_of(editor) {
+    edited.write([byte])
+    if edited.main_screen is none { return }  // It left by itself, or reset the terminal.
+  }
+
+  edited.write("\u{1b}[?1049l$")
+  plain.write("$")
+  expect edited.screen.rows == plain.screen.rows
+}
+
 test "output can be split anywhere" (pieces: List<Piece>) {
   output = output_of(pieces)
   var whole = Terminal(7, 4), split = Terminal(7, 4)
