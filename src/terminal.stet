@@ -15,11 +15,12 @@ const alternate_screen_mode: u16 = 1049
 // The rows that scroll. `bottom` is the row below the last of them.
 data Region { top: Size, bottom: Size }
 data SavedCursor { cursor: Cursor = Cursor {}, pen: Style = Style {} }
+data MainScreen { screen: Screen, pen: Style }
 
 pub type Terminal {
   pub readonly screen: Screen,
   region: Region,
-  main_screen: Screen? = none,  // It's set aside while an editor or a pager has the screen.
+  main_screen: MainScreen? = none,  // It's set aside while an editor or a pager has the screen.
   parser: Parser = Parser(),
   pen: Style = Style {},
   saved: SavedCursor = SavedCursor {},
@@ -207,12 +208,14 @@ fn Terminal.set_mode(edit self, mode: u16, is_on: Bool) {
 }
 
 fn Terminal.enter_alternate_screen(edit self) {
-  if @main_screen is none { @main_screen = @screen }
+  if @main_screen is none { @main_screen = MainScreen { screen: @screen, pen: @pen } }
   @screen.erase_lines(0, @screen.height(), @pen.blank())
 }
 
 fn Terminal.leave_alternate_screen(edit self) {
-  @screen.restore(@main_screen.take() else return)
+  MainScreen { screen: earlier, pen } = @main_screen.take() else return
+  @screen.restore(earlier)
+  @pen = pen
   @is_wrap_due = false
 }
 
