@@ -20,6 +20,13 @@ test "text wraps, but only once there's more of it" {
   expect after("abcdefghijklmnop") == "fghij|klmno|p...."
 }
 
+test "a full line keeps its last character if the scrollback is cleared or the window grows" {
+  var terminal = terminal_after("abcde")
+  if each(true, false) { terminal.write("\u{1b}[3J") } else { terminal.resize(5, 4) }
+  terminal.write("f")
+  expect show(terminal.screen.rows[..2]) == "abcde|f...."
+}
+
 test "the cursor moves, and stops at the edges" {
   expect after("a\nb\u{8}\u{8}c\td") == "a....|cb..d|....."
   expect after("^[2;2Ha^[Ab^[2Bc^[9Dd^[Ce") == "..b..|.a...|d.ec."
