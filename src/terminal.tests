@@ -108,6 +108,35 @@ test "whatever an editor draws, the text after it is as if it had never run" (
   expect edited.screen.rows == plain.screen.rows
 }
 
+test "a sequence that isn't known changes nothing, wherever the cursor is" (
+  pieces: List<Piece>,
+  letter: u8,
+  number: u16,
+) {
+  var terminal = Terminal(7, 4)
+  terminal.write(concat([output_of(pieces), "\u{1b}[m", each("", "\r1234567")]))
+  before = terminal
+  terminal.write("\u{1b}[{3 + Int(number)}{each("J", "K")}")
+  final = '@' + letter % 63
+  if not "ABCDEFGHdfsumJKX@PrSTLM".has(final) { terminal.write("\u{1b}[{number}{Char(final)}") }
+  expect terminal == before
+}
+
+test "a window that grows as text is written loses none of it" (growth: List<(Bool, Bool)>) {
+  var terminal = Terminal(2, 26)
+  letters = "abcdefghijklmnopqrstuvwxyz"
+  for at, letter in letters.char_list() {
+    terminal.write("{letter}")
+    (is_wider, is_taller) = growth.get(at) else continue
+    terminal.resize(
+      terminal.screen.width + Int(is_wider),
+      terminal.screen.height() + Int(is_taller),
+    )
+  }
+
+  expect show(terminal.screen.rows).replace(".", "").replace("|", "") == letters
+}
+
 test "output can be split anywhere" (pieces: List<Piece>) {
   output = output_of(pieces)
   var whole = Terminal(7, 4), split = Terminal(7, 4)
