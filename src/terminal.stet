@@ -41,7 +41,6 @@ pub fn Terminal.resize(edit self, width: Width, height: Height) {
   if width == @screen.width and height == @screen.height() { return }
   @screen.resize(width, height)
   @region = Region { top: 0, bottom: height }
-  @is_wrap_due = false
 }
 
 pub fn Terminal.write(edit self, output: [u8]) {
@@ -192,7 +191,7 @@ fn Terminal.run_sequence(edit self, letter: u8, parameters: [u16]) {
     else => {}
   }
 
-  if letter is 'J' | 'K' | 'X' | '@' | 'P' { @is_wrap_due = false }
+  if letter is 'X' | '@' | 'P' { @is_wrap_due = false }
 }
 
 // A parameter that's 0 or left out has its default.
@@ -272,8 +271,10 @@ fn Terminal.erase_in_line(edit self, part: Size) {
     0 => @screen.erase_cells(column, @screen.width, @pen.blank())
     1 => @screen.erase_cells(0, column + 1, @pen.blank())
     2 => @screen.erase_cells(0, @screen.width, @pen.blank())
-    else => {}
+    else => return
   }
+
+  @is_wrap_due = false
 }
 
 fn Terminal.erase_in_screen(edit self, part: Size) {

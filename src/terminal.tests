@@ -45,6 +45,7 @@ test "parts of a line or of the screen are erased" {
   expect after("{full}^[1J") == ".....|...ij|klmno"
   expect after("{full}^[2Jx") == ".....|..x..|....."
   expect after("{full}^[3J") == "abcde|fghij|klmno"
+  expect after("abcde^[{each("K", "J", "X", "P", "@")}f") == "abcdf|.....|....."
   expect after("{full}^[2X") == "abcde|fg..j|klmno"
   expect after("{full}^[@") == "abcde|fg.hi|klmno"
   expect after("{full}^[P") == "abcde|fgij.|klmno"
