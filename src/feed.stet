@@ -11,7 +11,7 @@ import ./wire { after_number, bodies_in, first_number, has_number, has_only, is_
 
 // A viewer has one repaint on its way at most, so each is paced by their own connection.
 pub type Feed {
-  wants_repaints: Bool,  // The host has a terminal of their own.
+  pub readonly wants_repaints: Bool,  // The host has a terminal of their own.
   members: List<Member> = [],
   turn: Turn? = none,
   pointers: List<Pointer> = [],

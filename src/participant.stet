@@ -43,6 +43,7 @@ pub unique type Participant {
 
 pub fn admit(first: Request) -> Participant {
   claim before sessions.join(given, _) { first is :join(invitation, _) and given == invitation }
+  claim if succeeds { result.feed.wants_repaints == (first is :join(..)) }
 
   match first {
     :host(width, height, name) => {
@@ -102,6 +103,13 @@ pub fn Participant.handle(edit self, request: Request) {
     @held_keys is none
   }
 
+  // No handover or confirmation is passed over.
+  claim if succeeds {
+    Participant.give_keyboard.calls.size == Int(request is :give_keyboard(_))
+  }
+
+  claim before Participant.give_keyboard(_, to) { request == :give_keyboard(to) }
+  claim if succeeds and request is :confirm(_) { Feed.confirm returned true }
   claim before Feed.confirm(_, number) { request == :confirm(number) }
   claim if request is not :confirm(_) { identical(@feed, old @feed) }
   claim if succeeds and old @terminal is some(before) {
@@ -164,8 +172,13 @@ fn Participant.type_keys(edit self, strokes: Keystrokes) {
 
 fn Participant.give_keyboard(edit self, to: MemberId) {
   claim before Session.pass_keyboard(_, by, next) { by == old @seat.member and next == to }
+  claim Seat.change.calls.size == 1
 
-  @seat.change(shared => shared.pass_keyboard(@seat.member, to)) catch e {
+  @seat.change(shared => {
+    claim Session.pass_keyboard.calls.size == 1
+
+    shared.pass_keyboard(@seat.member, to)
+  }) catch e {
     @refusals.push(match e {
       :not_yours_to_pass => :not_yours_to_pass
       :no_such_member => :no_such_member

@@ -49,6 +49,7 @@ pub fn join(invitation: Str, name: Name) -> Seat fails JoinError {
 
 fn State.join(edit self, edit tx: Tx, invitation: Str, name: Name) -> MemberId fails JoinError {
   claim if not (old @entries).has(invitation) { fails :no_such_session }
+  claim if succeeds { Session.join returned result }
   claim others_are_unchanged(self, old self, invitation)
 
   edit entry = @entries.get_to_edit(invitation) else fail JoinError.no_such_session
@@ -62,6 +63,7 @@ fn leave(invitation: Str, member: MemberId) {
 
 // A cleanup may run twice, so the session may be gone already.
 fn State.leave(edit self, edit tx: Tx, invitation: Str, member: MemberId) {
+  claim @entries.get(invitation) is not some(left) or not left.session.has(member)
   claim others_are_unchanged(self, old self, invitation)
 
   edit entry = @entries.get_to_edit(invitation) else return
