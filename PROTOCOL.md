@@ -20,8 +20,8 @@ The first frame is `h` or `j`, and neither may come again.
 
 A name has 1 to 64 bytes, and no control characters.
 
-To leave, close the connection. A host should close its sending side first and read to the end, since
-TCP may otherwise discard its last output.
+To leave, close your sending side, and read to the end. If you just close the connection, TCP may
+discard your last output or keystrokes.
 
 ## From the server
 | Letter | Body | Meaning |

@@ -159,7 +159,7 @@ def costly_output_holds_up_no_other_session():
     assert echoes >= 10, echoes
 
 
-def a_large_paste_arrives_whole():
+def a_large_paste_arrives_whole(is_typist_leaving):
     host = new_host()
     typist = join(host)
     host.send(b"g", varint(typist.member))
@@ -167,7 +167,14 @@ def a_large_paste_arrives_whole():
         pass
 
     parts = [bytes([i]) * (MAX_BODY - 1) for i in range(256)]
-    threading.Thread(target=lambda: [typist.send(b"k", b"\1" + part) for part in parts], daemon=True).start()
+
+    def paste():
+        for part in parts:
+            typist.send(b"k", b"\1" + part)
+        if is_typist_leaving:
+            typist.socket.shutdown(socket.SHUT_WR)
+
+    threading.Thread(target=paste, daemon=True).start()
     time.sleep(0.5)  # The host falls behind.
     pasted, received = b"".join(parts), bytearray()
     while len(received) < len(pasted):
@@ -209,7 +216,8 @@ def main():
         assert server.stdout.readline().startswith(b"listening on")
         stuck_viewers_hold_up_nobody()
         costly_output_holds_up_no_other_session()
-        a_large_paste_arrives_whole()
+        a_large_paste_arrives_whole(is_typist_leaving=False)
+        a_large_paste_arrives_whole(is_typist_leaving=True)
         output_just_before_the_host_leaves_is_shown()
         a_slow_viewer_gets_the_last_screen_whatever_they_send()
         server.terminate()
