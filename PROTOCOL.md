@@ -42,6 +42,11 @@ Keystrokes reach the host only if their sender holds the keyboard and names the 
 gets all of a turn's keystrokes before any later `T`, and may get some before that turn's own. If 64 KB
 of them are waiting for the host, the server stops reading from the typist until there's room.
 
+A handover happens when the server gets to its `g` frame, and keystrokes that were accepted before
+then are still delivered. To cut a typist off at once, a host's client sends `g` 0, and drops every
+`K` frame until a `T` names member 0. It should send no `k` of its own until then, or that may be
+dropped too. If the host has the keyboard already, no `T` comes, and there's nothing to drop.
+
 A pointer follows its line as it scrolls. It isn't shown on a screen that doesn't have that line,
 because the line scrolled off, was deleted, or was cleared with the screen.
 
@@ -103,3 +108,9 @@ Any other code is read to its end and ignored, and so is a sequence with a colon
 parameters. Bytes that aren't UTF-8 become U+FFFD. A wide character takes two cells. A combining mark
 is kept only if Unicode has one character for it and its letter. Characters that aren't safe to print,
 such as those that change the direction of text, are dropped.
+
+Four corner cases may differ from xterm:
+- A restored cursor forgets that its line was full.
+- The main and the alternate screen share one saved cursor.
+- `CSI ?1049l` does nothing on the main screen.
+- BEL ends any string, and not just a window's title.
