@@ -55,6 +55,24 @@ fn Viewer.follow(edit self, name: Str, notices: [Notice]) -> Int {
   count
 }
 
+// Returns the rows that a viewer of a new session has after some output, in which `^` stands for
+// ESC. They have to be the same whether it comes in one frame or in a frame for each byte.
+fn seen_after(text: Str, width: Int = 20) -> List<Text> {
+  bytes = text.replace("^", "\u{1b}").into_bytes()
+  var views = List<Viewer>()
+  for frame_size in [bytes.size, 1] {
+    var bea = Viewer {}
+    _ = bea.follow("bea", join("bea", host("ana", width, 3)))
+    for part in bytes.chunks(frame_size) { _ = send("ana", frame('o', [], part)) }
+    _ = bea.follow("bea", receive("bea"))
+    views.push(bea)
+    for name in ["bea", "ana"] { close(name) }
+  }
+
+  expect views[0] == views[1]
+  views[0].rows.map(cells => cells.map(cell => "{cell.char}").join("").trim_end())
+}
+
 test "only an invitation opens a session, and only until its host leaves" with scenarios {
   with_server(() => {
     invitation = host("ana")
@@ -153,6 +171,29 @@ test "a viewer gets the screen so far, and then each change" with scenarios {
     _ = host("rui")
     output("rui", "secret")
     expect receive("bea") == []
+  })
+}
+
+test "concealed text is shown as spaces" with scenarios {
+  with_server(() => {
+    expect seen_after("pw ^[8mhunter2^[28m!") == ["pw        !", "", ""]
+    expect seen_after("^[8m^7^[m^8漢x^[m^[3b!") == ["   !", "", ""]
+  })
+}
+
+// Returns the repaints for a viewer who joins a new session after that output.
+fn repaints_after(name: Str, text: Str) -> List<Notice> {
+  invitation = host(name, 20, 3)
+  output(name, text)
+  join("{name}'s guest", invitation).filter(notice => notice is :repaint(..))
+}
+
+test "a viewer who joins later gets the same repaint, whatever password was concealed"
+    with scenarios {
+  with_server(() => {
+    repaints = repaints_after("ana", "pw \u{1b}[8mhunter2\u{1b}[28m!")
+    expect repaints.size == 1
+    expect repaints == repaints_after("rui", "pw \u{1b}[8mletmein\u{1b}[28m!")
   })
 }
 
