@@ -205,3 +205,105 @@ test "a line's id stays with its text, however it's scrolled" (shifts: List<Shif
     }
   }
 }
+
+// The secrets in each list take the same room: no cells, one or two.
+const secrets: List<List<Text>> = [
+  ["\u{301}", "\u{327}", "\u{3099}", "\u{200d}", "\u{202e}"],
+  ["e", "q", " ", "ç", "\u{fffd}", "𝐀"],
+  ["漢", "か", "🙂"],
+]
+
+// Each of these leaves the terminal concealing.
+const concealers: List<Text> = [
+  "^[8m",
+  "^[0;1;8;31m",
+  "^[8m^[38;5;0;48;2;0;28;0;22;27;39m",
+  "^[8m^7^[m^8",
+  "^[8m^[s^[28m^[u",
+  "^[?1049l^[8m^[?1049h^[m^[?1049l",
+]
+
+type Secret { before: List<Piece>, concealer: u8, room: u8, choices: (u8, u8) }
+
+test "a terminal keeps no trace of which characters were concealed" (hidden: List<Secret>) {
+  var terminals = [Terminal(7, 4), Terminal(7, 4)]
+  for Secret { before, concealer, room, choices } in hidden {
+    alike = secrets[room % secrets.size]
+    for i, choice in [choices.0, choices.1] {
+      terminals[i].write(output_of(before))
+      terminals[i].write(concealers[concealer % concealers.size].replace("^", "\u{1b}"))
+      terminals[i].write(alike[choice % alike.size])
+    }
+
+    expect terminals[0] == terminals[1]
+  }
+}
+
+// A slow model of the codes that change how characters are drawn. It follows them by itself, and
+// spells out their effect for a terminal that's never sent any of them.
+type Model { plain: Terminal, ink: Ink = Ink {}, saved_ink: Ink = Ink {}, main_ink: Ink? = none }
+
+data Ink { is_concealing: Bool = false }
+
+const model_chars = ['e', 'q', '_', '`', '~', 'ç', '漢', 'か', '\u{301}', '\u{3099}', '\u{202e}']
+
+const model_codes = "^[8m ^[28m ^[m ^[0;1m ^[44m ^7 ^8 ^[s ^[u ^[?1049h ^[?1049l ^c"
+  + " \r \n \t \u{8} ^[H ^[9;4H ^[2;3r ^[1;2r"
+
+fn Model.write(edit self, output: Str) { @plain.write(output.replace("^", "\u{1b}")) }
+
+fn Model.run(edit self, code: Str) {
+  match code {
+    "^[8m" | "^[28m" => {
+      @ink.is_concealing = code == "^[8m"
+      return
+    }
+    "^[m" | "^[0;1m" => @ink.is_concealing = false
+    "^7" | "^[s" => @saved_ink = @ink
+    "^8" | "^[u" => @ink = @saved_ink
+    "^[?1049h" => @main_ink = @main_ink else @ink
+    "^[?1049l" => @ink = @main_ink.take() else @ink
+    "^c" => self = Model { plain: @plain }
+    else => {}
+  }
+
+  @write(code)
+}
+
+fn Model.print(edit self, char: Char) {
+  size = unicode.char_width(char)
+  if size == 0 {
+    return @write(if @ink.is_concealing { "" } else { "{char}" })
+  }
+
+  column = @plain.screen.cursor.column
+  if @plain.is_wrap_due or column + size > @plain.screen.width { @write("\r\n") }
+  @write(if @ink.is_concealing { " ".repeat(size) } else { "{char}" })
+}
+
+type Step = char(u8) | code(u8)
+
+test "the codes that change how text is drawn agree with a model that spells them out" (
+  steps: List<Step>,
+) {
+  width = each(2, 5)
+  choices = model_codes.split(' ').list()
+  var terminal = Terminal(width, 4), model = Model { plain: Terminal(width, 4) }
+  for step in steps {
+    match step {
+      :char(index) => {
+        char = model_chars[index % model_chars.size]
+        terminal.write("{char}")
+        model.print(char)
+      }
+      :code(index) => {
+        code = choices[index % choices.size]
+        terminal.write(code.replace("^", "\u{1b}"))
+        model.run(code)
+      }
+    }
+
+    expect terminal.screen.rows == model.plain.screen.rows
+    expect terminal.screen.cursor == model.plain.screen.cursor
+  }
+}
