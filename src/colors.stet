@@ -1,20 +1,25 @@
 // The codes that set colors and attributes, as in `ESC [ 1 ; 31 m`.
 import ./cell { Color, Style }
+import ./pen { Pen }
 
-// Returns the style after the parameters. A malformed color ends them, since there's no telling
+// Returns the pen after the parameters. A malformed color ends them, since there's no telling
 // where the next one begins.
-pub fn restyled(before: Style, parameters: [u16]) -> Style {
-  if parameters.is_empty() { return Style {} }
-  var style = before, rest = parameters
+pub fn restyled(before: Pen, parameters: [u16]) -> Pen {
+  var style = before.style, is_concealing = before.is_concealing
+  var rest: [u16] = if parameters.is_empty() { [0] } else { parameters }
   while rest.first() is some(code) {
     rest = rest[1..]
     match code {
-      0 => style = Style {}
+      0 => {
+        style = Style {}
+        is_concealing = false
+      }
       1 => style.is_bold = true
       2 => style.is_dim = true
       3 | 23 => style.is_italic = code == 3
       4 | 24 => style.is_underlined = code == 4
       7 | 27 => style.is_reversed = code == 7
+      8 | 28 => is_concealing = code == 8
       22 => style = Style { ..style, is_bold: false, is_dim: false }
       30..=37 => style.foreground = :indexed(u8(code - 30))
       40..=47 => style.background = :indexed(u8(code - 40))
@@ -23,7 +28,7 @@ pub fn restyled(before: Style, parameters: [u16]) -> Style {
       39 => style.foreground = :default
       49 => style.background = :default
       38 | 48 | 58 => {
-        (color, size) = extended_color(rest) else return style
+        (color, size) = extended_color(rest) else break
         rest = rest[size..]
 
         // 58 is the underline's color, which is only skipped.
@@ -33,7 +38,7 @@ pub fn restyled(before: Style, parameters: [u16]) -> Style {
     }
   }
 
-  style
+  Pen { style, is_concealing }
 }
 
 // Returns the color that the parameters begin with, and how many of them it takes.

@@ -42,6 +42,8 @@ const codes: List<Text> = [
   "^[?1049l",
   "^]0;title\u{7}",
   "^(B",
+  "^[8m",
+  "^[28m",
 ]
 
 pub fn output_of(pieces: [Piece]) -> List<u8> { pieces.flat_map(piece => bytes_of(piece)) }

@@ -62,7 +62,8 @@ pub fn Screen.move_cursor(edit self, row: Int, column: Int) {
 
 pub fn Screen.show_cursor(edit self, is_visible: Bool) { @cursor.is_visible = is_visible }
 
-// Writes a character that takes `size` cells.
+// Writes a character that takes `size` cells. A wide one that's concealed comes as a space, and
+// leaves two.
 pub fn Screen.put(edit self, row: Row, column: Column, cell: Cell, size: Int) {
   require row < @rows.size, 1 <= size <= 2, column + size <= @width
 
@@ -71,7 +72,7 @@ pub fn Screen.put(edit self, row: Row, column: Column, cell: Cell, size: Int) {
   cut_before(edit cells, column + size)
   cells[column] = cell
   if size == 2 {
-    cells[column + 1] = Cell { char: right_half, style: cell.style }
+    cells[column + 1] = if cell.char == ' ' { cell } else { Cell { ..cell, char: right_half } }
   }
 }
 

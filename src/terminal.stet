@@ -1,8 +1,9 @@
 // Carries out the host's output on a screen. PROTOCOL.md lists the codes.
 import unicode
-import ./cell { Cell, Style, right_half }
+import ./cell { Cell, right_half }
 import ./codes { Code, Parser }
 import ./colors
+import ./pen { Pen }
 import ./screen { Cursor, Height, Screen, Width }
 
 const backspace: u8 = 0x08
@@ -14,15 +15,15 @@ const alternate_screen_mode: u16 = 1049
 
 // The rows that scroll. `bottom` is the row below the last of them.
 data Region { top: Size, bottom: Size }
-data SavedCursor { cursor: Cursor = Cursor {}, pen: Style = Style {} }
-data MainScreen { screen: Screen, pen: Style }
+data SavedCursor { cursor: Cursor = Cursor {}, pen: Pen = Pen {} }
+data MainScreen { screen: Screen, pen: Pen }
 
 pub type Terminal {
   pub readonly screen: Screen,
   region: Region,
   main_screen: MainScreen? = none,  // It's set aside while an editor or a pager has the screen.
   parser: Parser = Parser(),
-  pen: Style = Style {},
+  pen: Pen = Pen {},
   saved: SavedCursor = SavedCursor {},
   is_wrap_due: Bool = false,  // The last column was written, so the next character starts a line.
 }
@@ -97,13 +98,14 @@ fn Terminal.print(edit self, char: Char) {
   }
 
   Cursor { row, column, .. } = @screen.cursor
-  @screen.put(row, column, Cell { char, style: @pen }, size)
+  @screen.put(row, column, Cell { char: @pen.drawn(char), style: @pen.style }, size)
   @screen.move_cursor(row, column + size)
   @is_wrap_due = column + size == @screen.width
 }
 
 // A cell holds one character, so a combining mark is kept only if Unicode has one for the pair.
 fn Terminal.add_accent(edit self, mark: Char) {
+  if @pen.is_concealing { return }
   row = @screen.cursor.row
   var column = if @is_wrap_due { @screen.cursor.column } else { @screen.cursor.column - 1 }
   if column < 0 { return }
@@ -155,7 +157,7 @@ fn Terminal.run_sequence(edit self, letter: u8, parameters: [u16]) {
 
   Cursor { row, column, .. } = @screen.cursor
   count = parameter(parameters, 0, 1)
-  blank = @pen.blank()
+  blank = @pen.style.blank()
   match letter {
     'A' => @move_to(@row_above(count), column)
     'B' => @move_to(@row_below(count), column)
@@ -208,7 +210,7 @@ fn Terminal.set_mode(edit self, mode: u16, is_on: Bool) {
 
 fn Terminal.enter_alternate_screen(edit self) {
   if @main_screen is none { @main_screen = MainScreen { screen: @screen, pen: @pen } }
-  @screen.erase_lines(0, @screen.height(), @pen.blank())
+  @screen.erase_lines(0, @screen.height(), @pen.style.blank())
 }
 
 fn Terminal.leave_alternate_screen(edit self) {
@@ -239,7 +241,7 @@ fn Terminal.line_feed(edit self) {
   claim @screen.is_scrolled(old @screen, @region.top, @region.bottom, up)
 
   if @screen.cursor.row == @region.bottom - 1 {
-    @screen.scroll_up(@region.top, @region.bottom, 1, @pen.blank())
+    @screen.scroll_up(@region.top, @region.bottom, 1, @pen.style.blank())
   }
 
   @move_to(@row_below(1), @screen.cursor.column)
@@ -250,7 +252,7 @@ fn Terminal.reverse_line_feed(edit self) {
   claim @screen.is_scrolled(old @screen, @region.top, @region.bottom, up)
 
   if @screen.cursor.row == @region.top {
-    @screen.scroll_down(@region.top, @region.bottom, 1, @pen.blank())
+    @screen.scroll_down(@region.top, @region.bottom, 1, @pen.style.blank())
   }
 
   @move_to(@row_above(1), @screen.cursor.column)
@@ -268,9 +270,9 @@ fn Terminal.set_region(edit self, top: Size, wanted_bottom: Size) {
 fn Terminal.erase_in_line(edit self, part: Size) {
   column = @screen.cursor.column
   match part {
-    0 => @screen.erase_cells(column, @screen.width, @pen.blank())
-    1 => @screen.erase_cells(0, column + 1, @pen.blank())
-    2 => @screen.erase_cells(0, @screen.width, @pen.blank())
+    0 => @screen.erase_cells(column, @screen.width, @pen.style.blank())
+    1 => @screen.erase_cells(0, column + 1, @pen.style.blank())
+    2 => @screen.erase_cells(0, @screen.width, @pen.style.blank())
     else => return
   }
 
@@ -287,7 +289,7 @@ fn Terminal.erase_in_screen(edit self, part: Size) {
   }
 
   @erase_in_line(part)
-  @screen.erase_lines(top, bottom, @pen.blank())
+  @screen.erase_lines(top, bottom, @pen.style.blank())
 }
 
 fn Terminal.save_cursor(edit self) { @saved = SavedCursor { cursor: @screen.cursor, pen: @pen } }

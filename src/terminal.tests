@@ -1,4 +1,5 @@
 import sim
+import ./cell { Style }
 import ./outputs { Piece, output_of }
 import ./showing { show }
 

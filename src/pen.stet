@@ -1,0 +1,10 @@
+// How the next character will be drawn. It's saved and put back as a whole.
+import ./cell { Style }
+
+// Concealing isn't part of the style, so no cell tells a concealed character from a space.
+pub data Pen { style: Style = Style {}, is_concealing: Bool = false }
+
+// Returns what viewers are shown for `char`.
+pub fn Pen.drawn(self, char: Char) -> Char {
+  if @is_concealing { ' ' } else { char }
+}
