@@ -197,6 +197,15 @@ test "a viewer who joins later gets the same repaint, whatever password was conc
   })
 }
 
+test "a box is drawn with lines" with scenarios {
+  with_server(() => {
+    expect seen_after("^(0lq^[mkA^(Blqk") == ["┌─┐Alqk", "", ""]
+    expect seen_after("^[?1049h^(0^[?1049lq") == ["q", "", ""]
+    expect seen_after("^(0_`abcdefghijklmnopqrstuvwxyz\{|}~", 32)
+      == ["_◆▒␉␌␍␊°±␤␋┘┐┌└┼⎺⎻─⎼⎽├┤┴┬│≤≥π≠£·", "", ""]
+  })
+}
+
 test "viewers follow the host's window as it's resized" with scenarios {
   with_server(() => {
     var bea = Viewer {}
