@@ -41,6 +41,7 @@ const codes: List<Text> = [
   "^[?1049h",
   "^[?1049l",
   "^]0;title\u{7}",
+  "^(0",
   "^(B",
   "^[8m",
   "^[28m",

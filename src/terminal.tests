@@ -244,21 +244,26 @@ test "a terminal keeps no trace of which characters were concealed" (hidden: Lis
 // spells out their effect for a terminal that's never sent any of them.
 type Model { plain: Terminal, ink: Ink = Ink {}, saved_ink: Ink = Ink {}, main_ink: Ink? = none }
 
-data Ink { is_concealing: Bool = false }
+data Ink { is_concealing: Bool = false, is_drawing_lines: Bool = false }
 
 const model_chars = ['e', 'q', '_', '`', '~', 'ç', '漢', 'か', '\u{301}', '\u{3099}', '\u{202e}']
 
 const model_codes = "^[8m ^[28m ^[m ^[0;1m ^[44m ^7 ^8 ^[s ^[u ^[?1049h ^[?1049l ^c"
-  + " \r \n \t \u{8} ^[H ^[9;4H ^[2;3r ^[1;2r"
+  + " \r \n \t \u{8} ^[H ^[9;4H ^[2;3r ^[1;2r ^(0 ^(B ^(A ^)0"
 
 fn Model.write(edit self, output: Str) { @plain.write(output.replace("^", "\u{1b}")) }
 
 fn Model.run(edit self, code: Str) {
   match code {
-    "^[8m" | "^[28m" => {
-      @ink.is_concealing = code == "^[8m"
-      return
-    }
+    "^[8m" | "^[28m" => @ink.is_concealing = code == "^[8m"
+    "^(0" | "^(B" => @ink.is_drawing_lines = code == "^(0"
+    "^(A" | "^)0" => {}
+    else => @pass_on(code)
+  }
+}
+
+fn Model.pass_on(edit self, code: Str) {
+  match code {
     "^[m" | "^[0;1m" => @ink.is_concealing = false
     "^7" | "^[s" => @saved_ink = @ink
     "^8" | "^[u" => @ink = @saved_ink
@@ -279,7 +284,16 @@ fn Model.print(edit self, char: Char) {
 
   column = @plain.screen.cursor.column
   if @plain.is_wrap_due or column + size > @plain.screen.width { @write("\r\n") }
-  @write(if @ink.is_concealing { " ".repeat(size) } else { "{char}" })
+  line = match char {
+    'e' => '␊'
+    'q' => '─'
+    '`' => '◆'
+    '~' => '·'
+    else => char
+  }
+
+  shown = if @ink.is_drawing_lines { line } else { char }
+  @write(if @ink.is_concealing { " ".repeat(size) } else { "{shown}" })
 }
 
 type Step = char(u8) | code(u8)
