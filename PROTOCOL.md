@@ -101,6 +101,7 @@ The output is UTF-8 with these codes, which act as they do in xterm. `CSI` is `E
 | The cursor | BS, HT, CR; `CSI` `A` `B` `C` `D` `E` `F` `G` `H` `d` `f`; `ESC 7`, `ESC 8`, `CSI s`, `CSI u`; `CSI ?25h`, `CSI ?25l` |
 | Colors | `CSI m`, with 16 colors, `38;5;n`, `38;2;r;g;b` and their backgrounds, bold, dim, italic, underlined and reversed |
 | Concealing | `CSI 8m`, `CSI 28m` |
+| Line drawing | `ESC ( 0`, `ESC ( B` |
 | Erasing and editing | `CSI` `J` `K` `X` `@` `P`; `ESC c` |
 | Scrolling | LF, VT, FF; `ESC D`, `ESC E`, `ESC M`; `CSI` `r` `S` `T` `L` `M` |
 | The alternate screen | `CSI ?1049h`, `CSI ?1049l` |
@@ -110,9 +111,13 @@ parameters. Bytes that aren't UTF-8 become U+FFFD. A wide character takes two ce
 is kept only if Unicode has one character for it and its letter. Characters that aren't safe to print,
 such as those that change the direction of text, are dropped.
 
-From `CSI 8m` until `CSI 28m` or a reset of the style, a character is drawn as a space in the current
-style, or two if it's wide, and combining marks are dropped. Concealing is saved and put back wherever
-colors are, which is with the cursor and around the alternate screen. `ESC c` ends it.
+- From `CSI 8m` until `CSI 28m` or a reset of the style, a character is drawn as a space in the
+  current style, or two if it's wide, and combining marks are dropped.
+- From `ESC ( 0` until `ESC ( B`, the 31 characters from backquote to `~` are drawn as
+  `◆▒␉␌␍␊°±␤␋┘┐┌└┼⎺⎻─⎼⎽├┤┴┬│≤≥π≠£·`.
+
+Concealing and line drawing are saved and put back wherever colors are, which is with the cursor and
+around the alternate screen. `ESC c` ends both.
 
 Four corner cases may differ from xterm:
 - A restored cursor forgets that its line was full.

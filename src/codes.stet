@@ -13,6 +13,7 @@ pub type Code =
   | print(Char)
   | control(u8)                                  // such as a line feed
   | escaped(u8)                                  // ESC and this byte
+  | charset(u8)                                  // ESC ( and this byte
   | sequence(letter: u8, parameters: List<u16>)  // ESC [ 1 ; 2 H
   | private_mode(letter: u8, modes: List<u16>)   // ESC [ ? 25 h
 
@@ -20,6 +21,7 @@ type State =
   | ground
   | in_char
   | after_escape
+  | in_charset
   | in_unknown_escape
   | in_sequence
   | in_private_sequence
@@ -49,6 +51,7 @@ pub fn Parser.read(edit self, byte: u8) -> Code? {
     :ground => @read_plain(byte)
     :in_char => @continue_char(byte)
     :after_escape => @read_escaped(byte)
+    :in_charset => @read_charset(byte)
     :in_unknown_escape => if byte >= '0' { @enter(:ground) } else { none }
     :in_sequence | :in_private_sequence => @continue_sequence(byte)
     :in_unknown_sequence => if is_final(byte) { @enter(:ground) } else { none }
@@ -85,12 +88,19 @@ fn Parser.read_escaped(edit self, byte: u8) -> Code? {
   match byte {
     '[' => @enter(:in_sequence)
     ']' | 'P' | 'X' | '^' | '_' => @enter(:in_string)
+    '(' => @enter(:in_charset)
     ' '..='/' => @enter(:in_unknown_escape)
     else => {
       @state = :ground
       :escaped(byte)
     }
   }
+}
+
+fn Parser.read_charset(edit self, byte: u8) -> Code? {
+  if byte < '0' { return @enter(:in_unknown_escape) }
+  @state = :ground
+  :charset(byte)
 }
 
 fn Parser.continue_sequence(edit self, byte: u8) -> Code? {

@@ -10,6 +10,7 @@ fn codes_of(output: [u8]) -> List<Code> {
 
 expect codes_of("aç\n\u{1b}7") == [:print('a'), :print('ç'), :control('\n'), :escaped('7')]
 expect codes_of("\u{1b}[H\u{1b}[;12H") == [:sequence('H', []), :sequence('H', [0, 12])]
+expect codes_of("\u{1b}(0\u{1b}(B") == [:charset('0'), :charset('B')]
 expect codes_of("\u{1b}[?25;7l") == [:private_mode('l', [25, 7])]
 expect codes_of("\u{1b}[99999999999999999999A") == [:sequence('A', [0xffff])]
 
@@ -19,7 +20,8 @@ expect codes_of("\u{1b}[1\r2C") == [:control('\r'), :sequence('C', [12])]
 test "a code that isn't known leaves nothing behind" {
   unknown = each(
     "\u{1b}]0;título\n\u{7}",
-    "\u{1b}(B",
+    "\u{1b})0",
+    "\u{1b}(%0",
     "\u{1b}[>0c",
     "\u{1b}[2 q",
     "\u{1b}[4:3m",

@@ -38,7 +38,7 @@ pub fn restyled(before: Pen, parameters: [u16]) -> Pen {
     }
   }
 
-  Pen { style, is_concealing }
+  Pen { ..before, style, is_concealing }
 }
 
 // Returns the color that the parameters begin with, and how many of them it takes.

@@ -79,6 +79,7 @@ fn Terminal.write_byte(edit self, byte: u8) {
     :print(char) => @print(char)
     :control(control) => @run_control(control)
     :escaped(letter) => @run_escaped(letter)
+    :charset(name) => if name is '0' | 'B' { @pen.is_drawing_lines = name == '0' }
     :sequence(letter, parameters) => @run_sequence(letter, parameters)
     :private_mode(letter, modes) => {
       if letter is 'h' | 'l' {
