@@ -206,6 +206,13 @@ test "a box is drawn with lines" with scenarios {
   })
 }
 
+test "text can be inserted, or kept from wrapping" with scenarios {
+  with_server(() => {
+    expect seen_after("rm x\r^[4h# ^[4l!") == ["# !m x", "", ""]
+    expect seen_after("^[?7labcdefg漢", 5) == ["abcdg", "", ""]
+  })
+}
+
 test "viewers follow the host's window as it's resized" with scenarios {
   with_server(() => {
     var bea = Viewer {}
