@@ -1,3 +1,4 @@
+import random
 import sim
 import ./cell { Style }
 import ./outputs { Piece, output_of }
@@ -242,7 +243,14 @@ test "a terminal keeps no trace of which characters were concealed" (hidden: Lis
 
 // A slow model of the codes that change how characters are drawn. It follows them by itself, and
 // spells out their effect for a terminal that's never sent any of them.
-type Model { plain: Terminal, ink: Ink = Ink {}, saved_ink: Ink = Ink {}, main_ink: Ink? = none }
+type Model {
+  plain: Terminal,
+  ink: Ink = Ink {},
+  saved_ink: Ink = Ink {},
+  main_ink: Ink? = none,
+  is_inserting: Bool = false,
+  is_wrapping: Bool = true,
+}
 
 data Ink { is_concealing: Bool = false, is_drawing_lines: Bool = false }
 
@@ -250,6 +258,7 @@ const model_chars = ['e', 'q', '_', '`', '~', 'ç', '漢', 'か', '\u{301}', '\u
 
 const model_codes = "^[8m ^[28m ^[m ^[0;1m ^[44m ^7 ^8 ^[s ^[u ^[?1049h ^[?1049l ^c"
   + " \r \n \t \u{8} ^[H ^[9;4H ^[2;3r ^[1;2r ^(0 ^(B ^(A ^)0"
+  + " ^[4h ^[2;4h ^[4l ^[?4h ^[?7h ^[?7l ^[?12;7l ^[7l"
 
 fn Model.write(edit self, output: Str) { @plain.write(output.replace("^", "\u{1b}")) }
 
@@ -257,7 +266,9 @@ fn Model.run(edit self, code: Str) {
   match code {
     "^[8m" | "^[28m" => @ink.is_concealing = code == "^[8m"
     "^(0" | "^(B" => @ink.is_drawing_lines = code == "^(0"
-    "^(A" | "^)0" => {}
+    "^[4h" | "^[2;4h" | "^[4l" => @is_inserting = code != "^[4l"
+    "^[?7h" | "^[?7l" | "^[?12;7l" => @is_wrapping = code == "^[?7h"
+    "^(A" | "^)0" | "^[?4h" | "^[7l" => {}
     else => @pass_on(code)
   }
 }
@@ -283,7 +294,15 @@ fn Model.print(edit self, char: Char) {
   }
 
   column = @plain.screen.cursor.column
-  if @plain.is_wrap_due or column + size > @plain.screen.width { @write("\r\n") }
+  fits = column + size <= @plain.screen.width
+  if not @is_wrapping {
+    if not fits { return }
+    @write("^[{column + 1}G")
+  } else if @plain.is_wrap_due or not fits {
+    @write("\r\n")
+  }
+
+  if @is_inserting { @write("^[{size}@") }
   line = match char {
     'e' => '␊'
     'q' => '─'
@@ -301,7 +320,20 @@ type Step = char(u8) | code(u8)
 test "the codes that change how text is drawn agree with a model that spells them out" (
   steps: List<Step>,
 ) {
-  width = each(2, 5)
+  compare_with_model(steps, each(2, 5))
+}
+
+test "they still agree after many codes have piled up" (seed: u64) {
+  var rng = random.new(seed), steps = List<Step>()
+  for _ in 0..500 {
+    index = u8(rng.below(256))
+    steps.push(if rng.below(2) == 0 { :char(index) } else { :code(index) })
+  }
+
+  compare_with_model(steps, 2 + rng.below(5))
+}
+
+fn compare_with_model(steps: [Step], width: Width) {
   choices = model_codes.split(' ').list()
   var terminal = Terminal(width, 4), model = Model { plain: Terminal(width, 4) }
   for step in steps {
