@@ -37,4 +37,7 @@ PROTOCOL.md gives the limits, the timeouts and the terminal codes.
 - The host can't remove a viewer, other than by starting a new session.
 - A host's bad frame ends the session, and viewers still get all the output that came before it.
 - Lines that scroll off the top aren't kept.
-- If a line is full when the window is resized, the next character still starts a new line.
+- If a line is full when the window is resized, the next character still starts a new line, or
+  without wrapping goes where the cursor is.
+- If a line was filled without wrapping, and wrapping is turned on, the next character starts a new line.
+- Inserting and wrapping aren't saved with the cursor, or put back after the alternate screen.

@@ -102,6 +102,7 @@ The output is UTF-8 with these codes, which act as they do in xterm. `CSI` is `E
 | Colors | `CSI m`, with 16 colors, `38;5;n`, `38;2;r;g;b` and their backgrounds, bold, dim, italic, underlined and reversed |
 | Concealing | `CSI 8m`, `CSI 28m` |
 | Line drawing | `ESC ( 0`, `ESC ( B` |
+| Inserting and wrapping | `CSI 4h`, `CSI 4l`; `CSI ?7h`, `CSI ?7l` |
 | Erasing and editing | `CSI` `J` `K` `X` `@` `P`; `ESC c` |
 | Scrolling | LF, VT, FF; `ESC D`, `ESC E`, `ESC M`; `CSI` `r` `S` `T` `L` `M` |
 | The alternate screen | `CSI ?1049h`, `CSI ?1049l` |
@@ -115,9 +116,12 @@ such as those that change the direction of text, are dropped.
   current style, or two if it's wide, and combining marks are dropped.
 - From `ESC ( 0` until `ESC ( B`, the 31 characters from backquote to `~` are drawn as
   `◆▒␉␌␍␊°±␤␋┘┐┌└┼⎺⎻─⎼⎽├┤┴┬│≤≥π≠£·`.
+- From `CSI 4h` until `CSI 4l`, each character first makes room for itself, as `CSI @` does.
+- From `CSI ?7l` until `CSI ?7h`, text that reaches the last column keeps overwriting it, and a wide
+  character that doesn't fit is dropped.
 
 Concealing and line drawing are saved and put back wherever colors are, which is with the cursor and
-around the alternate screen. `ESC c` ends both.
+around the alternate screen. `ESC c` ends both, ends inserting, and turns wrapping on.
 
 Four corner cases may differ from xterm:
 - A restored cursor forgets that its line was full.

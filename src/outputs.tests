@@ -45,6 +45,10 @@ const codes: List<Text> = [
   "^(B",
   "^[8m",
   "^[28m",
+  "^[4h",
+  "^[4l",
+  "^[?7h",
+  "^[?7l",
 ]
 
 pub fn output_of(pieces: [Piece]) -> List<u8> { pieces.flat_map(piece => bytes_of(piece)) }

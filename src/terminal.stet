@@ -10,6 +10,8 @@ const backspace: u8 = 0x08
 const vertical_tab: u8 = 0x0b
 const form_feed: u8 = 0x0c
 const tab_size = 8
+const insert_mode: u16 = 4
+const wrap_mode: u16 = 7
 const cursor_mode: u16 = 25
 const alternate_screen_mode: u16 = 1049
 
@@ -25,7 +27,9 @@ pub type Terminal {
   parser: Parser = Parser(),
   pen: Pen = Pen {},
   saved: SavedCursor = SavedCursor {},
-  is_wrap_due: Bool = false,  // The last column was written, so the next character starts a line.
+  is_wrap_due: Bool = false,  // The last column was written, so wrapping starts a line next.
+  is_wrapping: Bool = true,
+  is_inserting: Bool = false,
 }
   claim @region.top < @region.bottom <= @screen.rows.size
 
@@ -93,11 +97,15 @@ fn Terminal.print(edit self, char: Char) {
   if char.is_unsafe_to_print() { return }  // Viewers copy cells to their own terminals.
   size = unicode.char_width(char)
   if size == 0 { return @add_accent(char) }
-  if @is_wrap_due or @screen.cursor.column + size > @screen.width {
+  fits = @screen.cursor.column + size <= @screen.width
+  if not @is_wrapping {
+    if not fits { return }
+  } else if @is_wrap_due or not fits {
     @move_to(@screen.cursor.row, 0)
     @line_feed()
   }
 
+  if @is_inserting { @screen.insert_cells(size, @pen.style.blank()) }
   Cursor { row, column, .. } = @screen.cursor
   @screen.put(row, column, Cell { char: @pen.drawn(char), style: @pen.style }, size)
   @screen.move_cursor(row, column + size)
@@ -173,6 +181,7 @@ fn Terminal.run_sequence(edit self, letter: u8, parameters: [u16]) {
     'u' => @restore_cursor()
 
     'm' => @pen = colors.restyled(@pen, parameters)
+    'h' | 'l' if parameters.has(insert_mode) => @is_inserting = letter == 'h'
 
     'J' => @erase_in_screen(parameter(parameters, 0, 0))
     'K' => @erase_in_line(parameter(parameters, 0, 0))
@@ -203,6 +212,7 @@ fn parameter(parameters: [u16], index: Size, default: Size) -> Size {
 }
 
 fn Terminal.set_mode(edit self, mode: u16, is_on: Bool) {
+  if mode == wrap_mode { @is_wrapping = is_on }
   if mode == cursor_mode { @screen.show_cursor(is_on) }
   if mode == alternate_screen_mode {
     if is_on { @enter_alternate_screen() } else { @leave_alternate_screen() }
@@ -303,6 +313,8 @@ fn Terminal.restore_cursor(edit self) {
 fn Terminal.reset(edit self) {
   @main_screen = none
   @region = Region { top: 0, bottom: @screen.height() }
+  @is_wrapping = true
+  @is_inserting = false
   @saved = SavedCursor {}
   @restore_cursor()
   @screen.show_cursor(true)

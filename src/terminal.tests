@@ -74,6 +74,19 @@ test "a wide character takes two cells, and an accent joins its letter" {
   expect after("a\u{9b}\u{202e}b") == "ab...|.....|....."
 }
 
+test "inserted text wraps, and pushes whole characters off the end of its line" {
+  expect after("{full}^[4hwxyz") == "abcde|fgwxy|zklmn"
+  expect after("abc日\r^[4h本") == "本>abc|.....|....."
+  expect after("abc日\r^[4hx") == "xabc.|.....|....."
+}
+
+test "without wrapping, the last column is overwritten until wrapping is back on" {
+  expect after("abcde^[?7lf") == "abcdf|.....|....."
+  expect after("^[?7labcdxe\u{301}") == "abcdé|.....|....."
+  expect after("^[?7labc日本x") == "abc.x|.....|....."
+  expect after("^[?7labcdef^[?7hg") == "abcdf|g....|....."
+}
+
 test "text takes the pen's style, and erasing takes only its background" {
   rows = terminal_after("^[1;31;44ma^7^[K^[mb^[2;1H^8^[Cc").screen.rows
   pen = Style { foreground: :indexed(1), background: :indexed(4), is_bold: true }
@@ -106,8 +119,9 @@ test "whatever an editor draws, the text after it is as if it had never run" (
     if edited.main_screen is none { return }  // It left by itself, or reset the terminal.
   }
 
-  edited.write("\u{1b}[?1049l$")
-  plain.write("$")
+  // Inserting isn't put back with the screen.
+  edited.write("\u{1b}[?1049l\u{1b}[4l$")
+  plain.write("\u{1b}[4l$")
   expect edited.screen.rows == plain.screen.rows
 }
 
@@ -121,7 +135,8 @@ test "a sequence that isn't known changes nothing, wherever the cursor is" (
   before = terminal
   terminal.write("\u{1b}[{3 + Int(number)}{each("J", "K")}")
   final = '@' + letter % 63
-  if not "ABCDEFGHdfsumJKX@PrSTLM".has(final) { terminal.write("\u{1b}[{number}{Char(final)}") }
+  is_known = "ABCDEFGHdfsumJKX@PrSTLM".has(final) or (final is 'h' | 'l' and number == 4)
+  if not is_known { terminal.write("\u{1b}[{number}{Char(final)}") }
   expect terminal == before
 }
 
