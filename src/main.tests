@@ -213,6 +213,12 @@ test "text can be inserted, or kept from wrapping" with scenarios {
   })
 }
 
+test "the cursor goes back by tab stops" with scenarios {
+  with_server(() => {
+    expect seen_after("0123456789^[Zx^[9Zy") == ["y1234567x9", "", ""]
+  })
+}
+
 test "viewers follow the host's window as it's resized" with scenarios {
   with_server(() => {
     var bea = Viewer {}
