@@ -39,6 +39,18 @@ test "the cursor moves, and stops at the edges" {
   expect terminal_after("^[?25l^[?25h").screen.cursor.is_visible
 }
 
+test "a back tab from any column counts the tab stops to its left" (count: u16) {
+  for width in [24, 25] {
+    for size in 0..=width {
+      var terminal = Terminal(width, 2)
+      terminal.write("x".repeat(size))
+      stops = [24, 16, 8, 0].filter(stop => stop < terminal.screen.cursor.column)
+      terminal.write("\u{1b}[{count}Zy")
+      expect terminal.screen.rows[0][stops.get(max(Int(count), 1) - 1) else 0].char == 'y'
+    }
+  }
+}
+
 test "parts of a line or of the screen are erased" {
   expect after("{full}^[K") == "abcde|fg...|klmno"
   expect after("{full}^[1K") == "abcde|...ij|klmno"
