@@ -98,7 +98,7 @@ The output is UTF-8 with these codes, which act as they do in xterm. `CSI` is `E
 
 | For | Codes |
 |-|-|
-| The cursor | BS, HT, CR; `CSI` `A` `B` `C` `D` `E` `F` `G` `H` `d` `f`; `ESC 7`, `ESC 8`, `CSI s`, `CSI u`; `CSI ?25h`, `CSI ?25l` |
+| The cursor | BS, HT, CR; `CSI` `A` `B` `C` `D` `E` `F` `G` `H` `Z` `d` `f`; `ESC 7`, `ESC 8`, `CSI s`, `CSI u`; `CSI ?25h`, `CSI ?25l` |
 | Colors | `CSI m`, with 16 colors, `38;5;n`, `38;2;r;g;b` and their backgrounds, bold, dim, italic, underlined and reversed |
 | Concealing | `CSI 8m`, `CSI 28m` |
 | Line drawing | `ESC ( 0`, `ESC ( B` |
@@ -119,6 +119,9 @@ such as those that change the direction of text, are dropped.
 - From `CSI 4h` until `CSI 4l`, each character first makes room for itself, as `CSI @` does.
 - From `CSI ?7l` until `CSI ?7h`, text that reaches the last column keeps overwriting it, and a wide
   character that doesn't fit is dropped.
+- `CSI n Z` goes back n tab stops, stopping at the first column.
+
+An n that's 0 or left out is 1.
 
 Concealing and line drawing are saved and put back wherever colors are, which is with the cursor and
 around the alternate screen. `ESC c` ends both, ends inserting, and turns wrapping on.

@@ -23,7 +23,7 @@ const texts: List<Text> = [
   "\u{9b}",
 ]
 
-const letters = "ABCDEFGHdfsuJKX@PrSTLMm"
+const letters = "ABCDEFGHZdfsuJKX@PrSTLMm"
 
 const codes: List<Text> = [
   "\n",

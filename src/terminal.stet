@@ -175,6 +175,7 @@ fn Terminal.run_sequence(edit self, letter: u8, parameters: [u16]) {
     'E' => @move_to(@row_below(count), 0)
     'F' => @move_to(@row_above(count), 0)
     'G' => @move_to(row, count - 1)
+    'Z' => @move_to(row, column.round_up(tab_size) - count * tab_size)
     'd' => @move_to(count - 1, column)
     'H' | 'f' => @move_to(count - 1, parameter(parameters, 1, 1) - 1)
     's' => @save_cursor()

@@ -147,7 +147,7 @@ test "a sequence that isn't known changes nothing, wherever the cursor is" (
   before = terminal
   terminal.write("\u{1b}[{3 + Int(number)}{each("J", "K")}")
   final = '@' + letter % 63
-  is_known = "ABCDEFGHdfsumJKX@PrSTLM".has(final) or (final is 'h' | 'l' and number == 4)
+  is_known = "ABCDEFGHZdfsumJKX@PrSTLM".has(final) or (final is 'h' | 'l' and number == 4)
   if not is_known { terminal.write("\u{1b}[{number}{Char(final)}") }
   expect terminal == before
 }
