@@ -219,6 +219,15 @@ test "the cursor goes back by tab stops" with scenarios {
   })
 }
 
+test "a repeat writes the character before it again" with scenarios {
+  with_server(() => {
+    expect seen_after("10^[8b") == ["1000000000", "", ""]
+    expect seen_after("a^[2b^[2b.") == ["aaa.", "", ""]
+    expect seen_after("x^[6b", 5) == ["xxxxx", "xx", ""]
+    expect seen_after("^(0lq^[2b^[mkA^(Blqk") == ["┌───┐Alqk", "", ""]
+  })
+}
+
 test "viewers follow the host's window as it's resized" with scenarios {
   with_server(() => {
     var bea = Viewer {}
