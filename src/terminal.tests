@@ -277,6 +277,7 @@ type Model {
   main_ink: Ink? = none,
   is_inserting: Bool = false,
   is_wrapping: Bool = true,
+  last_char: Char? = none,
 }
 
 data Ink { is_concealing: Bool = false, is_drawing_lines: Bool = false }
@@ -286,10 +287,12 @@ const model_chars = ['e', 'q', '_', '`', '~', 'ç', '漢', 'か', '\u{301}', '\u
 const model_codes = "^[8m ^[28m ^[m ^[0;1m ^[44m ^7 ^8 ^[s ^[u ^[?1049h ^[?1049l ^c"
   + " \r \n \t \u{8} ^[H ^[9;4H ^[2;3r ^[1;2r ^(0 ^(B ^(A ^)0"
   + " ^[4h ^[2;4h ^[4l ^[?4h ^[?7h ^[?7l ^[?12;7l ^[7l"
+  + " \u{0} \u{7f} \u{18} ^[?b ^[4:3m ^[>b ^]0;a\u{7} ^="
 
 fn Model.write(edit self, output: Str) { @plain.write(output.replace("^", "\u{1b}")) }
 
 fn Model.run(edit self, code: Str) {
+  @last_char = none
   match code {
     "^[8m" | "^[28m" => @ink.is_concealing = code == "^[8m"
     "^(0" | "^(B" => @ink.is_drawing_lines = code == "^(0"
@@ -316,6 +319,7 @@ fn Model.pass_on(edit self, code: Str) {
 
 fn Model.print(edit self, char: Char) {
   size = unicode.char_width(char)
+  @last_char = if size == 0 { none } else { char }
   if size == 0 {
     return @write(if @ink.is_concealing { "" } else { "{char}" })
   }
@@ -342,7 +346,13 @@ fn Model.print(edit self, char: Char) {
   @write(if @ink.is_concealing { " ".repeat(size) } else { "{shown}" })
 }
 
-type Step = char(u8) | code(u8)
+fn Model.repeat(edit self, count: u8) {
+  char = @last_char else return
+  for _ in 0..max(count, 1) { @print(char) }
+  @last_char = none
+}
+
+type Step = char(u8) | code(u8) | repeat(u8)
 
 test "the codes that change how text is drawn agree with a model that spells them out" (
   steps: List<Step>,
@@ -354,7 +364,11 @@ test "they still agree after many codes have piled up" (seed: u64) {
   var rng = random.new(seed), steps = List<Step>()
   for _ in 0..500 {
     index = u8(rng.below(256))
-    steps.push(if rng.below(2) == 0 { :char(index) } else { :code(index) })
+    steps.push(match rng.below(6) {
+      0 | 1 => :char(index)
+      2 => :repeat(index >> rng.below(8))
+      else => :code(index)
+    })
   }
 
   compare_with_model(steps, 2 + rng.below(5))
@@ -374,6 +388,10 @@ fn compare_with_model(steps: [Step], width: Width) {
         code = choices[index % choices.size]
         terminal.write(code.replace("^", "\u{1b}"))
         model.run(code)
+      }
+      :repeat(count) => {
+        terminal.write("\u{1b}[{count}b")
+        model.repeat(count)
       }
     }
 
