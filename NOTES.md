@@ -40,4 +40,5 @@ PROTOCOL.md gives the limits, the timeouts and the terminal codes.
 - If a line is full when the window is resized, the next character still starts a new line, or
   without wrapping goes where the cursor is.
 - If a line was filled without wrapping, and wrapping is turned on, the next character starts a new line.
+- An ignored or unfinished code before a repeat makes it do nothing, but a resize doesn't.
 - Inserting and wrapping aren't saved with the cursor, or put back after the alternate screen.

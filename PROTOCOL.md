@@ -102,6 +102,7 @@ The output is UTF-8 with these codes, which act as they do in xterm. `CSI` is `E
 | Colors | `CSI m`, with 16 colors, `38;5;n`, `38;2;r;g;b` and their backgrounds, bold, dim, italic, underlined and reversed |
 | Concealing | `CSI 8m`, `CSI 28m` |
 | Line drawing | `ESC ( 0`, `ESC ( B` |
+| Repeating | `CSI b` |
 | Inserting and wrapping | `CSI 4h`, `CSI 4l`; `CSI ?7h`, `CSI ?7l` |
 | Erasing and editing | `CSI` `J` `K` `X` `@` `P`; `ESC c` |
 | Scrolling | LF, VT, FF; `ESC D`, `ESC E`, `ESC M`; `CSI` `r` `S` `T` `L` `M` |
@@ -119,9 +120,11 @@ such as those that change the direction of text, are dropped.
 - From `CSI 4h` until `CSI 4l`, each character first makes room for itself, as `CSI @` does.
 - From `CSI ?7l` until `CSI ?7h`, text that reaches the last column keeps overwriting it, and a wide
   character that doesn't fit is dropped.
+- `CSI n b`, straight after a character, writes it n more times. After anything else, such as another
+  code or a combining mark, it does nothing.
 - `CSI n Z` goes back n tab stops, stopping at the first column.
 
-An n that's 0 or left out is 1.
+An n that's 0 or left out is 1, and one over 65,535 is 65,535.
 
 Concealing and line drawing are saved and put back wherever colors are, which is with the cursor and
 around the alternate screen. `ESC c` ends both, ends inserting, and turns wrapping on.

@@ -16,6 +16,7 @@ pub type Code =
   | charset(u8)                                  // ESC ( and this byte
   | sequence(letter: u8, parameters: List<u16>)  // ESC [ 1 ; 2 H
   | private_mode(letter: u8, modes: List<u16>)   // ESC [ ? 25 h
+  | repeat(parameters: List<u16>)                // ESC [ 3 b, straight after a character
 
 type State =
   | ground
@@ -28,7 +29,12 @@ type State =
   | in_unknown_sequence
   | in_string  // such as a window's title
 
-pub type Parser { state: State = :ground, char_bytes: List<u8> = [], parameters: List<u16> = [] }
+pub type Parser {
+  state: State = :ground,
+  char_bytes: List<u8> = [],
+  parameters: List<u16> = [],
+  follows_char: Bool = false,  // Nothing has come since a character but the start of one sequence.
+}
   // No output, however long a code it leaves unfinished, makes the parser grow.
   claim @char_bytes.size <= 3 and @parameters.size <= max_parameters
 
@@ -41,7 +47,23 @@ pub fn Parser.is_cut_off_by(self, byte: u8) -> Bool {
 
 // Returns the code that `byte` completes.
 pub fn Parser.read(edit self, byte: u8) -> Code? {
-  if @is_cut_off_by(byte) { @state = :ground }
+  if @is_cut_off_by(byte) {
+    @state = :ground
+    @follows_char = true  // It counts as the replacement character.
+  }
+
+  was_between_codes = @state is :ground
+  code = @advance(byte)
+  @follows_char = match code {
+    some(complete) => complete is :print(_)
+    none => @follows_char
+      and if byte == escape { was_between_codes } else { @state is :in_sequence }
+  }
+
+  code
+}
+
+fn Parser.advance(edit self, byte: u8) -> Code? {
   if byte == escape { return @enter(:after_escape) }
   if byte == cancel or byte == substitute { return @enter(:ground) }
   if byte == delete { return none }
@@ -107,7 +129,12 @@ fn Parser.continue_sequence(edit self, byte: u8) -> Code? {
   if is_final(byte) {
     parameters = replace(edit @parameters, [])
     is_private = replace(edit @state, :ground) is :in_private_sequence
-    return if is_private { :private_mode(byte, parameters) } else { :sequence(byte, parameters) }
+    if is_private { return :private_mode(byte, parameters) }
+    return if byte == 'b' and @follows_char {
+      :repeat(parameters)
+    } else {
+      :sequence(byte, parameters)
+    }
   }
 
   if @parameters.is_empty() {

@@ -23,7 +23,7 @@ const texts: List<Text> = [
   "\u{9b}",
 ]
 
-const letters = "ABCDEFGHZdfsuJKX@PrSTLMm"
+const letters = "ABCDEFGHZdfsuJKX@PrSTLMmb"
 
 const codes: List<Text> = [
   "\n",

@@ -20,6 +20,9 @@ data Region { top: Size, bottom: Size }
 data SavedCursor { cursor: Cursor = Cursor {}, pen: Pen = Pen {} }
 data MainScreen { screen: Screen, pen: Pen }
 
+// A character as viewers are shown it, and how many cells it takes.
+data Glyph { char: Char, size: Int } where 1 <= size <= 2
+
 pub type Terminal {
   pub readonly screen: Screen,
   region: Region,
@@ -30,6 +33,7 @@ pub type Terminal {
   is_wrap_due: Bool = false,  // The last column was written, so wrapping starts a line next.
   is_wrapping: Bool = true,
   is_inserting: Bool = false,
+  last_glyph: Glyph? = none,  // What a repeat draws. It's none after a character with no cells.
 }
   claim @region.top < @region.bottom <= @screen.rows.size
 
@@ -81,6 +85,7 @@ fn Terminal.write_byte(edit self, byte: u8) {
   if @parser.is_cut_off_by(byte) { @print(codes.replacement) }
   match @parser.read(byte) else return {
     :print(char) => @print(char)
+    :repeat(parameters) => @repeat(parameter(parameters, 0, 1))
     :control(control) => @run_control(control)
     :escaped(letter) => @run_escaped(letter)
     :charset(name) => if name is '0' | 'B' { @pen.is_drawing_lines = name == '0' }
@@ -94,9 +99,22 @@ fn Terminal.write_byte(edit self, byte: u8) {
 }
 
 fn Terminal.print(edit self, char: Char) {
+  @last_glyph = none
   if char.is_unsafe_to_print() { return }  // Viewers copy cells to their own terminals.
   size = unicode.char_width(char)
   if size == 0 { return @add_accent(char) }
+  glyph = Glyph { char: @pen.drawn(char), size }
+  @last_glyph = glyph
+  @draw(glyph)
+}
+
+fn Terminal.repeat(edit self, count: Size) {
+  glyph = @last_glyph else return
+  for _ in 0..count { @draw(glyph) }
+}
+
+fn Terminal.draw(edit self, glyph: Glyph) {
+  Glyph { char, size } = glyph
   fits = @screen.cursor.column + size <= @screen.width
   if not @is_wrapping {
     if not fits { return }
@@ -107,7 +125,7 @@ fn Terminal.print(edit self, char: Char) {
 
   if @is_inserting { @screen.insert_cells(size, @pen.style.blank()) }
   Cursor { row, column, .. } = @screen.cursor
-  @screen.put(row, column, Cell { char: @pen.drawn(char), style: @pen.style }, size)
+  @screen.put(row, column, Cell { char, style: @pen.style }, size)
   @screen.move_cursor(row, column + size)
   @is_wrap_due = column + size == @screen.width
 }

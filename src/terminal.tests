@@ -99,6 +99,20 @@ test "without wrapping, the last column is overwritten until wrapping is back on
   expect after("^[?7labcdef^[?7hg") == "abcdf|g....|....."
 }
 
+test "a repeat does nothing unless it comes straight after a character" {
+  expect after("a^[bc^[0b") == "aacc.|.....|....."
+  expect after("^[3b") == ".....|.....|....."
+  expect after("e\u{301}^[3b") == "é....|.....|....."
+  expect after("a{each("^", "^[1", "^(", "^]0;title", "^[m", "\u{7}")}^[3b") == "a....|.....|....."
+  expect after("ab^[3\rb") == "ab...|.....|....."
+}
+
+test "a character that isn't UTF-8 is repeated as it was drawn" {
+  var terminal = Terminal(5, 1)
+  terminal.write(concat(["a", [each(u8(0xff), 0xc3)], "\u{1b}[2b"]))
+  expect show(terminal.screen.rows) == "a\u{fffd}\u{fffd}\u{fffd}."
+}
+
 test "text takes the pen's style, and erasing takes only its background" {
   rows = terminal_after("^[1;31;44ma^7^[K^[mb^[2;1H^8^[Cc").screen.rows
   pen = Style { foreground: :indexed(1), background: :indexed(4), is_bold: true }
@@ -143,7 +157,9 @@ test "a sequence that isn't known changes nothing, wherever the cursor is" (
   number: u16,
 ) {
   var terminal = Terminal(7, 4)
-  terminal.write(concat([output_of(pieces), "\u{1b}[m", each("", "\r1234567")]))
+
+  // The NUL keeps the 7 from being repeated, as any sequence would.
+  terminal.write(concat([output_of(pieces), "\u{1b}[m", each("", "\r1234567\0")]))
   before = terminal
   terminal.write("\u{1b}[{3 + Int(number)}{each("J", "K")}")
   final = '@' + letter % 63
