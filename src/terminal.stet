@@ -105,29 +105,45 @@ fn Terminal.print(edit self, char: Char) {
   if size == 0 { return @add_accent(char) }
   glyph = Glyph { char: @pen.drawn(char), size }
   @last_glyph = glyph
-  @draw(glyph)
+  _ = @draw(glyph, 1)
 }
 
+// Nine bytes can ask for 65,535 characters, and other hosts wait meanwhile. So this draws a line at
+// a time, and leaves out whole lines that would only scroll off again.
 fn Terminal.repeat(edit self, count: Size) {
   glyph = @last_glyph else return
-  for _ in 0..count { @draw(glyph) }
+  per_line = @screen.width / glyph.size
+
+  // By then the cursor has stopped going down, and each row that scrolls has been replaced.
+  enough = per_line * (2 * @screen.height() + 2)
+  var left = if count > enough { enough + (count - enough) % per_line } else { count }
+  while left > 0 {
+    left -= @draw(glyph, left)
+    if not @is_wrapping { return }  // The rest would be dropped, or overwrite the same character.
+  }
 }
 
-fn Terminal.draw(edit self, glyph: Glyph) {
+// Draws a glyph as many times as fit on one line, up to `wanted`, and returns how many that was.
+// It's inline so that a single character doesn't pay for the loop.
+inline fn Terminal.draw(edit self, glyph: Glyph, wanted: Size) -> Size {
   Glyph { char, size } = glyph
-  fits = @screen.cursor.column + size <= @screen.width
-  if not @is_wrapping {
-    if not fits { return }
-  } else if @is_wrap_due or not fits {
+  if @is_wrapping and (@is_wrap_due or @screen.cursor.column + size > @screen.width) {
     @move_to(@screen.cursor.row, 0)
     @line_feed()
   }
 
-  if @is_inserting { @screen.insert_cells(size, @pen.style.blank()) }
   Cursor { row, column, .. } = @screen.cursor
-  @screen.put(row, column, Cell { char, style: @pen.style }, size)
-  @screen.move_cursor(row, column + size)
-  @is_wrap_due = column + size == @screen.width
+  count = min(wanted, (@screen.width - column) / size)
+  if count == 0 { return 0 }
+  end = column + count * size
+  if @is_inserting { @screen.insert_cells(end - column, @pen.style.blank()) }
+  for i in 0..count {
+    @screen.put(row, column + i * size, Cell { char, style: @pen.style }, size)
+  }
+
+  @screen.move_cursor(row, end)
+  @is_wrap_due = end == @screen.width
+  count
 }
 
 // A cell holds one character, so a combining mark is kept only if Unicode has one for the pair.

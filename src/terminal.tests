@@ -107,6 +107,26 @@ test "a repeat does nothing unless it comes straight after a character" {
   expect after("ab^[3\rb") == "ab...|.....|....."
 }
 
+test "a long repeat draws what its characters would, and leaves the same old lines" (
+  pieces: List<Piece>,
+  count: u8,
+) {
+  var repeated = Terminal(each(2, 7), 4)
+  char = each("x", "日")
+  repeated.write(concat(["a".repeat(28), output_of(pieces), "\u{1b}[4{each("l", "h")}"]))
+  var written = copy repeated
+  old_lines = repeated.screen.line_ids
+  repeated.write("{char}\u{1b}[{Int(count) + 1}b!")
+  written.write("{char.repeat(Int(count) + 2)}!")
+  expect repeated.screen.rows == written.screen.rows
+  expect repeated.screen.cursor == written.screen.cursor
+  expect old_lines.all(line => repeated.screen.row_of(line) == written.screen.row_of(line))
+}
+
+test "the longest repeat ends in the right column" {
+  expect after("x^[{each(65_535, 1_000_000)}b") == "xxxxx|xxxxx|x...."
+}
+
 test "a character that isn't UTF-8 is repeated as it was drawn" {
   var terminal = Terminal(5, 1)
   terminal.write(concat(["a", [each(u8(0xff), 0xc3)], "\u{1b}[2b"]))

@@ -99,8 +99,8 @@ class Client:
             self.follow()
 
 
-def new_host():
-    return Client(b"h", varint(WIDTH) + varint(HEIGHT) + b"host")
+def new_host(width=WIDTH):
+    return Client(b"h", varint(width) + varint(HEIGHT) + b"host")
 
 
 def join(host, is_slow=False):
@@ -144,19 +144,29 @@ def stuck_viewers_hold_up_nobody():
     stuck[0].follow_until(rows)
 
 
-def costly_output_holds_up_no_other_session():
-    busy, quiet = new_host(), new_host()
-    busy.write("\x1bc" * (MAX_BODY // 2))  # Each of these clears 100,000 cells.
+def costly_output_holds_up_no_other_session(output, width=WIDTH):
+    """Returns how long another host waited for an echo, on average."""
+    busy, quiet = new_host(width), new_host()
+    busy.write(output)
     busy.send(b"k", b"\0done")
     finished = threading.Thread(target=busy.next, args=[b"K"])
     finished.start()
     time.sleep(0.05)
-    echoes = 0
+    echoes, start = 0, time.monotonic()
     while finished.is_alive():
         quiet.send(b"k", b"\0x")
         assert quiet.next(b"K") == b"x"
         echoes += 1
     assert echoes >= 10, echoes
+    return (time.monotonic() - start) / echoes
+
+
+def repeats_hold_up_others_about_as_little_as_clearing():
+    clearing = costly_output_holds_up_no_other_session("\x1bc" * (MAX_BODY // 2))  # 100,000 cells each
+    for width, mode, char in [(WIDTH, "l", "a"), (WIDTH, "h", "a"), (WIDTH, "h", "日"), (2, "l", "日")]:
+        flood = f"\x1b[4{mode}" + f"{char}\x1b[65535b" * (MAX_BODY // 9)
+        wait = costly_output_holds_up_no_other_session(flood, width)
+        assert wait < 8 * clearing, (width, mode, char, wait, clearing)
 
 
 def a_large_paste_arrives_whole(is_typist_leaving):
@@ -215,7 +225,7 @@ def main():
     try:
         assert server.stdout.readline().startswith(b"listening on")
         stuck_viewers_hold_up_nobody()
-        costly_output_holds_up_no_other_session()
+        repeats_hold_up_others_about_as_little_as_clearing()
         a_large_paste_arrives_whole(is_typist_leaving=False)
         a_large_paste_arrives_whole(is_typist_leaving=True)
         output_just_before_the_host_leaves_is_shown()
