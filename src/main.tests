@@ -238,6 +238,25 @@ test "viewers follow the host's window as it's resized" with scenarios {
   })
 }
 
+test "a window that's too large is refused, and the session goes on" with scenarios {
+  with_server(() => {
+    var bea = Viewer {}
+    _ = bea.follow("bea", join("bea", host("ana", 20, 3)))
+    output("ana", "a")
+    for size in [[501, 3], [20, 201], [1, 3]] {
+      expect send("ana", frame('s', size)) == [:refused("bad_size")]
+    }
+
+    output("ana", "b")
+    _ = bea.follow("bea", receive("bea"))
+    expect show(bea.rows) == ["ab", "", ""].map(row => row.pad_end(20, '.')).join("|")
+
+    expect send("ana", frame('s', [500, 200])) == []
+    _ = bea.follow("bea", receive("bea"))
+    expect bea.rows.size == 200 and show(bea.rows[..1]) == "ab".pad_end(500, '.')
+  })
+}
+
 test "a viewer who is slow to confirm skips to the latest screen" with scenarios {
   with_server(() => {
     invitation = host("ana")
