@@ -257,6 +257,41 @@ test "a window that's too large is refused, and the session goes on" with scenar
   })
 }
 
+const edge_sizes = [0, 1, 2, 3, 200, 201, 500, 501, 65_538, 1 << 60]
+
+test "a host's resize either works or changes nothing, even partway through a code" with scenarios {
+  with_server(() => {
+    var bea = Viewer {}
+    _ = bea.follow("bea", join("bea", host("ana")))
+    output("ana", "\u{1b}[2;3ra\u{1b}[")
+    _ = bea.follow("bea", receive("bea"))
+    width = each(edge_sizes)
+    height = each(edge_sizes)
+    replies = send("ana", frame('s', [width, height]))
+    if 2 <= width <= 500 and 1 <= height <= 200 {
+      _ = bea.follow("bea", receive("bea"))
+      expect replies == [] and bea.rows.size == height and bea.rows[0].size == width
+    } else {
+      expect replies == [:refused("bad_size")] and receive("bea") == []
+      output("ana", "2b\r\nb\r\nc\r\nd")
+      _ = bea.follow("bea", receive("bea"))
+      expect show(bea.rows) == "aaa.....|c.......|d......."
+    }
+  })
+}
+
+test "a resize that's malformed, or a viewer's, is a bad frame whatever its size" with scenarios {
+  with_server(() => {
+    _ = join("bea", host("ana"))
+    width = each(8, 501)
+    expect send("bea", frame('s', [width, 3])) == [:goodbye("bad_frame")]
+    expect send("caio", frame('s', [width, 3])) == [:goodbye("bad_frame")]
+    _ = receive("ana")
+    malformed = each(frame('s'), frame('s', [width]), frame('s', [width, 3, 0]))
+    expect send("ana", malformed) == [:goodbye("bad_frame")]
+  })
+}
+
 test "a viewer who is slow to confirm skips to the latest screen" with scenarios {
   with_server(() => {
     invitation = host("ana")
