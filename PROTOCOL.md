@@ -56,6 +56,7 @@ because the line scrolled off, was deleted, or was cleared with the screen.
 | `not_yours_to_pass` | You're neither the holder nor the host. |
 | `no_such_member` | That member isn't here. |
 | `no_such_row` | The row is below your screen, or you haven't confirmed a screen yet. |
+| `bad_size` | The host's `s` has a size outside the limits, and the screen keeps the one it had. Such a size in `h`, and any `s` from a viewer, is a bad frame. |
 
 | Goodbye | Why |
 |-|-|

@@ -15,7 +15,7 @@ pub type Goodbye =
   | timed_out
   | shutting_down
 
-pub type Refusal = not_your_turn | not_yours_to_pass | no_such_member | no_such_row
+pub type Refusal = not_your_turn | not_yours_to_pass | no_such_member | no_such_row | bad_size
 
 pub fn welcome(member: MemberId, invitation: Str) -> List<u8> {
   var body = List<u8>()

@@ -125,6 +125,7 @@ pub fn Participant.handle(edit self, request: Request) {
     :host(..) | :join(..) => fail BadFrame {}
     :output(bytes) => @write_output(bytes)
     :resize(width, height) => @resize(width, height)
+    :resize_past_limits => @refuse_resize()
     :confirm(number) => if not @feed.confirm(number) { fail BadFrame {} }
     :keys(strokes) => @type_keys(strokes)
     :give_keyboard(to) => @give_keyboard(to)
@@ -217,6 +218,11 @@ fn Participant.resize(edit self, width: Width, height: Height) {
   edit own = @terminal else fail BadFrame {}
   @has_unpublished_output = true
   own.resize(width, height)
+}
+
+fn Participant.refuse_resize(edit self) {
+  if @terminal is none { fail BadFrame {} }
+  @refusals.push(:bad_size)
 }
 
 fn let_others_run() {

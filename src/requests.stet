@@ -14,6 +14,7 @@ pub type Request =
   | join(invitation: Text, name: Name)
   | output(List<u8>)
   | resize(width: Width, height: Height)
+  | resize_past_limits
   | confirm(repaint: Int)
   | keys(Keystrokes)
   | give_keyboard(MemberId)
@@ -66,6 +67,7 @@ pub spec fn means(frame: Frame, request: Request) -> Bool {
       letter == 'j' and invitation.size == 32 and invitation.bytes + name.bytes == body
     :output(bytes) => letter == 'o' and bytes == body
     :resize(width, height) => letter == 's' and width == number and height == first_number(rest)
+    :resize_past_limits => letter == 's' and not is_screen_size(number, first_number(rest))
     :confirm(repaint) => letter == 'c' and repaint == number
     :keys(strokes) => letter == 'k' and strokes.turn == number and strokes.keys == rest
     :give_keyboard(to) => letter == 'g' and to == number
@@ -73,6 +75,8 @@ pub spec fn means(frame: Frame, request: Request) -> Bool {
     :stop_pointing => letter == 'p' and body.size == 0
   }
 }
+
+spec fn is_screen_size(width: Int, height: Int) -> Bool { 2 <= width <= 500 and 1 <= height <= 200 }
 
 fn read_frame(edit frame: Cursor) -> (u8, [u8]) {
   letter = frame.u8()
@@ -88,7 +92,7 @@ fn read_request(letter: u8, edit fields: Cursor) -> Request {
 
   match letter {
     'h' => {
-      (width, height) = read_dimensions(edit fields)
+      (width, height) = read_dimensions(edit fields) else fail BadFrame {}
       :host(width, height, read_name(edit fields))
     }
     'j' => {
@@ -97,7 +101,7 @@ fn read_request(letter: u8, edit fields: Cursor) -> Request {
     }
     'o' => :output(fields.bytes(fields.remaining()))
     's' => {
-      (width, height) = read_dimensions(edit fields)
+      (width, height) = read_dimensions(edit fields) else return :resize_past_limits
       :resize(width, height)
     }
     'c' => :confirm(read_number(edit fields))
@@ -113,10 +117,11 @@ fn read_request(letter: u8, edit fields: Cursor) -> Request {
 
 fn read_number(edit fields: Cursor) -> Size { Size.of(fields.varint()) else fail BadFrame {} }
 
-fn read_dimensions(edit fields: Cursor) -> (Width, Height) {
-  width = Width.of(read_number(edit fields)) else fail BadFrame {}
-  height = Height.of(read_number(edit fields)) else fail BadFrame {}
-  (width, height)
+// Reads both numbers, and returns none if either is outside the limits.
+fn read_dimensions(edit fields: Cursor) -> (Width, Height)? {
+  width = fields.varint()
+  height = fields.varint()
+  (try Width.of(width), try Height.of(height))
 }
 
 fn read_name(edit fields: Cursor) -> Name {
