@@ -1,7 +1,7 @@
 // What one member has been told. Nothing is queued for a member: whenever their connection can take
 // more, they're sent the difference between this and the session, however much they've missed.
 import ./keyboard { Turn }
-import ./notices
+import ./notices { members_body, turn_body }
 import ./reading { paints }
 import ./repaint
 import ./repaint_bytes
@@ -21,11 +21,12 @@ pub type Feed {
 }
   claim @repaint_count >= 0
   claim every method except [confirm] { @confirmed == old @confirmed }
+  claim every method except [catch_up] { @members == old @members and @turn == old @turn }
   claim every method { @wants_repaints == old @wants_repaints }
 
 pub fn Feed.new(wants_repaints: Bool) -> Feed {
   claim result.confirmed is none and result.unconfirmed is none and result.repaint_count == 0
-  claim result.wants_repaints == wants_repaints
+  claim result.wants_repaints == wants_repaints and result.members == [] and result.turn is none
 
   Feed { wants_repaints }
 }
@@ -33,6 +34,7 @@ pub fn Feed.new(wants_repaints: Bool) -> Feed {
 // Returns the frames that bring the member up to date.
 pub fn Feed.catch_up(edit self, latest: Session) -> List<u8> {
   claim is_whole(result) and bodies_in(result, 'K') == []
+  claim @has_told(old self, bodies_in(result, 'M'), bodies_in(result, 'T'), latest)
   claim @has_repainted(old self, bodies_in(result, 'R'), latest.snapshot)
   claim @pointers == latest.pointers_on((@unconfirmed else @confirmed else latest.snapshot).screen)
 
@@ -60,6 +62,23 @@ pub fn Feed.catch_up(edit self, latest: Session) -> List<u8> {
   }
 
   frames
+}
+
+// The member is sent the latest members and the latest turn, unless that's what they were last
+// sent.
+pub spec fn Feed.has_told(
+  self,
+  before: Feed,
+  member_bodies: [List<u8>],
+  turn_bodies: [List<u8>],
+  latest: Session,
+) -> Bool {
+  turn = latest.keyboard.turn
+  @members == latest.members
+    and @turn == turn
+    and member_bodies
+      == (if before.members == latest.members { [] } else { [members_body(latest.members)] })
+    and turn_bodies == (if before.turn == turn { [] } else { [turn_body(turn)] })
 }
 
 // A viewer who has confirmed all their repaints, and hasn't got the latest screen, is sent one that

@@ -511,6 +511,37 @@ test "keys before a handover reach the host, and keys after it never do" with sc
   })
 }
 
+test "a typist who loses the keyboard and gets it straight back is told the new turn"
+    with scenarios {
+  with_server(() => {
+    _ = join("bea", host("ana"))
+    _ = send("ana", give(1))
+    expect receive("bea") == [:turn(1, 1)]
+    _ = send("ana", give(0) + give(1))
+    expect receive("bea").last() == :turn(1, 3)
+    expect send("bea", keys(3, "ls")) == []
+    expect keys_in(receive("ana")) == "ls"
+  })
+}
+
+test "a viewer who is behind is told of a newcomer who took another's place, and of a new turn"
+    with scenarios {
+  with_server(() => {
+    // Bea is stuck in her first repaint while all this happens.
+    invitation = host("ana", 250, 120)
+    for _ in 0..6 { output("ana", "\u{1b}[31ma\u{1b}[32mb".repeat(2500)) }
+    _ = join("caio", invitation)
+    _ = write_bytes("bea", frame('j', [], "{invitation}bea"), 0s)
+    wait(1s)
+    close("caio")
+    _ = join("rui", invitation)
+    _ = send("ana", give(3) + give(0))
+
+    news = frame('M', [], "\0\u{3}ana\u{2}\u{3}bea\u{3}\u{3}rui") + frame('T', [0, 2])
+    expect write_bytes("bea", [], 1s).bytes().ends_with(news)
+  })
+}
+
 test "the keyboard goes back to the host when its holder leaves" with scenarios {
   with_server(() => {
     start_pairing()

@@ -25,8 +25,12 @@ pub fn welcome(member: MemberId, invitation: Str) -> List<u8> {
 }
 
 pub fn members(present: [Member]) -> List<u8> {
+  claim has_only(result, 'M') and bodies_in(result, 'M') == [members_body(present)]
+
   var body = List<u8>()
-  for member in present {
+  for at, member in present {
+    invariant body == members_body(present[..at])
+
     put_numbers(edit body, [member.id])
     cursor.put_length_prefixed(edit body, member.name)
   }
@@ -45,6 +49,8 @@ pub fn repaint(number: Int, difference: Repaint) -> List<u8> {
 }
 
 pub fn turn(current: Turn) -> List<u8> {
+  claim has_only(result, 'T') and bodies_in(result, 'T') == [turn_body(current)]
+
   var body = List<u8>()
   put_numbers(edit body, [current.holder, current.number])
   frame('T', body)
@@ -61,6 +67,17 @@ pub fn pointers(shown: [Pointer]) -> List<u8> {
 pub fn refusal(reason: Refusal) -> List<u8> { frame('N', reason.name) }
 
 pub fn goodbye(reason: Goodbye) -> List<u8> { frame('B', reason.name) }
+
+// These two are the bodies as PROTOCOL.md gives them.
+pub spec fn members_body(present: [Member]) -> [u8] {
+  present.flat_map(
+    member => number_bytes(member.id) + number_bytes(member.name.size) + member.name.bytes
+  )
+}
+
+pub spec fn turn_body(current: Turn) -> [u8] {
+  number_bytes(current.holder) + number_bytes(current.number)
+}
 
 fn frame(letter: u8, body: [u8]) -> List<u8> {
   claim is_whole(result) and frames_in(result) == [Frame { letter, body }]

@@ -10,7 +10,7 @@ import ./screen { Height, Width }
 import ./session { MemberId, Session }
 import ./sessions { Seat }
 import ./terminal { Terminal, after_output, resized }
-import ./wire { bodies_in, is_whole }
+import ./wire { bodies_in, has_only, is_whole }
 
 // Two bytes of output can clear a whole screen, so other tasks get their turn this often.
 const output_slice_size = 64
@@ -70,11 +70,12 @@ pub fn Participant.take_frames(edit self, latest: Session) -> List<u8> {
   claim Seat.change.calls.size == Int(has_keys)
   claim before Session.mark_keys_delivered(_, count) { count == waiting.size }
 
+  claim @feed.has_told(old @feed, bodies_in(result, 'M'), bodies_in(result, 'T'), latest)
   claim @feed.has_repainted(old @feed, bodies_in(result, 'R'), latest.snapshot)
 
   var frames = List<u8>()
   for reason in replace(edit @refusals, []) {
-    invariant is_whole(frames) and bodies_in(frames, 'K') == [] and bodies_in(frames, 'R') == []
+    invariant has_only(frames, 'N')
 
     frames.append(notices.refusal(reason))
   }
