@@ -37,6 +37,7 @@ PROTOCOL.md gives the limits, the timeouts and the terminal codes.
 - The host can't remove a viewer, other than by starting a new session.
 - A host's bad frame ends the session, and viewers still get all the output that came before it.
 - Lines that scroll off the top aren't kept.
+- After a resize, the whole window scrolls. An `s` frame with the same size changes nothing.
 - If a line is full when the window is resized, the next character still starts a new line, or
   without wrapping goes where the cursor is.
 - If a line was filled without wrapping, and wrapping is turned on, the next character starts a new line.

@@ -238,6 +238,16 @@ test "viewers follow the host's window as it's resized" with scenarios {
   })
 }
 
+test "after a resize, the whole window scrolls" with scenarios {
+  with_server(() => {
+    var bea = Viewer {}
+    _ = bea.follow("bea", join("bea", host("ana", 5, 2)))
+    _ = send("ana", frame('o', [], "a\r\nb") + frame('s', [5, 4]) + frame('o', [], "\r\nc\r\nd"))
+    _ = bea.follow("bea", receive("bea"))
+    expect show(bea.rows) == "a....|b....|c....|d...."
+  })
+}
+
 test "a window that's too large is refused, and the session goes on" with scenarios {
   with_server(() => {
     var bea = Viewer {}

@@ -47,6 +47,13 @@ pub fn Terminal.new(width: Width, height: Height) -> Terminal {
 pub fn Terminal.resize(edit self, width: Width, height: Height) {
   claim @screen.width == width and @screen.rows.size == height and @screen.is_resized(old @screen)
 
+  // Once its size has changed, the whole window scrolls.
+  claim if width == old @screen.width and height == old @screen.rows.size {
+    self == old self
+  } else {
+    @region.top == 0 and @region.bottom == height
+  }
+
   if width == @screen.width and height == @screen.height() { return }
   @screen.resize(width, height)
   @region = Region { top: 0, bottom: height }
