@@ -5,6 +5,9 @@
   parameters is ignored whole, and so is whatever follows a malformed color. So after `CSI 4:3;8m` or
   `CSI 38;5;256;8m`, viewers see text that the host's terminal may hide. That's left as built, since
   other codes are to stay ignored. The alternative is to look for an 8 in those too.
+- **Is a frame with a huge number valid?** A `k`, `g` or `p` with a number over 2^56 is a bad frame, as
+  built, and PROTOCOL.md now says so. The alternative is the refusal that any other wrong turn, member
+  or row gets.
 
 ## Rules that must always hold
 1. When I apply a repaint to the screen that I last confirmed, I have the server's screen, cell for
@@ -19,6 +22,8 @@
 8. Nothing that a viewer is sent depends on which characters I concealed, apart from the room that
    they take.
 9. A refused resize changes nothing, and the session goes on.
+10. I'm always told the latest turn and members.
+11. No valid frame of mine is refused as a bad one.
 
 ## Other rules
 PROTOCOL.md gives the limits, the timeouts and the terminal codes.

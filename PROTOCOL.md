@@ -18,7 +18,8 @@ The first frame is `h` or `j`, and neither may come again.
 | `g` | member | Give the keyboard to a member. Its holder may, and the host always may. |
 | `p` | row, or nothing | Point at a line, or stop pointing. A viewer's row is on the screen that it last confirmed. |
 
-A name has 1 to 64 bytes, and no control characters.
+A name has 1 to 64 bytes, and no control characters or others that aren't safe to print. A number may
+take up to ten bytes and 64 bits, and one in `c`, `k`, `g` or `p` may be up to 2^56.
 
 To leave, close your sending side, and read to the end. If you just close the connection, TCP may
 discard your last output or keystrokes.

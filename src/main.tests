@@ -302,6 +302,21 @@ test "a resize that's malformed, or a viewer's, is a bad frame whatever its size
   })
 }
 
+test "a viewer can confirm thousands of repaints" with scenarios {
+  with_server(() => {
+    var bea = Viewer {}
+    _ = bea.follow("bea", join("bea", host("ana", 20, 3)))
+    for change in 1..=2000 {
+      output("ana", "\r{change}")
+      [:repaint(number, bytes)] = receive("bea") else panic("no repaint {change}")
+      bea.apply(bytes)
+      expect send("bea", frame('c', [number])) == []
+    }
+
+    expect show(bea.rows[..1]) == "2000".pad_end(20, '.')
+  })
+}
+
 test "a viewer who is slow to confirm skips to the latest screen" with scenarios {
   with_server(() => {
     invitation = host("ana")

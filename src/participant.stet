@@ -44,6 +44,8 @@ pub unique type Participant {
 pub fn admit(first: Request) -> Participant {
   claim before sessions.join(given, _) { first is :join(invitation, _) and given == invitation }
   claim if succeeds { result.feed.wants_repaints == (first is :join(..)) }
+  claim if succeeds { (result.terminal is not none) == (first is :host(..)) }
+  claim (fails BadFrame(_)) == (first is not :host(..) | :join(..))
 
   match first {
     :host(width, height, name) => {
@@ -102,6 +104,16 @@ pub fn Participant.handle(edit self, request: Request) {
     succeeds and @held_keys is some(strokes) and request == :keys(strokes)
   } else {
     @held_keys is none
+  }
+
+  // A request is only a bad frame if PROTOCOL.md says that this member may not send it now.
+  claim if fails BadFrame(_) {
+    match request {
+      :host(..) | :join(..) => true
+      :output(_) | :resize(..) | :resize_past_limits => old @terminal is none
+      :confirm(_) => Feed.confirm returned false
+      :keys(_) | :give_keyboard(_) | :point(_) | :stop_pointing => false
+    }
   }
 
   // No handover or confirmation is passed over.

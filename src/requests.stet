@@ -3,7 +3,7 @@ import cursor { Cursor }
 import ./screen { Height, Width }
 import ./session { MemberId, Name }
 import ./sessions { invitation_size }
-import ./wire { Frame, after_frame, after_number, first_frame, first_number, has_frame }
+import ./wire { Frame, after_frame, after_number, first_frame, first_number, has_frame, has_number }
 
 pub const max_body_size = 64 << 10
 
@@ -32,13 +32,15 @@ pub fn parse(input: [u8]) -> (Request, Size)? fails BadFrame {
       and means(first_frame(input), request)
   }
 
-  // Output isn't refused, whether all of its frame has arrived or only the start.
+  // No valid frame is refused, whether all of it has arrived or only the start.
   claim every more: List<u8> {
-    if has_frame(input + more)
-        and first_frame(input + more).letter == 'o'
-        and first_frame(input + more).body.size <= 65_536 {
-      succeeds
-    }
+    if has_frame(input + more) and is_valid(first_frame(input + more)) { succeeds }
+  }
+
+  prove every more: List<u8> {
+    if has_frame(input + more) and is_valid(first_frame(input + more)) { starts_well(input) }
+  } by {
+    valid_frames_start_well(input, more)
   }
 
   var frame = cursor.new(input)
@@ -76,6 +78,47 @@ pub spec fn means(frame: Frame, request: Request) -> Bool {
   }
 }
 
+// The frame is one that PROTOCOL.md allows, from some client at some time.
+pub spec fn is_valid(frame: Frame) -> Bool {
+  Frame { letter, body } = frame
+  rest = after_number(body)
+  has_count = has_number(body) and first_number(body) <= 1 << 56
+  has_size = has_number(body) and has_number(rest)
+  body.size <= 65_536 and match letter {
+    'h' => has_size
+      and is_screen_size(first_number(body), first_number(rest))
+      and is_name(after_number(rest))
+    'j' => body.size >= 32 and body[..32].utf8() is not none and is_name(body[32..])
+    'o' => true
+    's' => has_size and after_number(rest).size == 0
+    'c' | 'g' => has_count and rest.size == 0
+    'k' => has_count
+    'p' => body.size == 0 or (has_count and rest.size == 0)
+    else => false
+  }
+}
+
+// Nothing is wrong with as much of the first frame as has arrived.
+spec fn starts_well(input: [u8]) -> Bool {
+  input.size == 0
+    or (input[0] is 'a'..='z'
+      and (not has_number(input[1..]) or first_number(input[1..]) <= 65_536)
+      and (not has_frame(input) or is_valid(first_frame(input))))
+}
+
+proof fn valid_frames_start_well(input: [u8], more: [u8]) {
+  claim if has_frame(input + more) and is_valid(first_frame(input + more)) { starts_well(input) }
+
+  if input.size > 0 and has_number(input[1..]) { wire.number_stays(input[1..], more) }
+  if has_frame(input) { wire.frame_stays(input, more) }
+}
+
+spec fn is_name(bytes: [u8]) -> Bool {
+  1 <= bytes.size <= 64
+    and bytes.utf8() is some(text)
+    and not text.chars.any(c => c.is_unsafe_to_print())
+}
+
 spec fn is_screen_size(width: Int, height: Int) -> Bool { 2 <= width <= 500 and 1 <= height <= 200 }
 
 fn read_frame(edit frame: Cursor) -> (u8, [u8]) {
@@ -88,7 +131,7 @@ fn read_frame(edit frame: Cursor) -> (u8, [u8]) {
 
 fn read_request(letter: u8, edit fields: Cursor) -> Request {
   claim if succeeds { means(Frame { letter, body: old fields.rest }, result) }
-  claim if letter == 'o' { succeeds and fields.rest.size == 0 }
+  claim if is_valid(Frame { letter, body: old fields.rest }) { succeeds and fields.rest.size == 0 }
 
   match letter {
     'h' => {

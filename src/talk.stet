@@ -56,6 +56,13 @@ fn serve(edit connection: Connection) -> Goodbye {
       and Participant.take_frames.calls.size == Connection.send_while_reading.calls.size + 1
   }
 
+  // Only these find a frame bad, and their claims say when.
+  claim if fails BadFrame(_) {
+    take_request failed _
+      or participant.admit failed BadFrame(_)
+      or Participant.handle failed BadFrame(_)
+  }
+
   var member = participant.admit(read_first_request(edit connection))
   connection.send(notices.welcome(member.seat.member, member.seat.invitation))
   var deadline: MonotonicTime? = none
@@ -193,6 +200,7 @@ fn read_first_request(edit connection: Connection) -> Request {
 fn take_request(edit connection: Connection) -> Request? {
   spec input = old connection.buffered()
   claim if succeeds { (result is not none) == has_frame(input) }
+  claim if fails { requests.parse(input: input) failed _ }
   claim if succeeds and result is none { identical(connection, old connection) }
   claim if succeeds and result is some(request) {
     bytes = input[..input.size - connection.buffered().size]

@@ -63,8 +63,16 @@ pub proof fn frame_stays(bytes: [u8], more: [u8]) {
   claim has_frame(bytes + more) and first_frame(bytes + more) == first_frame(bytes)
   claim after_frame(bytes + more) == after_frame(bytes) + more
 
-  end_stays(bytes[1..], more, 0)
-  value_stays(bytes[1..], more, leb128.end(bytes[1..], 0))
+  number_stays(bytes[1..], more)
+}
+
+pub proof fn number_stays(bytes: [u8], more: [u8]) {
+  require has_number(bytes)
+  claim has_number(bytes + more) and first_number(bytes + more) == first_number(bytes)
+  claim after_number(bytes + more) == after_number(bytes) + more
+
+  end_stays(bytes, more, 0)
+  value_stays(bytes, more, leb128.end(bytes, 0))
 }
 
 pub proof fn frame_stands_alone(bytes: [u8]) {
