@@ -116,6 +116,13 @@ pub fn Participant.handle(edit self, request: Request) {
     }
   }
 
+  // A resize that's refused is answered, and changes nothing else, here or in the session.
+  claim if succeeds and request is :resize_past_limits {
+    old @terminal is not none
+      and identical(self, Participant { ..old self, refusals: old @refusals + [:bad_size] })
+      and Seat.change never called
+  }
+
   // No handover or confirmation is passed over.
   claim if succeeds {
     Participant.give_keyboard.calls.size == Int(request is :give_keyboard(_))

@@ -83,6 +83,24 @@ pub fn resized(take start: Terminal, width: Width, height: Height) -> Terminal {
   start
 }
 
+// Two characters that take the same room leave a concealing terminal exactly the same, so nothing
+// that it draws, then or later, can tell them apart.
+pub proof fn concealing_keeps_secret(start: Terminal, secret: Char, other: Char) {
+  require start.pen.is_concealing, room_for(secret) == room_for(other)
+  claim if after_char(start, secret) returns first and after_char(start, other) returns second {
+    first == second
+  }
+}
+
+spec fn room_for(char: Char) -> Int {
+  if char.is_unsafe_to_print() { 0 } else { unicode.char_width(char) }
+}
+
+fn after_char(take start: Terminal, char: Char) -> Terminal {
+  start.print(char)
+  start
+}
+
 fn after_byte(take start: Terminal, byte: u8) -> Terminal {
   start.write_byte(byte)
   start
