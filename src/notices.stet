@@ -28,9 +28,7 @@ pub fn members(present: [Member]) -> List<u8> {
   claim has_only(result, 'M') and bodies_in(result, 'M') == [members_body(present)]
 
   var body = List<u8>()
-  for at, member in present {
-    invariant body == members_body(present[..at])
-
+  for member in present {
     put_numbers(edit body, [member.id])
     cursor.put_length_prefixed(edit body, member.name)
   }

@@ -110,7 +110,6 @@ proof fn valid_frames_start_well(input: [u8], more: [u8]) {
   claim if has_frame(input + more) and is_valid(first_frame(input + more)) { starts_well(input) }
 
   if input.size > 0 and has_number(input[1..]) { wire.number_stays(input[1..], more) }
-  if has_frame(input) { wire.frame_stays(input, more) }
 }
 
 spec fn is_name(bytes: [u8]) -> Bool {
