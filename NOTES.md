@@ -6,7 +6,7 @@
   `CSI 38;5;256;8m`, viewers see text that the host's terminal may hide. That's left as built, since
   other codes are to stay ignored. The alternative is to look for an 8 in those too.
 - **Is a frame with a huge number valid?** A `k`, `g` or `p` with a number over 2^56 is a bad frame, as
-  built, and PROTOCOL.md now says so. The alternative is the refusal that any other wrong turn, member
+  built, and PROTOCOL.md says so. The alternative is the refusal that any other wrong turn, member
   or row gets.
 
 ## Rules that must always hold
@@ -45,6 +45,6 @@ PROTOCOL.md gives the limits, the timeouts and the terminal codes.
 - After a resize, the whole window scrolls. An `s` frame with the same size changes nothing.
 - If a line is full when the window is resized, the next character still starts a new line, or
   without wrapping goes where the cursor is.
-- If a line was filled without wrapping, and wrapping is turned on, the next character starts a new line.
+- If wrapping is turned back on while a line is full, the next character starts a new line.
 - An ignored or unfinished code before a repeat makes it do nothing, but a resize doesn't.
 - Inserting and wrapping aren't saved with the cursor, or put back after the alternate screen.
