@@ -1,13 +1,10 @@
 # Notes
 
 ## Open questions
-- **Should a code that's otherwise ignored still conceal?** A sequence with a colon or more than 32
-  parameters is ignored whole, and so is whatever follows a malformed color. So after `CSI 4:3;8m` or
-  `CSI 38;5;256;8m`, viewers see text that the host's terminal may hide. That's left as built, since
-  other codes are to stay ignored. The alternative is to look for an 8 in those too.
-- **Is a frame with a huge number valid?** A `k`, `g` or `p` with a number over 2^56 is a bad frame, as
-  built, and PROTOCOL.md says so. The alternative is the refusal that any other wrong turn, member
-  or row gets.
+- **Should a host always be able to resume after a large paste?** The server goes back 1,048,576 bytes
+  from what it has sent, and the sockets between it and a stalled host can swallow several times that.
+  Such a host gets `cannot_resume`, and the session ends with their hold. The alternative is a frame in
+  which a host confirms keys, so that the server never sends further ahead than it can go back.
 
 ## Rules that must always hold
 1. When I apply a repaint to the screen that I last confirmed, I have the server's screen, cell for
@@ -24,6 +21,10 @@
 9. A refused resize changes nothing, and the session goes on.
 10. I'm always told the latest turn and members.
 11. No valid frame of mine is refused as a bad one.
+12. Wherever and however often connections drop, if I resume and resend what wasn't counted, each of
+    those frames takes effect once, in order, and the host gets each accepted key once.
+13. Nobody takes my seat without my token, and once I've resumed, nothing more from my old connection
+    has any effect.
 
 ## Other rules
 PROTOCOL.md gives the limits, the timeouts and the terminal codes.
@@ -36,8 +37,16 @@ PROTOCOL.md gives the limits, the timeouts and the terminal codes.
   list are ignored.
 - A viewer gets one repaint for each round trip at most, and never sees the screens in between.
 - The host isn't sent repaints, since they have the terminal itself.
-- A session can't be resumed. A viewer who reconnects is a new member, and a host who does has a new
-  session with a new invitation.
+- Only a member with a token can resume. Any other viewer who reconnects is a new member, and any
+  other host has a new session with a new invitation.
+- A member with a token leaves at once only by `q` or a bad frame. Any other end of their connection
+  makes them away, until they resume or the hold is over. That's so even once the session is over.
+- A `q` waits behind held keys, like any other frame, and its sender gets what they were due before
+  `left`.
+- A typist with a token who closes while their keys are held is away from then. The frames that had
+  arrived are still carried out as room comes, until they resume or the hold is over.
+- An ignored sequence doesn't conceal, so viewers see the text after `CSI 4:3;8m` or `CSI 38;5;256;8m`.
+- A number over 2^56 in `c`, `k`, `g`, `p` or `r` is a bad frame, and not a refusal or `cannot_resume`.
 - Giving the keyboard to its holder doesn't start a new turn.
 - The host can't remove a viewer, other than by starting a new session.
 - A host's bad frame ends the session, and viewers still get all the output that came before it.
