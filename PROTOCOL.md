@@ -17,11 +17,12 @@ The first frame is `h` or `j`, and neither may come again.
 | `k` | turn, bytes… | Keystrokes, with the number of the turn that they were typed in. |
 | `g` | member | Give the keyboard to a member. Its holder may, and the host always may. |
 | `p` | row, or nothing | Point at a line, or stop pointing. A viewer's row is on the screen that it last confirmed. |
+| `q` | nothing | Leave now, with the goodbye `left`. |
 
 A name has 1 to 64 bytes, and no control characters or others that aren't safe to print. A number may
 take up to ten bytes and 64 bits, and one in `c`, `k`, `g` or `p` may be up to 2^56.
 
-To leave, close your sending side, and read to the end. If you just close the connection, TCP may
+To leave, send `q` or close your sending side, and read to the end. If you just close the connection, TCP may
 discard your last output or keystrokes.
 
 ## From the server
@@ -61,6 +62,7 @@ because the line scrolled off, was deleted, or was cleared with the screen.
 
 | Goodbye | Why |
 |-|-|
+| `left` | You sent `q`. |
 | `host_left` | The session is over, and you've been sent its last screen. |
 | `bad_frame` | A frame was malformed or too large, or isn't one that you may send now. |
 | `no_such_session` | The invitation is wrong, or the host has left. |

@@ -575,6 +575,17 @@ test "the keyboard goes back to the host when its holder leaves" with scenarios 
   })
 }
 
+test "a member who quits is answered and gone, and nothing after their `q` is carried out"
+    with scenarios {
+  with_server(() => {
+    start_pairing()
+    expect send("bea", keys(1, "ls") + keys(0, "rm") + frame('q') + keys(1, "late"))
+      == [:refused("not_your_turn"), :goodbye("left")]
+    expect receive("ana") == [:keys("ls"), :members([(0, "ana"), (2, "caio")]), :turn(0, 2)]
+    expect send("caio", frame('q', [0])).last() == :goodbye("bad_frame")
+  })
+}
+
 test "when typing races with handovers, no key follows the end of its turn" with scenarios {
   with_server(() => {
     start_pairing()
@@ -735,6 +746,7 @@ test "a bad first frame closes the connection" with scenarios {
       frame('j', [], List.filled(32, u8(0xff)) + "eve".bytes),
       frame('h', [1 << 60, 3], "ana"),
       frame('z'),
+      frame('q'),
       concat(["h", List.filled(11, u8(0x80))]),
       ['h', 0x81, 0x80, 0x04],  // It says that 65,537 bytes will follow.
       [0],

@@ -7,6 +7,7 @@ import ./session { Member, MemberId, Pointer }
 import ./wire { Frame, bodies_in, frames_in, has_only, is_whole }
 
 pub type Goodbye =
+  | left
   | host_left
   | bad_frame
   | no_such_session

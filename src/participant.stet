@@ -28,6 +28,7 @@ pub unique type Participant {
   // Keys that the host has no room for yet. They wait, and later requests wait behind them, since a
   // paste with a piece missing could be a different command.
   pub readonly held_keys: Keystrokes? = none,
+  pub readonly is_quitting: Bool = false,
 }
   claim every method except [take_frames, handle] { identical(@feed, old @feed) }
 
@@ -112,7 +113,7 @@ pub fn Participant.handle(edit self, request: Request) {
       :host(..) | :join(..) => true
       :output(_) | :resize(..) | :resize_past_limits => old @terminal is none
       :confirm(_) => Feed.confirm returned false
-      :keys(_) | :give_keyboard(_) | :point(_) | :stop_pointing => false
+      :keys(_) | :give_keyboard(_) | :point(_) | :stop_pointing | :quit => false
     }
   }
 
@@ -151,6 +152,7 @@ pub fn Participant.handle(edit self, request: Request) {
     :give_keyboard(to) => @give_keyboard(to)
     :point(row) => @point_at(row)
     :stop_pointing => @seat.change(shared => shared.point(@seat.member, none))
+    :quit => @is_quitting = true
   }
 }
 

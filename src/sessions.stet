@@ -57,6 +57,8 @@ fn State.join(edit self, edit tx: Tx, invitation: Str, name: Name) -> MemberId f
   entry.session.join(name)
 }
 
+pub fn Seat.leave(self) { leave(@invitation, @member) }
+
 fn leave(invitation: Str, member: MemberId) {
   shared_state.change(Sessions, (state, tx) => state.leave(edit tx, invitation, member))
 }

@@ -68,9 +68,12 @@ fn serve(edit connection: Connection) -> Goodbye {
   var deadline: MonotonicTime? = none
   loop {
     latest = member.seat.look()
+    batch = member.take_frames(latest)
+    if member.is_quitting { member.seat.leave() }  // The others needn't wait for this last write.
 
     // A host may be blocked on writing output, and so not reading the keys that this sends.
-    connection.send_while_reading(member.take_frames(latest), max_read_ahead)
+    connection.send_while_reading(batch, max_read_ahead)
+    if member.is_quitting { return :left }
     if latest.is_over() {
       if member.feed.has_sent(latest.snapshot) { return :host_left }
       deadline = deadline else Clock.monotonic() + last_screen_timeout
@@ -99,9 +102,9 @@ fn wait_for_work(edit connection: Connection, member: Participant, timeout: Dura
 fn handle_requests(edit connection: Connection, edit member: Participant) {
   claim if succeeds { has_followed(member, old member, connection, old connection) }
 
-  // No whole frame is left waiting for more input, other than behind held keys.
+  // No whole frame is left waiting for more input, other than behind held keys or a `q`.
   claim if succeeds {
-    member.held_keys is not none or not has_frame(connection.buffered())
+    member.held_keys is not none or member.is_quitting or not has_frame(connection.buffered())
   }
 
   // Whatever was drawn is shown, even if a bad frame follows it.
@@ -119,7 +122,7 @@ fn handle_requests(edit connection: Connection, edit member: Participant) {
 fn handle_buffered(edit connection: Connection, edit member: Participant) {
   claim if succeeds { has_followed(member, old member, connection, old connection) }
   claim if succeeds {
-    member.held_keys is not none or not has_frame(connection.buffered())
+    member.held_keys is not none or member.is_quitting or not has_frame(connection.buffered())
   }
 
   // Each request is carried out once, in its turn.
@@ -129,7 +132,7 @@ fn handle_buffered(edit connection: Connection, edit member: Participant) {
       and take_request.calls.size == Participant.handle.calls.size + 1
   }
 
-  while member.held_keys is none {
+  while member.held_keys is none and not member.is_quitting {
     invariant has_followed(member, old member, connection, old connection)
 
     spec taken = connection.consumed[(old connection).consumed.size..]
