@@ -17,6 +17,7 @@ The first frame is `h` or `j`, and neither may come again.
 | `k` | turn, bytes… | Keystrokes, with the number of the turn that they were typed in. |
 | `g` | member | Give the keyboard to a member. Its holder may, and the host always may. |
 | `p` | row, or nothing | Point at a line, or stop pointing. A viewer's row is on the screen that it last confirmed. |
+| `a` | nothing | Hold my seat if I drop. Any member may send it, repeatedly. |
 | `q` | nothing | Leave now, with the goodbye `left`. |
 
 A name has 1 to 64 bytes, and no control characters or others that aren't safe to print. A number may
@@ -29,6 +30,7 @@ discard your last output or keystrokes.
 | Letter | Body | Meaning |
 |-|-|-|
 | `W` | member, invitation… | Welcome. `member` is your number, and the host's is 0. |
+| `A` | count, token… | Answers each `a`. The count is how many of your `o`, `s`, `k` and `g` frames have been carried out or refused. The token has 32 bytes, never changes, and is told only to you. |
 | `M` | for each member: number, size of name, name | Who is here. Names needn't differ, but a number is never used again. |
 | `R` | number, repaint… | A repaint, for a viewer. They're numbered from 1, and the next is sent only once this one is confirmed. |
 | `T` | member, turn | Who holds the keyboard. The host does at first, and when its holder leaves. Each handover starts a new turn. |

@@ -746,6 +746,7 @@ test "a bad first frame closes the connection" with scenarios {
       frame('j', [], List.filled(32, u8(0xff)) + "eve".bytes),
       frame('h', [1 << 60, 3], "ana"),
       frame('z'),
+      frame('a'),
       frame('q'),
       concat(["h", List.filled(11, u8(0x80))]),
       ['h', 0x81, 0x80, 0x04],  // It says that 65,537 bytes will follow.
@@ -778,5 +779,58 @@ test "a shutdown says goodbye, and doesn't wait for an idle member" with scenari
     expect receive("ana") == [:goodbye("shutting_down")]
     expect since.exit_codes() == [0]
     expect checkpoint().at - since.at < 1000
+  })
+}
+
+// Sends `a`, and returns the token in the answer.
+fn hold(name: Str) -> Text {
+  for notice in send(name, frame('a')) {
+    if notice is :held(_, token) { return token }
+  }
+
+  panic("no token")
+}
+
+test "each `a` is answered with the same token, and counts the o, s, k and g frames before it"
+    with scenarios {
+  with_server(() => {
+    _ = join("bea", host("ana"))
+    output("ana", "")
+    token = hold("ana")
+    ask = frame('a')
+    counted =
+      frame('o', [], "x") + frame('s', [9, 3]) + frame('s', [1, 1]) + ask + give(0) + give(7)
+    expect send("ana", ask + counted + keys(0, "") + keys(5, "x") + frame('p') + ask) == [
+      :held(1, token),
+      :refused("bad_size"),
+      :held(4, token),
+      :refused("no_such_member"),
+      :refused("not_your_turn"),
+      :held(8, token),
+    ]
+
+    expect not receive("bea").any(notice => notice is :held(..))
+    hers = hold("bea")
+    expect send("bea", frame('c', [1]) + frame('p', [9]) + ask).has(:held(0, hers))
+    expect send("bea", frame('a', [0])) == [:goodbye("bad_frame")]
+  })
+}
+
+test "no digit of a token is fixed, or follows from another digit or from the invitation"
+    with scenarios {
+  with_server(() => {
+    invitation = host("ana")
+    tokens = List.filled_by(48, i => {
+      _ = join("viewer-{i}", invitation)
+      hold("viewer-{i}")
+    })
+
+    expect tokens.all(token => token.size == 32 and token != invitation)
+    for at in 0..32 {
+      expect Set.of(tokens.map(text => text[at])).size >= 8
+      for other in 0..at {
+        expect Set.of(tokens.map(text => (text[at], text[other]))).size > 16
+      }
+    }
   })
 }

@@ -18,6 +18,9 @@ pub type Goodbye =
 
 pub type Refusal = not_your_turn | not_yours_to_pass | no_such_member | no_such_row | bad_size
 
+// The answer to one request.
+pub type Reply = refused(Refusal) | held(count: Int, token: Text)
+
 pub fn welcome(member: MemberId, invitation: Str) -> List<u8> {
   var body = List<u8>()
   put_numbers(edit body, [member])
@@ -63,7 +66,17 @@ pub fn pointers(shown: [Pointer]) -> List<u8> {
   frame('P', body)
 }
 
-pub fn refusal(reason: Refusal) -> List<u8> { frame('N', reason.name) }
+pub fn reply(answer: Reply) -> List<u8> {
+  match answer {
+    :refused(reason) => frame('N', reason.name)
+    :held(count, token) => {
+      var body = List<u8>()
+      put_numbers(edit body, [count])
+      body.extend(token)
+      frame('A', body)
+    }
+  }
+}
 
 pub fn goodbye(reason: Goodbye) -> List<u8> { frame('B', reason.name) }
 

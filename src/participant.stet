@@ -4,13 +4,13 @@ import tasks
 import server/listener
 import ./feed { Feed }
 import ./keyboard { Turn }
-import ./notices { Refusal }
+import ./notices { Refusal, Reply }
 import ./requests { BadFrame, Keystrokes, Request }
 import ./screen { Height, Width }
 import ./session { MemberId, Session }
 import ./sessions { Seat }
 import ./terminal { Terminal, after_output, resized }
-import ./wire { bodies_in, has_only, is_whole }
+import ./wire { bodies_in, is_whole }
 
 // Two bytes of output can clear a whole screen, so other tasks get their turn this often.
 const output_slice_size = 64
@@ -23,7 +23,8 @@ pub unique type Participant {
   pub readonly feed: Feed,
   pub readonly terminal: Terminal? = none,  // Only the host has one.
   pub readonly has_unpublished_output: Bool = false,
-  refusals: List<Refusal> = [],
+  replies: List<Reply> = [],
+  count: Int = 0,  // How many `o`, `s`, `k` and `g` frames have been carried out or refused.
 
   // Keys that the host has no room for yet. They wait, and later requests wait behind them, since a
   // paste with a piece missing could be a different command.
@@ -77,10 +78,11 @@ pub fn Participant.take_frames(edit self, latest: Session) -> List<u8> {
   claim @feed.has_repainted(old @feed, bodies_in(result, 'R'), latest.snapshot)
 
   var frames = List<u8>()
-  for reason in replace(edit @refusals, []) {
-    invariant has_only(frames, 'N')
+  for answer in replace(edit @replies, []) {
+    invariant is_whole(frames)
+    invariant every letter: u8 { letter is 'N' | 'A' or bodies_in(frames, letter) == [] }
 
-    frames.append(notices.refusal(reason))
+    frames.append(notices.reply(answer))
   }
 
   // Keys go first, so that the host never gets any from a turn that they've been told is over.
@@ -113,14 +115,19 @@ pub fn Participant.handle(edit self, request: Request) {
       :host(..) | :join(..) => true
       :output(_) | :resize(..) | :resize_past_limits => old @terminal is none
       :confirm(_) => Feed.confirm returned false
-      :keys(_) | :give_keyboard(_) | :point(_) | :stop_pointing | :quit => false
+      :keys(_) | :give_keyboard(_) | :point(_) | :stop_pointing | :hold | :quit => false
     }
   }
 
-  // A resize that's refused is answered, and changes nothing else, here or in the session.
+  // A resize that's refused is answered and counted, and changes nothing else, here or in the
+  // session.
   claim if succeeds and request is :resize_past_limits {
     old @terminal is not none
-      and identical(self, Participant { ..old self, refusals: old @refusals + [:bad_size] })
+      and identical(self, Participant {
+        ..old self,
+        replies: old @replies + [:refused(:bad_size)],
+        count: old @count + 1,
+      })
       and Seat.change never called
   }
 
@@ -152,6 +159,7 @@ pub fn Participant.handle(edit self, request: Request) {
     :give_keyboard(to) => @give_keyboard(to)
     :point(row) => @point_at(row)
     :stop_pointing => @seat.change(shared => shared.point(@seat.member, none))
+    :hold => @replies.push(:held(@count, @seat.hold()))
     :quit => @is_quitting = true
   }
 }
@@ -187,10 +195,12 @@ fn Participant.type_keys(edit self, strokes: Keystrokes) {
     shared.type_keys(typed_in, strokes.keys)
   }) catch e {
     match e {
-      :not_your_turn => @refusals.push(:not_your_turn)
+      :not_your_turn => @refuse(:not_your_turn)
       :host_is_behind => @held_keys = strokes
     }
   }
+
+  if @held_keys is none { @count += 1 }
 }
 
 fn Participant.give_keyboard(edit self, to: MemberId) {
@@ -202,17 +212,19 @@ fn Participant.give_keyboard(edit self, to: MemberId) {
 
     shared.pass_keyboard(@seat.member, to)
   }) catch e {
-    @refusals.push(match e {
+    @refuse(match e {
       :not_yours_to_pass => :not_yours_to_pass
       :no_such_member => :no_such_member
     })
   }
+
+  @count += 1
 }
 
 // The row is on the screen that the member is looking at, which may have scrolled since.
 fn Participant.point_at(edit self, row: Size) {
   found = if @terminal is some(own) { own.screen.line_ids.get(row) } else { @feed.line_at(row) }
-  line = found else return @refusals.push(:no_such_row)
+  line = found else return @refuse(:no_such_row)
   @seat.change(shared => shared.point(@seat.member, line))
 }
 
@@ -234,18 +246,24 @@ fn Participant.write_output(edit self, output: [u8]) {
     own.write(slice)
     let_others_run()
   }
+
+  @count += 1
 }
 
 fn Participant.resize(edit self, width: Width, height: Height) {
   edit own = @terminal else fail BadFrame {}
   @has_unpublished_output = true
   own.resize(width, height)
+  @count += 1
 }
 
 fn Participant.refuse_resize(edit self) {
   if @terminal is none { fail BadFrame {} }
-  @refusals.push(:bad_size)
+  @refuse(:bad_size)
+  @count += 1
 }
+
+fn Participant.refuse(edit self, reason: Refusal) { @replies.push(:refused(reason)) }
 
 fn let_others_run() {
   if not tasks.yield_now() { fail listener.EndReason.aborted }

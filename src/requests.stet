@@ -2,7 +2,7 @@
 import cursor { Cursor }
 import ./screen { Height, Width }
 import ./session { MemberId, Name }
-import ./sessions { invitation_size }
+import ./sessions { secret_size }
 import ./wire { Frame, after_frame, after_number, first_frame, first_number, has_frame, has_number }
 
 pub const max_body_size = 64 << 10
@@ -20,6 +20,7 @@ pub type Request =
   | give_keyboard(MemberId)
   | point(row: Size)
   | stop_pointing
+  | hold
   | quit
 
 pub data BadFrame {}
@@ -76,6 +77,7 @@ pub spec fn means(frame: Frame, request: Request) -> Bool {
     :give_keyboard(to) => letter == 'g' and to == number
     :point(row) => letter == 'p' and body.size > 0 and row == number
     :stop_pointing => letter == 'p' and body.size == 0
+    :hold => letter == 'a'
     :quit => letter == 'q'
   }
 }
@@ -96,7 +98,7 @@ pub spec fn is_valid(frame: Frame) -> Bool {
     'c' | 'g' => has_count and rest.size == 0
     'k' => has_count
     'p' => body.size == 0 or (has_count and rest.size == 0)
-    'q' => body.size == 0
+    'a' | 'q' => body.size == 0
     else => false
   }
 }
@@ -141,7 +143,7 @@ fn read_request(letter: u8, edit fields: Cursor) -> Request {
       :host(width, height, read_name(edit fields))
     }
     'j' => {
-      invitation = fields.bytes(invitation_size).utf8() else fail BadFrame {}
+      invitation = fields.bytes(secret_size).utf8() else fail BadFrame {}
       :join(invitation, read_name(edit fields))
     }
     'o' => :output(fields.bytes(fields.remaining()))
@@ -156,6 +158,7 @@ fn read_request(letter: u8, edit fields: Cursor) -> Request {
     })
     'g' => :give_keyboard(read_number(edit fields))
     'p' => if fields.is_at_end() { :stop_pointing } else { :point(read_number(edit fields)) }
+    'a' => :hold
     'q' => :quit
     else => fail BadFrame {}
   }

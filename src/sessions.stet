@@ -5,7 +5,7 @@ import tasks
 import ./screen { Screen }
 import ./session { JoinError, MemberId, Name, Session }
 
-pub const invitation_size = 32
+pub const secret_size = 32  // The size of an invitation, and of a token.
 const session_changed = tasks.Notify.new()
 
 // The version counts changes, so that a connection can tell whether it has seen the latest.
@@ -22,6 +22,7 @@ pub fn new() -> SharedState<State> { shared_state.new(State {}, State.visit_tabl
 pub unique type Seat {
   pub readonly invitation: Text,
   pub readonly member: MemberId,
+  pub readonly token: Text? = none,
   seen_version: Int? = none,
 } cleanup leave(invitation, member)
 
@@ -31,11 +32,13 @@ pub fn open(host_name: Name, first_screen: Screen) -> Seat {
     drawn.size == 16 and codec.hex_decoded(result.invitation) == drawn
   }
 
-  invitation = codec.hex(Random.bytes(invitation_size / 2))
+  invitation = new_secret()
   entry = Entry { session: Session(host_name, first_screen) }
   shared_state.change(Sessions, (state, _) => state.entries.put(invitation, entry))
   Seat { invitation, member: session.host }
 }
+
+fn new_secret() -> Text { codec.hex(Random.bytes(secret_size / 2)) }
 
 pub fn join(invitation: Str, name: Name) -> Seat fails JoinError {
   // A seat is at the session whose invitation was given, and is the one that it let in.
@@ -55,6 +58,14 @@ fn State.join(edit self, edit tx: Tx, invitation: Str, name: Name) -> MemberId f
   edit entry = @entries.get_to_edit(invitation) else fail JoinError.no_such_session
   entry.announce_change(edit tx, invitation)
   entry.session.join(name)
+}
+
+// Returns the member's token, which is drawn the first time.
+pub fn Seat.hold(edit self) -> Text {
+  if @token is some(known) { return known }
+  token = new_secret()
+  @token = token
+  token
 }
 
 pub fn Seat.leave(self) { leave(@invitation, @member) }
