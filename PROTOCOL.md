@@ -23,8 +23,8 @@ The first frame is `h` or `j`, and neither may come again.
 A name has 1 to 64 bytes, and no control characters or others that aren't safe to print. A number may
 take up to ten bytes and 64 bits, and one in `c`, `k`, `g` or `p` may be up to 2^56.
 
-To leave, send `q` or close your sending side, and read to the end. If you just close the connection, TCP may
-discard your last output or keystrokes.
+To leave, send `q` and read to the end. Without a token, closing your sending side does as well as `q`.
+If you just close the connection, TCP may discard your last output or keystrokes.
 
 ## From the server
 | Letter | Body | Meaning |
@@ -32,6 +32,7 @@ discard your last output or keystrokes.
 | `W` | member, invitation… | Welcome. `member` is your number, and the host's is 0. |
 | `A` | count, token… | Answers each `a`. The count is how many of your `o`, `s`, `k` and `g` frames have been carried out or refused. The token has 32 bytes, never changes, and is told only to you. |
 | `M` | for each member: number, size of name, name | Who is here. Names needn't differ, but a number is never used again. |
+| `D` | members' numbers, ascending | Who is away. It's only for members with a token, and is sent whenever the list differs from the last one on that connection, which starts empty. |
 | `R` | number, repaint… | A repaint, for a viewer. They're numbered from 1, and the next is sent only once this one is confirmed. |
 | `T` | member, turn | Who holds the keyboard. The host does at first, and when its holder leaves. Each handover starts a new turn. |
 | `K` | bytes… | Keystrokes, for the host. They include the host's own `k` frames. |
@@ -72,6 +73,15 @@ because the line scrolled off, was deleted, or was cleared with the screen.
 | `server_full` | The server has no room for another connection. |
 | `timed_out` | You were silent for a minute before your first frame, or partway through a frame. Or you were behind when the host left, and didn't confirm within 30 seconds. |
 | `shutting_down` | The server is stopping. |
+
+## Being away
+Once you have a token, only `q` or a bad frame makes you leave at once. Any other end of your
+connection makes you away, even a timeout or a clean close. You stay in `M`, count toward the 64, keep
+your pointer and any turn, and can be given the keyboard. While the host is away, viewers keep the
+last screen, and may join, point and pass the keyboard. Keys wait as they do for a slow host.
+
+After 120 seconds away, or the time that the server's `--hold` gives, you leave. That time starts
+afresh at each drop.
 
 ## Repaints
 A repaint turns the screen that a viewer last confirmed into the server's. Rows and columns count from

@@ -7,6 +7,7 @@ pub type Notice =
   | welcome(member: Int, invitation: Text)
   | held(count: Int, token: Text)
   | members(List<(Int, Text)>)
+  | away(List<Int>)
   | repaint(number: Int, bytes: List<u8>)
   | turn(holder: Int, number: Int)
   | keys(Text)
@@ -47,6 +48,11 @@ fn read_notice(letter: u8, body: [u8]) -> Notice {
       }
 
       :members(members)
+    }
+    'D' => {
+      var absent = List<Int>()
+      while not fields.is_at_end() { absent.push(number(edit fields)) }
+      :away(absent)
     }
     'R' => :repaint(number(edit fields), fields.rest)
     'T' => :turn(number(edit fields), number(edit fields))

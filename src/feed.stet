@@ -6,13 +6,14 @@ import ./reading { paints }
 import ./repaint
 import ./repaint_bytes
 import ./screen { LineId, Screen }
-import ./session { Member, Pointer, Session, Snapshot }
+import ./session { Member, MemberId, Pointer, Session, Snapshot }
 import ./wire { after_number, bodies_in, first_number, has_number, has_only, is_whole }
 
 // A viewer has one repaint on its way at most, so each is paced by their own connection.
 pub type Feed {
   pub readonly wants_repaints: Bool,  // The host has a terminal of their own.
   members: List<Member> = [],
+  away: List<MemberId> = [],
   turn: Turn? = none,
   pointers: List<Pointer> = [],
   confirmed: Snapshot? = none,
@@ -32,7 +33,7 @@ pub fn Feed.new(wants_repaints: Bool) -> Feed {
 }
 
 // Returns the frames that bring the member up to date.
-pub fn Feed.catch_up(edit self, latest: Session) -> List<u8> {
+pub fn Feed.catch_up(edit self, latest: Session, has_token: Bool) -> List<u8> {
   claim is_whole(result) and bodies_in(result, 'K') == []
   claim @has_told(old self, bodies_in(result, 'M'), bodies_in(result, 'T'), latest)
   claim @has_repainted(old self, bodies_in(result, 'R'), latest.snapshot)
@@ -42,6 +43,11 @@ pub fn Feed.catch_up(edit self, latest: Session) -> List<u8> {
   if @members != latest.members {
     @members = latest.members
     frames.append(notices.members(@members))
+  }
+
+  if has_token and @away != latest.away() {
+    @away = latest.away()
+    frames.append(notices.away(@away))
   }
 
   if @turn != latest.keyboard.turn {

@@ -1,4 +1,4 @@
-// mirror --listen HOST:PORT
+// mirror --listen HOST:PORT [--hold SECONDS]
 //
 // Turns a host's terminal output into a screen that their partners share. See PROTOCOL.md.
 
@@ -20,13 +20,16 @@ claim never uses session.Session.mark_keys_delivered except [participant.Partici
 claim never uses listener.Connection.skip except [talk.take_request]
 claim never uses participant.Participant.handle except [talk.handle_buffered]
 
+type HoldSeconds = Int where 1 <= it <= 3600
+
 data Options is cli.Cli {
-  listen: net.Address,  // where hosts and viewers connect
+  listen: net.Address,      // where hosts and viewers connect
+  hold: HoldSeconds = 120,  // how many seconds a member who is away keeps their seat
 }
 
 // The exit code is 2 for a bad option, and 1 for any other failure.
 fn main() {
-  Options { listen: address } = cli.read<Options>("mirror")
+  Options { listen: address, hold } = cli.read<Options>("mirror")
   with Sessions = sessions.new() {
     has_listened = listener.serve(
       address.host,
@@ -35,6 +38,7 @@ fn main() {
       port => Console.line("listening on {address.line_with_port(port)}"),
       connection => talk.handle_connection(edit connection),
       talk.send_goodbye,
+      background: () => sessions.end_holds(Duration.from_seconds(hold)),
     )
     if not has_listened { tasks.quit(1) }
   }

@@ -1,15 +1,15 @@
 // These tests run the real main on a simulated network and clock. Each connection is named after
 // its member.
 import tasks
-import server/scenarios { checkpoint, close, send_sigterm, wait, write_bytes }
+import server/scenarios { checkpoint, close, run_command, send_sigterm, wait, write_bytes }
 import ./client { Notice, frame, receive, send }
 import ./outputs { Piece, Small, output_of }
 import ./showing { show }
 import ./terminal { Terminal }
 import ./viewer { Viewer }
 
-fn with_server<E>(scenario: fn() fails E) {
-  scenarios.run(main, settings: ["--listen", "127.0.0.1:8090"], () => {
+fn with_server<E>(options: [Str] = [], scenario: fn() fails E) {
+  scenarios.run(main, settings: ["--listen", "127.0.0.1:8090"] + options, () => {
     scenario() catch e { panic("the server sent a bad frame: {e}") }
   })
 }
@@ -831,6 +831,123 @@ test "no digit of a token is fixed, or follows from another digit or from the in
       for other in 0..at {
         expect Set.of(tokens.map(text => (text[at], text[other]))).size > 16
       }
+    }
+  })
+}
+
+data Secrets { invitation: Text, ana: Text, bea: Text }
+
+// Ana hosts 20 by 3 and writes `first`, and then Bea joins. Both have tokens, and Bea has confirmed
+// repaint 1.
+fn start_holding(edit bea: Viewer, first: Str = "") -> Secrets {
+  invitation = host("ana", 20, 3)
+  ana = hold("ana")
+  if not first.is_empty() { output("ana", first) }
+  expect bea.follow("bea", join("bea", invitation)) == 1
+  secrets = Secrets { invitation, ana, bea: hold("bea") }
+  _ = receive("ana")
+  secrets
+}
+
+fn Viewer.lines(self) -> List<Text> {
+  @rows.map(cells => cells.map(cell => "{cell.char}").join("").trim_end())
+}
+
+test "a member who stays away for the whole hold leaves, and a host who does ends the session"
+    with scenarios {
+  with_server(["--hold", "2"], () => {
+    var bea = Viewer {}, cid = Viewer {}
+    secrets = start_holding(edit bea)
+    _ = send("ana", give(1))
+    close("bea")
+    expect receive("ana") == [:away([1])]
+    expect receive("ana") == []
+    expect receive("ana") == [:members([(0, "ana")]), :away([]), :turn(0, 2)]
+
+    _ = cid.follow("cid", join("cid", secrets.invitation))
+    output("ana", "bye")
+    _ = cid.follow("cid", receive("cid"))
+    close("ana")
+    wait(900ms)
+    expect receive("cid") == []
+    expect receive("cid") == [:members([(2, "cid")]), :goodbye("host_left")]
+    expect cid.lines() == ["bye", "", ""]
+  })
+}
+
+test "each member who is away has 120 s of their own, and they're listed in order" with scenarios {
+  with_server(() => {
+    start_pairing()
+    for name in ["bea", "caio"] { _ = hold(name) }
+    close("caio")
+    wait(50s)
+    close("bea")
+    wait(68s)
+    expect receive("ana") == []  // She has no token yet.
+    expect send("ana", frame('a')) is [:held(..), :away([1, 2])]
+    expect receive("ana") == [:members([(0, "ana"), (1, "bea")]), :away([1])]
+    wait(48s)
+    expect receive("ana") == []
+    expect receive("ana") == [:members([(0, "ana")]), :away([]), :turn(0, 2)]
+  })
+}
+
+test "a member who is away keeps their pointer and their place among the 64, and can get the keyboard"
+    with scenarios {
+  with_server(() => {
+    var bea = Viewer {}
+    secrets = start_holding(edit bea)
+    _ = send("bea", frame('p', [1]))
+    close("bea")
+    expect receive("ana") == [:pointers([(1, 1)]), :away([1])]
+    expect send("ana", give(1)) == [:turn(1, 1)]
+    for i in 2..64 {
+      expect join("viewer-{i}", secrets.invitation).last() == :pointers([(1, 1)])
+    }
+
+    expect join("late", secrets.invitation) == [:goodbye("session_full")]
+  })
+}
+
+test "with a token, a timeout makes a member away, and `q` or a bad frame makes them leave"
+    with scenarios {
+  with_server(() => {
+    var bea = Viewer {}
+    _ = start_holding(edit bea)
+    (bytes, goodbye) = each(
+      (frame('q'), "left"),
+      (frame('z'), "bad_frame"),
+      (frame('o'), "bad_frame"),
+      (keys(0, "ls")[..2], "timed_out"),
+    )
+
+    replies = send("bea", bytes)
+    if goodbye == "timed_out" { wait(61s) }
+    expect (if goodbye == "timed_out" { receive("bea") } else { replies }) == [:goodbye(goodbye)]
+    expect receive("ana")
+      == if goodbye == "timed_out" { [:away([1])] } else { [:members([(0, "ana")])] }
+  })
+}
+
+test "a shutdown doesn't wait for a member who is away" with scenarios {
+  with_server(() => {
+    var bea = Viewer {}
+    _ = start_holding(edit bea)
+    close("ana")
+    expect receive("bea") == [:away([0])]
+    since = checkpoint()
+    send_sigterm()
+    expect receive("bea") == [:goodbye("shutting_down")]
+    expect since.exit_codes() == [0]
+    expect checkpoint().at - since.at < 1000
+  })
+}
+
+test "a hold is from 1 to 3600 seconds" with scenarios {
+  with_server(["--hold", each("1", "3600")], () => {
+    _ = host("ana")
+    for bad in ["0", "3601", "1.5", "2s"] {
+      expect run_command("--listen 127.0.0.1:8091 --hold {bad}").exit_code == 2
     }
   })
 }

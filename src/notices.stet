@@ -40,6 +40,12 @@ pub fn members(present: [Member]) -> List<u8> {
   frame('M', body)
 }
 
+pub fn away(absent: [MemberId]) -> List<u8> {
+  var body = List<u8>()
+  for member in absent { put_numbers(edit body, [member]) }
+  frame('D', body)
+}
+
 pub fn repaint(number: Int, difference: Repaint) -> List<u8> {
   claim has_only(result, 'R')
     and bodies_in(result, 'R') == [number_bytes(number) + bytes_for(difference)]

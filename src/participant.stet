@@ -96,7 +96,7 @@ pub fn Participant.take_frames(edit self, latest: Session) -> List<u8> {
     })
   }
 
-  frames + @feed.catch_up(latest)
+  frames + @feed.catch_up(latest, has_token: @seat.token is not none)
 }
 
 pub fn Participant.handle(edit self, request: Request) {

@@ -23,6 +23,7 @@ pub type Session {
   pub readonly snapshot: Snapshot,
   pub readonly keyboard: Keyboard = Keyboard(host),
   pub readonly pointers: Map<MemberId, LineId> = Map(),
+  pub readonly away_since: Map<MemberId, MonotonicTime> = Map(),
   next_id: MemberId,
 }
   claim @members.size <= max_members
@@ -83,7 +84,15 @@ pub fn Session.leave(edit self, id: MemberId) {
   if @keyboard.turn.holder == id { @keyboard.pass_to(host) }
   @members.retain(member => member.id != id)
   @point(id, none)
+  _ = @away_since.swap_remove(id)
 }
+
+pub fn Session.go_away(edit self, id: MemberId, now: MonotonicTime) {
+  if not @away_since.has(id) { @away_since[id] = now }
+}
+
+// Returns the numbers of the members who are away, in ascending order.
+pub fn Session.away(self) -> List<MemberId> { @away_since.keys().sorted() }
 
 pub fn Session.pass_keyboard(edit self, by: MemberId, to: MemberId) fails PassError {
   claim succeeds == ((by == host or by == old @keyboard.turn.holder) and @has(to))

@@ -6,10 +6,14 @@ import ./screen { Screen }
 import ./session { JoinError, MemberId, Name, Session }
 
 pub const secret_size = 32  // The size of an invitation, and of a token.
+const retry_interval = 1s
 const session_changed = tasks.Notify.new()
 
 // The version counts changes, so that a connection can tell whether it has seen the latest.
-data Entry { session: Session, version: Int = 0 }
+data Entry { session: Session, version: Int = 0, holds: Map<MemberId, Hold> = Map() }
+
+// What's kept for a member who has a token. It's outside the Session, which every member looks at.
+data Hold { token: Text }
 
 pub shared port Sessions = SharedState<State>
 pub type State { entries: Table<Text, Entry> = Table() }
@@ -18,13 +22,14 @@ fn State.visit_tables(edit self, edit visitor: Visitor) { @entries.visit(edit vi
 
 pub fn new() -> SharedState<State> { shared_state.new(State {}, State.visit_tables) }
 
-// A connection's place in a session. However the connection ends, its member leaves.
+// A connection's place in a session. However the connection ends, its member leaves, or is away if
+// they have a token.
 pub unique type Seat {
   pub readonly invitation: Text,
   pub readonly member: MemberId,
   pub readonly token: Text? = none,
   seen_version: Int? = none,
-} cleanup leave(invitation, member)
+} cleanup disconnect(invitation, member)
 
 pub fn open(host_name: Name, first_screen: Screen) -> Seat {
   // An invitation spells out 128 bits that were drawn for it, so it can't be guessed.
@@ -64,17 +69,64 @@ fn State.join(edit self, edit tx: Tx, invitation: Str, name: Name) -> MemberId f
 pub fn Seat.hold(edit self) -> Text {
   if @token is some(known) { return known }
   token = new_secret()
+  shared_state.change(Sessions, (state, _) => {
+    state.entries.at_to_edit(@invitation).holds[@member] = Hold { token }
+  })
+
   @token = token
   token
 }
 
-pub fn Seat.leave(self) { leave(@invitation, @member) }
-
-fn leave(invitation: Str, member: MemberId) {
-  shared_state.change(Sessions, (state, tx) => state.leave(edit tx, invitation, member))
+// The member leaves at once, even if they have a token.
+pub fn Seat.leave(self) {
+  shared_state.change(Sessions, (state, tx) => state.leave(edit tx, @invitation, @member))
 }
 
-// A cleanup may run twice, so the session may be gone already.
+fn disconnect(invitation: Str, member: MemberId) {
+  now = Clock.monotonic()
+  shared_state.change(Sessions, (state, tx) => state.disconnect(edit tx, invitation, member, now))
+}
+
+// The member may have left already, and the session may be gone.
+fn State.disconnect(edit self, edit tx: Tx, invitation: Str, member: MemberId, now: MonotonicTime) {
+  entry = @entries.get(invitation) else return
+  if not entry.session.has(member) { return }
+  if not entry.holds.has(member) { return @leave(edit tx, invitation, member) }
+  edit held = @entries.at_to_edit(invitation)
+  held.announce_change(edit tx, invitation)
+  held.session.go_away(member, now)
+}
+
+// Has each member leave once they've been away for `hold`, until it's canceled.
+pub fn end_holds(hold: Duration) {
+  loop {
+    // A change panics when memory is nearly full, and here that would end the server.
+    pause = tasks.isolated(() => end_due_holds(hold)) catch _ { retry_interval }
+    if tasks.sleep(pause) is not :woke { return }
+  }
+}
+
+// Returns how long it is until another can be due. A member who drops later has all of `hold`.
+fn end_due_holds(hold: Duration) -> Duration {
+  now = Clock.monotonic()
+  shared_state.change(Sessions, (state, tx) => {
+    var first_drop = now
+    for invitation in state.entries.keys_where(
+      (_, entry) => not entry.session.away_since.is_empty()
+    ) {
+      for member, since in copy state.entries.at(invitation).session.away_since {
+        if now - since >= hold {
+          state.leave(edit tx, invitation, member)
+        } else {
+          first_drop = min(first_drop, since)
+        }
+      }
+    }
+
+    first_drop + hold - now
+  })
+}
+
 fn State.leave(edit self, edit tx: Tx, invitation: Str, member: MemberId) {
   claim @entries.get(invitation) is not some(left) or not left.session.has(member)
   claim others_are_unchanged(self, old self, invitation)
@@ -82,6 +134,7 @@ fn State.leave(edit self, edit tx: Tx, invitation: Str, member: MemberId) {
   edit entry = @entries.get_to_edit(invitation) else return
   entry.announce_change(edit tx, invitation)
   entry.session.leave(member)
+  _ = entry.holds.swap_remove(member)
   if entry.session.members.is_empty() { @entries.remove(invitation) }
 }
 
@@ -111,9 +164,13 @@ pub fn Seat.has_news(self) -> Bool {
 
 // Returns a copy of the session as it is now.
 pub fn Seat.look(edit self) -> Session {
-  entry: Entry = shared_state.read(Sessions, state => copy state.entry_of(self))
-  @seen_version = entry.version
-  entry.session
+  (version, latest) = shared_state.read(Sessions, state => {
+    entry = state.entry_of(self)
+    (entry.version, copy entry.session)
+  })
+
+  @seen_version = version
+  latest
 }
 
 fn State.entry_of(self, seat: Seat) -> read Entry { @entries.at(seat.invitation) }

@@ -83,7 +83,10 @@ fn serve(edit connection: Connection) -> Goodbye {
     timeout = deadline.map(time => time - Clock.monotonic()) else forever
     if timeout <= 0s { return :timed_out }
     wait_for_work(edit connection, member, timeout)
-    handle_requests(edit connection, edit member)
+    handle_requests(edit connection, edit member) catch BadFrame(bad) {
+      member.seat.leave()
+      fail bad
+    }
   }
 }
 
