@@ -5,12 +5,13 @@ all other numbers are unsigned LEB128 varints, so a number below 128 is one byte
 field marked `…` takes the rest of the body. A client's body may have up to 65,536 bytes.
 
 ## From a client
-The first frame is `h` or `j`, and neither may come again.
+The first frame is `h`, `j` or `r`, and none of those may come again.
 
 | Letter | Body | Meaning |
 |-|-|-|
 | `h` | width, height, name… | Host a new session. The screen is 2 to 500 columns by 1 to 200 rows. |
 | `j` | invitation (32 bytes), name… | Join a session as a viewer. |
+| `r` | invitation (32 bytes), token (32 bytes), number | Resume as the member who has that token. |
 | `o` | bytes… | The host's terminal output, split anywhere. |
 | `s` | width, height | The host's terminal has a new size. Lines are cropped, and not wrapped again. |
 | `c` | repaint | A viewer confirms that it has applied the repaint with this number. |
@@ -21,7 +22,7 @@ The first frame is `h` or `j`, and neither may come again.
 | `q` | nothing | Leave now, with the goodbye `left`. |
 
 A name has 1 to 64 bytes, and no control characters or others that aren't safe to print. A number may
-take up to ten bytes and 64 bits, and one in `c`, `k`, `g` or `p` may be up to 2^56.
+take up to ten bytes and 64 bits, and one in `c`, `k`, `g`, `p` or `r` may be up to 2^56.
 
 To leave, send `q` and read to the end. Without a token, closing your sending side does as well as `q`.
 If you just close the connection, TCP may discard your last output or keystrokes.
@@ -66,9 +67,11 @@ because the line scrolled off, was deleted, or was cleared with the screen.
 | Goodbye | Why |
 |-|-|
 | `left` | You sent `q`. |
+| `replaced` | You've resumed on another connection, and this one no longer has your seat. |
 | `host_left` | The session is over, and you've been sent its last screen. |
 | `bad_frame` | A frame was malformed or too large, or isn't one that you may send now. |
-| `no_such_session` | The invitation is wrong, or the host has left. |
+| `no_such_session` | The invitation or the token is wrong, the token's member has left, or the host has. |
+| `cannot_resume` | The number in `r` isn't one that you can resume from. |
 | `session_full` | The session has 64 members. |
 | `server_full` | The server has no room for another connection. |
 | `timed_out` | You were silent for a minute before your first frame, or partway through a frame. Or you were behind when the host left, and didn't confirm within 30 seconds. |
@@ -82,6 +85,18 @@ last screen, and may join, point and pass the keyboard. Keys wait as they do for
 
 After 120 seconds away, or the time that the server's `--hold` gives, you leave. That time starts
 afresh at each drop.
+
+## Resuming
+An `r` gets `W`, with the same member number, and `A`. You're then brought up to date, with `M`, `T`
+and any pointers sent afresh. An old connection that's still open gets `replaced`, and nothing more
+from it has any effect. A failed resume changes nothing.
+
+The count in `A` covers all your connections. Resend the `o`, `s`, `k` and `g` frames that came after
+it. Part of a frame counts for nothing, and lost refusals aren't sent again.
+
+- A viewer's number is the last repaint that it applied, or 0 for none. It must be the last one
+  confirmed, or the one awaiting confirmation, which it confirms. The next repaint is the difference
+  from that screen. Repaint numbers are never reused, so one may be skipped.
 
 ## Repaints
 A repaint turns the screen that a viewer last confirmed into the server's. Rows and columns count from

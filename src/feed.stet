@@ -19,10 +19,11 @@ pub type Feed {
   confirmed: Snapshot? = none,
   unconfirmed: Snapshot? = none,
   repaint_count: Int = 0,
+  confirmed_number: Int = 0,
 }
   claim @repaint_count >= 0
-  claim every method except [confirm] { @confirmed == old @confirmed }
-  claim every method except [catch_up] { @members == old @members and @turn == old @turn }
+  claim every method except [confirm, resume] { @confirmed == old @confirmed }
+  claim every method except [catch_up, resume] { @members == old @members and @turn == old @turn }
   claim every method { @wants_repaints == old @wants_repaints }
 
 pub fn Feed.new(wants_repaints: Bool) -> Feed {
@@ -144,6 +145,19 @@ pub fn Feed.confirm(edit self, number: Int) -> Bool {
 
   if @unconfirmed is none or number != @repaint_count { return false }
   @confirmed = @unconfirmed.take()
+  @confirmed_number = number
+  true
+}
+
+// Starts afresh for a new connection, on which the member has applied the repaint with that number.
+// Returns false unless it's the last one confirmed or the one that's waiting to be.
+pub fn Feed.resume(edit self, number: Int) -> Bool {
+  if number != @confirmed_number and not @confirm(number) { return false }
+  @unconfirmed = none
+  @members = []
+  @away = []
+  @turn = none
+  @pointers = []
   true
 }
 

@@ -1,5 +1,6 @@
 // These tests run the real main on a simulated network and clock. Each connection is named after
 // its member.
+import leb128
 import tasks
 import server/scenarios { checkpoint, close, run_command, send_sigterm, wait, write_bytes }
 import ./client { Notice, frame, receive, send }
@@ -70,7 +71,7 @@ fn seen_after(text: Str, width: Int = 20) -> List<Text> {
   }
 
   expect views[0] == views[1]
-  views[0].rows.map(cells => cells.map(cell => "{cell.char}").join("").trim_end())
+  views[0].lines()
 }
 
 test "only an invitation opens a session, and only until its host leaves" with scenarios {
@@ -748,6 +749,9 @@ test "a bad first frame closes the connection" with scenarios {
       frame('z'),
       frame('a'),
       frame('q'),
+      frame('r', [], "0".repeat(64)),
+      frame('r', [], "0".repeat(66)),
+      resumption("0".repeat(32), "0".repeat(32), (1 << 56) + 1),
       concat(["h", List.filled(11, u8(0x80))]),
       ['h', 0x81, 0x80, 0x04],  // It says that 65,537 bytes will follow.
       [0],
@@ -849,6 +853,20 @@ fn start_holding(edit bea: Viewer, first: Str = "") -> Secrets {
   secrets
 }
 
+fn resumption(invitation: [u8], token: [u8], number: Int) -> List<u8> {
+  var body = concat([invitation, token])
+  leb128.put(edit body, u64(number))
+  frame('r', [], body)
+}
+
+// Resumes on the named connection, as Ana or as Bea according to how its name starts.
+fn Secrets.resume(self, name: Str, number: Int) -> List<Notice> {
+  replies =
+    send(name, resumption(@invitation, if name.starts_with("ana") { @ana } else { @bea }, number))
+  if replies is [:goodbye(_)] { close(name) }
+  replies
+}
+
 fn Viewer.lines(self) -> List<Text> {
   @rows.map(cells => cells.map(cell => "{cell.char}").join("").trim_end())
 }
@@ -864,6 +882,7 @@ test "a member who stays away for the whole hold leaves, and a host who does end
     expect receive("ana") == []
     expect receive("ana") == [:members([(0, "ana")]), :away([]), :turn(0, 2)]
 
+    expect secrets.resume("bea", 1) == [:goodbye("no_such_session")]
     _ = cid.follow("cid", join("cid", secrets.invitation))
     output("ana", "bye")
     _ = cid.follow("cid", receive("cid"))
@@ -949,5 +968,207 @@ test "a hold is from 1 to 3600 seconds" with scenarios {
     for bad in ["0", "3601", "1.5", "2s"] {
       expect run_command("--listen 127.0.0.1:8091 --hold {bad}").exit_code == 2
     }
+  })
+}
+
+const both: Notice = :members([(0, "ana"), (1, "bea")])
+
+test "a viewer who resumes is the same member, and is sent only what they missed" with scenarios {
+  with_server(() => {
+    var bea = Viewer {}
+    secrets = start_holding(edit bea, "one\r\ntwo\r\nthree")
+    _ = send("bea", frame('p', [1]))
+    close("bea")
+    expect receive("ana") == [:pointers([(1, 1)]), :away([1])]
+    output("ana", "\r\nfour")
+
+    // The size and the cursor, one move of two rows from 1 to 0, and one patch on row 2.
+    replies = secrets.resume("bea", 1)
+    :repaint(2, bytes) = replies[4] else panic("no repaint")
+    expect bytes == concat([[20, 3, 2, 4, 1], [1, 1, 0, 2], [2, 0, 20], "four ", [0]])
+    expect replies == [
+      :welcome(1, secrets.invitation),
+      :held(0, secrets.bea),
+      both,
+      :turn(0, 0),
+      :repaint(2, bytes),
+      :pointers([(1, 0)]),
+    ]
+
+    bea.apply(bytes)
+    expect bea.lines() == ["two", "three", "four"]
+    expect receive("ana") == [:away([])]
+  })
+}
+
+test "a viewer resumes from the repaint they confirmed or the one on its way, and no other"
+    with scenarios {
+  with_server(() => {
+    var bea = Viewer {}
+    secrets = start_holding(edit bea, "x")
+    output("ana", "y")
+    [:repaint(2, second)] = receive("bea") else panic("no repaint")
+    close("bea")
+    output("ana", "z")
+    for wrong in [0, 3, 1 << 56] {
+      expect secrets.resume("bea", wrong) == [:goodbye("cannot_resume")]
+    }
+
+    expect receive("ana") == []
+    applied = each(1, 2)
+    if applied == 2 { bea.apply(second) }
+    :repaint(3, third) = secrets.resume("bea", applied)[4] else panic("no repaint")
+    expect third.ends_with(if applied == 1 { "\0\u{1}\u{8}yz\0" } else { "\0\u{2}\u{4}z\0" })
+    bea.apply(third)
+    expect bea.lines() == ["xyz", "", ""]
+
+    // The other number is no good now, and nor is this one once repaint 3 is confirmed.
+    expect secrets.resume("bea again", 3 - applied) == [:goodbye("cannot_resume")]
+    expect send("bea", frame('c', [3])) == []
+    expect secrets.resume("bea again", applied) == [:goodbye("cannot_resume")]
+    expect secrets.resume("bea again", 3)[2..] == [both, :turn(0, 0)]
+  })
+}
+
+test "a viewer who had applied no repaint resumes with 0, and gets the whole screen"
+    with scenarios {
+  with_server(() => {
+    invitation = host("ana")
+    output("ana", "olá")
+    _ = join("bea", invitation)
+    token = hold("bea")
+    close("bea")
+    var bea = Viewer {}
+    replies = send("bea", resumption(invitation, token, 0))
+    expect replies.last() is some(:repaint(2, _)) and bea.follow("bea", replies) == 1
+    expect bea.lines() == ["olá", "", ""]
+  })
+}
+
+test "a typist who resumes is told which frames arrived, and whose turn it is" with scenarios {
+  with_server(() => {
+    var bea = Viewer {}
+    secrets = start_holding(edit bea)
+    _ = send("ana", give(1))
+    _ = send("bea", keys(1, "ls") + keys(1, " -l")[..3])
+    close("bea")
+    expect secrets.resume("bea", 1)[1..] == [:held(1, secrets.bea), both, :turn(1, 1)]
+    _ = send("bea", keys(1, " -l"))
+    expect keys_in(receive("ana")) == "ls -l"
+
+    close("bea")
+    _ = send("ana", give(0) + give(1))
+    expect secrets.resume("bea", 1)[1..] == [:held(2, secrets.bea), both, :turn(1, 3)]
+    expect send("bea", keys(1, "rm")) == [:refused("not_your_turn")]
+    expect send("bea", frame('a')) == [:held(3, secrets.bea)]
+    expect keys_in(receive("ana")) == ""
+  })
+}
+
+test "a resume replaces an open connection, on which nothing has any more effect" with scenarios {
+  with_server(() => {
+    var bea = Viewer {}
+    secrets = start_holding(edit bea)
+    _ = send("ana", give(1))
+    _ = receive("bea")
+    expect secrets.resume("bea again", 1)[1..] == [:held(0, secrets.bea), both, :turn(1, 1)]
+    expect send("bea", keys(1, "late")) == [:goodbye("replaced")]
+    close("bea")
+    expect receive("ana") == []
+  })
+}
+
+test "a resume doesn't wait for a stuck connection, whose unread frames then do nothing"
+    with scenarios {
+  with_server(() => {
+    // A write reads a few buffers' worth, so this repaint is well over that.
+    invitation = host("ana", 500, 160)
+    _ = hold("ana")
+    _ = join("old", invitation)
+    token = hold("old")
+    _ = send("ana", give(1))
+    for _ in 0..16 { output("ana", "\u{1b}[31ma\u{1b}[32mb".repeat(2500)) }
+    _ = write_bytes("old", frame('c', [1]), 0s)
+    wait(1s)
+    late = each(
+      keys(1, "late"),
+      give(0),
+      frame('p', [0]),
+      frame('c', [2]),
+      frame('a'),
+      frame('q'),
+      frame('z'),
+    )
+    _ = write_bytes("old", late, 0s)
+
+    expect send("new", resumption(invitation, token, 1))[..2]
+      == [:welcome(1, invitation), :held(0, token)]
+    has_left = each(false, true)
+    if has_left {
+      for name in ["new", "ana"] { _ = send(name, frame('q')) }
+    }
+
+    expect write_bytes("old", [], 1s).bytes().ends_with(frame('B', [], "replaced"))
+    close("old")
+    if not has_left {
+      expect receive("ana") == []
+      expect send("new", frame('c', [3]) + frame('a')) == [:held(0, token)]
+    }
+  })
+}
+
+test "only a member's own token resumes, and only in their session while it lasts" with scenarios {
+  with_server(() => {
+    var bea = Viewer {}
+    secrets = start_holding(edit bea)
+    invitation = secrets.invitation
+    token = secrets.bea
+    var guesses: List<List<u8>> = [
+      resumption(invitation, invitation, 1),
+      resumption(host("rui"), token, 1),
+      resumption(invitation, hold("rui"), 0),
+      resumption(invitation, List.filled(32, u8(0xff)), 1),
+      resumption(List.filled(32, u8(0xff)), token, 1),
+    ]
+    for at in 0..32 {
+      guess = token[..at] + (if token[at] == '0' { "1" } else { "0" }) + token[at + 1..]
+      guesses.push(resumption(invitation, guess, 1))
+    }
+
+    for i, guess in guesses {
+      expect send("eve-{i}", guess) == [:goodbye("no_such_session")]
+    }
+
+    expect receive("ana") == [] and receive("bea") == []
+
+    _ = join("cid", invitation)
+    close("cid")
+    expect receive("bea").last() == both
+    _ = receive("ana")
+    expect send("ana", frame('o', [], "end") + frame('q')) == [:goodbye("left")]
+    last = receive("bea")
+    for notice in last {
+      if notice is :repaint(_, bytes) { bea.apply(bytes) }
+    }
+
+    expect bea.lines() == ["end", "", ""] and last.last() == :goodbye("host_left")
+    expect secrets.resume("bea again", 2) == [:goodbye("no_such_session")]
+  })
+}
+
+test "the hold starts afresh at each drop, but not at a resume that fails" with scenarios {
+  with_server(() => {
+    var bea = Viewer {}
+    secrets = start_holding(edit bea)
+    close("bea")
+    wait(100s)
+    _ = secrets.resume("bea", 1)
+    wait(10s)
+    close("bea")
+    wait(110s)
+    expect secrets.resume("bea", 7) == [:goodbye("cannot_resume")]
+    expect receive("ana") == [:away([1]), :away([]), :away([1])]
+    wait(10s)
+    expect receive("ana") == [:members([(0, "ana")]), :away([])]
   })
 }

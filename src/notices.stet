@@ -8,9 +8,11 @@ import ./wire { Frame, bodies_in, frames_in, has_only, is_whole }
 
 pub type Goodbye =
   | left
+  | replaced
   | host_left
   | bad_frame
   | no_such_session
+  | cannot_resume
   | session_full
   | server_full
   | timed_out

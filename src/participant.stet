@@ -3,11 +3,12 @@
 import tasks
 import server/listener
 import ./feed { Feed }
-import ./keyboard { Turn }
+import ./keyboard { Turn, TypingError }
 import ./notices { Refusal, Reply }
+import ./progress { Progress }
 import ./requests { BadFrame, Keystrokes, Request }
 import ./screen { Height, Width }
-import ./session { MemberId, Session }
+import ./session { MemberId, PassError, Session }
 import ./sessions { Seat }
 import ./terminal { Terminal, after_output, resized }
 import ./wire { bodies_in, is_whole }
@@ -45,9 +46,12 @@ pub unique type Participant {
 
 pub fn admit(first: Request) -> Participant {
   claim before sessions.join(given, _) { first is :join(invitation, _) and given == invitation }
-  claim if succeeds { result.feed.wants_repaints == (first is :join(..)) }
-  claim if succeeds { (result.terminal is not none) == (first is :host(..)) }
-  claim (fails BadFrame(_)) == (first is not :host(..) | :join(..))
+  claim if succeeds and first is not :resume(..) {
+    result.feed.wants_repaints == (first is :join(..))
+      and (result.terminal is not none) == (first is :host(..))
+  }
+
+  claim (fails BadFrame(_)) == (first is not :host(..) | :join(..) | :resume(..))
 
   match first {
     :host(width, height, name) => {
@@ -59,6 +63,12 @@ pub fn admit(first: Request) -> Participant {
       seat: sessions.join(invitation, name),
       feed: Feed(wants_repaints: true),
     }
+    :resume(invitation, token, number) => {
+      (seat, saved) = sessions.resume(invitation, token, number)
+      var member = Participant { seat, feed: saved.feed, count: saved.count }
+      member.hold()
+      member
+    }
     else => fail BadFrame {}
   }
 }
@@ -68,14 +78,18 @@ pub fn Participant.take_frames(edit self, latest: Session) -> List<u8> {
   // The host is sent all the keys that wait, unchanged, and nobody else is sent any.
   spec waiting = latest.keyboard.pending
   spec has_keys = old @seat.member == session.host and waiting.size > 0
-  claim is_whole(result) and bodies_in(result, 'K') == if has_keys { [waiting] } else { [] }
+  claim if succeeds {
+    is_whole(result) and bodies_in(result, 'K') == if has_keys { [waiting] } else { [] }
+  }
 
   // Just those are taken off the queue, so none is sent twice or lost.
   claim Seat.change.calls.size == Int(has_keys)
   claim before Session.mark_keys_delivered(_, count) { count == waiting.size }
 
-  claim @feed.has_told(old @feed, bodies_in(result, 'M'), bodies_in(result, 'T'), latest)
-  claim @feed.has_repainted(old @feed, bodies_in(result, 'R'), latest.snapshot)
+  claim if succeeds {
+    @feed.has_told(old @feed, bodies_in(result, 'M'), bodies_in(result, 'T'), latest)
+      and @feed.has_repainted(old @feed, bodies_in(result, 'R'), latest.snapshot)
+  }
 
   var frames = List<u8>()
   for answer in replace(edit @replies, []) {
@@ -96,7 +110,21 @@ pub fn Participant.take_frames(edit self, latest: Session) -> List<u8> {
     })
   }
 
-  frames + @feed.catch_up(latest, has_token: @seat.token is not none)
+  frames.append(@feed.catch_up(latest, has_token: @seat.token is not none))
+  if @to_save(@count) is some(progress) { @seat.save(progress) }
+  frames
+}
+
+fn Participant.progress(self, count: Int) -> Progress { Progress { count, feed: @feed } }
+
+// Nothing is saved for a member without a token.
+fn Participant.to_save(self, count: Int) -> Progress? {
+  if @seat.token is none { none } else { @progress(count) }
+}
+
+fn Participant.hold(edit self) {
+  token: Text = if @seat.token is some(known) { known } else { @seat.hold(@progress(@count)) }
+  @replies.push(:held(@count, token))
 }
 
 pub fn Participant.handle(edit self, request: Request) {
@@ -112,7 +140,7 @@ pub fn Participant.handle(edit self, request: Request) {
   // A request is only a bad frame if PROTOCOL.md says that this member may not send it now.
   claim if fails BadFrame(_) {
     match request {
-      :host(..) | :join(..) => true
+      :host(..) | :join(..) | :resume(..) => true
       :output(_) | :resize(..) | :resize_past_limits => old @terminal is none
       :confirm(_) => Feed.confirm returned false
       :keys(_) | :give_keyboard(_) | :point(_) | :stop_pointing | :hold | :quit => false
@@ -150,7 +178,7 @@ pub fn Participant.handle(edit self, request: Request) {
 
   let_others_run()
   match request {
-    :host(..) | :join(..) => fail BadFrame {}
+    :host(..) | :join(..) | :resume(..) => fail BadFrame {}
     :output(bytes) => @write_output(bytes)
     :resize(width, height) => @resize(width, height)
     :resize_past_limits => @refuse_resize()
@@ -159,7 +187,7 @@ pub fn Participant.handle(edit self, request: Request) {
     :give_keyboard(to) => @give_keyboard(to)
     :point(row) => @point_at(row)
     :stop_pointing => @seat.change(shared => shared.point(@seat.member, none))
-    :hold => @replies.push(:held(@count, @seat.hold()))
+    :hold => @hold()
     :quit => @is_quitting = true
   }
 }
@@ -189,11 +217,11 @@ fn Participant.type_keys(edit self, strokes: Keystrokes) {
   }
 
   typed_in = Turn { holder: @seat.member, number: strokes.turn }
-  @seat.change(shared => {
+  @seat.change(@to_save(@count + 1), shared => {
     claim Session.type_keys.calls.size == 1
 
     shared.type_keys(typed_in, strokes.keys)
-  }) catch e {
+  }) catch TypingError(e) {
     match e {
       :not_your_turn => @refuse(:not_your_turn)
       :host_is_behind => @held_keys = strokes
@@ -207,11 +235,11 @@ fn Participant.give_keyboard(edit self, to: MemberId) {
   claim before Session.pass_keyboard(_, by, next) { by == old @seat.member and next == to }
   claim Seat.change.calls.size == 1
 
-  @seat.change(shared => {
+  @seat.change(@to_save(@count + 1), shared => {
     claim Session.pass_keyboard.calls.size == 1
 
     shared.pass_keyboard(@seat.member, to)
-  }) catch e {
+  }) catch PassError(e) {
     @refuse(match e {
       :not_yours_to_pass => :not_yours_to_pass
       :no_such_member => :no_such_member

@@ -12,6 +12,7 @@ pub data Keystrokes { turn: Int, keys: List<u8> }
 pub type Request =
   | host(width: Width, height: Height, name: Name)
   | join(invitation: Text, name: Name)
+  | resume(invitation: List<u8>, token: List<u8>, number: Int)
   | output(List<u8>)
   | resize(width: Width, height: Height)
   | resize_past_limits
@@ -69,6 +70,11 @@ pub spec fn means(frame: Frame, request: Request) -> Bool {
       and name.bytes == after_number(rest)
     :join(invitation, name) =>
       letter == 'j' and invitation.size == 32 and invitation.bytes + name.bytes == body
+    :resume(invitation, token, given) => letter == 'r'
+      and body.size >= 64
+      and invitation == body[..32]
+      and token == body[32..64]
+      and given == first_number(body[64..])
     :output(bytes) => letter == 'o' and bytes == body
     :resize(width, height) => letter == 's' and width == number and height == first_number(rest)
     :resize_past_limits => letter == 's' and not is_screen_size(number, first_number(rest))
@@ -93,6 +99,10 @@ pub spec fn is_valid(frame: Frame) -> Bool {
       and is_screen_size(first_number(body), first_number(rest))
       and is_name(after_number(rest))
     'j' => body.size >= 32 and body[..32].utf8() is not none and is_name(body[32..])
+    'r' => body.size >= 64
+      and has_number(body[64..])
+      and first_number(body[64..]) <= 1 << 56
+      and after_number(body[64..]).size == 0
     'o' => true
     's' => has_size and after_number(rest).size == 0
     'c' | 'g' => has_count and rest.size == 0
@@ -145,6 +155,11 @@ fn read_request(letter: u8, edit fields: Cursor) -> Request {
     'j' => {
       invitation = fields.bytes(secret_size).utf8() else fail BadFrame {}
       :join(invitation, read_name(edit fields))
+    }
+    'r' => {
+      invitation = fields.bytes(secret_size)
+      token = fields.bytes(secret_size)
+      :resume(invitation, token, read_number(edit fields))
     }
     'o' => :output(fields.bytes(fields.remaining()))
     's' => {

@@ -91,6 +91,8 @@ pub fn Session.go_away(edit self, id: MemberId, now: MonotonicTime) {
   if not @away_since.has(id) { @away_since[id] = now }
 }
 
+pub fn Session.come_back(edit self, id: MemberId) { _ = @away_since.swap_remove(id) }
+
 // Returns the numbers of the members who are away, in ascending order.
 pub fn Session.away(self) -> List<MemberId> { @away_since.keys().sorted() }
 

@@ -1,7 +1,9 @@
 // The table of sessions, which all connections share. A Seat is the only way to reach a session.
 import codec
+import sha256
 import shared_state { SharedState, Table, Tx, Visitor }
 import tasks
+import ./progress { Progress }
 import ./screen { Screen }
 import ./session { JoinError, MemberId, Name, Session }
 
@@ -13,7 +15,13 @@ const session_changed = tasks.Notify.new()
 data Entry { session: Session, version: Int = 0, holds: Map<MemberId, Hold> = Map() }
 
 // What's kept for a member who has a token. It's outside the Session, which every member looks at.
-data Hold { token: Text }
+// `connection` goes up at each resume, which shuts out every Seat that came before.
+data Hold { token: Text, connection: Int = 0, progress: Frozen<Progress> }
+
+pub type ResumeError = no_such_session | cannot_resume
+
+// The Seat is no longer its member's, and can't see or change anything.
+pub data Replaced {}
 
 pub shared port Sessions = SharedState<State>
 pub type State { entries: Table<Text, Entry> = Table() }
@@ -28,8 +36,9 @@ pub unique type Seat {
   pub readonly invitation: Text,
   pub readonly member: MemberId,
   pub readonly token: Text? = none,
+  connection: Int = 0,
   seen_version: Int? = none,
-} cleanup disconnect(invitation, member)
+} cleanup disconnect(invitation, member, connection)
 
 pub fn open(host_name: Name, first_screen: Screen) -> Seat {
   // An invitation spells out 128 bits that were drawn for it, so it can't be guessed.
@@ -65,12 +74,54 @@ fn State.join(edit self, edit tx: Tx, invitation: Str, name: Name) -> MemberId f
   entry.session.join(name)
 }
 
-// Returns the member's token, which is drawn the first time.
-pub fn Seat.hold(edit self) -> Text {
-  if @token is some(known) { return known }
+// Takes over the seat that has this token, from whichever connection had it.
+pub fn resume(invitation: [u8], token: [u8], number: Int) -> (Seat, Progress) fails ResumeError {
+  key = invitation.utf8() else fail ResumeError.no_such_session
+  (member, hold) =
+    shared_state.change(Sessions, (state, tx) => state.resume(edit tx, key, token, number))
+  seat = Seat { invitation: key, member, token: hold.token, connection: hold.connection }
+  (seat, hold.progress.value)
+}
+
+fn State.resume(
+  edit self,
+  edit tx: Tx,
+  invitation: Str,
+  token: [u8],
+  number: Int,
+) -> (MemberId, Hold) fails ResumeError {
+  edit entry = @entries.get_to_edit(invitation) else fail ResumeError.no_such_session
+  if entry.session.is_over() { fail ResumeError.no_such_session }
+  member = entry.owner_of(token) else fail ResumeError.no_such_session
+  var hold = copy entry.holds[member], progress = copy hold.progress.value
+  if not progress.resume(number) { fail ResumeError.cannot_resume }
+  hold.connection += 1
+  hold.progress = Frozen.of(progress)
+  entry.holds[member] = hold
+  entry.session.come_back(member)
+  entry.announce_change(edit tx, invitation)
+  (member, hold)
+}
+
+fn Entry.owner_of(self, token: [u8]) -> MemberId? {
+  for member, hold in @holds {
+    if sha256.constant_time_eq(hold.token, token) { return member }
+  }
+
+  none
+}
+
+// Draws the member's token, and saves their progress for the first time.
+pub fn Seat.hold(edit self, progress: Progress) -> Text fails Replaced {
+  require @token is none
+
   token = new_secret()
   shared_state.change(Sessions, (state, _) => {
-    state.entries.at_to_edit(@invitation).holds[@member] = Hold { token }
+    state.check(self)
+    state.entries.at_to_edit(@invitation).holds[@member] = Hold {
+      token,
+      progress: Frozen.of(progress),
+    }
   })
 
   @token = token
@@ -78,23 +129,44 @@ pub fn Seat.hold(edit self) -> Text {
 }
 
 // The member leaves at once, even if they have a token.
-pub fn Seat.leave(self) {
-  shared_state.change(Sessions, (state, tx) => state.leave(edit tx, @invitation, @member))
+pub fn Seat.leave(self) fails Replaced {
+  shared_state.change(Sessions, (state, tx) => {
+    state.check(self)
+    state.leave(edit tx, @invitation, @member)
+  })
 }
 
-fn disconnect(invitation: Str, member: MemberId) {
+fn State.is_seated(self, invitation: Str, member: MemberId, connection: Int) -> Bool {
+  entry = @entries.get(invitation) else return false
+  entry.session.has(member) and connection == (entry.holds.get(member)?.connection else 0)
+}
+
+fn State.check(self, seat: Seat) fails Replaced {
+  if not @is_seated(seat.invitation, seat.member, seat.connection) { fail Replaced {} }
+}
+
+fn disconnect(invitation: Str, member: MemberId, connection: Int) {
   now = Clock.monotonic()
-  shared_state.change(Sessions, (state, tx) => state.disconnect(edit tx, invitation, member, now))
+  shared_state.change(
+    Sessions,
+    (state, tx) => state.disconnect(edit tx, invitation, member, connection, now),
+  )
 }
 
-// The member may have left already, and the session may be gone.
-fn State.disconnect(edit self, edit tx: Tx, invitation: Str, member: MemberId, now: MonotonicTime) {
-  entry = @entries.get(invitation) else return
-  if not entry.session.has(member) { return }
-  if not entry.holds.has(member) { return @leave(edit tx, invitation, member) }
-  edit held = @entries.at_to_edit(invitation)
-  held.announce_change(edit tx, invitation)
-  held.session.go_away(member, now)
+// The member may have left or resumed already, and the session may be gone.
+fn State.disconnect(
+  edit self,
+  edit tx: Tx,
+  invitation: Str,
+  member: MemberId,
+  connection: Int,
+  now: MonotonicTime,
+) {
+  if not @is_seated(invitation, member, connection) { return }
+  if not @entries.at(invitation).holds.has(member) { return @leave(edit tx, invitation, member) }
+  edit entry = @entries.at_to_edit(invitation)
+  entry.announce_change(edit tx, invitation)
+  entry.session.go_away(member, now)
 }
 
 // Has each member leave once they've been away for `hold`, until it's canceled.
@@ -143,28 +215,43 @@ fn Entry.announce_change(edit self, edit tx: Tx, invitation: Str) {
   tx.wake_all(session_changed.derive_from_text(invitation))
 }
 
-// Changes the session and wakes its members. If `f` fails, nothing changes.
-pub fn Seat.change<E>(self, f: pure fn(edit Session) fails E) fails E {
+// Changes the session, saves any progress with it, and wakes its members. If `f` fails, nothing
+// changes.
+pub fn Seat.change<E>(self, progress: Progress? = none, f: pure fn(edit Session) fails E)
+    fails E | Replaced {
   shared_state.change(Sessions, (state, tx) => {
     claim others_are_unchanged(state, old state, @invitation)
 
+    state.check(self)
     edit entry = state.entries.at_to_edit(@invitation)
     f(edit entry.session)
+    if progress is some(made) { entry.holds[@member].progress = Frozen.of(made) }
     entry.announce_change(edit tx, @invitation)
+  })
+}
+
+// Saves progress that changed nothing in the session, and so wakes nobody.
+pub fn Seat.save(self, progress: Progress) fails Replaced {
+  shared_state.change(Sessions, (state, _) => {
+    state.check(self)
+    state.entries.at_to_edit(@invitation).holds[@member].progress = Frozen.of(progress)
   })
 }
 
 // Returns what to wait on for `has_news` to become true.
 pub fn Seat.changes(self) -> tasks.Notify { session_changed.derive_from_text(@invitation) }
 
-// Returns whether the session has changed since the last `look`.
+// Returns whether the session has changed since the last `look`. A resume is a change.
 pub fn Seat.has_news(self) -> Bool {
-  shared_state.read(Sessions, state => state.entry_of(self).version) != @seen_version
+  shared_state.read(Sessions, state => {
+    state.entries.get(@invitation) is not some(entry) or entry.version != @seen_version
+  })
 }
 
 // Returns a copy of the session as it is now.
-pub fn Seat.look(edit self) -> Session {
+pub fn Seat.look(edit self) -> Session fails Replaced {
   (version, latest) = shared_state.read(Sessions, state => {
+    state.check(self)
     entry = state.entry_of(self)
     (entry.version, copy entry.session)
   })

@@ -6,7 +6,7 @@ import ./notices { Goodbye }
 import ./participant { Participant }
 import ./requests { BadFrame, Request }
 import ./session { JoinError }
-import ./sessions { Seat }
+import ./sessions { Replaced, ResumeError, Seat }
 import ./terminal { Terminal, after_output, resized }
 import ./wire { Frame, after_number, first_number, frames_in, has_frame, is_whole }
 
@@ -32,7 +32,9 @@ pub fn handle_connection(edit connection: Connection) {
   reason: Goodbye = serve(edit connection) catch e {
     match e {
       BadFrame(_) => :bad_frame
-      JoinError(:no_such_session) => :no_such_session
+      Replaced(_) => :replaced
+      ResumeError(:cannot_resume) => :cannot_resume
+      ResumeError(:no_such_session) | JoinError(:no_such_session) => :no_such_session
       JoinError(:session_full) => :session_full
       listener.EndReason(ended) => fail ended
     }
