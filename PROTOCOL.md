@@ -97,6 +97,10 @@ it. Part of a frame counts for nothing, and lost refusals aren't sent again.
 - A viewer's number is the last repaint that it applied, or 0 for none. It must be the last one
   confirmed, or the one awaiting confirmation, which it confirms. The next repaint is the difference
   from that screen. Repaint numbers are never reused, so one may be skipped.
+- A host's number is how many bytes of keys it has received in the whole session. It's sent the rest,
+  ahead of any `T`, and should keep reading while it resends. The server can go back 1,048,576 bytes
+  from what it has sent, but not to before the first `A`. The terminal carries on just as it was, even
+  partway through a code.
 
 ## Repaints
 A repaint turns the screen that a viewer last confirmed into the server's. Rows and columns count from

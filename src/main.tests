@@ -1172,3 +1172,103 @@ test "the hold starts afresh at each drop, but not at a resume that fails" with 
     expect receive("ana") == [:members([(0, "ana")]), :away([])]
   })
 }
+
+test "a host who resumes has the same terminal, even partway through a concealed code"
+    with scenarios {
+  with_server(() => {
+    var bea = Viewer {}, cid = Viewer {}
+    secrets = start_holding(edit bea)
+    output("ana", "pw \u{1b}[8mhun\u{1b}[")
+    _ = bea.follow("bea", receive("bea"))
+    close("ana")
+    expect receive("bea") == [:away([0])]
+    expect cid.follow("cid", join("cid", secrets.invitation)) == 1
+
+    expect secrets.resume("ana", 0) == [
+      :welcome(0, secrets.invitation),
+      :held(1, secrets.ana),
+      :members([(0, "ana"), (1, "bea"), (2, "cid")]),
+      :turn(0, 0),
+    ]
+
+    for text in ["1m", "ter2", "\u{1b}[m", "!"] { output("ana", text) }
+    _ = bea.follow("bea", receive("bea"))
+    _ = cid.follow("cid", receive("cid"))
+    expect bea.lines() == ["pw        !", "", ""] and cid == bea
+  })
+}
+
+test "a host who resumes gets the keys that they missed, ahead of the turn" with scenarios {
+  with_server(() => {
+    var bea = Viewer {}
+    secrets = start_holding(edit bea)
+    _ = send("ana", give(1))
+    _ = send("bea", keys(1, "abc"))
+    expect receive("ana") == [:keys("abc")]
+    _ = send("bea", keys(1, "def"))
+    close("ana")
+    expect receive("bea") == [:away([0])]
+    expect send("bea", keys(1, "ghi") + give(0)) == [:turn(0, 2)]
+
+    for wrong in [10, 7] {
+      expect secrets.resume("ana", wrong) == [:goodbye("cannot_resume")]
+    }
+
+    expect secrets.resume("ana", 3)[1..]
+      == [:held(1, secrets.ana), :keys("def"), :keys("ghi"), both, :turn(0, 2)]
+    expect secrets.resume("ana again", 9)[2..] == [both, :turn(0, 2)]
+  })
+}
+
+test "a host's number counts the keys before their first `A`, which can't be sent again"
+    with scenarios {
+  with_server(() => {
+    invitation = host("ana")
+    _ = send("ana", keys(0, "abc"))
+    [:held(2, token), :keys("de")] =
+      send("ana", frame('o', [], "x") + frame('a') + keys(0, "de")) else panic("no token")
+    _ = hold("ana")
+    expect send("early", resumption(invitation, token, 2)) == [:goodbye("cannot_resume")]
+    expect send("again", resumption(invitation, token, 3))[1..3] == [:held(3, token), :keys("de")]
+
+    var bea = Viewer {}
+    output("again", "y")
+    _ = bea.follow("bea", join("bea", invitation))
+    expect bea.lines() == ["xy", "", ""]
+  })
+}
+
+test "a host who stopped reading resumes at once, and gets the whole of a paste once"
+    with scenarios {
+  with_server(() => {
+    var bea = Viewer {}
+    secrets = start_holding(edit bea)
+    _ = send("ana", give(1))
+    parts = "abcdefghijklmno".char_list().map(letter => "{letter}".repeat(60_000))
+    (_, seen) = tasks.all(
+      () => send("bea", parts.flat_map(part => keys(1, part))),
+      () => {
+        wait(500ms)
+        secrets.resume("ana again", 0)
+      },
+    )
+
+    expect seen.first() == :welcome(0, secrets.invitation)
+    expect keys_in(seen + receive("ana again")) == parts.join("")
+    expect write_bytes("ana", [], 1s).bytes().ends_with(frame('B', [], "replaced"))
+    expect receive("ana again") == []
+  })
+}
+
+test "a host can go back 1,048,576 bytes, and no further" with scenarios {
+  with_server(() => {
+    var bea = Viewer {}
+    secrets = start_holding(edit bea)
+    parts = "abcdefghijklmnopqr".char_list().map(letter => "{letter}".repeat(60_000))
+    for part in parts { expect send("ana", keys(0, part)) == [:keys(part)] }
+    close("ana")
+    earliest = 18 * 60_000 - 1_048_576
+    expect secrets.resume("ana", earliest - 1) == [:goodbye("cannot_resume")]
+    expect keys_in(secrets.resume("ana", earliest)) == parts.join("")[earliest..]
+  })
+}

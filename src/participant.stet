@@ -8,6 +8,7 @@ import ./notices { Refusal, Reply }
 import ./progress { Progress }
 import ./requests { BadFrame, Keystrokes, Request }
 import ./screen { Height, Width }
+import ./sent_keys { SentKeys }
 import ./session { MemberId, PassError, Session }
 import ./sessions { Seat }
 import ./terminal { Terminal, after_output, resized }
@@ -24,6 +25,8 @@ pub unique type Participant {
   pub readonly feed: Feed,
   pub readonly terminal: Terminal? = none,  // Only the host has one.
   pub readonly has_unpublished_output: Bool = false,
+  published: Frozen<Terminal>? = none,  // The terminal as it was then, if the host has a token.
+  sent_keys: SentKeys = SentKeys(),
   replies: List<Reply> = [],
   count: Int = 0,  // How many `o`, `s`, `k` and `g` frames have been carried out or refused.
 
@@ -40,7 +43,7 @@ pub unique type Participant {
   // Only a request changes the terminal, and the change is owed to the viewers until it's
   // published.
   claim every pub method except [handle] { @terminal == old @terminal }
-  claim every method except [publish] {
+  claim every method except [publish, publish_to_save, hold, handle] {
     @has_unpublished_output or (not old @has_unpublished_output and @terminal == old @terminal)
   }
 
@@ -65,12 +68,32 @@ pub fn admit(first: Request) -> Participant {
     }
     :resume(invitation, token, number) => {
       (seat, saved) = sessions.resume(invitation, token, number)
-      var member = Participant { seat, feed: saved.feed, count: saved.count }
-      member.hold()
-      member
+      Participant {
+        seat,
+        feed: saved.feed,
+        terminal: saved.terminal.map(own => own.value),
+        published: saved.terminal,
+        sent_keys: saved.sent_keys,
+        count: saved.count,
+      }
     }
     else => fail BadFrame {}
   }
+}
+
+// Returns the answer to the request that admitted the member.
+pub fn Participant.greeting(self, first: Request) -> List<u8> {
+  var frames = notices.welcome(@seat.member, @seat.invitation)
+  :resume(_, _, number) = first else return frames
+  frames.append(notices.reply(:held(@count, @seat.token else panic("a resume has a token"))))
+  if @terminal is not none {
+    // Only whole frames reach a host whose connection keeps dropping, so these are no larger than
+    // usual.
+    missed = @sent_keys.after(number)
+    for part in missed.chunks(keyboard.max_pending_size) { frames.append(notices.keys(part)) }
+  }
+
+  frames
 }
 
 // Returns all that the member has yet to be sent.
@@ -103,7 +126,8 @@ pub fn Participant.take_frames(edit self, latest: Session) -> List<u8> {
   typed = latest.keyboard.pending
   if @seat.member == session.host and not typed.is_empty() {
     frames.append(notices.keys(typed))
-    @seat.change(shared => {
+    if @seat.token is none { @sent_keys.skip(typed.size) } else { @sent_keys.add(typed) }
+    @seat.change(@to_save(@count), shared => {
       claim Session.mark_keys_delivered.calls.size == 1
 
       shared.mark_keys_delivered(typed.size)
@@ -115,7 +139,11 @@ pub fn Participant.take_frames(edit self, latest: Session) -> List<u8> {
   frames
 }
 
-fn Participant.progress(self, count: Int) -> Progress { Progress { count, feed: @feed } }
+fn Participant.progress(self, count: Int) -> Progress {
+  require not @has_unpublished_output  // Or it would count output that it doesn't have.
+
+  Progress { count, feed: @feed, terminal: @published, sent_keys: @sent_keys }
+}
 
 // Nothing is saved for a member without a token.
 fn Participant.to_save(self, count: Int) -> Progress? {
@@ -123,7 +151,10 @@ fn Participant.to_save(self, count: Int) -> Progress? {
 }
 
 fn Participant.hold(edit self) {
-  token: Text = if @seat.token is some(known) { known } else { @seat.hold(@progress(@count)) }
+  if @seat.token is some(known) { return @replies.push(:held(@count, known)) }
+  @publish()
+  @published = @terminal.map(own => Frozen.of(own))
+  token = @seat.hold(@progress(@count))
   @replies.push(:held(@count, token))
 }
 
@@ -183,8 +214,14 @@ pub fn Participant.handle(edit self, request: Request) {
     :resize(width, height) => @resize(width, height)
     :resize_past_limits => @refuse_resize()
     :confirm(number) => if not @feed.confirm(number) { fail BadFrame {} }
-    :keys(strokes) => @type_keys(strokes)
-    :give_keyboard(to) => @give_keyboard(to)
+    :keys(strokes) => {
+      @publish_to_save()
+      @type_keys(strokes)
+    }
+    :give_keyboard(to) => {
+      @publish_to_save()
+      @give_keyboard(to)
+    }
     :point(row) => @point_at(row)
     :stop_pointing => @seat.change(shared => shared.point(@seat.member, none))
     :hold => @hold()
@@ -306,6 +343,12 @@ pub fn Participant.publish(edit self) {
 
   if replace(edit @has_unpublished_output, false) and @terminal is some(own) {
     drawn = Frozen.of(own.screen)
-    @seat.change(shared => shared.show(drawn))
+    if @seat.token is not none { @published = Frozen.of(own) }
+    @seat.change(@to_save(@count), shared => shared.show(drawn))
   }
+}
+
+// A frame can't be saved as counted ahead of the output that came before it.
+fn Participant.publish_to_save(edit self) {
+  if @seat.token is not none { @publish() }
 }

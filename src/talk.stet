@@ -44,6 +44,23 @@ pub fn handle_connection(edit connection: Connection) {
 }
 
 fn serve(edit connection: Connection) -> Goodbye {
+  // Only these find a frame bad, and their claims say when.
+  claim if fails BadFrame(_) {
+    take_request failed _
+      or participant.admit failed BadFrame(_)
+      or Participant.handle failed BadFrame(_)
+  }
+
+  first = read_first_request(edit connection)
+  var member = participant.admit(first)
+  connection.send_while_reading(member.greeting(first), max_read_ahead)
+  keep_up(edit connection, edit member) catch BadFrame(bad) {
+    member.seat.leave()
+    fail bad
+  }
+}
+
+fn keep_up(edit connection: Connection, edit member: Participant) -> Goodbye {
   // Each batch of frames is made from a new look at the session, and is sent once, as it is.
   claim before Participant.take_frames(_, latest) {
     last Seat.look returned seen
@@ -58,15 +75,10 @@ fn serve(edit connection: Connection) -> Goodbye {
       and Participant.take_frames.calls.size == Connection.send_while_reading.calls.size + 1
   }
 
-  // Only these find a frame bad, and their claims say when.
   claim if fails BadFrame(_) {
-    take_request failed _
-      or participant.admit failed BadFrame(_)
-      or Participant.handle failed BadFrame(_)
+    take_request failed _ or Participant.handle failed BadFrame(_)
   }
 
-  var member = participant.admit(read_first_request(edit connection))
-  connection.send(notices.welcome(member.seat.member, member.seat.invitation))
   var deadline: MonotonicTime? = none
   loop {
     latest = member.seat.look()
@@ -85,10 +97,7 @@ fn serve(edit connection: Connection) -> Goodbye {
     timeout = deadline.map(time => time - Clock.monotonic()) else forever
     if timeout <= 0s { return :timed_out }
     wait_for_work(edit connection, member, timeout)
-    handle_requests(edit connection, edit member) catch BadFrame(bad) {
-      member.seat.leave()
-      fail bad
-    }
+    handle_requests(edit connection, edit member)
   }
 }
 
