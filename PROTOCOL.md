@@ -67,7 +67,7 @@ because the line scrolled off, was deleted, or was cleared with the screen.
 | Goodbye | Why |
 |-|-|
 | `left` | You sent `q`. |
-| `replaced` | You've resumed on another connection, and this one no longer has your seat. |
+| `replaced` | You've resumed on another connection. Or you closed your sending side behind keys that were still waiting when your time away ran out. |
 | `host_left` | The session is over, and you've been sent its last screen. |
 | `bad_frame` | A frame was malformed or too large, or isn't one that you may send now. |
 | `no_such_session` | The invitation or the token is wrong, the token's member has left, or the host has. |

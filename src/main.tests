@@ -1272,3 +1272,25 @@ test "a host can go back 1,048,576 bytes, and no further" with scenarios {
     expect keys_in(secrets.resume("ana", earliest)) == parts.join("")[earliest..]
   })
 }
+
+test "keys that are held for a host who is away aren't counted, and their typist can drop too"
+    with scenarios {
+  with_server(() => {
+    var bea = Viewer {}
+    secrets = start_holding(edit bea)
+    _ = join("cid", secrets.invitation)
+    _ = hold("cid")
+    _ = send("ana", give(1))
+    close("ana")
+    parts = ["a", "b", "c"].map(letter => letter.repeat(40_000))
+    _ = send("bea", parts.flat_map(part => keys(1, part)))
+    close("bea")
+    expect receive("cid").last() == :away([0, 1])
+
+    expect secrets.resume("bea", 1)[1] == :held(1, secrets.bea)
+    expect receive("cid") == [:away([0])]
+    expect send("bea", parts[1..].flat_map(part => keys(1, part)) + frame('a')) == []
+    expect keys_in(secrets.resume("ana", 0)) == parts.join("")
+    expect receive("bea").has(:held(3, secrets.bea))
+  })
+}

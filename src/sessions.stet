@@ -136,6 +136,11 @@ pub fn Seat.leave(self) fails Replaced {
   })
 }
 
+// Shows a member who has a token as away, and starts their hold, before the Seat is dropped.
+pub fn Seat.go_away(self) {
+  if @token is not none { disconnect(@invitation, @member, @connection) }
+}
+
 fn State.is_seated(self, invitation: Str, member: MemberId, connection: Int) -> Bool {
   entry = @entries.get(invitation) else return false
   entry.session.has(member) and connection == (entry.holds.get(member)?.connection else 0)

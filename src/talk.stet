@@ -109,7 +109,10 @@ fn wait_for_work(edit connection: Connection, member: Participant, timeout: Dura
     _ = connection.wait_for_more_input_or(changes, timeout, () => member.seat.has_news())
   } else {
     // This stops reading, which slows the typist to the host's pace. SIGTERM doesn't end it.
-    _ = connection.wait_for(changes, shutdown_poll_interval, () => member.seat.has_news())
+    ended = connection.wait_for(changes, shutdown_poll_interval, () => member.seat.has_news())
+
+    // What they sent before closing is still carried out, since it may end with a `q`.
+    if ended is :peer_closed { member.seat.go_away() }
   }
 }
 
