@@ -1294,3 +1294,162 @@ test "keys that are held for a host who is away aren't counted, and their typist
     expect receive("bea").has(:held(3, secrets.bea))
   })
 }
+
+type Act =
+  | write(List<u8>)
+  | resize(width: Int, height: Int)
+  | press(turn: Int, key: Text)
+  | pass(to: Int)
+
+// What the frames that have wholly arrived should have done, each once and in order.
+data Model { own: Terminal, holder: Int = 0, turn: Int = 0, typed: Text = "" }
+
+fn Model.apply(edit self, member: Int, act: Act) {
+  match act {
+    :write(bytes) => @own.write(bytes)
+    :resize(width, height) => @own.resize(width, height)
+    :press(turn, key) => if member == @holder and turn == @turn { @typed.add(key) }
+    :pass(to) => if (member == 0 or member == @holder) and to != @holder {
+      @holder = to
+      @turn += 1
+    }
+  }
+}
+
+// A client on a connection that loses whatever is on its way, in either direction, when it drops.
+data Flaky {
+  member: Int,
+  token: Text,
+  name: Text,
+  acts: List<Act> = [],
+  arrived: Int = 0,                 // How many of those have reached the server.
+  outgoing: List<(u8, Bool)> = [],  // Each byte on its way, and whether it ends one of those.
+  incoming: List<Notice> = [],
+  viewer: Viewer = Viewer {},
+  applied: Int = 0,
+  received: Text = "",
+}
+
+fn Flaky.put(edit self, bytes: [u8], is_counted: Bool) {
+  for at, byte in bytes { @outgoing.push((byte, is_counted and at == bytes.size - 1)) }
+}
+
+fn Flaky.start(edit self, act: Act) {
+  @acts.push(act)
+  @put(frame_for(act), is_counted: true)
+}
+
+fn frame_for(act: Act) -> List<u8> {
+  match act {
+    :write(bytes) => frame('o', [], bytes)
+    :resize(width, height) => frame('s', [width, height])
+    :press(turn, key) => keys(turn, key)
+    :pass(to) => give(to)
+  }
+}
+
+fn Flaky.deliver(edit self, edit model: Model, size: Int) {
+  rest = @outgoing.split_off(min(size, @outgoing.size))
+  delivered = replace(edit @outgoing, rest)
+  @incoming.append(send(@name, delivered.map(((byte, _)) => byte)))
+  for _ in 0..delivered.count(((_, is_end)) => is_end) {
+    model.apply(@member, @acts[@arrived])
+    @arrived += 1
+  }
+}
+
+fn Flaky.read(edit self, count: Int) {
+  @incoming.append(receive(@name))
+  rest = @incoming.split_off(min(count, @incoming.size))
+  for notice in replace(edit @incoming, rest) {
+    expect notice is not :goodbye(_)
+    if notice is :keys(typed) { @received.add(typed) }
+    :repaint(number, bytes) = notice else continue
+    expect number > @applied
+    @viewer.apply(bytes)
+    @applied = number
+    @put(frame('c', [number]), is_counted: false)
+  }
+}
+
+// If the old connection isn't closed, what was on its way arrives after the resume.
+fn Flaky.resume(edit self, invitation: Str, is_closed: Bool) {
+  earlier = replace(edit @name, "{@name}+")
+  if is_closed { close(earlier) }
+  number = if @member == 0 { @received.size } else { @applied }
+  @incoming = send(@name, resumption(invitation, @token, number))
+  expect @incoming[..2] == [:welcome(@member, invitation), :held(@arrived, @token)]
+
+  late = replace(edit @outgoing, []).map(((byte, _)) => byte)
+  if not is_closed { expect send(earlier, late).last() == :goodbye("replaced") }
+  for act in copy @acts[@arrived..] { @put(frame_for(act), is_counted: true) }
+}
+
+type Deed = write(Pieces) | resize(Small, Small) | press | pass(to_host: Bool)
+type Trouble = steady | closed | replaced
+
+// A member does something, some bytes arrive and some frames are read. Then they may drop.
+data Round { is_host: Bool, deed: Deed, arriving: Small, read: Small, trouble: Trouble }
+type Rounds = List<Round> where it.size <= 16
+
+test "wherever connections drop, each frame takes effect once and the host gets each key once" (
+  rounds: Rounds,
+) with scenarios {
+  with_server(() => {
+    invitation = host("ana", 7, 4)
+    ana = Flaky { member: 0, token: hold("ana"), name: "ana" }
+    incoming = join("bea", invitation)
+    var clients = [ana, Flaky { member: 1, token: hold("bea"), name: "bea", incoming }]
+    var model = Model { own: Terminal(7, 4) }
+    for at, round in rounds {
+      edit client = clients[Int(not round.is_host)]
+      client.start(match round.deed {
+        :write(pieces) if round.is_host => :write(output_of(pieces))
+        :resize(width, height) if round.is_host => :resize(2 + width, 1 + height)
+        :pass(to_host) => :pass(Int(not to_host))
+        :write(_) | :resize(..) | :press => :press(model.turn, "{at},")
+      })
+
+      client.deliver(edit model, Int(round.arriving).pow(2))
+      client.read(round.read)
+      if round.trouble is not :steady { client.resume(invitation, round.trouble is :closed) }
+    }
+
+    for _ in 0..3 {
+      for edit client in clients {
+        client.deliver(edit model, client.outgoing.size)
+        client.read(Int.max_value())
+      }
+    }
+
+    expect clients[0].received == model.typed
+    expect clients[1].viewer
+      == Viewer { rows: model.own.screen.rows, cursor: model.own.screen.cursor }
+    expect join("cid", invitation).has(:turn(model.holder, model.turn))
+  })
+}
+
+test "when resumes race with each other and with typing, the count says which keys arrived"
+    with scenarios {
+  with_server(() => {
+    var bea = Viewer {}
+    secrets = start_holding(edit bea)
+    _ = send("ana", give(1))
+    strokes = ["a", "b", "c"]
+    names = ["bea 1", "bea 2"]
+    (_, replies) = simulate(
+      only: [],
+      () => tasks.all(
+        () => send("bea", strokes.flat_map(key => keys(1, key))),
+        () => tasks.map(names, name => secrets.resume(name, 1)),
+      ),
+    )
+
+    kept = [0, 1].filter(i => (replies[i] + receive(names[i])).last() != :goodbye("replaced"))
+    [winner] = kept else panic("{kept.size} connections have the seat")
+    :held(count, _) = replies[winner][1] else panic("no count")
+    _ = send(names[winner], strokes[count..].flat_map(key => keys(1, key)))
+    seen = receive("ana")
+    expect keys_in(seen) == "abc" and seen.all(notice => notice is :keys(_))
+  })
+}

@@ -3,6 +3,7 @@
 
 The client is written from PROTOCOL.md.
 """
+import contextlib
 import io
 import os
 import socket
@@ -69,6 +70,35 @@ class Client:
         self.rows = []
         self.send(letter, body)
         self.member, self.invitation = (welcome := self.next(b"W"))[0], welcome[1:]
+
+    def hold(self):
+        """Sends `a`, and returns the count."""
+        self.send(b"a", b"")
+        return self.read_count()
+
+    def read_count(self):
+        answer = io.BytesIO(self.next(b"A"))
+        count, self.token = read_varint(answer), answer.read()
+        return count
+
+    def resumed(self, number):
+        """Returns a new connection for this member, and leaves this one as it is."""
+        start = time.monotonic()
+        client = Client(b"r", self.invitation + self.token + varint(number))
+        client.count, client.rows = client.read_count(), self.rows
+        assert time.monotonic() - start < 1
+        assert (client.member, client.token) == (self.member, self.token)
+        return client
+
+    def close(self):
+        self.stream.close()
+        self.socket.close()
+
+    def read_keys(self, size):
+        received = bytearray()
+        while len(received) < size:
+            received += self.next(b"K")
+        return received
 
     def send(self, letter, body):
         self.socket.sendall(letter + varint(len(body)) + body)
@@ -169,27 +199,35 @@ def repeats_hold_up_others_about_as_little_as_clearing():
         assert wait < 8 * clearing, (width, mode, char, wait, clearing)
 
 
-def a_large_paste_arrives_whole(is_typist_leaving):
+def start_pairing(has_tokens):
+    """Returns a host, and a viewer who has the keyboard for turn 1."""
     host = new_host()
     typist = join(host)
+    if has_tokens:
+        host.hold()
+        typist.hold()
     host.send(b"g", varint(typist.member))
     while typist.next(b"T") != bytes([typist.member, 1]):
         pass
+    return host, typist
 
+
+def a_large_paste_arrives_whole(is_typist_leaving, has_tokens=False):
+    host, typist = start_pairing(has_tokens)
     parts = [bytes([i]) * (MAX_BODY - 1) for i in range(256)]
 
     def paste():
         for part in parts:
             typist.send(b"k", b"\1" + part)
         if is_typist_leaving:
+            if has_tokens:
+                typist.send(b"q", b"")
             typist.socket.shutdown(socket.SHUT_WR)
 
     threading.Thread(target=paste, daemon=True).start()
     time.sleep(0.5)  # The host falls behind.
-    pasted, received = b"".join(parts), bytearray()
-    while len(received) < len(pasted):
-        received += host.next(b"K")
-    assert received == pasted
+    pasted = b"".join(parts)
+    assert host.read_keys(len(pasted)) == pasted
 
 
 def output_just_before_the_host_leaves_is_shown():
@@ -220,20 +258,26 @@ def a_slow_viewer_gets_the_last_screen_whatever_they_send():
         assert viewer.next(b"B") == b"host_left"
 
 
-def main():
+@contextlib.contextmanager
+def running_server():
     server = subprocess.Popen([os.environ["PROGRAM"], "--listen", f"127.0.0.1:{PORT}"], stdout=subprocess.PIPE)
     try:
         assert server.stdout.readline().startswith(b"listening on")
+        yield
+        server.terminate()
+        assert server.wait(10) == 0
+    finally:
+        server.kill()
+
+
+def main():
+    with running_server():
         stuck_viewers_hold_up_nobody()
         repeats_hold_up_others_about_as_little_as_clearing()
         a_large_paste_arrives_whole(is_typist_leaving=False)
         a_large_paste_arrives_whole(is_typist_leaving=True)
         output_just_before_the_host_leaves_is_shown()
         a_slow_viewer_gets_the_last_screen_whatever_they_send()
-        server.terminate()
-        assert server.wait(10) == 0
-    finally:
-        server.kill()
 
 
 if __name__ == "__main__":
