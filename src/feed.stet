@@ -1,7 +1,7 @@
 // What one member has been told. Nothing is queued for a member: whenever their connection can take
 // more, they're sent the difference between this and the session, however much they've missed.
 import ./keyboard { Turn }
-import ./notices { members_body, turn_body }
+import ./notices { away_body, members_body, turn_body }
 import ./reading { paints }
 import ./repaint
 import ./repaint_bytes
@@ -24,6 +24,12 @@ pub type Feed {
   claim @repaint_count >= 0
   claim every method except [confirm, resume] { @confirmed == old @confirmed }
   claim every method except [catch_up, resume] { @members == old @members and @turn == old @turn }
+  claim 0 <= @confirmed_number <= @repaint_count
+
+  // A repaint's number is never used again.
+  claim every method { @repaint_count >= old @repaint_count }
+  claim every method except [confirm, resume] { @confirmed_number == old @confirmed_number }
+  claim every method except [catch_up, resume] { @away == old @away }
   claim every method { @wants_repaints == old @wants_repaints }
 
 pub fn Feed.new(wants_repaints: Bool) -> Feed {
@@ -37,6 +43,7 @@ pub fn Feed.new(wants_repaints: Bool) -> Feed {
 pub fn Feed.catch_up(edit self, latest: Session, has_token: Bool) -> List<u8> {
   claim is_whole(result) and bodies_in(result, 'K') == []
   claim @has_told(old self, bodies_in(result, 'M'), bodies_in(result, 'T'), latest)
+  claim @has_told_away(old self, bodies_in(result, 'D'), latest, has_token)
   claim @has_repainted(old self, bodies_in(result, 'R'), latest.snapshot)
   claim @pointers == latest.pointers_on((@unconfirmed else @confirmed else latest.snapshot).screen)
 
@@ -88,6 +95,23 @@ pub spec fn Feed.has_told(
     and turn_bodies == (if before.turn == turn { [] } else { [turn_body(turn)] })
 }
 
+// A member with a token is sent who is away, unless that's what they were last sent. Nobody else
+// is.
+pub spec fn Feed.has_told_away(
+  self,
+  before: Feed,
+  bodies: [List<u8>],
+  latest: Session,
+  has_token: Bool,
+) -> Bool {
+  absent = latest.away()
+  if has_token and before.away != absent {
+    @away == absent and bodies == [away_body(absent)]
+  } else {
+    @away == before.away and bodies.size == 0
+  }
+}
+
 // A viewer who has confirmed all their repaints, and hasn't got the latest screen, is sent one that
 // turns the screen they confirmed into it. Nobody else is sent any.
 pub spec fn Feed.has_repainted(self, before: Feed, bodies: [List<u8>], latest: Snapshot) -> Bool {
@@ -136,7 +160,7 @@ pub fn Feed.has_sent(self, snapshot: Snapshot) -> Bool {
 pub fn Feed.confirm(edit self, number: Int) -> Bool {
   claim result == (old @unconfirmed is not none and number == old @repaint_count)
   claim if result {
-    @confirmed == old @unconfirmed and @unconfirmed is none
+    @confirmed == old @unconfirmed and @unconfirmed is none and @confirmed_number == number
   } else {
     identical(self, old self)
   }
@@ -152,6 +176,15 @@ pub fn Feed.confirm(edit self, number: Int) -> Bool {
 // Starts afresh for a new connection, on which the member has applied the repaint with that number.
 // Returns false unless it's the last one confirmed or the one that's waiting to be.
 pub fn Feed.resume(edit self, number: Int) -> Bool {
+  spec is_confirmed = number == old @confirmed_number
+  claim result == (is_confirmed or (old @unconfirmed is not none and number == old @repaint_count))
+  claim if result {
+    @confirmed == (if is_confirmed { old @confirmed } else { old @unconfirmed })
+      and @starts_from(number)
+  } else {
+    identical(self, old self)
+  }
+
   if number != @confirmed_number and not @confirm(number) { return false }
   @unconfirmed = none
   @members = []
@@ -159,6 +192,16 @@ pub fn Feed.resume(edit self, number: Int) -> Bool {
   @turn = none
   @pointers = []
   true
+}
+
+// The member has confirmed that repaint, and has yet to be told anything on this connection.
+pub spec fn Feed.starts_from(self, number: Int) -> Bool {
+  @confirmed_number == number
+    and @unconfirmed is none
+    and @members == []
+    and @away == []
+    and @turn is none
+    and @pointers == []
 }
 
 // Returns the line on that row of the screen that the viewer last confirmed.

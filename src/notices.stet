@@ -43,6 +43,8 @@ pub fn members(present: [Member]) -> List<u8> {
 }
 
 pub fn away(absent: [MemberId]) -> List<u8> {
+  claim has_only(result, 'D') and bodies_in(result, 'D') == [away_body(absent)]
+
   var body = List<u8>()
   for member in absent { put_numbers(edit body, [member]) }
   frame('D', body)
@@ -88,11 +90,15 @@ pub fn reply(answer: Reply) -> List<u8> {
 
 pub fn goodbye(reason: Goodbye) -> List<u8> { frame('B', reason.name) }
 
-// These two are the bodies as PROTOCOL.md gives them.
+// These are the bodies as PROTOCOL.md gives them.
 pub spec fn members_body(present: [Member]) -> [u8] {
   present.flat_map(
     member => number_bytes(member.id) + number_bytes(member.name.size) + member.name.bytes
   )
+}
+
+pub spec fn away_body(absent: [MemberId]) -> [u8] {
+  absent.flat_map(member => number_bytes(member))
 }
 
 pub spec fn turn_body(current: Turn) -> [u8] {

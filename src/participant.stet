@@ -36,6 +36,7 @@ pub unique type Participant {
   pub readonly is_quitting: Bool = false,
 }
   claim every method except [take_frames, handle] { identical(@feed, old @feed) }
+  claim every method except [handle] { @is_quitting == old @is_quitting }
 
   // Held keys are only let go by offering them again, and are kept if there's still no room.
   claim every method except [handle, retry_held_keys, type_keys] { @held_keys == old @held_keys }
@@ -47,8 +48,24 @@ pub unique type Participant {
     @has_unpublished_output or (not old @has_unpublished_output and @terminal == old @terminal)
   }
 
+  // What's saved as the terminal is the terminal, once its output has been published.
+  claim if @published is some(saved) {
+    @terminal is some(own) and (@has_unpublished_output or own == saved.value)
+  }
+
 pub fn admit(first: Request) -> Participant {
   claim before sessions.join(given, _) { first is :join(invitation, _) and given == invitation }
+  claim before sessions.resume(given, shown, from) {
+    first is :resume(invitation, token, number)
+      and given == invitation
+      and shown == token
+      and from == number
+  }
+
+  claim if succeeds and first is :resume(..) {
+    any sessions.resume returned resumed { result.has_reached(resumed.1, result.count) }
+  }
+
   claim if succeeds and first is not :resume(..) {
     result.feed.wants_repaints == (first is :join(..))
       and (result.terminal is not none) == (first is :host(..))
@@ -109,8 +126,19 @@ pub fn Participant.take_frames(edit self, latest: Session) -> List<u8> {
   claim Seat.change.calls.size == Int(has_keys)
   claim before Session.mark_keys_delivered(_, count) { count == waiting.size }
 
+  // They're counted, and with a token they're kept.
+  claim @sent_keys.total == old @sent_keys.total + if has_keys { waiting.size } else { 0 }
+  claim before SentKeys.add(_, keys) { keys == waiting }
+  claim SentKeys.add.calls.size == Int(has_keys and old @seat.token is not none)
+
+  // All that the frames say has been saved before they can be sent.
+  claim if succeeds and @seat.token is not none {
+    any Seat.save(_, saved) returned _ { @has_reached(saved, @count) }
+  }
+
   claim if succeeds {
     @feed.has_told(old @feed, bodies_in(result, 'M'), bodies_in(result, 'T'), latest)
+      and @feed.has_told_away(old @feed, bodies_in(result, 'D'), latest, @seat.token is not none)
       and @feed.has_repainted(old @feed, bodies_in(result, 'R'), latest.snapshot)
   }
 
@@ -140,9 +168,27 @@ pub fn Participant.take_frames(edit self, latest: Session) -> List<u8> {
 }
 
 fn Participant.progress(self, count: Int) -> Progress {
-  require not @has_unpublished_output  // Or it would count output that it doesn't have.
+  // Or it would count output that it doesn't have.
+  require not @has_unpublished_output and (@terminal is none or @published is not none)
+  claim @has_reached(result, count)
 
   Progress { count, feed: @feed, terminal: @published, sent_keys: @sent_keys }
+}
+
+// The progress has that count, and is otherwise just where the member is.
+spec fn Participant.has_reached(self, progress: Progress, count: Int) -> Bool {
+  progress.count == count
+    and identical(progress.feed, @feed)
+    and progress.sent_keys == @sent_keys
+    and match progress.terminal {
+      some(saved) => @terminal == saved.value
+      none => @terminal is none
+    }
+}
+
+// If the member has a token, this has their progress with that count.
+spec fn Participant.is_saved_by(self, progress: Progress?, count: Int) -> Bool {
+  @seat.token is none or (progress is some(made) and @has_reached(made, count))
 }
 
 // Nothing is saved for a member without a token.
@@ -151,6 +197,14 @@ fn Participant.to_save(self, count: Int) -> Progress? {
 }
 
 fn Participant.hold(edit self) {
+  claim @terminal == old @terminal
+  claim @has_unpublished_output == old @has_unpublished_output or Participant.publish called
+  claim if succeeds {
+    @seat.token is some(token)
+      and @replies == old @replies + [:held(old @count, token)]
+      and (old @seat.token else token) == token
+  }
+
   if @seat.token is some(known) { return @replies.push(:held(@count, known)) }
   @publish()
   @published = @terminal.map(own => Frozen.of(own))
@@ -189,6 +243,20 @@ pub fn Participant.handle(edit self, request: Request) {
       })
       and Seat.change never called
   }
+
+  // Each `o`, `s`, `k` and `g` is counted once, unless its keys are held, and nothing else is.
+  spec is_counted =
+    request is :output(_) | :resize(..) | :resize_past_limits | :keys(_) | :give_keyboard(_)
+  claim if succeeds {
+    @count == old @count + Int(is_counted and @held_keys is none)
+  }
+
+  // A change to the terminal is owed to the viewers until it's published.
+  claim @has_unpublished_output
+    or (@terminal == old @terminal
+      and (not old @has_unpublished_output or Participant.publish called))
+
+  claim if succeeds { @is_quitting == (old @is_quitting or request is :quit) }
 
   // No handover or confirmation is passed over.
   claim if succeeds {
@@ -233,6 +301,9 @@ pub fn Participant.retry_held_keys(edit self) {
   claim Participant.type_keys.calls.size == Int(old @held_keys is not none)
   claim before Participant.type_keys(_, strokes) { old @held_keys == strokes }
   claim @held_keys == if Session.type_keys failed :host_is_behind { old @held_keys } else { none }
+  claim if succeeds {
+    @count == old @count + Int(old @held_keys is not none and @held_keys is none)
+  }
 
   @type_keys(@held_keys.take() else return)
 }
@@ -245,6 +316,9 @@ fn Participant.type_keys(edit self, strokes: Keystrokes) {
   claim before Session.type_keys(_, typed_in, keys) {
     typed_in.holder == old @seat.member and typed_in.number == strokes.turn and keys == strokes.keys
   }
+
+  // The change that queues them also saves them as counted.
+  claim before Seat.change(_, saved, _) { (old self).is_saved_by(saved, old @count + 1) }
 
   // They're kept for another try just if there was no room for them.
   claim if Session.type_keys failed :host_is_behind {
@@ -271,6 +345,7 @@ fn Participant.type_keys(edit self, strokes: Keystrokes) {
 fn Participant.give_keyboard(edit self, to: MemberId) {
   claim before Session.pass_keyboard(_, by, next) { by == old @seat.member and next == to }
   claim Seat.change.calls.size == 1
+  claim before Seat.change(_, saved, _) { (old self).is_saved_by(saved, old @count + 1) }
 
   @seat.change(@to_save(@count + 1), shared => {
     claim Session.pass_keyboard.calls.size == 1
@@ -338,17 +413,24 @@ fn let_others_run() {
 // for all the requests that arrived together.
 pub fn Participant.publish(edit self) {
   claim not @has_unpublished_output
-  claim if old @has_unpublished_output and @terminal is not none { Session.show called }
+  claim if succeeds and old @has_unpublished_output and @terminal is not none {
+    Session.show called
+  }
+
+  claim before Seat.change(_, saved, _) { (old self).is_saved_by(saved, old @count) }
   claim before Session.show(_, drawn) { old @terminal is some(own) and drawn == own.screen }
 
   if replace(edit @has_unpublished_output, false) and @terminal is some(own) {
     drawn = Frozen.of(own.screen)
-    if @seat.token is not none { @published = Frozen.of(own) }
+    if @published is not none { @published = Frozen.of(own) }
     @seat.change(@to_save(@count), shared => shared.show(drawn))
   }
 }
 
 // A frame can't be saved as counted ahead of the output that came before it.
 fn Participant.publish_to_save(edit self) {
+  claim @terminal == old @terminal
+  claim @has_unpublished_output == old @has_unpublished_output or Participant.publish called
+
   if @seat.token is not none { @publish() }
 }

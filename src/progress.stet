@@ -13,6 +13,12 @@ pub data Progress {
 
 // Goes back to what a new connection says it has. Returns false if that isn't possible.
 pub fn Progress.resume(edit self, number: Int) -> Bool {
+  claim if not old @feed.wants_repaints and not @sent_keys.can_rewind_to(number) {
+    not result
+  } else {
+    Feed.resume(number: if old @feed.wants_repaints { number } else { 0 }) returned result
+  }
+
   if @feed.wants_repaints { return @feed.resume(number) }
   @sent_keys.can_rewind_to(number) and @feed.resume(0)
 }

@@ -13,7 +13,16 @@ pub type SentKeys {
 
 pub fn SentKeys.new() -> SentKeys { SentKeys {} }
 
+// The last bytes of the `total`.
+pub spec fn SentKeys.kept(self) -> [u8] { @older.value + @recent }
+
 pub fn SentKeys.add(edit self, keys: [u8]) {
+  // Only the oldest keys are let go, and only once 1,048,576 bytes have followed them.
+  spec all = (old self).kept() + keys
+  claim @total == old @total + keys.size
+  claim min(all.size, 1_048_576) <= @kept().size <= all.size
+  claim @kept() == all[all.size - @kept().size..]
+
   @total += keys.size
   @recent.extend(keys)
   if @recent.size > max_recent_size {
@@ -23,15 +32,22 @@ pub fn SentKeys.add(edit self, keys: [u8]) {
 }
 
 // Counts keys that can't be asked for again, and so nor can any before them.
-pub fn SentKeys.skip(edit self, count: Size) { self = SentKeys { total: @total + count } }
+pub fn SentKeys.skip(edit self, count: Size) {
+  claim @total == old @total + count and @kept() == []
+
+  self = SentKeys { total: @total + count }
+}
 
 pub fn SentKeys.can_rewind_to(self, received: Int) -> Bool {
+  claim result == (0 <= @total - received <= min(@kept().size, 1_048_576))
+
   @total - min(@older.size + @recent.size, max_rewind) <= received <= @total
 }
 
 // Returns the keys that came after the first `received` bytes.
 pub fn SentKeys.after(self, received: Int) -> List<u8> {
   require @can_rewind_to(received)
+  claim result == @kept()[@kept().size - (@total - received)..]
 
   @last(@total - received)
 }

@@ -77,7 +77,7 @@ pub fn Session.join(edit self, name: Name) -> MemberId fails JoinError {
 }
 
 pub fn Session.leave(edit self, id: MemberId) {
-  claim not @has(id)
+  claim not @has(id) and not @away_since.has(id)
   claim every member in old @members { member.id == id or @has(member.id) }
   claim if id != old @keyboard.turn.holder { @keyboard.turn == old @keyboard.turn }
 
@@ -88,13 +88,21 @@ pub fn Session.leave(edit self, id: MemberId) {
 }
 
 pub fn Session.go_away(edit self, id: MemberId, now: MonotonicTime) {
+  // They keep their place, their pointer and any turn.
+  claim identical(self, Session { ..old self, away_since: @away_since }) and @away_since.has(id)
+
   if not @away_since.has(id) { @away_since[id] = now }
 }
 
 pub fn Session.come_back(edit self, id: MemberId) { _ = @away_since.swap_remove(id) }
 
 // Returns the numbers of the members who are away, in ascending order.
-pub fn Session.away(self) -> List<MemberId> { @away_since.keys().sorted() }
+pub fn Session.away(self) -> List<MemberId> {
+  claim result.is_sorted() and result.size == @away_since.size
+  claim every id: MemberId { result.has(id) == @away_since.has(id) }
+
+  @away_since.keys().sorted()
+}
 
 pub fn Session.pass_keyboard(edit self, by: MemberId, to: MemberId) fails PassError {
   claim succeeds == ((by == host or by == old @keyboard.turn.holder) and @has(to))

@@ -76,6 +76,18 @@ fn State.join(edit self, edit tx: Tx, invitation: Str, name: Name) -> MemberId f
 
 // Takes over the seat that has this token, from whichever connection had it.
 pub fn resume(invitation: [u8], token: [u8], number: Int) -> (Seat, Progress) fails ResumeError {
+  // The seat is the one that the token opened, at the session whose invitation was given.
+  claim before State.resume(_, _, opened, given, from) {
+    opened.bytes == invitation and given == token and from == number
+  }
+
+  claim if succeeds {
+    last State.resume(invitation: result.0.invitation) returned (owner, kept)
+      and result.0.member == owner
+      and result.0.connection == kept.connection
+      and identical(result.1, kept.progress.value)
+  }
+
   key = invitation.utf8() else fail ResumeError.no_such_session
   (member, hold) =
     shared_state.change(Sessions, (state, tx) => state.resume(edit tx, key, token, number))
@@ -90,6 +102,42 @@ fn State.resume(
   token: [u8],
   number: Int,
 ) -> (MemberId, Hold) fails ResumeError {
+  claim others_are_unchanged(self, old self, invitation)
+
+  // Only a member's own token opens their seat, and they carry on from what was last saved.
+  claim if succeeds {
+    (owner, kept) = result
+    (old @entries).get(invitation) is some(before)
+      and not before.session.is_over()
+      and before.holds.get(owner) is some(saved)
+      and saved.token.bytes == token
+      and kept.token == saved.token
+      and kept.progress.count == saved.progress.count
+      and kept.progress.terminal == saved.progress.terminal
+      and kept.progress.sent_keys == saved.progress.sent_keys
+      and kept.progress.feed.starts_from(
+        if saved.progress.feed.wants_repaints { number } else { 0 }
+      )
+      and kept.connection == saved.connection + 1
+  }
+
+  claim before Progress.resume(_, from) { from == number }
+
+  // It always does while the session lasts, if the number is one that they can go back to.
+  claim if (old @entries).get(invitation) is some(before) and not before.session.is_over() {
+    every _, saved in before.holds {
+      if saved.token.bytes == token { succeeds or Progress.resume returned false }
+    }
+  }
+
+  // No other connection has the seat afterward, and the member isn't away.
+  claim if succeeds {
+    (owner, kept) = result
+    not @entries.at(invitation).session.away_since.has(owner) and every other: Int {
+      other == kept.connection or not @is_seated(invitation, owner, other)
+    }
+  }
+
   edit entry = @entries.get_to_edit(invitation) else fail ResumeError.no_such_session
   if entry.session.is_over() { fail ResumeError.no_such_session }
   member = entry.owner_of(token) else fail ResumeError.no_such_session
@@ -114,9 +162,22 @@ fn Entry.owner_of(self, token: [u8]) -> MemberId? {
 // Draws the member's token, and saves their progress for the first time.
 pub fn Seat.hold(edit self, progress: Progress) -> Text fails Replaced {
   require @token is none
+  claim if succeeds {
+    @token == result
+      and any Random.bytes(_) returned drawn {
+        drawn.size == 16 and codec.hex_decoded(result) == drawn
+      }
+  }
 
   token = new_secret()
   shared_state.change(Sessions, (state, _) => {
+    claim others_are_unchanged(state, old state, @invitation)
+    claim succeeds == (old state).seats(self)
+    claim if succeeds {
+      state.has_saved(self, progress)
+        and state.entries.at(@invitation).holds[@member].token == token
+    }
+
     state.check(self)
     state.entries.at_to_edit(@invitation).holds[@member] = Hold {
       token,
@@ -131,6 +192,8 @@ pub fn Seat.hold(edit self, progress: Progress) -> Text fails Replaced {
 // The member leaves at once, even if they have a token.
 pub fn Seat.leave(self) fails Replaced {
   shared_state.change(Sessions, (state, tx) => {
+    claim succeeds == (old state).seats(self)
+
     state.check(self)
     state.leave(edit tx, @invitation, @member)
   })
@@ -146,8 +209,19 @@ fn State.is_seated(self, invitation: Str, member: MemberId, connection: Int) -> 
   entry.session.has(member) and connection == (entry.holds.get(member)?.connection else 0)
 }
 
+fn State.seats(self, seat: Seat) -> Bool {
+  // Once a member has resumed, only their latest connection has the seat.
+  claim if @entries.get(seat.invitation) is some(entry) and entry.session.has(seat.member) {
+    entry.holds.get(seat.member) is not some(hold) or result == (seat.connection == hold.connection)
+  } else {
+    not result
+  }
+
+  @is_seated(seat.invitation, seat.member, seat.connection)
+}
+
 fn State.check(self, seat: Seat) fails Replaced {
-  if not @is_seated(seat.invitation, seat.member, seat.connection) { fail Replaced {} }
+  if not @seats(seat) { fail Replaced {} }
 }
 
 fn disconnect(invitation: Str, member: MemberId, connection: Int) {
@@ -167,6 +241,17 @@ fn State.disconnect(
   connection: Int,
   now: MonotonicTime,
 ) {
+  claim others_are_unchanged(self, old self, invitation)
+  claim if not (old self).is_seated(invitation, member, connection) {
+    identical(self, old self)
+  } else if (old @entries).at(invitation).holds.has(member) {
+    @is_seated(invitation, member, connection)
+      and @entries.at(invitation).session.away_since.has(member)
+      and identical(@entries.at(invitation).holds, (old @entries).at(invitation).holds)
+  } else {
+    @entries.get(invitation) is not some(left) or not left.session.has(member)
+  }
+
   if not @is_seated(invitation, member, connection) { return }
   if not @entries.at(invitation).holds.has(member) { return @leave(edit tx, invitation, member) }
   edit entry = @entries.at_to_edit(invitation)
@@ -188,9 +273,8 @@ fn end_due_holds(hold: Duration) -> Duration {
   now = Clock.monotonic()
   shared_state.change(Sessions, (state, tx) => {
     var first_drop = now
-    for invitation in state.entries.keys_where(
-      (_, entry) => not entry.session.away_since.is_empty()
-    ) {
+    invitations = state.entries.keys_where((_, entry) => not entry.session.away_since.is_empty())
+    for invitation in invitations {
       for member, since in copy state.entries.at(invitation).session.away_since {
         if now - since >= hold {
           state.leave(edit tx, invitation, member)
@@ -226,6 +310,8 @@ pub fn Seat.change<E>(self, progress: Progress? = none, f: pure fn(edit Session)
     fails E | Replaced {
   shared_state.change(Sessions, (state, tx) => {
     claim others_are_unchanged(state, old state, @invitation)
+    claim if not (old state).seats(self) { fails and identical(state, old state) }
+    claim if succeeds and progress is some(made) { state.has_saved(self, made) }
 
     state.check(self)
     edit entry = state.entries.at_to_edit(@invitation)
@@ -238,6 +324,10 @@ pub fn Seat.change<E>(self, progress: Progress? = none, f: pure fn(edit Session)
 // Saves progress that changed nothing in the session, and so wakes nobody.
 pub fn Seat.save(self, progress: Progress) fails Replaced {
   shared_state.change(Sessions, (state, _) => {
+    claim others_are_unchanged(state, old state, @invitation)
+    claim succeeds == (old state).seats(self)
+    claim if succeeds { state.has_saved(self, progress) }
+
     state.check(self)
     state.entries.at_to_edit(@invitation).holds[@member].progress = Frozen.of(progress)
   })
@@ -256,6 +346,8 @@ pub fn Seat.has_news(self) -> Bool {
 // Returns a copy of the session as it is now.
 pub fn Seat.look(edit self) -> Session fails Replaced {
   (version, latest) = shared_state.read(Sessions, state => {
+    claim succeeds == state.seats(self)
+
     state.check(self)
     entry = state.entry_of(self)
     (entry.version, copy entry.session)
@@ -266,6 +358,12 @@ pub fn Seat.look(edit self) -> Session fails Replaced {
 }
 
 fn State.entry_of(self, seat: Seat) -> read Entry { @entries.at(seat.invitation) }
+
+spec fn State.has_saved(self, seat: Seat, progress: Progress) -> Bool {
+  @entries.get(seat.invitation) is some(entry)
+    and entry.holds.get(seat.member) is some(hold)
+    and identical(hold.progress.value, progress)
+}
 
 spec fn others_are_unchanged(now: State, before: State, invitation: Str) -> Bool {
   every other: Text {
