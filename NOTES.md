@@ -1,10 +1,12 @@
 # Notes
 
 ## Open questions
-- **Should a host always be able to resume after a large paste?** The server goes back 1,048,576 bytes
-  from what it has sent, and the sockets between it and a stalled host can swallow several times that.
-  Such a host gets `cannot_resume`, and the session ends with their hold. The alternative is a frame in
-  which a host confirms keys, so that the server never sends further ahead than it can go back.
+- **May a member who missed the new invitation resume with the one they have?** The ticket says that a
+  replaced invitation gets `no_such_session`. But `r` needs an invitation, and a member who was away,
+  or who dropped while the `W` was on its way, has only an earlier one. That can be the host, just
+  after sending `i`. Refusing them would break rule 12, so with their own token they may, and the
+  answer has the new one. A `j` never may. The alternative is that such a viewer loses their seat,
+  and such a host the session.
 
 ## Rules that must always hold
 1. When I apply a repaint to the screen that I last confirmed, I have the server's screen, cell for
@@ -25,6 +27,8 @@
     those frames takes effect once, in order, and the host gets each accepted key once.
 13. Nobody takes my seat without my token, and once I've resumed, nothing more from my old connection
     has any effect.
+14. Once I've replaced the invitation, nobody can join with any earlier one.
+15. Only the members of my session are told the new one.
 
 ## Other rules
 PROTOCOL.md gives the limits, the timeouts and the terminal codes.
@@ -34,6 +38,9 @@ PROTOCOL.md gives the limits, the timeouts and the terminal codes.
 - The holder or the host passes the keyboard. A delayed `g` counts if its sender may pass it by then.
 - A handover happens when the server gets to its frame, and keys that were accepted before then are
   delivered. A host's frame waits while a write to them is blocked, as it may be in a large paste.
+- A host who resumes can go back 1,048,576 bytes from the keys that were sent, and no further, and
+  hosts don't confirm keys. So one who stalls during a larger paste may get `cannot_resume`, and the
+  session then ends with their hold.
 - The four corner cases in PROTOCOL.md stay, though they may differ from xterm. Codes that it doesn't
   list are ignored.
 - A viewer gets one repaint for each round trip at most, and never sees the screens in between.
@@ -49,7 +56,14 @@ PROTOCOL.md gives the limits, the timeouts and the terminal codes.
 - An ignored sequence doesn't conceal, so viewers see the text after `CSI 4:3;8m` or `CSI 38;5;256;8m`.
 - A number over 2^56 in `c`, `k`, `g`, `p` or `r` is a bad frame, and not a refusal or `cannot_resume`.
 - Giving the keyboard to its holder doesn't start a new turn.
-- The host can't remove a viewer, other than by starting a new session.
+- The host can't remove a viewer, other than by starting a new session. Anyone who joined before an
+  `i` stays, and is told the new invitation.
+- The host may replace the invitation as often as they like, whoever holds the keyboard. It changes
+  nothing else, and isn't counted.
+- A member with a token may resume with a replaced invitation if it was the last that they'd been sent
+  when it was replaced, until they resume with a later one. Nothing else counts as having read a `W`.
+- Such an invitation is remembered until the session is gone, so only memory limits how many there
+  are. Any other is forgotten as it's replaced.
 - A host's bad frame ends the session, and viewers still get all the output that came before it.
 - Lines that scroll off the top aren't kept.
 - After a resize, the whole window scrolls. An `s` frame with the same size changes nothing.
