@@ -12,6 +12,7 @@ import ./wire { after_number, bodies_in, first_number, has_number, has_only, is_
 // A viewer has one repaint on its way at most, so each is paced by their own connection.
 pub type Feed {
   pub readonly wants_repaints: Bool,  // The host has a terminal of their own.
+  pub readonly invitation: Text,
   members: List<Member> = [],
   away: List<MemberId> = [],
   turn: Turn? = none,
@@ -32,11 +33,12 @@ pub type Feed {
   claim every method except [catch_up, resume] { @away == old @away }
   claim every method { @wants_repaints == old @wants_repaints }
 
-pub fn Feed.new(wants_repaints: Bool) -> Feed {
+pub fn Feed.new(invitation: Str, wants_repaints: Bool) -> Feed {
   claim result.confirmed is none and result.unconfirmed is none and result.repaint_count == 0
   claim result.wants_repaints == wants_repaints and result.members == [] and result.turn is none
+  claim result.invitation == invitation
 
-  Feed { wants_repaints }
+  Feed { wants_repaints, invitation }
 }
 
 // Returns the frames that bring the member up to date.

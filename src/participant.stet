@@ -76,12 +76,12 @@ pub fn admit(first: Request) -> Participant {
   match first {
     :host(width, height, name) => {
       own = Terminal(width, height)
-      seat = sessions.open(name, own.screen)
-      Participant { seat, feed: Feed(wants_repaints: false), terminal: own }
+      (seat, invitation) = sessions.open(name, own.screen)
+      Participant { seat, feed: Feed(invitation, wants_repaints: false), terminal: own }
     }
     :join(invitation, name) => Participant {
       seat: sessions.join(invitation, name),
-      feed: Feed(wants_repaints: true),
+      feed: Feed(invitation, wants_repaints: true),
     }
     :resume(invitation, token, number) => {
       (seat, saved) = sessions.resume(invitation, token, number)
@@ -100,7 +100,7 @@ pub fn admit(first: Request) -> Participant {
 
 // Returns the answer to the request that admitted the member.
 pub fn Participant.greeting(self, first: Request) -> List<u8> {
-  var frames = notices.welcome(@seat.member, @seat.invitation)
+  var frames = notices.welcome(@seat.member, @feed.invitation)
   :resume(_, _, number) = first else return frames
   frames.append(notices.reply(:held(@count, @seat.token else panic("a resume has a token"))))
   if @terminal is not none {

@@ -19,6 +19,7 @@ pub type PassError = not_yours_to_pass | no_such_member
 pub data Snapshot { version: Int, screen: Frozen<Screen> }
 
 pub type Session {
+  pub readonly invitation: Text,
   pub readonly members: List<Member>,
   pub readonly snapshot: Snapshot,
   pub readonly keyboard: Keyboard = Keyboard(host),
@@ -50,8 +51,9 @@ pub type Session {
   // A typist loses their turn only by a handover or by leaving.
   claim every method except [pass_keyboard, leave] { @keyboard.turn == old @keyboard.turn }
 
-pub fn Session.new(host_name: Name, first_screen: Screen) -> Session {
+pub fn Session.new(invitation: Str, host_name: Name, first_screen: Screen) -> Session {
   Session {
+    invitation,
     members: [Member { id: host, name: host_name }],
     snapshot: Snapshot { version: 0, screen: Frozen.of(first_screen) },
     next_id: host + 1,

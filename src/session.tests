@@ -14,7 +14,9 @@ data Keystroke { typist: Int, turn: Int, key: u8, is_current: Bool }
 test "the host gets just the keys whose typist has held the keyboard since pressing them" (
   steps: List<Step>,
 ) {
-  var session = Session("ana", Screen(2, 1)), delivered = List<u8>(), last_turns = [0, -1, -1, -1]
+  var session = Session("invitation", "ana", Screen(2, 1))
+  var delivered = List<u8>()
+  var last_turns = [0, -1, -1, -1]
   var present = [true, true, false, false], joined = 2, holder = 0
   var on_the_way = List<Keystroke>(), expected = List<u8>()
   _ = session.join("bea")
@@ -61,7 +63,7 @@ test "the host gets just the keys whose typist has held the keyboard since press
 }
 
 test "once the host has left, nobody can join or type" {
-  var session = Session("ana", Screen(2, 1))
+  var session = Session("invitation", "ana", Screen(2, 1))
   bea = session.join("bea")
   session.pass_keyboard(host, bea)
   session.leave(host)

@@ -11,6 +11,9 @@ pub const secret_size = 32  // The size of an invitation, and of a token.
 const retry_interval = 1s
 const session_changed = tasks.Notify.new()
 
+// A session's key, which no client is told. It's never used again.
+type SessionId = Int
+
 // The version counts changes, so that a connection can tell whether it has seen the latest.
 data Entry { session: Session, version: Int = 0, holds: Map<MemberId, Hold> = Map() }
 
@@ -18,38 +21,64 @@ data Entry { session: Session, version: Int = 0, holds: Map<MemberId, Hold> = Ma
 // `connection` goes up at each resume, which shuts out every Seat that came before.
 data Hold { token: Text, connection: Int = 0, progress: Frozen<Progress> }
 
+// What's known of an invitation.
+data Invitation { id: SessionId }
+
 pub type ResumeError = no_such_session | cannot_resume
 
 // The Seat is no longer its member's, and can't see or change anything.
 pub data Replaced {}
 
 pub shared port Sessions = SharedState<State>
-pub type State { entries: Table<Text, Entry> = Table() }
 
-fn State.visit_tables(edit self, edit visitor: Visitor) { @entries.visit(edit visitor) }
+pub type State {
+  entries: Table<SessionId, Entry> = Table(),
+  invitations: Table<Text, Invitation> = Table(),
+  next_id: SessionId = 0,
+}
+
+fn State.visit_tables(edit self, edit visitor: Visitor) {
+  @entries.visit(edit visitor)
+  @invitations.visit(edit visitor)
+}
 
 pub fn new() -> SharedState<State> { shared_state.new(State {}, State.visit_tables) }
 
 // A connection's place in a session. However the connection ends, its member leaves, or is away if
 // they have a token.
 pub unique type Seat {
-  pub readonly invitation: Text,
+  id: SessionId,
   pub readonly member: MemberId,
   pub readonly token: Text? = none,
   connection: Int = 0,
   seen_version: Int? = none,
-} cleanup disconnect(invitation, member, connection)
+} cleanup disconnect(id, member, connection)
 
-pub fn open(host_name: Name, first_screen: Screen) -> Seat {
+// Returns the host's seat, and the invitation.
+pub fn open(host_name: Name, first_screen: Screen) -> (Seat, Text) {
   // An invitation spells out 128 bits that were drawn for it, so it can't be guessed.
   claim any Random.bytes(_) returned drawn {
-    drawn.size == 16 and codec.hex_decoded(result.invitation) == drawn
+    drawn.size == 16 and codec.hex_decoded(result.1) == drawn
   }
 
+  claim before State.open(_, opened) { last new_secret returned opened.invitation }
+
   invitation = new_secret()
-  entry = Entry { session: Session(host_name, first_screen) }
-  shared_state.change(Sessions, (state, _) => state.entries.put(invitation, entry))
-  Seat { invitation, member: session.host }
+  opened = Session(invitation, host_name, first_screen)
+  id = shared_state.change(Sessions, (state, _) => state.open(opened))
+  (Seat { id, member: session.host }, invitation)
+}
+
+fn State.open(edit self, opened: Session) -> SessionId {
+  require not @entries.has(@next_id), not @invitations.has(opened.invitation)
+  claim @invites_to(opened.invitation, result) and not (old @entries).has(result)
+  claim others_are_unchanged(self, old self, result)
+
+  id = @next_id
+  @next_id += 1
+  @entries.put(id, Entry { session: opened })
+  @invitations.put(opened.invitation, Invitation { id })
+  id
 }
 
 fn new_secret() -> Text { codec.hex(Random.bytes(secret_size / 2)) }
@@ -57,21 +86,31 @@ fn new_secret() -> Text { codec.hex(Random.bytes(secret_size / 2)) }
 pub fn join(invitation: Str, name: Name) -> Seat fails JoinError {
   // A seat is at the session whose invitation was given, and is the one that it let in.
   claim if succeeds {
-    result.invitation == invitation and State.join(invitation: invitation) returned result.member
+    last State.join(invitation: invitation) returned (joined, newcomer)
+      and result.id == joined
+      and result.member == newcomer
   }
 
-  member = shared_state.change(Sessions, (state, tx) => state.join(edit tx, invitation, name))
-  Seat { invitation, member }
+  (id, member) = shared_state.change(Sessions, (state, tx) => state.join(edit tx, invitation, name))
+  Seat { id, member }
 }
 
-fn State.join(edit self, edit tx: Tx, invitation: Str, name: Name) -> MemberId fails JoinError {
-  claim if not (old @entries).has(invitation) { fails :no_such_session }
-  claim if succeeds { Session.join returned result }
-  claim others_are_unchanged(self, old self, invitation)
+fn State.join(edit self, edit tx: Tx, invitation: Str, name: Name) -> (SessionId, MemberId)
+    fails JoinError {
+  spec found = (old @invitations).get(invitation)?.id
+  claim if found is some(id) and (old self).invites_to(invitation, id) {
+    others_are_unchanged(self, old self, id)
+      and (fails
+        or (result.0 == id and (last Session.join returned newcomer and newcomer == result.1)))
+  } else {
+    fails :no_such_session and identical(self, old self)
+  }
 
-  edit entry = @entries.get_to_edit(invitation) else fail JoinError.no_such_session
-  entry.announce_change(edit tx, invitation)
-  entry.session.join(name)
+  id = @invitations.get(invitation)?.id else fail JoinError.no_such_session
+  if @entries.get(id)?.session.invitation != invitation { fail JoinError.no_such_session }
+  edit entry = @entries.at_to_edit(id)
+  entry.announce_change(edit tx, id)
+  (id, entry.session.join(name))
 }
 
 // Takes over the seat that has this token, from whichever connection had it.
@@ -82,16 +121,17 @@ pub fn resume(invitation: [u8], token: [u8], number: Int) -> (Seat, Progress) fa
   }
 
   claim if succeeds {
-    last State.resume(invitation: result.0.invitation) returned (owner, kept)
+    last State.resume returned (resumed, owner, kept)
+      and result.0.id == resumed
       and result.0.member == owner
       and result.0.connection == kept.connection
       and identical(result.1, kept.progress.value)
   }
 
-  key = invitation.utf8() else fail ResumeError.no_such_session
-  (member, hold) =
-    shared_state.change(Sessions, (state, tx) => state.resume(edit tx, key, token, number))
-  seat = Seat { invitation: key, member, token: hold.token, connection: hold.connection }
+  text = invitation.utf8() else fail ResumeError.no_such_session
+  (id, member, hold) =
+    shared_state.change(Sessions, (state, tx) => state.resume(edit tx, text, token, number))
+  seat = Seat { id, member, token: hold.token, connection: hold.connection }
   (seat, hold.progress.value)
 }
 
@@ -101,13 +141,18 @@ fn State.resume(
   invitation: Str,
   token: [u8],
   number: Int,
-) -> (MemberId, Hold) fails ResumeError {
-  claim others_are_unchanged(self, old self, invitation)
+) -> (SessionId, MemberId, Hold) fails ResumeError {
+  spec found = (old @invitations).get(invitation)
+  claim if found is some(known) {
+    others_are_unchanged(self, old self, known.id) and (fails or result.0 == known.id)
+  } else {
+    fails :no_such_session and identical(self, old self)
+  }
 
   // Only a member's own token opens their seat, and they carry on from what was last saved.
   claim if succeeds {
-    (owner, kept) = result
-    (old @entries).get(invitation) is some(before)
+    (id, owner, kept) = result
+    (old @entries).get(id) is some(before)
       and not before.session.is_over()
       and before.holds.get(owner) is some(saved)
       and saved.token.bytes == token
@@ -124,7 +169,9 @@ fn State.resume(
   claim before Progress.resume(_, from) { from == number }
 
   // It always does while the session lasts, if the number is one that they can go back to.
-  claim if (old @entries).get(invitation) is some(before) and not before.session.is_over() {
+  claim if found is some(known)
+      and (old @entries).get(known.id) is some(before)
+      and not before.session.is_over() {
     every _, saved in before.holds {
       if saved.token.bytes == token { succeeds or Progress.resume returned false }
     }
@@ -132,13 +179,13 @@ fn State.resume(
 
   // No other connection has the seat afterward, and the member isn't away.
   claim if succeeds {
-    (owner, kept) = result
-    not @entries.at(invitation).session.away_since.has(owner) and every other: Int {
-      other == kept.connection or not @is_seated(invitation, owner, other)
-    }
+    (id, owner, kept) = result
+    not @entries.at(id).session.away_since.has(owner)
+      and every other: Int { other == kept.connection or not @is_seated(id, owner, other) }
   }
 
-  edit entry = @entries.get_to_edit(invitation) else fail ResumeError.no_such_session
+  id = @invitations.get(invitation)?.id else fail ResumeError.no_such_session
+  edit entry = @entries.get_to_edit(id) else fail ResumeError.no_such_session
   if entry.session.is_over() { fail ResumeError.no_such_session }
   member = entry.owner_of(token) else fail ResumeError.no_such_session
   var hold = copy entry.holds[member], progress = copy hold.progress.value
@@ -147,8 +194,8 @@ fn State.resume(
   hold.progress = Frozen.of(progress)
   entry.holds[member] = hold
   entry.session.come_back(member)
-  entry.announce_change(edit tx, invitation)
-  (member, hold)
+  entry.announce_change(edit tx, id)
+  (id, member, hold)
 }
 
 fn Entry.owner_of(self, token: [u8]) -> MemberId? {
@@ -171,18 +218,14 @@ pub fn Seat.hold(edit self, progress: Progress) -> Text fails Replaced {
 
   token = new_secret()
   shared_state.change(Sessions, (state, _) => {
-    claim others_are_unchanged(state, old state, @invitation)
+    claim others_are_unchanged(state, old state, @id)
     claim succeeds == (old state).seats(self)
     claim if succeeds {
-      state.has_saved(self, progress)
-        and state.entries.at(@invitation).holds[@member].token == token
+      state.has_saved(self, progress) and state.entries.at(@id).holds[@member].token == token
     }
 
     state.check(self)
-    state.entries.at_to_edit(@invitation).holds[@member] = Hold {
-      token,
-      progress: Frozen.of(progress),
-    }
+    state.entries.at_to_edit(@id).holds[@member] = Hold { token, progress: Frozen.of(progress) }
   })
 
   @token = token
@@ -195,40 +238,40 @@ pub fn Seat.leave(self) fails Replaced {
     claim succeeds == (old state).seats(self)
 
     state.check(self)
-    state.leave(edit tx, @invitation, @member)
+    state.leave(edit tx, @id, @member)
   })
 }
 
 // Shows a member who has a token as away, and starts their hold, before the Seat is dropped.
 pub fn Seat.go_away(self) {
-  if @token is not none { disconnect(@invitation, @member, @connection) }
+  if @token is not none { disconnect(@id, @member, @connection) }
 }
 
-fn State.is_seated(self, invitation: Str, member: MemberId, connection: Int) -> Bool {
-  entry = @entries.get(invitation) else return false
+fn State.is_seated(self, id: SessionId, member: MemberId, connection: Int) -> Bool {
+  entry = @entries.get(id) else return false
   entry.session.has(member) and connection == (entry.holds.get(member)?.connection else 0)
 }
 
 fn State.seats(self, seat: Seat) -> Bool {
   // Once a member has resumed, only their latest connection has the seat.
-  claim if @entries.get(seat.invitation) is some(entry) and entry.session.has(seat.member) {
+  claim if @entries.get(seat.id) is some(entry) and entry.session.has(seat.member) {
     entry.holds.get(seat.member) is not some(hold) or result == (seat.connection == hold.connection)
   } else {
     not result
   }
 
-  @is_seated(seat.invitation, seat.member, seat.connection)
+  @is_seated(seat.id, seat.member, seat.connection)
 }
 
 fn State.check(self, seat: Seat) fails Replaced {
   if not @seats(seat) { fail Replaced {} }
 }
 
-fn disconnect(invitation: Str, member: MemberId, connection: Int) {
+fn disconnect(id: SessionId, member: MemberId, connection: Int) {
   now = Clock.monotonic()
   shared_state.change(
     Sessions,
-    (state, tx) => state.disconnect(edit tx, invitation, member, connection, now),
+    (state, tx) => state.disconnect(edit tx, id, member, connection, now),
   )
 }
 
@@ -236,26 +279,26 @@ fn disconnect(invitation: Str, member: MemberId, connection: Int) {
 fn State.disconnect(
   edit self,
   edit tx: Tx,
-  invitation: Str,
+  id: SessionId,
   member: MemberId,
   connection: Int,
   now: MonotonicTime,
 ) {
-  claim others_are_unchanged(self, old self, invitation)
-  claim if not (old self).is_seated(invitation, member, connection) {
+  claim others_are_unchanged(self, old self, id)
+  claim if not (old self).is_seated(id, member, connection) {
     identical(self, old self)
-  } else if (old @entries).at(invitation).holds.has(member) {
-    @is_seated(invitation, member, connection)
-      and @entries.at(invitation).session.away_since.has(member)
-      and identical(@entries.at(invitation).holds, (old @entries).at(invitation).holds)
+  } else if (old @entries).at(id).holds.has(member) {
+    @is_seated(id, member, connection)
+      and @entries.at(id).session.away_since.has(member)
+      and identical(@entries.at(id).holds, (old @entries).at(id).holds)
   } else {
-    @entries.get(invitation) is not some(left) or not left.session.has(member)
+    @entries.get(id) is not some(left) or not left.session.has(member)
   }
 
-  if not @is_seated(invitation, member, connection) { return }
-  if not @entries.at(invitation).holds.has(member) { return @leave(edit tx, invitation, member) }
-  edit entry = @entries.at_to_edit(invitation)
-  entry.announce_change(edit tx, invitation)
+  if not @is_seated(id, member, connection) { return }
+  if not @entries.at(id).holds.has(member) { return @leave(edit tx, id, member) }
+  edit entry = @entries.at_to_edit(id)
+  entry.announce_change(edit tx, id)
   entry.session.go_away(member, now)
 }
 
@@ -273,11 +316,11 @@ fn end_due_holds(hold: Duration) -> Duration {
   now = Clock.monotonic()
   shared_state.change(Sessions, (state, tx) => {
     var first_drop = now
-    invitations = state.entries.keys_where((_, entry) => not entry.session.away_since.is_empty())
-    for invitation in invitations {
-      for member, since in copy state.entries.at(invitation).session.away_since {
+    ids = state.entries.keys_where((_, entry) => not entry.session.away_since.is_empty())
+    for id in ids {
+      for member, since in copy state.entries.at(id).session.away_since {
         if now - since >= hold {
-          state.leave(edit tx, invitation, member)
+          state.leave(edit tx, id, member)
         } else {
           first_drop = min(first_drop, since)
         }
@@ -288,20 +331,29 @@ fn end_due_holds(hold: Duration) -> Duration {
   })
 }
 
-fn State.leave(edit self, edit tx: Tx, invitation: Str, member: MemberId) {
-  claim @entries.get(invitation) is not some(left) or not left.session.has(member)
-  claim others_are_unchanged(self, old self, invitation)
+fn State.leave(edit self, edit tx: Tx, id: SessionId, member: MemberId) {
+  claim @entries.get(id) is not some(left) or not left.session.has(member)
+  claim others_are_unchanged(self, old self, id)
 
-  edit entry = @entries.get_to_edit(invitation) else return
-  entry.announce_change(edit tx, invitation)
+  edit entry = @entries.get_to_edit(id) else return
+  entry.announce_change(edit tx, id)
   entry.session.leave(member)
   _ = entry.holds.swap_remove(member)
-  if entry.session.members.is_empty() { @entries.remove(invitation) }
+  if entry.session.members.is_empty() {
+    @forget(id, entry.session.invitation)
+    @entries.remove(id)
+  }
 }
 
-fn Entry.announce_change(edit self, edit tx: Tx, invitation: Str) {
+fn State.forget(edit self, id: SessionId, invitation: Str) {
+  require @invitations.at(invitation).id == id
+
+  @invitations.remove(invitation)
+}
+
+fn Entry.announce_change(edit self, edit tx: Tx, id: SessionId) {
   @version += 1
-  tx.wake_all(session_changed.derive_from_text(invitation))
+  tx.wake_all(session_changed.derive(id))
 }
 
 // Changes the session, saves any progress with it, and wakes its members. If `f` fails, nothing
@@ -309,37 +361,37 @@ fn Entry.announce_change(edit self, edit tx: Tx, invitation: Str) {
 pub fn Seat.change<E>(self, progress: Progress? = none, f: pure fn(edit Session) fails E)
     fails E | Replaced {
   shared_state.change(Sessions, (state, tx) => {
-    claim others_are_unchanged(state, old state, @invitation)
+    claim others_are_unchanged(state, old state, @id)
     claim if not (old state).seats(self) { fails and identical(state, old state) }
     claim if succeeds and progress is some(made) { state.has_saved(self, made) }
 
     state.check(self)
-    edit entry = state.entries.at_to_edit(@invitation)
+    edit entry = state.entries.at_to_edit(@id)
     f(edit entry.session)
     if progress is some(made) { entry.holds[@member].progress = Frozen.of(made) }
-    entry.announce_change(edit tx, @invitation)
+    entry.announce_change(edit tx, @id)
   })
 }
 
 // Saves progress that changed nothing in the session, and so wakes nobody.
 pub fn Seat.save(self, progress: Progress) fails Replaced {
   shared_state.change(Sessions, (state, _) => {
-    claim others_are_unchanged(state, old state, @invitation)
+    claim others_are_unchanged(state, old state, @id)
     claim succeeds == (old state).seats(self)
     claim if succeeds { state.has_saved(self, progress) }
 
     state.check(self)
-    state.entries.at_to_edit(@invitation).holds[@member].progress = Frozen.of(progress)
+    state.entries.at_to_edit(@id).holds[@member].progress = Frozen.of(progress)
   })
 }
 
 // Returns what to wait on for `has_news` to become true.
-pub fn Seat.changes(self) -> tasks.Notify { session_changed.derive_from_text(@invitation) }
+pub fn Seat.changes(self) -> tasks.Notify { session_changed.derive(@id) }
 
 // Returns whether the session has changed since the last `look`. A resume is a change.
 pub fn Seat.has_news(self) -> Bool {
   shared_state.read(Sessions, state => {
-    state.entries.get(@invitation) is not some(entry) or entry.version != @seen_version
+    state.entries.get(@id) is not some(entry) or entry.version != @seen_version
   })
 }
 
@@ -357,32 +409,45 @@ pub fn Seat.look(edit self) -> Session fails Replaced {
   latest
 }
 
-fn State.entry_of(self, seat: Seat) -> read Entry { @entries.at(seat.invitation) }
+fn State.entry_of(self, seat: Seat) -> read Entry { @entries.at(seat.id) }
 
 spec fn State.has_saved(self, seat: Seat, progress: Progress) -> Bool {
-  @entries.get(seat.invitation) is some(entry)
+  @entries.get(seat.id) is some(entry)
     and entry.holds.get(seat.member) is some(hold)
     and identical(hold.progress.value, progress)
 }
 
-spec fn others_are_unchanged(now: State, before: State, invitation: Str) -> Bool {
-  every other: Text {
-    other == invitation or identical(now.entries.get(other), before.entries.get(other))
-  }
+// It's that session's invitation now.
+spec fn State.invites_to(self, invitation: Str, id: SessionId) -> Bool {
+  @invitations.get(invitation)?.id == id
+    and @entries.get(id) is some(entry)
+    and entry.session.invitation == invitation
+}
+
+// Every other session is as it was, and so are its invitations.
+spec fn others_are_unchanged(now: State, before: State, id: SessionId) -> Bool {
+  (every other: SessionId {
+    other == id or identical(now.entries.get(other), before.entries.get(other))
+  })
+    and every text: Text {
+      was = before.invitations.get(text)
+      is_now = now.invitations.get(text)
+      identical(is_now, was) or ((was?.id else id) == id and (is_now?.id else id) == id)
+    }
 }
 
 // What a member sees is the same whatever another session holds. This is only here to be proved.
 pub fn looking_keeps_secret(
   edit state: State,
   seat: Seat,
-  invitation: Str,
+  id: SessionId,
   secret: Session,
 ) -> ProofOnly<Bool> {
-  require seat.invitation != invitation
+  require seat.id != id
   claim result
 
   before = copy state.entry_of(seat)
-  state.entries.put(invitation, Entry { session: secret })
+  state.entries.put(id, Entry { session: secret })
   proof_only(identical(state.entry_of(seat), before))
 }
 
@@ -392,19 +457,21 @@ pub fn joining_keeps_secret(
   edit tx: Tx,
   guess: Str,
   name: Name,
-  invitation: Str,
+  id: SessionId,
   secret: Session,
 ) -> Bool fails nothing {
-  require guess != invitation
+  proved require guess != secret.invitation, not state.invites_to(guess, id)
   claim result
 
   before = answer_to(state, edit tx, guess, name)
-  state.entries.put(invitation, Entry { session: secret })
+  state.entries.put(id, Entry { session: secret })
+  state.invitations.put(secret.invitation, Invitation { id })
   answer_to(state, edit tx, guess, name) == before
 }
 
 type Answer = joined(MemberId) | refused(JoinError)
 
 fn answer_to(take state: State, edit tx: Tx, guess: Str, name: Name) -> Answer {
-  :joined(state.join(edit tx, guess, name) catch e { return :refused(e) })
+  (_, member) = state.join(edit tx, guess, name) catch e { return :refused(e) }
+  :joined(member)
 }
