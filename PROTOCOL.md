@@ -18,6 +18,7 @@ The first frame is `h`, `j` or `r`, and none of those may come again.
 | `k` | turn, bytes… | Keystrokes, with the number of the turn that they were typed in. |
 | `g` | member | Give the keyboard to a member. Its holder may, and the host always may. |
 | `p` | row, or nothing | Point at a line, or stop pointing. A viewer's row is on the screen that it last confirmed. |
+| `i` | nothing | The host replaces the invitation. It isn't counted in `A`. |
 | `a` | nothing | Hold my seat if I drop. Any member may send it, repeatedly. |
 | `q` | nothing | Leave now, with the goodbye `left`. |
 
@@ -30,7 +31,7 @@ If you just close the connection, TCP may discard your last output or keystrokes
 ## From the server
 | Letter | Body | Meaning |
 |-|-|-|
-| `W` | member, invitation… | Welcome. `member` is your number, and the host's is 0. |
+| `W` | member, invitation… | Welcome. `member` is your number, and the host's is 0. It's sent again when the invitation is replaced. |
 | `A` | count, token… | Answers each `a`. The count is how many of your `o`, `s`, `k` and `g` frames have been carried out or refused. The token has 32 bytes, never changes, and is told only to you. |
 | `M` | for each member: number, size of name, name | Who is here. Names needn't differ, but a number is never used again. |
 | `D` | members' numbers, ascending | Who is away. It's only for members with a token, and is sent whenever the list differs from the last one on that connection, which starts empty. |
@@ -52,6 +53,10 @@ A handover happens when the server gets to its `g` frame, and keystrokes that we
 then are still delivered. To cut a typist off at once, a host's client sends `g` 0, and drops every
 `K` frame until a `T` names member 0. It should send no `k` of its own until then, or that may be
 dropped too. If the host has the keyboard already, no `T` comes, and there's nothing to drop.
+
+From when the server gets to an `i`, the old invitation is a wrong one. Every member, the host too, is
+sent `W` with the new one, and one who's behind gets only the latest. It may overtake the answers to
+earlier frames, but never follows the answer to a later one. Nothing else changes.
 
 A pointer follows its line as it scrolls. It isn't shown on a screen that doesn't have that line,
 because the line scrolled off, was deleted, or was cleared with the screen.

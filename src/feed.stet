@@ -1,7 +1,7 @@
 // What one member has been told. Nothing is queued for a member: whenever their connection can take
 // more, they're sent the difference between this and the session, however much they've missed.
 import ./keyboard { Turn }
-import ./notices { away_body, members_body, turn_body }
+import ./notices { away_body, members_body, turn_body, welcome_body }
 import ./reading { paints }
 import ./repaint
 import ./repaint_bytes
@@ -41,9 +41,33 @@ pub fn Feed.new(invitation: Str, wants_repaints: Bool) -> Feed {
   Feed { wants_repaints, invitation }
 }
 
-// Returns the frames that bring the member up to date.
+// Returns a `W` if the invitation has been replaced since the member was last sent one.
+pub fn Feed.tell_invitation(edit self, member: MemberId, latest: Session) -> List<u8> {
+  claim has_only(result, 'W') and @has_invited(old self, bodies_in(result, 'W'), member, latest)
+  claim identical(self, Feed { ..old self, invitation: latest.invitation })
+
+  if @invitation == latest.invitation { return [] }
+  @invitation = latest.invitation
+  notices.welcome(member, @invitation)
+}
+
+// The member is sent their number and the latest invitation, unless they were last sent that one.
+pub spec fn Feed.has_invited(
+  self,
+  before: Feed,
+  bodies: [List<u8>],
+  member: MemberId,
+  latest: Session,
+) -> Bool {
+  @invitation == latest.invitation
+    and bodies
+      == if before.invitation == @invitation { [] } else { [welcome_body(member, @invitation)] }
+}
+
+// Returns the other frames that bring the member up to date.
 pub fn Feed.catch_up(edit self, latest: Session, has_token: Bool) -> List<u8> {
-  claim is_whole(result) and bodies_in(result, 'K') == []
+  claim is_whole(result) and bodies_in(result, 'K') == [] and bodies_in(result, 'W') == []
+  claim @invitation == old @invitation
   claim @has_told(old self, bodies_in(result, 'M'), bodies_in(result, 'T'), latest)
   claim @has_told_away(old self, bodies_in(result, 'D'), latest, has_token)
   claim @has_repainted(old self, bodies_in(result, 'R'), latest.snapshot)

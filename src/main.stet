@@ -16,6 +16,10 @@ claim never uses session.Session.type_keys except [participant.Participant.type_
 claim never uses session.Session.pass_keyboard except [participant.Participant.give_keyboard]
 claim never uses session.Session.mark_keys_delivered except [participant.Participant.take_frames]
 
+// Nor to replace an invitation.
+claim never uses session.Session.replace_invitation except [sessions.Seat.replace_invitation]
+claim never uses sessions.Seat.replace_invitation except [participant.Participant.handle]
+
 // Nor is there another way to take input, or to carry out a request.
 claim never uses listener.Connection.skip except [talk.take_request]
 claim never uses participant.Participant.handle except [talk.handle_buffered]

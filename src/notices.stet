@@ -24,6 +24,8 @@ pub type Refusal = not_your_turn | not_yours_to_pass | no_such_member | no_such_
 pub type Reply = refused(Refusal) | held(count: Int, token: Text)
 
 pub fn welcome(member: MemberId, invitation: Str) -> List<u8> {
+  claim has_only(result, 'W') and bodies_in(result, 'W') == [welcome_body(member, invitation)]
+
   var body = List<u8>()
   put_numbers(edit body, [member])
   body.extend(invitation)
@@ -91,6 +93,10 @@ pub fn reply(answer: Reply) -> List<u8> {
 pub fn goodbye(reason: Goodbye) -> List<u8> { frame('B', reason.name) }
 
 // These are the bodies as PROTOCOL.md gives them.
+pub spec fn welcome_body(member: MemberId, invitation: Str) -> [u8] {
+  number_bytes(member) + invitation.bytes
+}
+
 pub spec fn members_body(present: [Member]) -> [u8] {
   present.flat_map(
     member => number_bytes(member.id) + number_bytes(member.name.size) + member.name.bytes

@@ -140,12 +140,16 @@ pub fn Participant.take_frames(edit self, latest: Session) -> List<u8> {
     @feed.has_told(old @feed, bodies_in(result, 'M'), bodies_in(result, 'T'), latest)
       and @feed.has_told_away(old @feed, bodies_in(result, 'D'), latest, @seat.token is not none)
       and @feed.has_repainted(old @feed, bodies_in(result, 'R'), latest.snapshot)
+      and @feed.has_invited(old @feed, bodies_in(result, 'W'), old @seat.member, latest)
   }
 
-  var frames = List<u8>()
+  // This goes ahead of any `A`, so whoever learns their token has had the latest invitation.
+  var frames = @feed.tell_invitation(@seat.member, latest)
+  spec welcomes = bodies_in(frames, 'W')
   for answer in replace(edit @replies, []) {
     invariant is_whole(frames)
-    invariant every letter: u8 { letter is 'N' | 'A' or bodies_in(frames, letter) == [] }
+    invariant bodies_in(frames, 'W') == welcomes
+    invariant every letter: u8 { letter is 'W' | 'N' | 'A' or bodies_in(frames, letter) == [] }
 
     frames.append(notices.reply(answer))
   }
@@ -226,7 +230,7 @@ pub fn Participant.handle(edit self, request: Request) {
   claim if fails BadFrame(_) {
     match request {
       :host(..) | :join(..) | :resume(..) => true
-      :output(_) | :resize(..) | :resize_past_limits => old @terminal is none
+      :output(_) | :resize(..) | :resize_past_limits | :replace_invitation => old @terminal is none
       :confirm(_) => Feed.confirm returned false
       :keys(_) | :give_keyboard(_) | :point(_) | :stop_pointing | :hold | :quit => false
     }
@@ -257,6 +261,11 @@ pub fn Participant.handle(edit self, request: Request) {
       and (not old @has_unpublished_output or Participant.publish called))
 
   claim if succeeds { @is_quitting == (old @is_quitting or request is :quit) }
+
+  // Each `i` from the host replaces the invitation, and nothing else does.
+  spec is_replacing = request is :replace_invitation and old @terminal is not none
+  claim Seat.replace_invitation.calls.size <= Int(is_replacing)
+  claim if succeeds and request is :replace_invitation { Seat.replace_invitation returned _ }
 
   // No handover or confirmation is passed over.
   claim if succeeds {
@@ -292,6 +301,7 @@ pub fn Participant.handle(edit self, request: Request) {
     }
     :point(row) => @point_at(row)
     :stop_pointing => @seat.change(shared => shared.point(@seat.member, none))
+    :replace_invitation => @replace_invitation()
     :hold => @hold()
     :quit => @is_quitting = true
   }
@@ -401,6 +411,11 @@ fn Participant.refuse_resize(edit self) {
   if @terminal is none { fail BadFrame {} }
   @refuse(:bad_size)
   @count += 1
+}
+
+fn Participant.replace_invitation(self) {
+  if @terminal is none { fail BadFrame {} }
+  @seat.replace_invitation()
 }
 
 fn Participant.refuse(edit self, reason: Refusal) { @replies.push(:refused(reason)) }

@@ -21,6 +21,7 @@ pub type Request =
   | give_keyboard(MemberId)
   | point(row: Size)
   | stop_pointing
+  | replace_invitation
   | hold
   | quit
 
@@ -83,6 +84,7 @@ pub spec fn means(frame: Frame, request: Request) -> Bool {
     :give_keyboard(to) => letter == 'g' and to == number
     :point(row) => letter == 'p' and body.size > 0 and row == number
     :stop_pointing => letter == 'p' and body.size == 0
+    :replace_invitation => letter == 'i'
     :hold => letter == 'a'
     :quit => letter == 'q'
   }
@@ -108,7 +110,7 @@ pub spec fn is_valid(frame: Frame) -> Bool {
     'c' | 'g' => has_count and rest.size == 0
     'k' => has_count
     'p' => body.size == 0 or (has_count and rest.size == 0)
-    'a' | 'q' => body.size == 0
+    'i' | 'a' | 'q' => body.size == 0
     else => false
   }
 }
@@ -173,6 +175,7 @@ fn read_request(letter: u8, edit fields: Cursor) -> Request {
     })
     'g' => :give_keyboard(read_number(edit fields))
     'p' => if fields.is_at_end() { :stop_pointing } else { :point(read_number(edit fields)) }
+    'i' => :replace_invitation
     'a' => :hold
     'q' => :quit
     else => fail BadFrame {}

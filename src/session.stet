@@ -48,6 +48,8 @@ pub type Session {
   }
   claim every method except [show] { @snapshot == old @snapshot }
 
+  claim every method except [replace_invitation] { @invitation == old @invitation }
+
   // A typist loses their turn only by a handover or by leaving.
   claim every method except [pass_keyboard, leave] { @keyboard.turn == old @keyboard.turn }
 
@@ -76,6 +78,16 @@ pub fn Session.join(edit self, name: Name) -> MemberId fails JoinError {
   @next_id += 1
   @members.push(Member { id, name })
   id
+}
+
+pub fn Session.replace_invitation(edit self, fresh: Str) {
+  claim @invitation == fresh and @is_same_but_for_invitation(old self)
+
+  @invitation = fresh
+}
+
+pub spec fn Session.is_same_but_for_invitation(self, other: Session) -> Bool {
+  identical(self, Session { ..other, invitation: @invitation })
 }
 
 pub fn Session.leave(edit self, id: MemberId) {

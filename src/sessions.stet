@@ -232,6 +232,40 @@ pub fn Seat.hold(edit self, progress: Progress) -> Text fails Replaced {
   token
 }
 
+// Draws a new invitation for the session, and wakes its members so that they're told.
+pub fn Seat.replace_invitation(self) fails Replaced {
+  // It's as hard to guess as the first.
+  claim before State.replace_invitation(_, _, _, given) {
+    any Random.bytes(_) returned drawn { drawn.size == 16 and codec.hex_decoded(given) == drawn }
+  }
+
+  fresh = new_secret()
+  shared_state.change(Sessions, (state, tx) => {
+    claim succeeds == (old state).seats(self)
+    claim if succeeds { state.invites_to(fresh, @id) } else { identical(state, old state) }
+
+    state.check(self)
+    state.replace_invitation(edit tx, @id, fresh)
+  })
+}
+
+fn State.replace_invitation(edit self, edit tx: Tx, id: SessionId, fresh: Str) {
+  require not @invitations.has(fresh)
+  claim others_are_unchanged(self, old self, id)
+
+  // It's the only one that lets anyone join now, and nothing else in the session has changed.
+  claim every text: Text { @invites_to(text, id) == (text == fresh) }
+  claim identical(@entries.at(id).holds, (old @entries).at(id).holds)
+    and @entries.at(id).session.is_same_but_for_invitation((old @entries).at(id).session)
+
+  edit entry = @entries.at_to_edit(id)
+  replaced = copy entry.session.invitation
+  entry.session.replace_invitation(fresh)
+  entry.announce_change(edit tx, id)
+  @forget(id, replaced)
+  @invitations.put(fresh, Invitation { id })
+}
+
 // The member leaves at once, even if they have a token.
 pub fn Seat.leave(self) fails Replaced {
   shared_state.change(Sessions, (state, tx) => {
