@@ -54,9 +54,9 @@ then are still delivered. To cut a typist off at once, a host's client sends `g`
 `K` frame until a `T` names member 0. It should send no `k` of its own until then, or that may be
 dropped too. If the host has the keyboard already, no `T` comes, and there's nothing to drop.
 
-From when the server gets to an `i`, the old invitation is a wrong one. Every member, the host too, is
-sent `W` with the new one, and one who's behind gets only the latest. It may overtake the answers to
-earlier frames, but never follows the answer to a later one. Nothing else changes.
+From when the server gets to an `i`, nobody can join with the old invitation. Every member, the host
+too, is sent `W` with the new one, and one who's behind gets only the latest. It may overtake the
+answers to earlier frames, but never follows the answer to a later one. Nothing else changes.
 
 A pointer follows its line as it scrolls. It isn't shown on a screen that doesn't have that line,
 because the line scrolled off, was deleted, or was cleared with the screen.
@@ -95,6 +95,10 @@ afresh at each drop.
 An `r` gets `W`, with the same member number, and `A`. You're then brought up to date, with `M`, `T`
 and any pointers sent afresh. An old connection that's still open gets `replaced`, and nothing more
 from it has any effect. A failed resume changes nothing.
+
+Give the invitation from the last `W` that you read. With your token it works even if it has been
+replaced since, until you resume with a later one, and the answer has the latest. A host who dropped
+after sending `i`, and isn't told a new invitation, should send it again.
 
 The count in `A` covers all your connections. Resend the `o`, `s`, `k` and `g` frames that came after
 it. Part of a frame counts for nothing, and lost refusals aren't sent again.

@@ -220,6 +220,9 @@ pub fn Feed.resume(edit self, number: Int) -> Bool {
   true
 }
 
+// Notes the invitation that a new connection's `W` will have.
+pub fn Feed.greet_with(edit self, invitation: Str) { @invitation = invitation }
+
 // The member has confirmed that repaint, and has yet to be told anything on this connection.
 pub spec fn Feed.starts_from(self, number: Int) -> Bool {
   @confirmed_number == number

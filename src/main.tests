@@ -1322,6 +1322,7 @@ data Flaky {
   member: Int,
   token: Text,
   name: Text,
+  invitation: Text,  // From the last `W` that it read.
   acts: List<Act> = [],
   arrived: Int = 0,                 // How many of those have reached the server.
   outgoing: List<(u8, Bool)> = [],  // Each byte on its way, and whether it ends one of those.
@@ -1365,6 +1366,7 @@ fn Flaky.read(edit self, count: Int) {
   for notice in replace(edit @incoming, rest) {
     expect notice is not :goodbye(_)
     if notice is :keys(typed) { @received.add(typed) }
+    if notice is :welcome(_, invitation) { @invitation = invitation }
     :repaint(number, bytes) = notice else continue
     expect number > @applied
     @viewer.apply(bytes)
@@ -1374,35 +1376,58 @@ fn Flaky.read(edit self, count: Int) {
 }
 
 // If the old connection isn't closed, what was on its way arrives after the resume.
-fn Flaky.resume(edit self, invitation: Str, is_closed: Bool) {
+fn Flaky.resume(edit self, latest: Str, is_closed: Bool) {
   earlier = replace(edit @name, "{@name}+")
   if is_closed { close(earlier) }
   number = if @member == 0 { @received.size } else { @applied }
-  @incoming = send(@name, resumption(invitation, @token, number))
-  expect @incoming[..2] == [:welcome(@member, invitation), :held(@arrived, @token)]
+  @incoming = send(@name, resumption(@invitation, @token, number))
+  expect @incoming[..2] == [:welcome(@member, latest), :held(@arrived, @token)]
 
   late = replace(edit @outgoing, []).map(((byte, _)) => byte)
   if not is_closed { expect send(earlier, late).last() == :goodbye("replaced") }
   for act in copy @acts[@arrived..] { @put(frame_for(act), is_counted: true) }
 }
 
+// Sends `i` behind all that's on its way, and returns the new invitation, which it has yet to read.
+fn Flaky.reinvite(edit self, edit model: Model) -> Text {
+  @put(frame('i'), is_counted: false)
+  @deliver(edit model, @outgoing.size)
+  some(:welcome(0, invitation)) =
+    @incoming.last_where(notice => notice is :welcome(..)) else panic("no welcome")
+  invitation
+}
+
 type Deed = write(Pieces) | resize(Small, Small) | press | pass(to_host: Bool)
 type Trouble = steady | closed | replaced
 
-// A member does something, some bytes arrive and some frames are read. Then they may drop.
-data Round { is_host: Bool, deed: Deed, arriving: Small, read: Small, trouble: Trouble }
+// A member does something, some bytes arrive and some frames are read. Then they may drop. The
+// host may replace the invitation first.
+data Round {
+  is_reinvited: Bool,
+  is_host: Bool,
+  deed: Deed,
+  arriving: Small,
+  read: Small,
+  trouble: Trouble,
+}
+
 type Rounds = List<Round> where it.size <= 16
 
 test "wherever connections drop, each frame takes effect once and the host gets each key once" (
   rounds: Rounds,
 ) with scenarios {
   with_server(() => {
-    invitation = host("ana", 7, 4)
-    ana = Flaky { member: 0, token: hold("ana"), name: "ana" }
+    var invitation = host("ana", 7, 4), replaced = List<Text>()
+    ana = Flaky { member: 0, token: hold("ana"), name: "ana", invitation }
     incoming = join("bea", invitation)
-    var clients = [ana, Flaky { member: 1, token: hold("bea"), name: "bea", incoming }]
+    var clients = [ana, Flaky { member: 1, token: hold("bea"), name: "bea", invitation, incoming }]
     var model = Model { own: Terminal(7, 4) }
     for at, round in rounds {
+      if round.is_reinvited {
+        replaced.push(invitation)
+        invitation = clients[0].reinvite(edit model)
+      }
+
       edit client = clients[Int(not round.is_host)]
       client.start(match round.deed {
         :write(pieces) if round.is_host => :write(output_of(pieces))
@@ -1426,6 +1451,8 @@ test "wherever connections drop, each frame takes effect once and the host gets 
     expect clients[0].received == model.typed
     expect clients[1].viewer
       == Viewer { rows: model.own.screen.rows, cursor: model.own.screen.cursor }
+    expect clients.all(client => client.invitation == invitation)
+    for i, earlier in replaced { expect join("eve-{i}", earlier) == no_session }
     expect join("cid", invitation).has(:turn(model.holder, model.turn))
   })
 }
@@ -1658,5 +1685,109 @@ test "a join that races with an `i` is told the new invitation just if it gets i
     }
 
     expect join("eve", first) == no_session
+  })
+}
+
+test "a member who missed new invitations resumes with the one they have, and is told the latest"
+    with scenarios {
+  with_server(() => {
+    var bea = Viewer {}
+    secrets = start_holding(edit bea)
+    if each(false, true) {
+      close("bea")
+      _ = receive("ana")
+    }
+
+    // Ana never acts on hers either, as if they had been lost on the way.
+    latest = List.filled_by(3, _ => reinvite("ana"))[2]
+    for attempt in 0..2 {
+      expect secrets.resume("bea {attempt}", 1)
+        == [:welcome(1, latest), :held(0, secrets.bea), both, :turn(0, 0)]
+      expect secrets.resume("ana {attempt}", 0)
+        == [:welcome(0, latest), :held(0, secrets.ana), both, :turn(0, 0)]
+    }
+
+    expect join("eve", secrets.invitation) == no_session
+  })
+}
+
+test "a replaced invitation resumes only with the token of a member who may have no later one"
+    with scenarios {
+  with_server(() => {
+    var bea = Viewer {}
+    secrets = start_holding(edit bea)
+    first = secrets.invitation
+    close("bea")
+    _ = receive("ana")
+    second = reinvite("ana")
+    third = reinvite("ana")
+    _ = join("cid", third)
+    cid = hold("cid")
+    other = host("dan")
+    _ = hold("dan")
+    _ = reinvite("dan")
+    _ = receive("ana")
+    guesses = [
+      resumption(first, "0".repeat(32), 1),
+      resumption(first, third, 1),
+      resumption(first, cid, 1),  // He came later.
+      resumption(first, cid, 7),
+      resumption(second, secrets.bea, 1),  // She was never sent it.
+      resumption(other, secrets.bea, 1),
+      resumption("0".repeat(32), secrets.bea, 1),
+    ]
+    for i, guess in guesses { expect send("eve-{i}", guess) == no_session }
+    expect receive("ana") == [] and receive("cid") == []
+
+    // A resume that fails doesn't use up her old invitation, but one that succeeds does.
+    informed = Secrets { ..secrets, invitation: third }
+    expect informed.resume("bea", 7) == [:goodbye("cannot_resume")]
+    expect secrets.resume("bea", 1).first() == :welcome(1, third)
+    expect informed.resume("bea 2", 1).first() == :welcome(1, third)
+    expect secrets.resume("bea 3", 1) == no_session
+
+    _ = send("ana", frame('q'))
+    expect secrets.resume("ana again", 0) == no_session
+  })
+}
+
+test "a member who is behind is sent the new invitation ahead of their token" with scenarios {
+  with_server(() => {
+    first = host("ana", 500, 160)
+    for _ in 0..16 { output("ana", "\u{1b}[31ma\u{1b}[32mb".repeat(2500)) }
+    _ = write_bytes("bea", frame('j', [], "{first}bea") + frame('a'), 0s)
+    wait(1s)
+    _ = receive("ana")
+    second = reinvite("ana")
+
+    // So wherever this is cut short, she doesn't have a token without an invitation that works.
+    seen = write_bytes("bea", [], 1s).bytes()
+    token = seen.last_items(32)
+    expect seen.ends_with(frame('W', [1], second) + frame('A', [0], token))
+    _ = reinvite("ana")
+    expect send("bea again", resumption(second, token, 1))[1] == :held(0, token.utf8_lossy())
+  })
+}
+
+test "when `i` frames race with a resume, each invitation that the member is sent still resumes"
+    with scenarios {
+  with_server(() => {
+    var bea = Viewer {}
+    secrets = start_holding(edit bea)
+    (_, _, replies) = simulate(
+      only: [],
+      () => tasks.all(
+        () => send("ana", frame('i')),
+        () => send("ana", frame('i')),
+        () => secrets.resume("bea again", 1),
+      ),
+    )
+    _ = receive("ana")
+    latest = reinvite("ana")
+    expect replies.first() is some(:welcome(1, _))
+    for i, notice in replies + receive("bea again") {
+      :welcome(_, invitation) = notice else continue
+      expect Secrets { ..secrets, invitation }.resume("bea {i}", 1).first() == :welcome(1, latest)
+    }
   })
 }

@@ -19,10 +19,21 @@ data Entry { session: Session, version: Int = 0, holds: Map<MemberId, Hold> = Ma
 
 // What's kept for a member who has a token. It's outside the Session, which every member looks at.
 // `connection` goes up at each resume, which shuts out every Seat that came before.
-data Hold { token: Text, connection: Int = 0, progress: Frozen<Progress> }
+data Hold {
+  token: Text,
+  connection: Int = 0,
+  earliest_invitation: Int = 0,  // The number of the one that they last resumed with.
+  progress: Frozen<Progress>,
+}
 
-// What's known of an invitation.
-data Invitation { id: SessionId }
+// A session's invitation, or a replaced one that a member may need to resume with, since they may
+// never get the `W` that follows it.
+data Invitation {
+  id: SessionId,
+  number: Int = 0,                // How many the session had before it.
+  previous: Text? = none,         // The last of those that's still kept.
+  kept_for: List<MemberId> = [],  // Once it's replaced, the members who may need it.
+}
 
 pub type ResumeError = no_such_session | cannot_resume
 
@@ -166,15 +177,25 @@ fn State.resume(
       and kept.connection == saved.connection + 1
   }
 
+  // The invitation has to be one that's good for them. They're told the latest, and can't go back
+  // to one before that which they gave.
+  claim if succeeds {
+    (id, owner, kept) = result
+    (old self).lets_resume(invitation, id, owner)
+      and kept.progress.feed.invitation == (old @entries).at(id).session.invitation
+      and kept.earliest_invitation == found?.number
+  }
+
   claim before Progress.resume(_, from) { from == number }
 
-  // It always does while the session lasts, if the number is one that they can go back to.
+  // It always does while the session lasts, if the invitation and the number are good for them.
   claim if found is some(known)
       and (old @entries).get(known.id) is some(before)
       and not before.session.is_over() {
-    every _, saved in before.holds {
-      if saved.token.bytes == token { succeeds or Progress.resume returned false }
-    }
+    before.owner_of(token) is not some(owner)
+      or not (old self).lets_resume(invitation, known.id, owner)
+      or succeeds
+      or Progress.resume returned false
   }
 
   // No other connection has the seat afterward, and the member isn't away.
@@ -184,12 +205,17 @@ fn State.resume(
       and every other: Int { other == kept.connection or not @is_seated(id, owner, other) }
   }
 
-  id = @invitations.get(invitation)?.id else fail ResumeError.no_such_session
+  given = copy @invitations.get(invitation) else fail ResumeError.no_such_session
+  id = given.id
   edit entry = @entries.get_to_edit(id) else fail ResumeError.no_such_session
   if entry.session.is_over() { fail ResumeError.no_such_session }
   member = entry.owner_of(token) else fail ResumeError.no_such_session
   var hold = copy entry.holds[member], progress = copy hold.progress.value
+  is_kept = given.kept_for.has(member) and given.number >= hold.earliest_invitation
+  if invitation != entry.session.invitation and not is_kept { fail ResumeError.no_such_session }
   if not progress.resume(number) { fail ResumeError.cannot_resume }
+  progress.feed.greet_with(entry.session.invitation)
+  hold.earliest_invitation = given.number
   hold.connection += 1
   hold.progress = Frozen.of(progress)
   entry.holds[member] = hold
@@ -199,6 +225,12 @@ fn State.resume(
 }
 
 fn Entry.owner_of(self, token: [u8]) -> MemberId? {
+  claim if result is some(owner) {
+    @holds.get(owner) is some(saved) and saved.token.bytes == token
+  } else {
+    every _, saved in @holds { saved.token.bytes != token }
+  }
+
   for member, hold in @holds {
     if sha256.constant_time_eq(hold.token, token) { return member }
   }
@@ -258,12 +290,42 @@ fn State.replace_invitation(edit self, edit tx: Tx, id: SessionId, fresh: Str) {
   claim identical(@entries.at(id).holds, (old @entries).at(id).holds)
     and @entries.at(id).session.is_same_but_for_invitation((old @entries).at(id).session)
 
+  // Each member with a token who was last sent the old one keeps it to resume with, and no earlier
+  // one is taken from anybody.
+  spec before = (old @entries).at(id)
+  claim every member, hold in before.holds {
+    if hold.progress.feed.invitation == before.session.invitation {
+      @invitations.get(before.session.invitation) is some(kept)
+        and kept.id == id
+        and kept.number == (old @invitations).at(before.session.invitation).number
+        and kept.kept_for.has(member)
+    }
+  }
+
+  claim every text: Text {
+    text == fresh
+      or text == before.session.invitation
+      or identical(@invitations.get(text), (old @invitations).get(text))
+  }
+
   edit entry = @entries.at_to_edit(id)
   replaced = copy entry.session.invitation
+
+  // A `W` is saved as sent with no wait after the look that it came from, so this misses nobody.
+  kept_for = entry.holds.filter_map((member, hold) => {
+    if hold.progress.feed.invitation == replaced { member } else { none }
+  })
+
   entry.session.replace_invitation(fresh)
   entry.announce_change(edit tx, id)
-  @forget(id, replaced)
-  @invitations.put(fresh, Invitation { id })
+  record = @take_invitation(id, replaced)
+  var next = Invitation { id, number: record.number + 1, previous: record.previous }
+  if not kept_for.is_empty() {
+    @invitations.put(replaced, Invitation { ..record, kept_for })
+    next.previous = replaced
+  }
+
+  @invitations.put(fresh, next)
 }
 
 // The member leaves at once, even if they have a token.
@@ -373,16 +435,28 @@ fn State.leave(edit self, edit tx: Tx, id: SessionId, member: MemberId) {
   entry.announce_change(edit tx, id)
   entry.session.leave(member)
   _ = entry.holds.swap_remove(member)
-  if entry.session.members.is_empty() {
-    @forget(id, entry.session.invitation)
-    @entries.remove(id)
-  }
+  if entry.session.members.is_empty() { @close(id) }
 }
 
-fn State.forget(edit self, id: SessionId, invitation: Str) {
+fn State.close(edit self, id: SessionId) {
+  claim not @entries.has(id) and others_are_unchanged(self, old self, id)
+
+  var next: Text? = @entries.at(id).session.invitation
+  while next is some(invitation) {
+    invariant others_are_unchanged(self, old self, id)
+
+    next = @take_invitation(id, invitation).previous
+  }
+
+  @entries.remove(id)
+}
+
+fn State.take_invitation(edit self, id: SessionId, invitation: Str) -> Invitation {
   require @invitations.at(invitation).id == id
 
+  record = copy @invitations.at(invitation)
   @invitations.remove(invitation)
+  record
 }
 
 fn Entry.announce_change(edit self, edit tx: Tx, id: SessionId) {
@@ -456,6 +530,15 @@ spec fn State.invites_to(self, invitation: Str, id: SessionId) -> Bool {
   @invitations.get(invitation)?.id == id
     and @entries.get(id) is some(entry)
     and entry.session.invitation == invitation
+}
+
+// It's that session's invitation now, or it was kept for that member, who has used no later one.
+spec fn State.lets_resume(self, invitation: Str, id: SessionId, member: MemberId) -> Bool {
+  @invites_to(invitation, id)
+    or (@invitations.get(invitation) is some(replaced)
+      and replaced.id == id
+      and replaced.kept_for.has(member)
+      and replaced.number >= @entries.at(id).holds[member].earliest_invitation)
 }
 
 // Every other session is as it was, and so are its invitations.
