@@ -42,7 +42,12 @@ fn main() {
       port => Console.line("listening on {address.line_with_port(port)}"),
       connection => talk.handle_connection(edit connection),
       talk.send_goodbye,
-      background: () => sessions.end_holds(Duration.from_seconds(hold)),
+      background: () => {
+        _ = tasks.all(
+          () => sessions.end_holds(Duration.from_seconds(hold)),
+          sessions.forget_invitations,
+        )
+      },
     )
     if not has_listened { tasks.quit(1) }
   }

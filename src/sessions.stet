@@ -1,7 +1,7 @@
 // The table of sessions, which all connections share. A Seat is the only way to reach a session.
 import codec
 import sha256
-import shared_state { SharedState, Table, Tx, Visitor }
+import shared_state { Queue, SharedState, Table, Tx, Visitor }
 import tasks
 import ./progress { Progress }
 import ./screen { Screen }
@@ -9,7 +9,9 @@ import ./session { JoinError, MemberId, Name, Session }
 
 pub const secret_size = 32  // The size of an invitation, and of a token.
 const retry_interval = 1s
+const forget_batch_size = 1000
 const session_changed = tasks.Notify.new()
+const invitations_unwanted = tasks.Notify.new()
 
 // A session's key, which no client is told. It's never used again.
 type SessionId = Int
@@ -45,12 +47,14 @@ pub shared port Sessions = SharedState<State>
 pub type State {
   entries: Table<SessionId, Entry> = Table(),
   invitations: Table<Text, Invitation> = Table(),
+  unwanted: Queue<Text> = Queue(),  // The last kept invitation of each session that's gone.
   next_id: SessionId = 0,
 }
 
 fn State.visit_tables(edit self, edit visitor: Visitor) {
   @entries.visit(edit visitor)
   @invitations.visit(edit visitor)
+  @unwanted.visit(edit visitor)
 }
 
 pub fn new() -> SharedState<State> { shared_state.new(State {}, State.visit_tables) }
@@ -435,20 +439,59 @@ fn State.leave(edit self, edit tx: Tx, id: SessionId, member: MemberId) {
   entry.announce_change(edit tx, id)
   entry.session.leave(member)
   _ = entry.holds.swap_remove(member)
-  if entry.session.members.is_empty() { @close(id) }
+  if entry.session.members.is_empty() { @close(edit tx, id) }
 }
 
-fn State.close(edit self, id: SessionId) {
+// The session's kept invitations may be too many to forget in one change, so that's done later.
+fn State.close(edit self, edit tx: Tx, id: SessionId) {
   claim not @entries.has(id) and others_are_unchanged(self, old self, id)
 
-  var next: Text? = @entries.at(id).session.invitation
-  while next is some(invitation) {
-    invariant others_are_unchanged(self, old self, id)
-
-    next = @take_invitation(id, invitation).previous
-  }
-
+  latest = @take_invitation(id, copy @entries.at(id).session.invitation)
   @entries.remove(id)
+  if latest.previous is some(kept) {
+    @unwanted.push_back(kept)
+    tx.wake_all(invitations_unwanted)
+  }
+}
+
+// Forgets the invitations that were kept for sessions that are gone, until it's canceled.
+pub fn forget_invitations() {
+  loop {
+    _ = invitations_unwanted.wait_until(
+      forever,
+      () => shared_state.read(Sessions, state => not state.unwanted.is_empty()),
+    )
+    pause = tasks.isolated(() => {
+      shared_state.change(Sessions, (state, _) => state.forget_batch())
+      0s
+    }) catch _ {
+      retry_interval
+    }
+
+    if tasks.sleep(pause) is not :woke { return }
+  }
+}
+
+fn State.forget_batch(edit self) {
+  // A session that's still there loses nothing.
+  claim identical(@entries, old @entries) and @keeps_live_invitations(old self)
+
+  for _ in 0..forget_batch_size {
+    invariant identical(@entries, old @entries) and @keeps_live_invitations(old self)
+
+    invitation = @unwanted.pop_front() else return
+    id = @invitations.at(invitation).id
+    if @entries.has(id) { panic("an unwanted invitation's session is gone") }
+    if @take_invitation(id, invitation).previous is some(kept) { @unwanted.push_back(kept) }
+  }
+}
+
+spec fn State.keeps_live_invitations(self, before: State) -> Bool {
+  every text: Text {
+    before.invitations.get(text) is not some(was)
+      or not before.entries.has(was.id)
+      or identical(@invitations.get(text), before.invitations.get(text))
+  }
 }
 
 fn State.take_invitation(edit self, id: SessionId, invitation: Str) -> Invitation {
