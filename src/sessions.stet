@@ -76,7 +76,9 @@ pub fn open(host_name: Name, first_screen: Screen) -> (Seat, Text) {
     drawn.size == 16 and codec.hex_decoded(result.1) == drawn
   }
 
-  claim before State.open(_, opened) { last new_secret returned opened.invitation }
+  claim any State.open(_, opened) returned made {
+    made == result.0.id and opened.invitation == result.1
+  }
 
   invitation = new_secret()
   opened = Session(invitation, host_name, first_screen)
