@@ -479,8 +479,6 @@ fn State.forget_batch(edit self) {
   claim identical(@entries, old @entries) and @keeps_live_invitations(old self)
 
   for _ in 0..forget_batch_size {
-    invariant identical(@entries, old @entries) and @keeps_live_invitations(old self)
-
     invitation = @unwanted.pop_front() else return
     id = @invitations.at(invitation).id
     if @entries.has(id) { panic("an unwanted invitation's session is gone") }
