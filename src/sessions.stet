@@ -296,8 +296,8 @@ fn State.replace_invitation(edit self, edit tx: Tx, id: SessionId, fresh: Str) {
   claim identical(@entries.at(id).holds, (old @entries).at(id).holds)
     and @entries.at(id).session.is_same_but_for_invitation((old @entries).at(id).session)
 
-  // Each member with a token who was last sent the old one keeps it to resume with, and no earlier
-  // one is taken from anybody.
+  // Just the members with a token who were last sent the old one keep it to resume with, and no
+  // earlier one is taken from anybody.
   spec before = (old @entries).at(id)
   claim every member, hold in before.holds {
     if hold.progress.feed.invitation == before.session.invitation {
@@ -305,6 +305,13 @@ fn State.replace_invitation(edit self, edit tx: Tx, id: SessionId, fresh: Str) {
         and kept.id == id
         and kept.number == (old @invitations).at(before.session.invitation).number
         and kept.kept_for.has(member)
+    }
+  }
+
+  claim if @invitations.get(before.session.invitation) is some(kept) {
+    every member in kept.kept_for {
+      before.holds.get(member) is some(hold)
+        and hold.progress.feed.invitation == before.session.invitation
     }
   }
 
