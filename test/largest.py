@@ -184,6 +184,9 @@ def costly_output_holds_up_no_other_session(output, width=WIDTH):
     time.sleep(0.05)
     echoes, start = 0, time.monotonic()
     while finished.is_alive():
+        # This lets the server go back to the output, which it then draws for a millisecond or more.
+        # Otherwise, on a busy machine, hundreds of echoes in a row can skip the wait.
+        time.sleep(0.0005)
         quiet.send(b"k", b"\0x")
         assert quiet.next(b"K") == b"x"
         echoes += 1
