@@ -50,3 +50,51 @@ Two bugs, both narrow. Everything was tried on the built server, with a client o
 - Floods of `p`, `a`, `k`, `s` and output on the largest screen, which delayed nobody by over 10 ms.
 - 63 viewers with two different largest screens each, 20,000 sessions whose holds end, and 21,000
   viewers in turn in one session.
+
+## 2027-01-07, at d7c4a9f
+One more bug, which takes a paste of some megabytes. The server is the same as in the review above, so
+I looked where that didn't. Everything was tried on the built server, with a client of my own.
+
+### Bugs
+1. **A large paste into a program that prints a lot deadlocks the host with the server, and ends the
+   session.**
+   - Input: Ana hosts 80 by 24, and her client is one loop. It reads a `K`, feeds it to `od -c` on a
+     pty, and sends what's printed with blocking writes. Bea has the keyboard, and pastes 6 MB as 100
+     `k` frames, each with 1,000 lines of 60 bytes. A host with no pty who answers each `K` by writing
+     it ten times does as well: 6 MB deadlocked, and so did 3 MB in four runs of five.
+   - Right: the paste arrives whole (rule 6), in about three seconds. It does if Ana's client takes in
+     keys without limit, but PROTOCOL.md doesn't ask that of a host. It only says that the server stops
+     reading from a typist, and Ana stopped reading only because the server wouldn't take her output.
+   - Seen: after about two seconds neither side reads, each with hundreds of KB or more waiting for it.
+     A minute later Ana is reset with no goodbye, with under half of the paste, and viewers get
+     `host_left`. A token doesn't help, since her `r` gets `cannot_resume`. NOTES.md says that a host's
+     frame waits during a paste, but not that the wait may never end. 12 MB into `cat` was fine.
+
+### For the owner to decide
+- **Should a full server let a member resume?** With `STET_MEMORY=1G` it takes 64 connections, which is
+  one full session, and with 256M it takes 16. An `r` then gets `server_full` while the member's own
+  old connection has the place, as it does after a silent drop. That goes for the host too. README.md
+  doesn't say how much memory a connection needs.
+- **Should a taller window bring lines back?** NOTES.md says that lines which scroll off aren't kept,
+  but the host's terminal may keep them. Ana writes `line 1` to `line 8` and a prompt on 20 by 4, and
+  grows to 20 by 7. Her tmux then starts at `line 3`, and viewers' screens at `line 6`. She points at
+  row 1, which is `line 4`, and they're shown the pointer on `line 7`, with no warning.
+- **Should one guest be able to delay a slow host's keys?** PROTOCOL.md says that a client who's behind
+  gets only the latest, but `M` and `P` frames pile up in the socket. A guest joined and left a session
+  of 53 for 20 s, and a key then took 93 s to reach a host who read 4,000 bytes a second. A guest who
+  kept moving their pointer made it 22 s, at 8,000. The host can't remove such a guest.
+- **Whose widths count?** PROTOCOL.md doesn't say which characters are wide. `☰` (U+2630) takes two
+  cells here and one in glibc 2.36 and tmux, so the rest of its line is a column off. The other
+  differences from glibc are in rare characters, such as U+0600 and U+3248.
+
+### Tried, and found right
+- Colors and attributes against tmux, in 400 random mixes with saved cursors and the alternate screen.
+  Portuguese with combining accents, and shrinking with a saved cursor or under an editor.
+- The widths of 88,000 characters against glibc, apart from those above.
+- Keys held for 75 to 100 s for a host who is away, with part of a frame or 12 MB behind them. A stream
+  that's always partway through a frame, and a largest frame that takes two minutes.
+- The last screen for a viewer who reads 3,000 bytes a second. Each member's goodbye at a shutdown.
+- Joining while eight hosts flood, and Ctrl-C in a full session during a flood, all within 12 ms.
+- 3,000 mixes of size, name and first output, with a typist who closes straight after typing.
+- 16,000 sessions with an `i`, a reset and a resume, which left no memory or socket behind.
+- The example in README.md.
