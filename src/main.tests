@@ -1791,3 +1791,18 @@ test "when `i` frames race with a resume, each invitation that the member is sen
     }
   })
 }
+
+test "a host's first output is shown, even if with their `h` it looks like an HTTP request"
+    with scenarios {
+  with_server(() => {
+    (name, line) = each(
+      ("ana.ferreira.consultores-do-porto", "GET /api/customers/1234 HTTP/1.1"),
+      ("Ana Ferreira-dos-Santos-e-Silva", "/api/customers/1234/orders/5 HTTP/1.1"),
+    )
+    var bea = Viewer {}
+    _ = bea.follow("bea", join("bea", host(name, 80, 50)))
+    output(name, "{line}\r\n$")
+    _ = bea.follow("bea", receive("bea"))
+    expect bea.lines()[..3] == [line, "$", ""]
+  })
+}
