@@ -1806,3 +1806,43 @@ test "a host's first output is shown, even if with their `h` it looks like an HT
     expect bea.lines()[..3] == [line, "$", ""]
   })
 }
+
+// A window's width or height, or a frame's size, whose byte is a printable character.
+type Printable = Int where 32 <= it <= 66
+
+// Frames start with a letter, so with such sizes a connection can read as a line of text.
+data Opening {
+  width: Printable,
+  height: Printable,
+  hosting_size: Printable,
+  output_size: Printable,
+}
+
+const foreign_messages: List<List<u8>> = [
+  concat(["GET / HTTP/1.1\r\nHost: x\r\n\r\n"]),
+  concat([" /a HTTP/1.0\n"]),
+  concat(["PRI * HTTP/2.0\r\n\r\nSM\r\n\r\n"]),
+  concat(["SSH-2.0-x\r\n"]),
+  [0x16, 3, 1, 0, 64, 1, 0, 0, 60, 3, 3],  // TLS
+  [0, 1, 0, 0, 0x21, 0x12, 0xa4, 0x42],    // STUN
+]
+
+test "whatever a host's first frames look like, their output is shown and their session goes on" (
+  opening: Opening,
+  pieces: Pieces,
+) with scenarios {
+  with_server(() => {
+    Opening { width, height, hosting_size, output_size } = opening
+    for i, message in foreign_messages {
+      name = "{i}".pad_end(hosting_size - 2, 'a')
+      invitation = host(name, width, height)
+      bytes = concat(["x".repeat(output_size - message.size), message])
+      expect send(name, frame('o', [], bytes) + frame('o', [], output_of(pieces))) == []
+
+      var own = Terminal(width, height), bea = Viewer {}
+      own.write(bytes + output_of(pieces))
+      _ = bea.follow("bea-{i}", join("bea-{i}", invitation))
+      expect bea == Viewer { rows: own.screen.rows, cursor: own.screen.cursor }
+    }
+  })
+}
