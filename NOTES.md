@@ -29,12 +29,14 @@
     has any effect.
 14. Once I've replaced the invitation, nobody can join with any earlier one.
 15. Only the members of my session are told the new one.
+16. Nothing in my output can end my session.
 
 ## Other rules
 PROTOCOL.md gives the limits, the timeouts and the terminal codes.
 - Anyone who reaches the port may host, with no quota, so one person can take every connection, and
   one guest every seat. Sessions whose hosts are away take no connection, so only memory limits them.
   The server belongs behind a tunnel.
+- A connection that starts with a browser's HTTP request, or with TLS or STUN, gets `bad_frame`.
 - The holder or the host passes the keyboard. A delayed `g` counts if its sender may pass it by then.
 - A handover happens when the server gets to its frame, and keys that were accepted before then are
   delivered. A host's frame waits while a write to them is blocked, as it may be in a large paste.

@@ -1846,3 +1846,17 @@ test "whatever a host's first frames look like, their output is shown and their 
     }
   })
 }
+
+test "what a browser sends is a bad frame, and nothing after it is carried out" with scenarios {
+  with_server(() => {
+    var bea = Viewer {}
+    _ = start_watching(edit bea)
+    post = concat(["POST / HTTP/1.1\r\nHost: x\r\n\r\n"])
+    for i, message in [post] + foreign_messages {
+      expect send("eve-{i}", message + frame('h', [20, 3], "eve")) == [:goodbye("bad_frame")]
+    }
+
+    output("ana", "x")
+    expect bea.follow("bea", receive("bea")) == 1 and bea.lines() == ["x", "", ""]
+  })
+}

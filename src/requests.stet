@@ -36,6 +36,10 @@ pub fn parse(input: [u8]) -> (Request, Size)? fails BadFrame {
       and means(first_frame(input), request)
   }
 
+  // A web page can make a browser send HTTP, TLS or STUN, and none of those gets past its first
+  // byte.
+  claim if input.size > 0 and input[0] is not 'a'..='z' { fails }
+
   // No valid frame is refused, whether all of it has arrived or only the start.
   claim every more: List<u8> {
     if has_frame(input + more) and is_valid(first_frame(input + more)) { succeeds }

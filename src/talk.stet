@@ -22,6 +22,9 @@ pub const options: listener.Options = listener.Options {
   files_per_connection: 0,
   memory_per_connection: 8 << 20,  // The largest screen takes 1.6 MB, and a member may hold a few.
   limits: tasks.Limits { cpu: :per_slice(10s), memory: 64 << 20 },
+
+  // Valid frames can look like HTTP, so it's left to `requests.parse` to turn a browser away.
+  http: true,
 }
 
 // A client has as long to read its last frames as any others. Once the socket is closed, whatever
