@@ -1046,6 +1046,53 @@ test "a viewer who had applied no repaint resumes with 0, and gets the whole scr
   })
 }
 
+test "a viewer who is replaced by their own late `r` gets their seat back with 0" with scenarios {
+  with_server(() => {
+    var bea = Viewer {}
+    secrets = start_holding(edit bea)
+    _ = send("ana", give(1))
+    close("bea")
+    output("ana", "x")
+    expect secrets.resume("bea", 1).last() is some(:repaint(2, _))
+    _ = secrets.resume("bea, stalled", 1)
+    close("bea, stalled")
+    expect receive("bea") == [:goodbye("replaced")]
+    expect secrets.resume("bea again", 2) == [:goodbye("cannot_resume")]
+
+    replies = secrets.resume("bea again", 0)
+    expect replies.first() == :welcome(1, secrets.invitation)
+    expect replies[1..4] == [:held(0, secrets.bea), both, :turn(1, 1)]
+    expect replies[4] is :repaint(number, _) and number > 2
+    bea = Viewer {}
+    expect bea.follow("bea again", replies) == 1 and bea.lines() == ["x", "", ""]
+    expect send("bea again", keys(1, "ls")) == []
+    expect keys_in(receive("ana")) == "ls"
+  })
+}
+
+test "a viewer who resumes with 0 has no confirmed screen, and keeps their pointer" with scenarios {
+  with_server(() => {
+    var bea = Viewer {}
+    secrets = start_holding(edit bea)
+    output("ana", "one")
+    _ = bea.follow("bea", receive("bea"))
+    _ = send("bea", frame('p', [1]))
+    close("bea")
+    expect send("eve", resumption(secrets.invitation, "0".repeat(32), 0)) == no_session
+
+    replies = secrets.resume("bea", 0)
+    expect replies.last() == :pointers([(1, 1)])
+    :repaint(3, bytes) = replies[4] else panic("no repaint")
+    bea = Viewer {}
+    bea.apply(bytes)
+    expect bea.lines() == ["one", "", ""]
+    expect send("bea", frame('p', [0])) == [:refused("no_such_row")]
+    close("bea")
+    expect secrets.resume("bea", 2) == [:goodbye("cannot_resume")]
+    expect secrets.resume("bea", 3)[2..] == [both, :turn(0, 0), :pointers([(1, 1)])]
+  })
+}
+
 test "a typist who resumes is told which frames arrived, and whose turn it is" with scenarios {
   with_server(() => {
     var bea = Viewer {}
@@ -1271,6 +1318,23 @@ test "a host can go back 1,048,576 bytes, and no further" with scenarios {
     earliest = 18 * 60_000 - 1_048_576
     expect secrets.resume("ana", earliest - 1) == [:goodbye("cannot_resume")]
     expect keys_in(secrets.resume("ana", earliest)) == parts.join("")[earliest..]
+  })
+}
+
+test "a host's 0 is a count of keys, and can be too far back" with scenarios {
+  with_server(() => {
+    var bea = Viewer {}
+    secrets = start_holding(edit bea)
+    _ = send("ana", give(1))
+    part = "x".repeat(50_000)
+    for _ in 0..40 {
+      _ = send("bea", keys(1, part))
+      expect receive("ana") == [:keys(part)]
+    }
+
+    close("ana")
+    expect secrets.resume("ana", 0) == [:goodbye("cannot_resume")]
+    expect secrets.resume("ana", 2_000_000)[1..] == [:held(1, secrets.ana), both, :turn(1, 1)]
   })
 }
 
