@@ -233,5 +233,8 @@ pub spec fn Feed.starts_from(self, number: Int) -> Bool {
     and @pointers == []
 }
 
+// So the next repaint is the whole screen.
+pub spec fn Feed.has_no_screen(self) -> Bool { @confirmed is none and @unconfirmed is none }
+
 // Returns the line on that row of the screen that the viewer last confirmed.
 pub fn Feed.line_at(self, row: Size) -> LineId? { (try @confirmed).screen.line_ids.get(row) }

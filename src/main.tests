@@ -1393,7 +1393,9 @@ data Flaky {
   incoming: List<Notice> = [],
   viewer: Viewer = Viewer {},
   applied: Int = 0,
+  highest_applied: Int = 0,
   received: Text = "",
+  stalled: List<u8> = [],  // Its last `r`, which may also be on a connection that it gave up on.
 }
 
 fn Flaky.put(edit self, bytes: [u8], is_counted: Bool) {
@@ -1432,24 +1434,42 @@ fn Flaky.read(edit self, count: Int) {
     if notice is :keys(typed) { @received.add(typed) }
     if notice is :welcome(_, invitation) { @invitation = invitation }
     :repaint(number, bytes) = notice else continue
-    expect number > @applied
+    expect number > @highest_applied
     @viewer.apply(bytes)
     @applied = number
+    @highest_applied = number
     @put(frame('c', [number]), is_counted: false)
   }
 }
 
 // If the old connection isn't closed, what was on its way arrives after the resume.
-fn Flaky.resume(edit self, latest: Str, is_closed: Bool) {
+fn Flaky.resume(edit self, latest: Str, trouble: Trouble) {
   earlier = replace(edit @name, "{@name}+")
+  is_closed = trouble is :closed
   if is_closed { close(earlier) }
-  number = if @member == 0 { @received.size } else { @applied }
-  @incoming = send(@name, resumption(@invitation, @token, number))
-  expect @incoming[..2] == [:welcome(@member, latest), :held(@arrived, @token)]
+  if trouble is :overtaken {
+    _ = send(@name, @stalled)
+    close(@name)
+  }
+
+  @send_resumption(if @member == 0 { @received.size } else { @applied })
+  if trouble is :overtaken and @member != 0 and @incoming == [:goodbye("cannot_resume")] {
+    close(@name)
+    @viewer = Viewer {}
+    @applied = 0
+    @send_resumption(0)
+  }
+
+  expect @incoming.first_items(2) == [:welcome(@member, latest), :held(@arrived, @token)]
 
   late = replace(edit @outgoing, []).map(((byte, _)) => byte)
   if not is_closed { expect send(earlier, late).last() == :goodbye("replaced") }
   for act in copy @acts[@arrived..] { @put(frame_for(act), is_counted: true) }
+}
+
+fn Flaky.send_resumption(edit self, number: Int) {
+  @stalled = resumption(@invitation, @token, number)
+  @incoming = send(@name, @stalled)
 }
 
 // Sends `i` behind all that's on its way, and returns the new invitation, which it has yet to read.
@@ -1462,7 +1482,12 @@ fn Flaky.reinvite(edit self, edit model: Model) -> Text {
 }
 
 type Deed = write(Pieces) | resize(Small, Small) | press | pass(to_host: Bool)
-type Trouble = steady | closed | replaced
+
+type Trouble =
+  | steady
+  | closed
+  | replaced
+  | overtaken  // An earlier `r` arrives late, and may take the seat.
 
 // A member does something, some bytes arrive and some frames are read. Then they may drop. The
 // host may replace the invitation first.
@@ -1502,7 +1527,7 @@ test "wherever connections drop, each frame takes effect once and the host gets 
 
       client.deliver(edit model, Int(round.arriving).pow(2))
       client.read(round.read)
-      if round.trouble is not :steady { client.resume(invitation, round.trouble is :closed) }
+      if round.trouble is not :steady { client.resume(invitation, round.trouble) }
     }
 
     for _ in 0..3 {

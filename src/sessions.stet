@@ -204,6 +204,17 @@ fn State.resume(
       or Progress.resume returned false
   }
 
+  // Whatever has become of their screens, a viewer who has none can get their seat back.
+  claim if number == 0
+      and found is some(known)
+      and (old @entries).get(known.id) is some(before)
+      and not before.session.is_over()
+      and before.owner_of(token) is some(owner)
+      and before.holds[owner].progress.feed.wants_repaints
+      and (old self).lets_resume(invitation, known.id, owner) {
+    succeeds and result.2.progress.feed.has_no_screen()
+  }
+
   // No other connection has the seat afterward, and the member isn't away.
   claim if succeeds {
     (id, owner, kept) = result
