@@ -26,10 +26,12 @@
 12. Wherever and however often connections drop, if I resume and resend what wasn't counted, each of
     those frames takes effect once, in order, and the host gets each accepted key once.
 13. Nobody takes my seat without my token, and once I've resumed, nothing more from my old connection
-    has any effect.
+    has any effect. The exception is a late `r`: the last one to arrive takes the seat, even if it was
+    sent first.
 14. Once I've replaced the invitation, nobody can join with any earlier one.
 15. Only the members of my session are told the new one.
 16. Nothing in my output can end my session.
+17. While my seat as a viewer is held, I never need an earlier screen to get it back.
 
 ## Other rules
 PROTOCOL.md gives the limits, the timeouts and the terminal codes.

@@ -94,7 +94,9 @@ afresh at each drop.
 ## Resuming
 An `r` gets `W`, with the same member number, and `A`. You're then brought up to date, with `M`, `T`
 and any pointers sent afresh. An old connection that's still open gets `replaced`, and nothing more
-from it has any effect. A failed resume changes nothing.
+from it has any effect, apart from an `r`. The server can't tell which `r` was sent first, so the last
+to arrive takes the seat, even from a connection that you gave up on. If so, resume again. A failed
+resume changes nothing.
 
 Give the invitation from the last `W` that you read. With your token it works even if it has been
 replaced since, until you resume with a later one, and the answer has the latest. A host who dropped
@@ -103,9 +105,12 @@ after sending `i`, and isn't told a new invitation, should send it again.
 The count in `A` covers all your connections. Resend the `o`, `s`, `k` and `g` frames that came after
 it. Part of a frame counts for nothing, and lost refusals aren't sent again.
 
-- A viewer's number is the last repaint that it applied, or 0 for none. It must be the last one
-  confirmed, or the one awaiting confirmation, which it confirms. The next repaint is the difference
-  from that screen. Repaint numbers are never reused, so one may be skipped.
+- A viewer's number is the last repaint that it applied. It must be the last one confirmed, or the
+  one awaiting confirmation, which it confirms. The next repaint is the difference from that screen.
+  Repaint numbers are never reused, so one may be skipped.
+- A viewer may always give 0 instead, and should try that after `cannot_resume`. It then has no
+  confirmed screen, so it starts from one with no cells and is sent the whole screen, as a newcomer
+  is. Everything else is as in any resume.
 - A host's number is how many bytes of keys it has received in the whole session. It's sent the rest,
   ahead of any `T`, and should keep reading while it resends. The server can go back 1,048,576 bytes
   from what it has sent, but not to before the first `A`. The terminal carries on just as it was, even

@@ -200,18 +200,27 @@ pub fn Feed.confirm(edit self, number: Int) -> Bool {
 }
 
 // Starts afresh for a new connection, on which the member has applied the repaint with that number.
-// Returns false unless it's the last one confirmed or the one that's waiting to be.
+// Returns false unless it's the last one confirmed, the one that's waiting to be, or 0 for none.
 pub fn Feed.resume(edit self, number: Int) -> Bool {
   spec is_confirmed = number == old @confirmed_number
-  claim result == (is_confirmed or (old @unconfirmed is not none and number == old @repaint_count))
-  claim if result {
+  spec is_waiting = old @unconfirmed is not none and number == old @repaint_count
+  claim result == (number == 0 or is_confirmed or is_waiting)
+  claim if not result {
+    identical(self, old self)
+  } else if number == 0 {
+    @has_no_screen() and @starts_from(0)
+  } else {
     @confirmed == (if is_confirmed { old @confirmed } else { old @unconfirmed })
       and @starts_from(number)
-  } else {
-    identical(self, old self)
   }
 
-  if number != @confirmed_number and not @confirm(number) { return false }
+  if number == 0 {
+    @confirmed = none
+    @confirmed_number = 0
+  } else if number != @confirmed_number and not @confirm(number) {
+    return false
+  }
+
   @unconfirmed = none
   @members = []
   @away = []

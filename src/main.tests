@@ -1002,7 +1002,7 @@ test "a viewer who resumes is the same member, and is sent only what they missed
   })
 }
 
-test "a viewer resumes from the repaint they confirmed or the one on its way, and no other"
+test "a viewer resumes from the repaint they confirmed or the one on its way, and no other repaint"
     with scenarios {
   with_server(() => {
     var bea = Viewer {}
@@ -1011,7 +1011,7 @@ test "a viewer resumes from the repaint they confirmed or the one on its way, an
     [:repaint(2, second)] = receive("bea") else panic("no repaint")
     close("bea")
     output("ana", "z")
-    for wrong in [0, 3, 1 << 56] {
+    for wrong in [3, 1 << 56] {
       expect secrets.resume("bea", wrong) == [:goodbye("cannot_resume")]
     }
 
