@@ -1,6 +1,7 @@
 // These tests run the real main on a simulated network and clock. Each connection is named after
 // its member.
 import leb128
+import runtime
 import tasks
 import server/scenarios { checkpoint, close, run_command, send_sigterm, wait, write_bytes }
 import ./client { Notice, frame, receive, send }
@@ -1947,5 +1948,28 @@ test "what a browser sends is a bad frame, and nothing after it is carried out" 
 
     output("ana", "x")
     expect bea.follow("bea", receive("bea")) == 1 and bea.lines() == ["x", "", ""]
+  })
+}
+
+test "when memory is full, an `h` is turned away, and an `i` is refused and changes nothing"
+    with scenarios {
+  with_server(() => {
+    var bea = Viewer {}
+    invitation = start_watching(edit bea)
+    runtime.simulate_memory_shortage(true)
+    expect send("ana", frame('i')) == [:refused("server_full")]
+    expect send("dan", frame('h', [500, 200], "dan")) == [:goodbye("server_full")]
+    expect receive("bea") == []
+    output("ana", "x")
+    expect bea.follow("bea", receive("bea")) == 1 and bea.lines() == ["x", "", ""]
+    expect join("cid", invitation).first() == :welcome(2, invitation)
+    expect send("ana", frame('a')).last() is some(:held(1, _))
+    expect send("cid", frame('i')) == [:goodbye("bad_frame")]
+
+    runtime.simulate_memory_shortage(false)
+    _ = host("rui", 500, 200)
+    _ = receive("ana")
+    next = reinvite("ana")
+    expect receive("bea").last() == :welcome(1, next)
   })
 }

@@ -103,10 +103,13 @@ class Client:
     def send(self, letter, body):
         self.socket.sendall(letter + varint(len(body)) + body)
 
+    def next_frame(self):
+        return self.stream.read(1), self.stream.read(read_varint(self.stream))
+
     def next(self, wanted):
         """Returns the body of the next frame with that letter."""
         while True:
-            letter, body = self.stream.read(1), self.stream.read(read_varint(self.stream))
+            letter, body = self.next_frame()
             if letter == wanted:
                 return body
             assert letter not in (b"B", b"N"), body
@@ -262,8 +265,9 @@ def a_slow_viewer_gets_the_last_screen_whatever_they_send():
 
 
 @contextlib.contextmanager
-def running_server():
-    server = subprocess.Popen([os.environ["PROGRAM"], "--listen", f"127.0.0.1:{PORT}"], stdout=subprocess.PIPE)
+def running_server(*options, **settings):
+    command = [os.environ["PROGRAM"], "--listen", f"127.0.0.1:{PORT}", *options]
+    server = subprocess.Popen(command, stdout=subprocess.PIPE, env=os.environ | settings)
     try:
         assert server.stdout.readline().startswith(b"listening on")
         yield

@@ -1,0 +1,66 @@
+#!/usr/bin/env python3
+"""Runs the built server with little memory, with largest.py's client."""
+import sys
+import time
+
+sys.dont_write_bytecode = True
+from largest import Client, join, new_host, running_server
+
+HOLD = 5
+
+
+def fill_with_hosts_who_are_away():
+    for count in range(100):
+        try:
+            host = new_host()
+        except AssertionError as goodbye:
+            assert goodbye.args == (b"server_full",) and count >= 30, (goodbye, count)
+            return
+        host.hold()
+        host.close()
+    raise AssertionError("no host was turned away")
+
+
+def a_session_outlasts_a_full_memory():
+    ana = Client(b"h", bytes([20, 3]) + b"ana")
+    bea = join(ana)
+    bea.follow()
+    fill_with_hosts_who_are_away()
+
+    # An `i` needs much less than a host does, so it still works.
+    ana.send(b"i", b"")
+    assert ana.next(b"W")[1:] == bea.next(b"W")[1:] != ana.invitation
+    ana.write("x")
+    bea.follow()
+    assert bea.rows[0][0][0] == "x"
+
+    time.sleep(HOLD + 1)
+    new_host()
+    ana.send(b"i", b"")
+    assert ana.next(b"W")[1:] == bea.next(b"W")[1:]
+
+
+def a_host_who_uses_up_the_rest_with_invitations_is_refused_and_goes_on():
+    ana = Client(b"h", bytes([20, 3]) + b"ana")
+    ana.hold()
+    fill_with_hosts_who_are_away()
+    for _ in range(1_000_000):  # Each is kept, since she has a token.
+        ana.send(b"i", b"")
+        letter, body = ana.next_frame()
+        if letter != b"W":
+            break
+        ana.invitation = body[1:]
+    assert (letter, body) == (b"N", b"server_full")
+
+    ana.write("x")
+    assert ana.hold() == 1
+    bea = join(ana.resumed(0))
+    bea.follow()
+    assert bea.rows[0][0][0] == "x" and bea.invitation == ana.invitation
+
+
+if __name__ == "__main__":
+    with running_server("--hold", str(HOLD), STET_MEMORY="256M"):
+        a_session_outlasts_a_full_memory()
+    with running_server(STET_MEMORY="256M"):
+        a_host_who_uses_up_the_rest_with_invitations_is_refused_and_goes_on()
