@@ -5,6 +5,7 @@
 import cli
 import net
 import tasks
+import server/config
 import server/listener
 import ./participant
 import ./session
@@ -23,6 +24,15 @@ claim never uses sessions.Seat.replace_invitation except [participant.Participan
 // Nor is there another way to take input, or to carry out a request.
 claim never uses listener.Connection.skip except [talk.take_request]
 claim never uses participant.Participant.handle except [talk.handle_buffered]
+
+// Adding a row panics when memory is nearly full, so the methods that may add one need room first.
+claim before sessions.State.open inside sessions.open {
+  last config.has_memory_for_growth returned true
+}
+
+claim before sessions.State.replace_invitation inside sessions.Seat.replace_invitation {
+  last config.has_memory_for_growth returned true
+}
 
 type HoldSeconds = Int where 1 <= it <= 3600
 

@@ -50,6 +50,11 @@ pub type State {
   unwanted: Queue<Text> = Queue(),  // The last kept invitation of each session that's gone.
   next_id: SessionId = 0,
 }
+  // Only these add a session or an invitation, and main claims that there's memory when they do.
+  claim every method except [open, replace_invitation, visit_tables] {
+    (every id: SessionId { not @entries.has(id) or (old @entries).has(id) })
+      and every text: Text { not @invitations.has(text) or (old @invitations).has(text) }
+  }
 
 fn State.visit_tables(edit self, edit visitor: Visitor) {
   @entries.visit(edit visitor)
