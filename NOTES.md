@@ -7,6 +7,11 @@
   after sending `i`. Refusing them would break rule 12, so with their own token they may, and the
   answer has the new one. A `j` never may. The alternative is that such a viewer loses their seat,
   and such a host the session.
+- **Should sessions that are already open be kept from using up the last of the memory?** Only `h` and
+  `i` are refused, and early, to leave the others room. But there's no quota, so those can still grow,
+  by resizing or by viewers who hold old screens. If they use up that room, any frame can end its
+  connection, and that includes output, despite rule 16. Ruling it out takes a quota, or setting aside
+  the worst case for each session, which is about 300 MB.
 
 ## Rules that must always hold
 1. When I apply a repaint to the screen that I last confirmed, I have the server's screen, cell for
@@ -62,8 +67,8 @@ PROTOCOL.md gives the limits, the timeouts and the terminal codes.
 - Giving the keyboard to its holder doesn't start a new turn.
 - The host can't remove a viewer, other than by starting a new session. Anyone who joined before an
   `i` stays, and is told the new invitation.
-- The host may replace the invitation as often as they like, whoever holds the keyboard. It changes
-  nothing else, and isn't counted.
+- The host may replace the invitation as often as memory allows, whoever holds the keyboard. It changes
+  nothing else, and isn't counted, even if it's refused.
 - A member with a token may resume with a replaced invitation if it was the last that they'd been sent
   when it was replaced, until they resume with a later one. Nothing else counts as having read a `W`.
 - Such an invitation is remembered until the session is gone, so only memory limits how many there

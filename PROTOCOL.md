@@ -56,7 +56,8 @@ dropped too. If the host has the keyboard already, no `T` comes, and there's not
 
 From when the server gets to an `i`, nobody can join with the old invitation. Every member, the host
 too, is sent `W` with the new one, and one who's behind gets only the latest. It may overtake the
-answers to earlier frames, but never follows the answer to a later one. Nothing else changes.
+answers to earlier frames, but never follows the answer to a later one. Nothing else changes. An `i`
+that's refused changes nothing at all.
 
 A pointer follows its line as it scrolls. It isn't shown on a screen that doesn't have that line,
 because the line scrolled off, was deleted, or was cleared with the screen.
@@ -68,6 +69,7 @@ because the line scrolled off, was deleted, or was cleared with the screen.
 | `no_such_member` | That member isn't here. |
 | `no_such_row` | The row is below your screen, or you haven't confirmed a screen yet. |
 | `bad_size` | The host's `s` has a size outside the limits, and the screen keeps the one it had. Such a size in `h`, and any `s` from a viewer, is a bad frame. |
+| `server_full` | The server has no memory for the host's `i`. The invitation stays as it was, so try again later. |
 
 | Goodbye | Why |
 |-|-|
@@ -78,7 +80,7 @@ because the line scrolled off, was deleted, or was cleared with the screen.
 | `no_such_session` | The invitation or the token is wrong, the token's member has left, or the host has. |
 | `cannot_resume` | The number in `r` isn't one that you can resume from. |
 | `session_full` | The session has 64 members. |
-| `server_full` | The server has no room for another connection. |
+| `server_full` | The server has no room for another connection, even to resume, or no memory for the session that your `h` asks for. |
 | `timed_out` | You were silent for a minute before your first frame, or partway through a frame. Or you were behind when the host left, and didn't confirm within 30 seconds. |
 | `shutting_down` | The server is stopping. |
 

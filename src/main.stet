@@ -5,7 +5,6 @@
 import cli
 import net
 import tasks
-import server/config
 import server/listener
 import ./participant
 import ./session
@@ -26,12 +25,10 @@ claim never uses listener.Connection.skip except [talk.take_request]
 claim never uses participant.Participant.handle except [talk.handle_buffered]
 
 // Adding a row panics when memory is nearly full, so the methods that may add one need room first.
-claim before sessions.State.open inside sessions.open {
-  last config.has_memory_for_growth returned true
-}
+claim before sessions.State.open inside sessions.open { last sessions.has_memory returned true }
 
 claim before sessions.State.replace_invitation inside sessions.Seat.replace_invitation {
-  last config.has_memory_for_growth returned true
+  last sessions.has_memory returned true
 }
 
 type HoldSeconds = Int where 1 <= it <= 3600

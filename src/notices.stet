@@ -18,7 +18,13 @@ pub type Goodbye =
   | timed_out
   | shutting_down
 
-pub type Refusal = not_your_turn | not_yours_to_pass | no_such_member | no_such_row | bad_size
+pub type Refusal =
+  | not_your_turn
+  | not_yours_to_pass
+  | no_such_member
+  | no_such_row
+  | bad_size
+  | server_full
 
 // The answer to one request.
 pub type Reply = refused(Refusal) | held(count: Int, token: Text)

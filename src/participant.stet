@@ -10,7 +10,7 @@ import ./requests { BadFrame, Keystrokes, Request }
 import ./screen { Height, Width }
 import ./sent_keys { SentKeys }
 import ./session { MemberId, PassError, Session }
-import ./sessions { Seat }
+import ./sessions { NoMemory, Seat }
 import ./terminal { Terminal, after_output, resized }
 import ./wire { bodies_in, is_whole }
 
@@ -262,10 +262,18 @@ pub fn Participant.handle(edit self, request: Request) {
 
   claim if succeeds { @is_quitting == (old @is_quitting or request is :quit) }
 
-  // Each `i` from the host replaces the invitation, and nothing else does.
+  // Each `i` from the host replaces the invitation, and nothing else does. If there's no memory for
+  // that, it's refused and changes nothing else.
   spec is_replacing = request is :replace_invitation and old @terminal is not none
   claim Seat.replace_invitation.calls.size <= Int(is_replacing)
-  claim if succeeds and request is :replace_invitation { Seat.replace_invitation returned _ }
+  claim if Seat.replace_invitation failed NoMemory(_) {
+    succeeds and identical(self, Participant {
+      ..old self,
+      replies: old @replies + [:refused(:server_full)],
+    })
+  } else if succeeds and request is :replace_invitation {
+    Seat.replace_invitation returned _
+  }
 
   // No handover or confirmation is passed over.
   claim if succeeds {
@@ -413,9 +421,9 @@ fn Participant.refuse_resize(edit self) {
   @count += 1
 }
 
-fn Participant.replace_invitation(self) {
+fn Participant.replace_invitation(edit self) {
   if @terminal is none { fail BadFrame {} }
-  @seat.replace_invitation()
+  @seat.replace_invitation() catch NoMemory(_) { @refuse(:server_full) }
 }
 
 fn Participant.refuse(edit self, reason: Refusal) { @replies.push(:refused(reason)) }

@@ -1,5 +1,6 @@
 // The table of sessions, which all connections share. A Seat is the only way to reach a session.
 import codec
+import serving
 import sha256
 import shared_state { Queue, SharedState, Table, Tx, Visitor }
 import tasks
@@ -10,6 +11,12 @@ import ./session { JoinError, MemberId, Name, Session }
 pub const secret_size = 32  // The size of an invitation, and of a token.
 const retry_interval = 1s
 const forget_batch_size = 1000
+
+// How full memory may be, in percent of its limit, for a new session and for a new invitation. From
+// 75, connections start to be stopped, so the rest is left for the sessions that are already there.
+const max_use_to_open = 55
+const max_use_to_reinvite = 60
+
 const session_changed = tasks.Notify.new()
 const invitations_unwanted = tasks.Notify.new()
 
@@ -41,6 +48,9 @@ pub type ResumeError = no_such_session | cannot_resume
 
 // The Seat is no longer its member's, and can't see or change anything.
 pub data Replaced {}
+
+// The server has no room for another session or invitation, and nothing has changed.
+pub data NoMemory {}
 
 pub shared port Sessions = SharedState<State>
 
@@ -75,16 +85,21 @@ pub unique type Seat {
 } cleanup disconnect(id, member, connection)
 
 // Returns the host's seat, and the invitation.
-pub fn open(host_name: Name, first_screen: Screen) -> (Seat, Text) {
+pub fn open(host_name: Name, first_screen: Screen) -> (Seat, Text) fails NoMemory {
+  claim fails == (has_memory returned false)
+
   // An invitation spells out 128 bits that were drawn for it, so it can't be guessed.
-  claim any Random.bytes(_) returned drawn {
-    drawn.size == 16 and codec.hex_decoded(result.1) == drawn
+  claim if succeeds {
+    any Random.bytes(_) returned drawn { drawn.size == 16 and codec.hex_decoded(result.1) == drawn }
   }
 
-  claim any State.open(_, opened) returned made {
-    made == result.0.id and opened.invitation == result.1
+  claim if succeeds {
+    any State.open(_, opened) returned made {
+      made == result.0.id and opened.invitation == result.1
+    }
   }
 
+  if not has_memory(max_use_to_open) { fail NoMemory {} }
   invitation = new_secret()
   opened = Session(invitation, host_name, first_screen)
   id = shared_state.change(Sessions, (state, _) => state.open(opened))
@@ -102,6 +117,8 @@ fn State.open(edit self, opened: Session) -> SessionId {
   @invitations.put(opened.invitation, Invitation { id })
   id
 }
+
+fn has_memory(max_use: Int) -> Bool { not serving.lasts_past(max_use, 0) }
 
 fn new_secret() -> Text { codec.hex(Random.bytes(secret_size / 2)) }
 
@@ -287,12 +304,16 @@ pub fn Seat.hold(edit self, progress: Progress) -> Text fails Replaced {
 }
 
 // Draws a new invitation for the session, and wakes its members so that they're told.
-pub fn Seat.replace_invitation(self) fails Replaced {
+pub fn Seat.replace_invitation(self) fails Replaced | NoMemory {
+  claim (fails NoMemory(_)) == (has_memory returned false)
+  claim if fails NoMemory(_) { State.replace_invitation never called }
+
   // It's as hard to guess as the first.
   claim before State.replace_invitation(_, _, _, given) {
     any Random.bytes(_) returned drawn { drawn.size == 16 and codec.hex_decoded(given) == drawn }
   }
 
+  if not has_memory(max_use_to_reinvite) { fail NoMemory {} }
   fresh = new_secret()
   shared_state.change(Sessions, (state, tx) => {
     claim succeeds == (old state).seats(self)

@@ -6,7 +6,7 @@ import ./notices { Goodbye }
 import ./participant { Participant }
 import ./requests { BadFrame, Request }
 import ./session { JoinError }
-import ./sessions { Replaced, ResumeError, Seat }
+import ./sessions { NoMemory, Replaced, ResumeError, Seat }
 import ./terminal { Terminal, after_output, resized }
 import ./wire { Frame, after_number, first_number, frames_in, has_frame, is_whole }
 
@@ -36,6 +36,7 @@ pub fn handle_connection(edit connection: Connection) {
     match e {
       BadFrame(_) => :bad_frame
       Replaced(_) => :replaced
+      NoMemory(_) => :server_full
       ResumeError(:cannot_resume) => :cannot_resume
       ResumeError(:no_such_session) | JoinError(:no_such_session) => :no_such_session
       JoinError(:session_full) => :session_full

@@ -4,7 +4,7 @@ import sys
 import time
 
 sys.dont_write_bytecode = True
-from largest import Client, join, new_host, running_server
+from largest import Client, costliest_screen, join, new_host, running_server
 
 HOLD = 5
 
@@ -40,8 +40,8 @@ def a_session_outlasts_a_full_memory():
     assert ana.next(b"W")[1:] == bea.next(b"W")[1:]
 
 
-def a_host_who_uses_up_the_rest_with_invitations_is_refused_and_goes_on():
-    ana = Client(b"h", bytes([20, 3]) + b"ana")
+def the_largest_host_goes_on_once_even_an_i_is_refused():
+    ana = new_host()
     ana.hold()
     fill_with_hosts_who_are_away()
     for _ in range(1_000_000):  # Each is kept, since she has a token.
@@ -52,15 +52,15 @@ def a_host_who_uses_up_the_rest_with_invitations_is_refused_and_goes_on():
         ana.invitation = body[1:]
     assert (letter, body) == (b"N", b"server_full")
 
-    ana.write("x")
-    assert ana.hold() == 1
-    bea = join(ana.resumed(0))
-    bea.follow()
-    assert bea.rows[0][0][0] == "x" and bea.invitation == ana.invitation
+    bea = join(ana)
+    output, rows = costliest_screen(1)
+    ana.write(costliest_screen(2)[0] + "\x1b[?1049h" + output)
+    bea.follow_until(rows)
+    assert ana.resumed(0).invitation == ana.invitation
 
 
 if __name__ == "__main__":
     with running_server("--hold", str(HOLD), STET_MEMORY="256M"):
         a_session_outlasts_a_full_memory()
     with running_server(STET_MEMORY="256M"):
-        a_host_who_uses_up_the_rest_with_invitations_is_refused_and_goes_on()
+        the_largest_host_goes_on_once_even_an_i_is_refused()
