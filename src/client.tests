@@ -1,6 +1,8 @@
 // A client for the tests. It's written from PROTOCOL.md, and uses none of the server's encoders.
 import cursor { Cursor }
 import leb128
+import net
+import tasks
 import server/scenarios { write_bytes }
 
 pub type Notice =
@@ -24,8 +26,29 @@ pub fn frame(letter: u8, numbers: [Int] = [], rest: [u8] = []) -> List<u8> {
 
 // Sends bytes on the named connection, and returns what arrives within a second.
 pub fn send(connection: Str, bytes: [u8]) -> List<Notice> {
-  reply = write_bytes(connection, bytes, 1s).bytes()
-  var frames = cursor.new(reply), notices = List<Notice>()
+  notices_in(write_bytes(connection, bytes, 1s).bytes())
+}
+
+pub fn receive(connection: Str) -> List<Notice> { send(connection, []) }
+
+// A connection that only reads when it's asked to, where a named one reads at every write.
+pub type Socket { connection: net.Conn }
+
+pub fn Socket.new() -> Socket { Socket { connection: net.connect("127.0.0.1", 8090) } }
+
+pub fn Socket.write(self, bytes: [u8]) { expect Net.write(@connection, bytes) is :sent }
+
+pub fn Socket.close_sending_side(self) { Net.shutdown(@connection) }
+
+// Returns what arrives until the server has closed, or has been silent for a second.
+pub fn Socket.read(self) -> List<Notice> {
+  var bytes = List<u8>()
+  while tasks.limit_waits(1s, () => Net.read(@connection, edit bytes, 64 << 10)) is :ok(_) {}
+  notices_in(bytes)
+}
+
+fn notices_in(bytes: [u8]) -> List<Notice> {
+  var frames = cursor.new(bytes), notices = List<Notice>()
   while not frames.is_at_end() {
     letter = frames.u8()
     notices.push(read_notice(letter, frames.length_prefixed()))
@@ -33,8 +56,6 @@ pub fn send(connection: Str, bytes: [u8]) -> List<Notice> {
 
   notices
 }
-
-pub fn receive(connection: Str) -> List<Notice> { send(connection, []) }
 
 fn read_notice(letter: u8, body: [u8]) -> Notice {
   var fields = cursor.new(body)

@@ -4,7 +4,7 @@ import leb128
 import runtime
 import tasks
 import server/scenarios { checkpoint, close, run_command, send_sigterm, wait, write_bytes }
-import ./client { Notice, frame, receive, send }
+import ./client { Notice, Socket, frame, receive, send }
 import ./outputs { Piece, Small, output_of }
 import ./showing { show }
 import ./terminal { Terminal }
@@ -1971,5 +1971,119 @@ test "when memory is full, an `h` is turned away, and an `i` is refused and chan
     _ = receive("ana")
     next = reinvite("ana")
     expect receive("bea").last() == :welcome(1, next)
+  })
+}
+
+// Why the server can't write to a host who isn't reading.
+type Backlog = nothing | paste | missed_keys
+
+// Any of a host's frames, other than keys that may have to wait for room.
+type Step =
+  | write(Pieces)
+  | resize(width: Small, height: Small)
+  | pass(to: Small)
+  | point(row: Small)
+  | stop_pointing
+  | press_out_of_turn
+  | reinvite
+  | hold
+
+type Steps = List<Step> where it.size <= 8
+type Ending = stay | quit | bad_frame | close
+
+fn Step.bytes(self) -> List<u8> {
+  match self {
+    :write(pieces) => frame('o', [], output_of(pieces))
+    :resize(width, height) => frame('s', [width, height])
+    :pass(to) => give(to % 4)
+    :point(row) => frame('p', [row])
+    :stop_pointing => frame('p')
+    :press_out_of_turn => keys(99, "x")
+    :reinvite => frame('i')
+    :hold => frame('a')
+  }
+}
+
+// Sends `h`, and returns the invitation.
+fn Socket.host(self) -> Text {
+  @write(frame('h', [20, 3], "ana"))
+  [:welcome(0, invitation), ..] = @read() else panic("no welcome")
+  invitation
+}
+
+const paste_parts: List<Text> = "abcdefgh".char_list().map(letter => "{letter}".repeat(40_000))
+
+fn without_secrets(notice: Notice) -> Notice {
+  match notice {
+    :welcome(member, _) => :welcome(member, "")
+    :held(count, _) => :held(count, "")
+    else => notice
+  }
+}
+
+// What Cid was sent after each of Ana's frames, and then the answers that she read.
+data Effects { news: List<List<Notice>>, answers: List<Notice> }
+
+// Ana has a token if she's to miss keys, and reads nothing until she has sent all her frames.
+fn effects_of(steps: Steps, ending: Ending, has_token: Bool, backlog: Backlog) -> Effects {
+  var ana = Socket()
+  invitation = ana.host()
+  for name in ["bea", "cid"] { _ = join(name, invitation) }
+  _ = send("cid", frame('c', [1]) + frame('a'))
+  ana.write(give(1) + if has_token { frame('a') } else { [] })
+  token = ana.read().first_where(notice => notice is :held(..)).map(notice => copy notice)
+  if backlog is not :nothing { _ = send("bea", paste_parts.flat_map(part => keys(1, part))) }
+  if backlog is :missed_keys {
+    some(:held(_, known)) = token else panic("no token")
+    _ = ana.read()
+    again = Socket()
+    again.write(resumption(invitation, known, 0))
+    wait(1s)
+    ana = again
+  }
+
+  _ = receive("cid")
+  var news = List<List<Notice>>()
+  for step in steps {
+    ana.write(step.bytes())
+    news.push(receive("cid").map(notice => without_secrets(notice)))
+    for notice in news[news.size - 1] {
+      if notice is :repaint(number, _) { expect send("cid", frame('c', [number])) == [] }
+    }
+  }
+
+  match ending {
+    :stay => {}
+    :quit => ana.write(frame('q'))
+    :bad_frame => ana.write(frame('z'))
+    :close => ana.close_sending_side()
+  }
+
+  news.push(receive("cid"))
+  read = ana.read()[if backlog is :missed_keys { 2 } else { 0 }..]
+  expect_whole_parts_ahead_of_the_turn(read, is_any: backlog is not :nothing)
+  for name in ["bea", "cid"] { close(name) }
+  answers = read.filter(notice => notice is :refused(_) | :held(..) | :goodbye(_))
+  Effects { news, answers: answers.map(notice => without_secrets(notice)) }
+}
+
+fn expect_whole_parts_ahead_of_the_turn(read: [Notice], is_any: Bool) {
+  typed = keys_in(read)
+  expect typed == paste_parts[..typed.size / 40_000].join("") and (typed.size > 0) == is_any
+  handover = read.find_where(notice => notice is :turn(_, number) and number > 1) else read.size
+  expect keys_in(read[handover..]) == ""
+}
+
+test "whatever a host sends does the same, and as soon, however many keys wait for them" (
+  steps: Steps,
+  ending: Ending,
+  has_token: Bool,
+) with scenarios {
+  with_server(() => {
+    expected = effects_of(steps, ending, has_token, :nothing)
+    expect effects_of(steps, ending, has_token, :paste) == expected
+    if has_token {
+      expect effects_of(steps, ending, has_token, :missed_keys) == expected
+    }
   })
 }
