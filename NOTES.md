@@ -37,6 +37,8 @@
 15. Only the members of my session are told the new one.
 16. Nothing in my output can end my session.
 17. While my seat as a viewer is held, I never need an earlier screen to get it back.
+18. A partner's paste never holds up what I send as the host, other than in the two waits that
+    PROTOCOL.md gives.
 
 ## Other rules
 PROTOCOL.md gives the limits, the timeouts and the terminal codes.
@@ -46,7 +48,12 @@ PROTOCOL.md gives the limits, the timeouts and the terminal codes.
 - A connection that starts with a browser's HTTP request, or with TLS or STUN, gets `bad_frame`.
 - The holder or the host passes the keyboard. A delayed `g` counts if its sender may pass it by then.
 - A handover happens when the server gets to its frame, and keys that were accepted before then are
-  delivered. A host's frame waits while a write to them is blocked, as it may be in a large paste.
+  delivered.
+- A host's `q`, bad frame or close takes effect while they aren't reading, like their other frames. They
+  still get what they were due, and any goodbye comes last.
+- Writing doesn't keep a host who reads nothing from being dropped after a minute. That minute starts
+  again when their frames begin to wait behind their own keys or their unread answers.
+- A viewer's frames wait while a write to them is blocked.
 - A host who resumes can go back 1,048,576 bytes from the keys that were sent, and no further, and
   hosts don't confirm keys. So one who stalls during a larger paste may get `cannot_resume`, and the
   session then ends with their hold.

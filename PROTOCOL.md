@@ -49,6 +49,12 @@ Keystrokes reach the host only if their sender holds the keyboard and names the 
 gets all of a turn's keystrokes before any later `T`, and may get some before that turn's own. If 64 KB
 of them are waiting for the host, the server stops reading from the typist until there's room.
 
+A host's frames take effect whether or not the host is reading, so its client may use blocking writes.
+There are two exceptions, in which later frames wait until the host reads:
+- Behind the host's own `k`, if there's no room for it in those 64 KB. That can be so just after
+  taking the keyboard during a paste.
+- Once 10,000 `A` and `N` frames are waiting for room on the connection.
+
 A handover happens when the server gets to its `g` frame, and keystrokes that were accepted before
 then are still delivered. To cut a typist off at once, a host's client sends `g` 0, and drops every
 `K` frame until a `T` names member 0. It should send no `k` of its own until then, or that may be
@@ -114,9 +120,9 @@ it. Part of a frame counts for nothing, and lost refusals aren't sent again.
   confirmed screen, so it starts from one with no cells and is sent the whole screen, as a newcomer
   is. Everything else is as in any resume.
 - A host's number is how many bytes of keys it has received in the whole session. It's sent the rest,
-  ahead of any `T`, and should keep reading while it resends. The server can go back 1,048,576 bytes
-  from what it has sent, but not to before the first `A`. The terminal carries on just as it was, even
-  partway through a code.
+  ahead of any `T`, and should keep reading while it resends any `k`. The server can go back 1,048,576
+  bytes from what it has sent, but not to before the first `A`. The terminal carries on just as it was,
+  even partway through a code.
 
 ## Repaints
 A repaint turns the screen that a viewer last confirmed into the server's. Rows and columns count from

@@ -2011,7 +2011,8 @@ fn Socket.host(self) -> Text {
   invitation
 }
 
-const paste_parts: List<Text> = "abcdefgh".char_list().map(letter => "{letter}".repeat(40_000))
+// This is more than a host's connection and queue can hold, so its typist is made to wait.
+const paste_parts: List<Text> = "abcde".char_list().map(letter => "{letter}".repeat(40_000))
 
 fn without_secrets(notice: Notice) -> Notice {
   match notice {
@@ -2028,7 +2029,12 @@ data Effects { news: List<List<Notice>>, answers: List<Notice> }
 fn effects_of(steps: Steps, ending: Ending, has_token: Bool, backlog: Backlog) -> Effects {
   var ana = Socket()
   invitation = ana.host()
-  for name in ["bea", "cid"] { _ = join(name, invitation) }
+
+  // Bea is a screen behind, so if the session ends, her leaving doesn't race with Cid's last news.
+  _ = join("bea", invitation)
+  ana.write(frame('o', [], "$"))
+  wait(1s)
+  _ = join("cid", invitation)
   _ = send("cid", frame('c', [1]) + frame('a'))
   ana.write(give(1) + if has_token { frame('a') } else { [] })
   token = ana.read().first_where(notice => notice is :held(..)).map(notice => copy notice)
@@ -2085,5 +2091,76 @@ test "whatever a host sends does the same, and as soon, however many keys wait f
     if has_token {
       expect effects_of(steps, ending, has_token, :missed_keys) == expected
     }
+  })
+}
+
+// Ana hosts, and has stopped reading Bea's paste. Cid has confirmed repaint 1.
+fn start_stalling() -> Socket {
+  ana = Socket()
+  invitation = ana.host()
+  for name in ["bea", "cid"] { _ = join(name, invitation) }
+  ana.write(give(1))
+  _ = ana.read()
+  _ = send("bea", paste_parts.flat_map(part => keys(1, part)))
+  expect send("cid", frame('c', [1])) == [:turn(1, 1)]
+  ana
+}
+
+test "a host's frames wait behind their own keys that have no room, until they read"
+    with scenarios {
+  with_server(() => {
+    ana = start_stalling()
+    own = "z".repeat(40_000)
+    ana.write(give(0) + keys(2, own) + give(2))
+    expect receive("cid") == [:turn(0, 2)]
+    read = ana.read()
+    expect keys_in(read) == paste_parts[..keys_in(read).size / 40_000 - 1].join("") + own
+    expect read.last() == :turn(2, 3) and receive("cid") == [:turn(2, 3)]
+  })
+}
+
+test "a host's frames wait behind 10,000 unread answers, and none is lost" with scenarios {
+  with_server(() => {
+    ana = start_stalling()
+    ana.write(List.filled(9_999, give(7)).join([]))
+    wait(1s)
+    ana.write(give(2) + give(7))
+    expect receive("cid") == [:turn(2, 2)]
+    ana.write(give(0))
+    expect receive("cid") == []
+    expect ana.read().count(notice => notice == :refused("no_such_member")) == 10_000
+    expect receive("cid") == [:turn(0, 3)]
+  })
+}
+
+test "a host who reads nothing for a minute is dropped, even if they keep writing" with scenarios {
+  with_server(() => {
+    ana = start_stalling()
+    for _ in 0..10 {
+      ana.write(frame('o'))
+      wait(5s)
+    }
+
+    expect receive("cid") == []
+    wait(10s)
+    expect receive("cid").last() == :goodbye("host_left")
+  })
+}
+
+test "a host who is behind at a shutdown gets whole frames, and then the goodbye" with scenarios {
+  with_server(() => {
+    ana = start_stalling()
+    if each(false, true) { ana.write(frame('o', [], "x")) }
+    wait(1s)
+    (_, read) = tasks.all(
+      () => send_sigterm(),
+      () => {
+        wait(1s)
+        ana.read()
+      },
+    )
+
+    expect_whole_parts_ahead_of_the_turn(read, is_any: true)
+    expect read.last() == :goodbye("shutting_down")
   })
 }

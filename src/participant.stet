@@ -113,6 +113,9 @@ pub fn Participant.greeting(self, first: Request) -> List<u8> {
   frames
 }
 
+// Returns how many answers `take_frames` has yet to take.
+pub fn Participant.reply_count(self) -> Int { @replies.size }
+
 // Returns all that the member has yet to be sent.
 pub fn Participant.take_frames(edit self, latest: Session) -> List<u8> {
   // The host is sent all the keys that wait, unchanged, and nobody else is sent any.
