@@ -1,12 +1,6 @@
 # Notes
 
 ## Open questions
-- **May a member who missed the new invitation resume with the one they have?** The ticket says that a
-  replaced invitation gets `no_such_session`. But `r` needs an invitation, and a member who was away,
-  or who dropped while the `W` was on its way, has only an earlier one. That can be the host, just
-  after sending `i`. Refusing them would break rule 12, so with their own token they may, and the
-  answer has the new one. A `j` never may. The alternative is that such a viewer loses their seat,
-  and such a host the session.
 - **Should sessions that are already open be kept from using up the last of the memory?** Only `h` and
   `i` are refused, and early, to leave the others room. But there's no quota, so those can still grow,
   by resizing or by viewers who hold old screens. If they use up that room, any frame can end its
@@ -39,6 +33,8 @@
 17. While my seat as a viewer is held, I never need an earlier screen to get it back.
 18. A partner's paste never holds up what I send as the host, other than in the two waits that
     PROTOCOL.md gives.
+19. If I missed a new invitation, even as the host, I can resume with my token and the one that I have,
+    and I'm told the new one. A `j` never works with it.
 
 ## Other rules
 PROTOCOL.md gives the limits, the timeouts and the terminal codes.

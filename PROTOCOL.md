@@ -101,10 +101,12 @@ afresh at each drop.
 
 ## Resuming
 An `r` gets `W`, with the same member number, and `A`. You're then brought up to date, with `M`, `T`
-and any pointers sent afresh. An old connection that's still open gets `replaced`, and nothing more
-from it has any effect, apart from an `r`. The server can't tell which `r` was sent first, so the last
-to arrive takes the seat, even from a connection that you gave up on. If so, resume again. A failed
+and any pointers sent afresh. You start with no pointers, so if no `P` comes, there are none. A failed
 resume changes nothing.
+
+An old connection that's still open gets `replaced`, and nothing more from it has any effect, apart
+from an `r`. The server can't tell which `r` was sent first, so the last to arrive takes the seat, even
+from a connection that you gave up on. If so, resume again.
 
 Give the invitation from the last `W` that you read. With your token it works even if it has been
 replaced since, until you resume with a later one, and the answer has the latest. A host who dropped

@@ -1003,6 +1003,19 @@ test "a viewer who resumes is the same member, and is sent only what they missed
   })
 }
 
+test "a member who resumes is sent no `P` if the last pointer was put away meanwhile"
+    with scenarios {
+  with_server(() => {
+    var bea = Viewer {}
+    secrets = start_holding(edit bea)
+    _ = send("ana", frame('p', [1]))
+    expect receive("bea") == [:pointers([(0, 1)])]
+    close("bea")
+    _ = send("ana", frame('p'))
+    expect secrets.resume("bea", 1)[2..] == [both, :turn(0, 0)]
+  })
+}
+
 test "a viewer resumes from the repaint they confirmed or the one on its way, and no other repaint"
     with scenarios {
   with_server(() => {
