@@ -306,7 +306,7 @@ pub fn Seat.hold(edit self, progress: Progress) -> Text fails Replaced {
 // Draws a new invitation for the session, and wakes its members so that they're told.
 pub fn Seat.replace_invitation(self) fails Replaced | NoMemory {
   claim (fails NoMemory(_)) == (has_memory returned false)
-  claim if fails NoMemory(_) { State.replace_invitation never called }
+  claim if fails NoMemory(_) { shared_state.change never called }
 
   // It's as hard to guess as the first.
   claim before State.replace_invitation(_, _, _, given) {

@@ -86,6 +86,11 @@ def a_full_session_resumes_with_the_largest_screen():
     host.write("\x1b[m\r\n")
     assert viewers[1].follow() < 30 and viewers[1].rows == rows[1:] + [[BLANK] * WIDTH]
 
+    fresh = viewers[1].resumed(0)
+    fresh.rows = []
+    fresh.follow()
+    assert fresh.rows == viewers[1].rows
+
 
 def main():
     with running_server():
