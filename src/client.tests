@@ -24,6 +24,16 @@ pub fn frame(letter: u8, numbers: [Int] = [], rest: [u8] = []) -> List<u8> {
   bytes
 }
 
+pub fn keys(turn: Int, typed: Str) -> List<u8> { frame('k', [turn], typed) }
+
+pub fn give(to: Int) -> List<u8> { frame('g', [to]) }
+
+pub fn resumption(invitation: [u8], token: [u8], number: Int) -> List<u8> {
+  var body = concat([invitation, token])
+  leb128.put(edit body, u64(number))
+  frame('r', [], body)
+}
+
 // Sends bytes on the named connection, and returns what arrives within a second.
 pub fn send(connection: Str, bytes: [u8]) -> List<Notice> {
   notices_in(write_bytes(connection, bytes, 1s).bytes())

@@ -1,60 +1,21 @@
-// These tests run the real main on a simulated network and clock. Each connection is named after
-// its member.
-import leb128
+// These tests run the real main on a simulated network and clock.
 import runtime
 import tasks
 import server/scenarios { checkpoint, close, run_command, send_sigterm, wait, write_bytes }
-import ./client { Notice, Socket, frame, receive, send }
-import ./outputs { Piece, Small, output_of }
+import ./client { Notice, Socket, frame, give, keys, receive, resumption, send }
+import ./outputs { Pieces, Small, output_of }
 import ./showing { show }
 import ./terminal { Terminal }
 import ./viewer { Viewer }
+import ./scenes/helpers {
+  Secrets, both, hold, host, join, keys_in, no_session, output, reinvite, start_holding,
+  start_pairing, start_watching,
+}
 
-fn with_server<E>(options: [Str] = [], scenario: fn() fails E) {
+pub fn with_server<E>(options: [Str] = [], scenario: fn() fails E) {
   scenarios.run(main, settings: ["--listen", "127.0.0.1:8090"] + options, () => {
     scenario() catch e { panic("the server sent a bad frame: {e}") }
   })
-}
-
-// Opens a session, and returns its invitation.
-fn host(name: Str, width: Int = 8, height: Int = 3) -> Text {
-  [:welcome(0, invitation), ..] =
-    send(name, frame('h', [width, height], name)) else panic("no welcome")
-  invitation
-}
-
-fn join(name: Str, invitation: Str) -> List<Notice> {
-  send(name, frame('j', [], "{invitation}{name}"))
-}
-
-fn output(name: Str, text: Str) { _ = send(name, frame('o', [], text)) }
-
-fn keys(turn: Int, typed: Str) -> List<u8> { frame('k', [turn], typed) }
-
-fn give(to: Int) -> List<u8> { frame('g', [to]) }
-
-fn keys_in(notices: [Notice]) -> Text {
-  notices.filter_map(notice => if notice is :keys(typed) { copy typed } else { none }).join("")
-}
-
-// Ana hosts Bea (1) and Caio (2), and has given Bea the keyboard for turn 1.
-fn start_pairing() {
-  invitation = host("ana")
-  for name in ["bea", "caio"] { _ = join(name, invitation) }
-  _ = send("ana", give(1))
-  for name in ["bea", "caio"] { expect receive(name).last() == :turn(1, 1) }
-}
-
-// Applies and confirms the repaints among `notices` and any that follow. Returns how many came.
-fn Viewer.follow(edit self, name: Str, notices: [Notice]) -> Int {
-  var count = 0
-  for notice in notices {
-    :repaint(number, bytes) = notice else continue
-    @apply(bytes)
-    count += 1 + @follow(name, send(name, frame('c', [number])))
-  }
-
-  count
 }
 
 // Returns the rows that a viewer of a new session has after some output, in which `^` stands for
@@ -336,8 +297,6 @@ test "a viewer who is slow to confirm skips to the latest screen" with scenarios
     expect slow == fast
   })
 }
-
-type Pieces = List<Piece> where it.size <= 6
 
 type Event =
   | write(Pieces, frame_size: Small)
@@ -788,15 +747,6 @@ test "a shutdown says goodbye, and doesn't wait for an idle member" with scenari
   })
 }
 
-// Sends `a`, and returns the token in the answer.
-fn hold(name: Str) -> Text {
-  for notice in send(name, frame('a')) {
-    if notice is :held(_, token) { return token }
-  }
-
-  panic("no token")
-}
-
 test "each `a` is answered with the same token, and counts the o, s, k and g frames before it"
     with scenarios {
   with_server(() => {
@@ -839,38 +789,6 @@ test "no digit of a token is fixed, or follows from another digit or from the in
       }
     }
   })
-}
-
-data Secrets { invitation: Text, ana: Text, bea: Text }
-
-// Ana hosts 20 by 3 and writes `first`, and then Bea joins. Both have tokens, and Bea has confirmed
-// repaint 1.
-fn start_holding(edit bea: Viewer, first: Str = "") -> Secrets {
-  invitation = host("ana", 20, 3)
-  ana = hold("ana")
-  if not first.is_empty() { output("ana", first) }
-  expect bea.follow("bea", join("bea", invitation)) == 1
-  secrets = Secrets { invitation, ana, bea: hold("bea") }
-  _ = receive("ana")
-  secrets
-}
-
-fn resumption(invitation: [u8], token: [u8], number: Int) -> List<u8> {
-  var body = concat([invitation, token])
-  leb128.put(edit body, u64(number))
-  frame('r', [], body)
-}
-
-// Resumes on the named connection, as Ana or as Bea according to how its name starts.
-fn Secrets.resume(self, name: Str, number: Int) -> List<Notice> {
-  replies =
-    send(name, resumption(@invitation, if name.starts_with("ana") { @ana } else { @bea }, number))
-  if replies is [:goodbye(_)] { close(name) }
-  replies
-}
-
-fn Viewer.lines(self) -> List<Text> {
-  @rows.map(cells => cells.map(cell => "{cell.char}").join("").trim_end())
 }
 
 test "a member who stays away for the whole hold leaves, and a host who does ends the session"
@@ -972,8 +890,6 @@ test "a hold is from 1 to 3600 seconds" with scenarios {
     }
   })
 }
-
-const both: Notice = :members([(0, "ana"), (1, "bea")])
 
 test "a viewer who resumes is the same member, and is sent only what they missed" with scenarios {
   with_server(() => {
@@ -1583,23 +1499,6 @@ test "when resumes race with each other and with typing, the count says which ke
     seen = receive("ana")
     expect keys_in(seen) == "abc" and seen.all(notice => notice is :keys(_))
   })
-}
-
-const no_session: List<Notice> = [:goodbye("no_such_session")]
-
-// Ana hosts 20 by 3, and Bea has confirmed repaint 1. Returns the invitation.
-fn start_watching(edit bea: Viewer) -> Text {
-  invitation = host("ana", 20, 3)
-  expect bea.follow("bea", join("bea", invitation)) == 1
-  _ = receive("ana")
-  invitation
-}
-
-// Sends `i` for a host who has nothing unread, and returns the new invitation.
-fn reinvite(name: Str) -> Text {
-  [:welcome(0, invitation)] = send(name, frame('i')) else panic("not just a welcome")
-  expect invitation.size == 32
-  invitation
 }
 
 test "every member is told the new invitation, and only that one lets anyone join" with scenarios {

@@ -10,6 +10,8 @@ pub type Piece =
   | color(u8, u8)
   | stray(u8)
 
+pub type Pieces = List<Piece> where it.size <= 6
+
 const texts: List<Text> = [
   "a",
   "b",

@@ -1,6 +1,7 @@
 // A viewer's copy of the screen. It's written from PROTOCOL.md, and only shares the server's types.
 import cursor { Cursor }
 import ./cell { Cell, Color, Style }
+import ./client { Notice, frame, send }
 import ./screen
 
 pub data Viewer { rows: List<List<Cell>> = [], cursor: screen.Cursor = screen.Cursor {} }
@@ -38,6 +39,22 @@ pub fn Viewer.apply(edit self, repaint: [u8]) {
       header = number(edit fields)
     }
   }
+}
+
+// Applies and confirms the repaints among `notices` and any that follow. Returns how many came.
+pub fn Viewer.follow(edit self, name: Str, notices: [Notice]) -> Int {
+  var count = 0
+  for notice in notices {
+    :repaint(number, bytes) = notice else continue
+    @apply(bytes)
+    count += 1 + @follow(name, send(name, frame('c', [number])))
+  }
+
+  count
+}
+
+pub fn Viewer.lines(self) -> List<Text> {
+  @rows.map(cells => cells.map(cell => "{cell.char}").join("").trim_end())
 }
 
 fn fitted(rows: [List<Cell>], row: Int, width: Int) -> List<Cell> {
