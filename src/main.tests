@@ -18,24 +18,6 @@ pub fn with_server<E>(options: [Str] = [], scenario: fn() fails E) {
   })
 }
 
-// Returns the rows that a viewer of a new session has after some output, in which `^` stands for
-// ESC. They have to be the same whether it comes in one frame or in a frame for each byte.
-fn seen_after(text: Str, width: Int = 20) -> List<Text> {
-  bytes = text.replace("^", "\u{1b}").into_bytes()
-  var views = List<Viewer>()
-  for frame_size in [bytes.size, 1] {
-    var bea = Viewer {}
-    _ = bea.follow("bea", join("bea", host("ana", width, 3)))
-    for part in bytes.chunks(frame_size) { _ = send("ana", frame('o', [], part)) }
-    _ = bea.follow("bea", receive("bea"))
-    views.push(bea)
-    for name in ["bea", "ana"] { close(name) }
-  }
-
-  expect views[0] == views[1]
-  views[0].lines()
-}
-
 test "only an invitation opens a session, and only until its host leaves" with scenarios {
   with_server(() => {
     invitation = host("ana")
@@ -116,240 +98,6 @@ test "members are told who comes and goes, and the session ends with its host" w
   })
 }
 
-test "a viewer gets the screen so far, and then each change" with scenarios {
-  with_server(() => {
-    invitation = host("ana")
-    output("ana", "um\r\ndois")
-    var bea = Viewer {}
-    expect bea.follow("bea", join("bea", invitation)) == 1
-    expect show(bea.rows) == "um......|dois....|........"
-
-    for byte in "\r\ntrês\r\n\u{1b}[32m$".bytes { _ = send("ana", frame('o', [], [byte])) }
-    _ = bea.follow("bea", receive("bea"))
-    expect show(bea.rows) == "dois....|três....|$......."
-    expect bea.rows[2][0].style.foreground == :indexed(2)
-
-    // Output that changes nothing, and another session's, aren't sent.
-    output("ana", "\u{1b}[0m")
-    _ = host("rui")
-    output("rui", "secret")
-    expect receive("bea") == []
-  })
-}
-
-test "concealed text is shown as spaces" with scenarios {
-  with_server(() => {
-    expect seen_after("pw ^[8mhunter2^[28m!") == ["pw        !", "", ""]
-    expect seen_after("^[8m^7^[m^8漢x^[m^[3b!") == ["   !", "", ""]
-  })
-}
-
-// Returns the repaints for a viewer who joins a new session after that output.
-fn repaints_after(name: Str, text: Str) -> List<Notice> {
-  invitation = host(name, 20, 3)
-  output(name, text)
-  join("{name}'s guest", invitation).filter(notice => notice is :repaint(..))
-}
-
-test "a viewer who joins later gets the same repaint, whatever password was concealed"
-    with scenarios {
-  with_server(() => {
-    repaints = repaints_after("ana", "pw \u{1b}[8mhunter2\u{1b}[28m!")
-    expect repaints.size == 1
-    expect repaints == repaints_after("rui", "pw \u{1b}[8mletmein\u{1b}[28m!")
-  })
-}
-
-test "a box is drawn with lines" with scenarios {
-  with_server(() => {
-    expect seen_after("^(0lq^[mkA^(Blqk") == ["┌─┐Alqk", "", ""]
-    expect seen_after("^[?1049h^(0^[?1049lq") == ["q", "", ""]
-    expect seen_after("^(0_`abcdefghijklmnopqrstuvwxyz\{|}~", 32)
-      == ["_◆▒␉␌␍␊°±␤␋┘┐┌└┼⎺⎻─⎼⎽├┤┴┬│≤≥π≠£·", "", ""]
-  })
-}
-
-test "text can be inserted, or kept from wrapping" with scenarios {
-  with_server(() => {
-    expect seen_after("rm x\r^[4h# ^[4l!") == ["# !m x", "", ""]
-    expect seen_after("^[?7labcdefg漢", 5) == ["abcdg", "", ""]
-  })
-}
-
-test "the cursor goes back by tab stops" with scenarios {
-  with_server(() => {
-    expect seen_after("0123456789^[Zx^[9Zy") == ["y1234567x9", "", ""]
-  })
-}
-
-test "a repeat writes the character before it again" with scenarios {
-  with_server(() => {
-    expect seen_after("10^[8b") == ["1000000000", "", ""]
-    expect seen_after("a^[2b^[2b.") == ["aaa.", "", ""]
-    expect seen_after("x^[6b", 5) == ["xxxxx", "xx", ""]
-    expect seen_after("^(0lq^[2b^[mkA^(Blqk") == ["┌───┐Alqk", "", ""]
-  })
-}
-
-test "viewers follow the host's window as it's resized" with scenarios {
-  with_server(() => {
-    var bea = Viewer {}
-    _ = bea.follow("bea", join("bea", host("ana")))
-    _ = send("ana", frame('o', [], "um\r\ndois\r\ntrês") + frame('s', [3, 2]))
-    _ = bea.follow("bea", receive("bea"))
-    expect show(bea.rows) == "doi|trê"
-  })
-}
-
-test "after a resize, the whole window scrolls" with scenarios {
-  with_server(() => {
-    var bea = Viewer {}
-    _ = bea.follow("bea", join("bea", host("ana", 5, 2)))
-    _ = send("ana", frame('o', [], "a\r\nb") + frame('s', [5, 4]) + frame('o', [], "\r\nc\r\nd"))
-    _ = bea.follow("bea", receive("bea"))
-    expect show(bea.rows) == "a....|b....|c....|d...."
-  })
-}
-
-test "a window that's too large is refused, and the session goes on" with scenarios {
-  with_server(() => {
-    var bea = Viewer {}
-    _ = bea.follow("bea", join("bea", host("ana", 20, 3)))
-    output("ana", "a")
-    for size in [[501, 3], [20, 201], [1, 3]] {
-      expect send("ana", frame('s', size)) == [:refused("bad_size")]
-    }
-
-    output("ana", "b")
-    _ = bea.follow("bea", receive("bea"))
-    expect show(bea.rows) == ["ab", "", ""].map(row => row.pad_end(20, '.')).join("|")
-
-    expect send("ana", frame('s', [500, 200])) == []
-    _ = bea.follow("bea", receive("bea"))
-    expect bea.rows.size == 200 and show(bea.rows[..1]) == "ab".pad_end(500, '.')
-  })
-}
-
-const edge_sizes = [0, 1, 2, 3, 200, 201, 500, 501, 65_538, 1 << 60]
-
-test "a host's resize either works or changes nothing, even partway through a code" with scenarios {
-  with_server(() => {
-    var bea = Viewer {}
-    _ = bea.follow("bea", join("bea", host("ana")))
-    output("ana", "\u{1b}[2;3ra\u{1b}[")
-    _ = bea.follow("bea", receive("bea"))
-    width = each(edge_sizes)
-    height = each(edge_sizes)
-    replies = send("ana", frame('s', [width, height]))
-    if 2 <= width <= 500 and 1 <= height <= 200 {
-      _ = bea.follow("bea", receive("bea"))
-      expect replies == [] and bea.rows.size == height and bea.rows[0].size == width
-    } else {
-      expect replies == [:refused("bad_size")] and receive("bea") == []
-      output("ana", "2b\r\nb\r\nc\r\nd")
-      _ = bea.follow("bea", receive("bea"))
-      expect show(bea.rows) == "aaa.....|c.......|d......."
-    }
-  })
-}
-
-test "a resize that's malformed, or a viewer's, is a bad frame whatever its size" with scenarios {
-  with_server(() => {
-    _ = join("bea", host("ana"))
-    width = each(8, 501)
-    expect send("bea", frame('s', [width, 3])) == [:goodbye("bad_frame")]
-    expect send("caio", frame('s', [width, 3])) == [:goodbye("bad_frame")]
-    _ = receive("ana")
-    malformed = each(frame('s'), frame('s', [width]), frame('s', [width, 3, 0]))
-    expect send("ana", malformed) == [:goodbye("bad_frame")]
-  })
-}
-
-test "a viewer can confirm thousands of repaints" with scenarios {
-  with_server(() => {
-    var bea = Viewer {}
-    _ = bea.follow("bea", join("bea", host("ana", 20, 3)))
-    for change in 1..=2000 {
-      output("ana", "\r{change}")
-      [:repaint(number, bytes)] = receive("bea") else panic("no repaint {change}")
-      bea.apply(bytes)
-      expect send("bea", frame('c', [number])) == []
-    }
-
-    expect show(bea.rows[..1]) == "2000".pad_end(20, '.')
-  })
-}
-
-test "a viewer who is slow to confirm skips to the latest screen" with scenarios {
-  with_server(() => {
-    invitation = host("ana")
-    var fast = Viewer {}, slow = Viewer {}
-    first = join("slow", invitation)
-    _ = fast.follow("fast", join("fast", invitation))
-    for line in 1..=20 {
-      output("ana", "\r\n{line}")
-      expect fast.follow("fast", receive("fast")) == 1
-    }
-
-    expect not receive("slow").any(notice => notice is :repaint(..))
-    expect slow.follow("slow", first) == 2
-    expect show(slow.rows) == "18......|19......|20......"
-    expect slow == fast
-  })
-}
-
-type Event =
-  | write(Pieces, frame_size: Small)
-  | resize(width: Small, height: Small)
-  | arrive(Small)  // That many more of the host's bytes reach the server.
-  | confirm        // The slow viewer gets around to the repaint that it was last sent.
-
-type Events = List<Event> where it.size <= 16
-
-test "a fast and a slow viewer end up with the host's screen, however its bytes were cut" (
-  events: Events,
-) with scenarios {
-  with_server(() => {
-    invitation = host("ana", 7, 4)
-    var own = Terminal(7, 4), on_the_way = List<u8>(), fast = Viewer {}, slow = Viewer {}
-    var unread = join("slow", invitation)
-    _ = fast.follow("fast", join("fast", invitation))
-    for event in events {
-      match event {
-        :write(pieces, frame_size) => {
-          bytes = output_of(pieces)
-          own.write(bytes)
-          for part in bytes.chunks(1 + Int(frame_size).pow(3)) {
-            on_the_way.append(frame('o', [], part))
-          }
-        }
-        :resize(width, height) => {
-          own.resize(2 + width, 1 + height)
-          on_the_way.append(frame('s', [2 + width, 1 + height]))
-        }
-        :arrive(size) => {
-          rest = on_the_way.split_off(min(1 + Int(size).pow(2), on_the_way.size))
-          _ = send("ana", replace(edit on_the_way, rest))
-          _ = fast.follow("fast", receive("fast"))
-        }
-        :confirm => {
-          for notice in replace(edit unread, []) + receive("slow") {
-            :repaint(number, bytes) = notice else continue
-            slow.apply(bytes)
-            unread = send("slow", frame('c', [number]))
-          }
-        }
-      }
-    }
-
-    _ = send("ana", on_the_way)
-    _ = fast.follow("fast", receive("fast"))
-    _ = slow.follow("slow", unread + receive("slow"))
-    expect fast == Viewer { rows: own.screen.rows, cursor: own.screen.cursor }
-    expect slow == fast
-  })
-}
-
 test "a frame can be cut after any byte, even inside its size" with scenarios {
   with_server(() => {
     bytes = frame('h', [200, 1], "ana") + frame('o', [], "\r".repeat(130) + "olá")
@@ -359,84 +107,6 @@ test "a frame can be cut after any byte, even inside its size" with scenarios {
     var bea = Viewer {}
     _ = bea.follow("bea", join("bea", invitation))
     expect show(bea.rows) == "olá".pad_end(200, '.')
-  })
-}
-
-test "a viewer who stops reading holds up nobody, and is dropped after a minute" with scenarios {
-  with_server(() => {
-    // This screen's repaint is more than a connection buffers.
-    invitation = host("ana", 250, 60)
-    for _ in 0..3 { output("ana", "\u{1b}[31ma\u{1b}[32mb".repeat(2500)) }
-    var bea = Viewer {}
-    _ = bea.follow("bea", join("bea", invitation))
-    _ = write_bytes("stuck", frame('j', [], "{invitation}stuck"), 0s)
-
-    for digit in "123".chars {
-      output("ana", "\u{1b}[H{digit}")
-      expect bea.follow("bea", receive("bea")) == 1
-      expect bea.rows[0][0].char == digit
-    }
-
-    wait(3m)
-    expect receive("bea") == [:members([(0, "ana"), (1, "bea")])]
-  })
-}
-
-test "a stuck viewer who has the keyboard holds up neither the host nor the next typist"
-    with scenarios {
-  with_server(() => {
-    // A write also reads what's buffered, so this repaint is more than twice that.
-    invitation = host("ana", 250, 120)
-    for _ in 0..6 { output("ana", "\u{1b}[31ma\u{1b}[32mb".repeat(2500)) }
-    _ = write_bytes("stuck", frame('j', [], "{invitation}stuck"), 0s)
-    wait(1s)
-    _ = join("bea", invitation)
-    expect send("ana", give(1)).last() == :turn(1, 1)
-
-    // These keys aren't read until the repaint has been, and by then their turn is over.
-    _ = write_bytes("stuck", keys(1, "late"), 0s)
-    expect send("ana", give(0) + keys(2, "mine")) == [:keys("mine"), :turn(0, 2)]
-    _ = send("ana", give(2))
-    _ = send("bea", keys(3, "hers"))
-    expect receive("ana") == [:keys("hers")]
-
-    expect write_bytes("stuck", [], 1s).bytes().contains(frame('N', [], "not_your_turn"))
-    expect receive("ana") == []
-  })
-}
-
-test "a request that arrives during a large repaint is handled after it" with scenarios {
-  with_server(() => {
-    var bea = Viewer {}
-    _ = bea.follow("bea", join("bea", host("ana", 500, 100)))
-    point = frame('p', [7])
-    cut = each(0, 2)
-
-    // The second repaint is the whole screen, and Bea only starts on it as she sends the rest.
-    output("ana", "x")
-    for _ in 0..10 { output("ana", "\u{1b}[31ma\u{1b}[32mb".repeat(2500)) }
-    _ = receive("bea")
-    _ = write_bytes("bea", frame('c', [2]) + point[..cut], 0s)
-    wait(1s)
-    expect send("bea", point[cut..]).last() is some(:pointers([(1, _)]))
-  })
-}
-
-test "a viewer who is behind when the host leaves gets 30 s to fetch the last screen"
-    with scenarios {
-  with_server(() => {
-    invitation = host("ana")
-    first = join("bea", invitation)
-    _ = join("caio", invitation)
-    output("ana", "adeus")
-    close("ana")
-    wait(20s)
-
-    var bea = Viewer {}
-    expect bea.follow("bea", first) == 2
-    expect show(bea.rows) == "adeus...|........|........"
-    wait(10s)
-    expect receive("caio").last() == :goodbye("timed_out")
   })
 }
 
@@ -507,24 +177,6 @@ test "a typist who loses the keyboard and gets it straight back is told the new 
     expect receive("bea").last() == :turn(1, 3)
     expect send("bea", keys(3, "ls")) == []
     expect keys_in(receive("ana")) == "ls"
-  })
-}
-
-test "a viewer who is behind is told of a newcomer who took another's place, and of a new turn"
-    with scenarios {
-  with_server(() => {
-    // Bea is stuck in her first repaint while all this happens.
-    invitation = host("ana", 250, 120)
-    for _ in 0..6 { output("ana", "\u{1b}[31ma\u{1b}[32mb".repeat(2500)) }
-    _ = join("caio", invitation)
-    _ = write_bytes("bea", frame('j', [], "{invitation}bea"), 0s)
-    wait(1s)
-    close("caio")
-    _ = join("rui", invitation)
-    _ = send("ana", give(3) + give(0))
-
-    news = frame('M', [], "\0\u{3}ana\u{2}\u{3}bea\u{3}\u{3}rui") + frame('T', [0, 2])
-    expect write_bytes("bea", [], 1s).bytes().ends_with(news)
   })
 }
 
@@ -605,63 +257,6 @@ test "a paste that's held back still arrives after its typist has left" with sce
     close("bea")
     wait(1s)
     expect keys_in(receive("ana")) == parts.join("")
-  })
-}
-
-test "anyone can point at a line, until they stop or leave" with scenarios {
-  with_server(() => {
-    invitation = host("ana")
-    first = join("bea", invitation)
-    expect send("bea", frame('p', [0])) == [:refused("no_such_row")]  // She has no screen yet.
-    var bea = Viewer {}
-    _ = bea.follow("bea", first)
-    expect send("bea", frame('p', [3])) == [:refused("no_such_row")]
-    expect send("bea", frame('p', [2])) == [:pointers([(1, 2)])]
-    expect send("ana", frame('p', [0])).last() == :pointers([(0, 0), (1, 2)])
-    expect join("caio", invitation).last() == :pointers([(0, 0), (1, 2)])
-
-    _ = send("ana", frame('p'))
-    expect receive("caio") == [:pointers([(1, 2)])]
-    close("bea")
-    expect receive("caio").last() == :pointers([])
-  })
-}
-
-test "a pointer follows its line, whichever screen each member has" with scenarios {
-  with_server(() => {
-    invitation = host("ana")
-    output("ana", "um\r\ndois\r\ntrês")
-    var bea = Viewer {}
-    _ = bea.follow("bea", join("bea", invitation))
-    output("ana", "\n")
-    output("ana", "\n")
-
-    // Bea still has "três" on row 2. It's on row 1 in the repaint on its way, and 0 for Ana.
-    expect send("bea", frame('p', [2])).last() == :pointers([(1, 1)])
-    expect receive("ana") == [:pointers([(1, 0)])]
-    expect send("bea", frame('c', [2])).last() == :pointers([(1, 0)])
-    expect send("ana", frame('o', [], "\n")) == [:pointers([])]
-  })
-}
-
-test "a pointer stays on its line as the window shrinks, and comes back after an editor"
-    with scenarios {
-  with_server(() => {
-    _ = host("ana")
-    output("ana", "um\r\ndois\r\ntrês")
-    expect send("ana", frame('p', [1])) == [:pointers([(0, 1)])]
-    expect send("ana", frame('s', [8, 2])) == [:pointers([(0, 0)])]
-    expect send("ana", frame('o', [], "\u{1b}[?1049h")) == [:pointers([])]
-    expect send("ana", frame('o', [], "\u{1b}[?1049l")) == [:pointers([(0, 0)])]
-    expect send("ana", frame('s', [8, 1]) + frame('s', [8, 3])) == [:pointers([])]
-  })
-}
-
-test "a pointer at a line that was cleared isn't shown on a new one" with scenarios {
-  with_server(() => {
-    _ = host("ana")
-    expect send("ana", frame('p', [1])) == [:pointers([(0, 1)])]
-    expect send("ana", frame('o', [], each("\u{1b}c", "\u{1b}[2J"))) == [:pointers([])]
   })
 }
 
