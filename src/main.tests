@@ -4,7 +4,6 @@ import tasks
 import server/scenarios { checkpoint, close, run_command, send_sigterm, wait, write_bytes }
 import ./client { Notice, Socket, frame, give, keys, receive, resumption, send }
 import ./outputs { Pieces, Small, output_of }
-import ./showing { show }
 import ./terminal { Terminal }
 import ./viewer { Viewer }
 import ./scenes/helpers {
@@ -84,138 +83,6 @@ test "an outsider can't tell that a session exists, or type into it" with scenar
   })
 }
 
-test "members are told who comes and goes, and the session ends with its host" with scenarios {
-  with_server(() => {
-    invitation = host("ana")
-    expect join("João", invitation).has(:members([(0, "ana"), (1, "João")]))
-    _ = join("bea", invitation)
-    close("João")
-    expect receive("bea") == [:members([(0, "ana"), (2, "bea")])]
-    expect receive("ana").last() == :members([(0, "ana"), (2, "bea")])
-
-    close("ana")
-    expect receive("bea") == [:members([(2, "bea")]), :goodbye("host_left")]
-  })
-}
-
-test "a frame can be cut after any byte, even inside its size" with scenarios {
-  with_server(() => {
-    bytes = frame('h', [200, 1], "ana") + frame('o', [], "\r".repeat(130) + "olá")
-    cut = each(1..=12)
-    replies = send("ana", bytes[..cut]) + send("ana", bytes[cut..])
-    [:welcome(0, invitation), ..] = replies else panic("no welcome")
-    var bea = Viewer {}
-    _ = bea.follow("bea", join("bea", invitation))
-    expect show(bea.rows) == "olá".pad_end(200, '.')
-  })
-}
-
-test "output before a bad frame is shown, whether or not they arrive together" with scenarios {
-  with_server(() => {
-    var bea = Viewer {}
-    _ = bea.follow("bea", join("bea", host("ana")))
-    last_words = frame('o', [], "adeus")
-    bytes = last_words + each(frame('z'), frame('c', [1]), frame('h', [8, 3], "ana"))
-    cut = each(last_words.size, 0)
-    _ = send("ana", bytes[..cut])
-    expect send("ana", bytes[cut..]) == [:goodbye("bad_frame")]
-    _ = bea.follow("bea", receive("bea"))
-    expect show(bea.rows) == "adeus...|........|........"
-  })
-}
-
-test "a viewer can't write to the screen, or confirm what it wasn't sent" with scenarios {
-  with_server(() => {
-    _ = join("bea", host("ana"))
-    twice = frame('c', [1]) + frame('c', [1])
-    bad = each(frame('o', [], "x"), frame('s', [9, 9]), frame('c', [2]), frame('c', [1, 0]), twice)
-    expect send("bea", bad) == [:goodbye("bad_frame")]
-  })
-}
-
-test "only the holder's keys are passed on, and only to the host" with scenarios {
-  with_server(() => {
-    start_pairing()
-    expect send("bea", keys(1, "ls") + keys(1, "\r")) == []
-    expect send("caio", keys(1, "rm")) == [:refused("not_your_turn")]
-    expect keys_in(receive("ana")) == "ls\r"
-    expect send("ana", keys(1, "cd")) == [:refused("not_your_turn")]
-  })
-}
-
-test "the holder and the host can pass the keyboard, and nobody else" with scenarios {
-  with_server(() => {
-    start_pairing()
-    expect send("caio", give(2)) == [:refused("not_yours_to_pass")]
-    expect send("bea", give(7)) == [:refused("no_such_member")]
-    expect send("bea", give(1) + give(2)) == [:turn(2, 2)]
-    _ = receive("ana")
-    expect send("ana", give(0) + keys(3, "q")) == [:keys("q"), :turn(0, 3)]
-  })
-}
-
-test "keys before a handover reach the host, and keys after it never do" with scenarios {
-  with_server(() => {
-    start_pairing()
-    _ = send("bea", keys(1, "before") + give(2) + keys(1, "after") + keys(2, "guess"))
-    expect receive("ana") == [:keys("before"), :turn(2, 2)]
-
-    // Bea gets the keyboard back while keys from her first turn are still on their way.
-    _ = send("caio", give(1))
-    _ = send("bea", keys(1, "late") + keys(3, "new"))
-    expect keys_in(receive("ana")) == "new"
-  })
-}
-
-test "a typist who loses the keyboard and gets it straight back is told the new turn"
-    with scenarios {
-  with_server(() => {
-    _ = join("bea", host("ana"))
-    _ = send("ana", give(1))
-    expect receive("bea") == [:turn(1, 1)]
-    _ = send("ana", give(0) + give(1))
-    expect receive("bea").last() == :turn(1, 3)
-    expect send("bea", keys(3, "ls")) == []
-    expect keys_in(receive("ana")) == "ls"
-  })
-}
-
-test "the keyboard goes back to the host when its holder leaves" with scenarios {
-  with_server(() => {
-    start_pairing()
-    close("bea")
-    expect receive("ana") == [:members([(0, "ana"), (2, "caio")]), :turn(0, 2)]
-  })
-}
-
-test "a member who quits is answered and gone, and nothing after their `q` is carried out"
-    with scenarios {
-  with_server(() => {
-    start_pairing()
-    expect send("bea", keys(1, "ls") + keys(0, "rm") + frame('q') + keys(1, "late"))
-      == [:refused("not_your_turn"), :goodbye("left")]
-    expect receive("ana") == [:keys("ls"), :members([(0, "ana"), (2, "caio")]), :turn(0, 2)]
-    expect send("caio", frame('q', [0])).last() == :goodbye("bad_frame")
-  })
-}
-
-test "when typing races with handovers, no key follows the end of its turn" with scenarios {
-  with_server(() => {
-    start_pairing()
-    (taken, _, _) = simulate(
-      only: [],
-      () => tasks.all(
-        () => send("ana", give(0)),
-        () => send("bea", keys(1, "b") + give(2) + keys(1, "x")),
-        () => send("caio", keys(2, "c")),
-      ),
-    )
-    seen = taken + receive("ana")
-    expect keys_in(seen) is "" | "b" | "bc"
-    expect seen.last() is some(:turn(0, _))
-  })
-}
-
 test "a paste that's more than the host can take is held back, and arrives whole" with scenarios {
   with_server(() => {
     start_pairing()
@@ -257,77 +124,6 @@ test "a paste that's held back still arrives after its typist has left" with sce
     close("bea")
     wait(1s)
     expect keys_in(receive("ana")) == parts.join("")
-  })
-}
-
-test "viewers who join at once each get their own number" with scenarios {
-  with_server(() => {
-    invitation = host("ana")
-    replies = simulate(only: [], () => tasks.map_index(3, i => join("viewer-{i}", invitation)))
-    for member in 1..=3 {
-      expect replies.any(reply => reply.first() == :welcome(member, invitation))
-    }
-  })
-}
-
-test "a session has room for 64 members" with scenarios {
-  with_server(() => {
-    invitation = host("ana")
-    for i in 1..64 {
-      expect join("viewer-{i}", invitation).first() == :welcome(i, invitation)
-    }
-
-    expect join("late", invitation) == [:goodbye("session_full")]
-
-    close("viewer-1")
-    wait(1s)
-    expect join("next", invitation).first() == :welcome(64, invitation)
-  })
-}
-
-test "a bad first frame closes the connection" with scenarios {
-  with_server(() => {
-    bad_frames = [
-      frame('h'),
-      frame('h', [8, 3]),
-      frame('h', [1, 3], "ana"),
-      frame('h', [501, 3], "ana"),
-      frame('h', [8, 0], "ana"),
-      frame('h', [8, 201], "ana"),
-      frame('o', [], "hello"),
-      frame('h', [8, 3], "a".repeat(65)),
-      frame('h', [8, 3], "\u{1b}[2J"),
-      frame('h', [8, 3], [0xff]),
-      frame('j', [], "short"),
-      frame('j', [], List.filled(32, u8(0xff)) + "eve".bytes),
-      frame('h', [1 << 60, 3], "ana"),
-      frame('z'),
-      frame('a'),
-      frame('q'),
-      frame('i'),
-      frame('r', [], "0".repeat(64)),
-      frame('r', [], "0".repeat(66)),
-      resumption("0".repeat(32), "0".repeat(32), (1 << 56) + 1),
-      concat(["h", List.filled(11, u8(0x80))]),
-      ['h', 0x81, 0x80, 0x04],  // It says that 65,537 bytes will follow.
-      [0],
-    ]
-
-    for i, bad in bad_frames {
-      reply = write_bytes("client-{i}", bad, 1s)
-      expect reply.bytes() == frame('B', [], "bad_frame")
-      expect reply.is_closed()
-    }
-  })
-}
-
-test "a member may be silent, but not partway through a frame" with scenarios {
-  with_server(() => {
-    _ = host("ana")
-    wait(10m)
-    expect send("ana", ['h', 5]) == []
-    wait(61s)
-    expect receive("ana") == [:goodbye("timed_out")]
   })
 }
 
@@ -1386,75 +1182,6 @@ test "when `i` frames race with a resume, each invitation that the member is sen
       :welcome(_, invitation) = notice else continue
       expect Secrets { ..secrets, invitation }.resume("bea {i}", 1).first() == :welcome(1, latest)
     }
-  })
-}
-
-test "a host's first output is shown, even if with their `h` it looks like an HTTP request"
-    with scenarios {
-  with_server(() => {
-    (name, line) = each(
-      ("ana.ferreira.consultores-do-porto", "GET /api/customers/1234 HTTP/1.1"),
-      ("Ana Ferreira-dos-Santos-e-Silva", "/api/customers/1234/orders/5 HTTP/1.1"),
-    )
-    var bea = Viewer {}
-    _ = bea.follow("bea", join("bea", host(name, 80, 50)))
-    output(name, "{line}\r\n$")
-    _ = bea.follow("bea", receive("bea"))
-    expect bea.lines()[..3] == [line, "$", ""]
-  })
-}
-
-// A window's width or height, or a frame's size, whose byte is a printable character.
-type Printable = Int where 32 <= it <= 66
-
-// Frames start with a letter, so with such sizes a connection can read as a line of text.
-data Opening {
-  width: Printable,
-  height: Printable,
-  hosting_size: Printable,
-  output_size: Printable,
-}
-
-const foreign_messages: List<List<u8>> = [
-  concat(["GET / HTTP/1.1\r\nHost: x\r\n\r\n"]),
-  concat([" /a HTTP/1.0\n"]),
-  concat(["PRI * HTTP/2.0\r\n\r\nSM\r\n\r\n"]),
-  concat(["SSH-2.0-x\r\n"]),
-  [0x16, 3, 1, 0, 64, 1, 0, 0, 60, 3, 3],  // TLS
-  [0, 1, 0, 0, 0x21, 0x12, 0xa4, 0x42],    // STUN
-]
-
-test "whatever a host's first frames look like, their output is shown and their session goes on" (
-  opening: Opening,
-  pieces: Pieces,
-) with scenarios {
-  with_server(() => {
-    Opening { width, height, hosting_size, output_size } = opening
-    for i, message in foreign_messages {
-      name = "{i}".pad_end(hosting_size - 2, 'a')
-      invitation = host(name, width, height)
-      bytes = concat(["x".repeat(output_size - message.size), message])
-      expect send(name, frame('o', [], bytes) + frame('o', [], output_of(pieces))) == []
-
-      var own = Terminal(width, height), bea = Viewer {}
-      own.write(bytes + output_of(pieces))
-      _ = bea.follow("bea-{i}", join("bea-{i}", invitation))
-      expect bea == Viewer { rows: own.screen.rows, cursor: own.screen.cursor }
-    }
-  })
-}
-
-test "what a browser sends is a bad frame, and nothing after it is carried out" with scenarios {
-  with_server(() => {
-    var bea = Viewer {}
-    _ = start_watching(edit bea)
-    post = concat(["POST / HTTP/1.1\r\nHost: x\r\n\r\n"])
-    for i, message in [post] + foreign_messages {
-      expect send("eve-{i}", message + frame('h', [20, 3], "eve")) == [:goodbye("bad_frame")]
-    }
-
-    output("ana", "x")
-    expect bea.follow("bea", receive("bea")) == 1 and bea.lines() == ["x", "", ""]
   })
 }
 

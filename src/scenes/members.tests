@@ -1,0 +1,56 @@
+// Joining a session, and leaving it.
+import tasks
+import server/scenarios { close, wait }
+import ../client { frame, keys, receive, send }
+import ../main { with_server }
+import ./helpers { host, join, start_pairing }
+
+test "members are told who comes and goes, and the session ends with its host" with scenarios {
+  with_server(() => {
+    invitation = host("ana")
+    expect join("João", invitation).has(:members([(0, "ana"), (1, "João")]))
+    _ = join("bea", invitation)
+    close("João")
+    expect receive("bea") == [:members([(0, "ana"), (2, "bea")])]
+    expect receive("ana").last() == :members([(0, "ana"), (2, "bea")])
+
+    close("ana")
+    expect receive("bea") == [:members([(2, "bea")]), :goodbye("host_left")]
+  })
+}
+
+test "viewers who join at once each get their own number" with scenarios {
+  with_server(() => {
+    invitation = host("ana")
+    replies = simulate(only: [], () => tasks.map_index(3, i => join("viewer-{i}", invitation)))
+    for member in 1..=3 {
+      expect replies.any(reply => reply.first() == :welcome(member, invitation))
+    }
+  })
+}
+
+test "a session has room for 64 members" with scenarios {
+  with_server(() => {
+    invitation = host("ana")
+    for i in 1..64 {
+      expect join("viewer-{i}", invitation).first() == :welcome(i, invitation)
+    }
+
+    expect join("late", invitation) == [:goodbye("session_full")]
+
+    close("viewer-1")
+    wait(1s)
+    expect join("next", invitation).first() == :welcome(64, invitation)
+  })
+}
+
+test "a member who quits is answered and gone, and nothing after their `q` is carried out"
+    with scenarios {
+  with_server(() => {
+    start_pairing()
+    expect send("bea", keys(1, "ls") + keys(0, "rm") + frame('q') + keys(1, "late"))
+      == [:refused("not_your_turn"), :goodbye("left")]
+    expect receive("ana") == [:keys("ls"), :members([(0, "ana"), (2, "caio")]), :turn(0, 2)]
+    expect send("caio", frame('q', [0])).last() == :goodbye("bad_frame")
+  })
+}
