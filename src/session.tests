@@ -67,6 +67,6 @@ test "once the host has left, nobody can join or type" {
   bea = session.join("bea")
   session.pass_keyboard(host, bea)
   session.leave(host)
-  expect session.join("caio") fails :no_such_session
+  expect session.join("cid") fails :no_such_session
   expect session.type_keys(session.keyboard.turn, "ls") fails :not_your_turn
 }

@@ -3,7 +3,7 @@ import server/scenarios { close, wait }
 import ../client { frame, give, keys, receive, send }
 import ../main { with_server }
 import ../viewer { Viewer }
-import ./helpers { hold, host, join, output, start_holding, start_pairing }
+import ./helpers { hold, host, join, no_session, output, start_holding, start_pairing }
 
 test "each `a` is answered with the same token, and counts the o, s, k and g frames before it"
     with scenarios {
@@ -97,7 +97,7 @@ test "a member who stays away for the whole hold leaves, and a host who does end
     expect receive("ana") == []
     expect receive("ana") == [:members([(0, "ana")]), :away([]), :turn(0, 2)]
 
-    expect secrets.resume("bea", 1) == [:goodbye("no_such_session")]
+    expect secrets.resume("bea", 1) == no_session
     _ = cid.follow("cid", join("cid", secrets.invitation))
     output("ana", "bye")
     _ = cid.follow("cid", receive("cid"))
@@ -112,8 +112,8 @@ test "a member who stays away for the whole hold leaves, and a host who does end
 test "each member who is away has 120 s of their own, and they're listed in order" with scenarios {
   with_server(() => {
     start_pairing()
-    for name in ["bea", "caio"] { _ = hold(name) }
-    close("caio")
+    for name in ["bea", "cid"] { _ = hold(name) }
+    close("cid")
     wait(50s)
     close("bea")
     wait(68s)

@@ -40,12 +40,12 @@ pub fn keys_in(notices: [Notice]) -> Text {
   notices.filter_map(notice => if notice is :keys(typed) { copy typed } else { none }).join("")
 }
 
-// Ana hosts Bea (1) and Caio (2), and has given Bea the keyboard for turn 1.
+// Ana hosts Bea (1) and Cid (2), and has given Bea the keyboard for turn 1.
 pub fn start_pairing() {
   invitation = host("ana")
-  for name in ["bea", "caio"] { _ = join(name, invitation) }
+  for name in ["bea", "cid"] { _ = join(name, invitation) }
   _ = send("ana", give(1))
-  for name in ["bea", "caio"] { expect receive(name).last() == :turn(1, 1) }
+  for name in ["bea", "cid"] { expect receive(name).last() == :turn(1, 1) }
 }
 
 // Ana hosts 20 by 3, and Bea has confirmed repaint 1. Returns the invitation.

@@ -28,11 +28,11 @@ test "only an invitation opens a session, and only until its host leaves" with s
     invitation = host("ana")
     expect host("rui") != invitation
     expect join("bea", invitation).first() == :welcome(1, invitation)
-    expect join("eve", "0".repeat(32)) == [:goodbye("no_such_session")]
+    expect join("eve", "0".repeat(32)) == no_session
 
     close("ana")
     wait(1s)
-    expect join("caio", invitation) == [:goodbye("no_such_session")]
+    expect join("cid", invitation) == no_session
   })
 }
 
@@ -54,7 +54,7 @@ test "an invitation with any one digit wrong opens nothing" with scenarios {
     for at in 0..32 {
       guess =
         invitation[..at] + (if invitation[at] == '0' { "1" } else { "0" }) + invitation[at + 1..]
-      expect join("eve-{at}", guess) == [:goodbye("no_such_session")]
+      expect join("eve-{at}", guess) == no_session
     }
 
     expect receive("ana") == []

@@ -50,7 +50,7 @@ test "a member who quits is answered and gone, and nothing after their `q` is ca
     start_pairing()
     expect send("bea", keys(1, "ls") + keys(0, "rm") + frame('q') + keys(1, "late"))
       == [:refused("not_your_turn"), :goodbye("left")]
-    expect receive("ana") == [:keys("ls"), :members([(0, "ana"), (2, "caio")]), :turn(0, 2)]
-    expect send("caio", frame('q', [0])).last() == :goodbye("bad_frame")
+    expect receive("ana") == [:keys("ls"), :members([(0, "ana"), (2, "cid")]), :turn(0, 2)]
+    expect send("cid", frame('q', [0])).last() == :goodbye("bad_frame")
   })
 }

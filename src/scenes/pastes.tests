@@ -130,9 +130,9 @@ test "a paste that's more than the host can take is held back, and arrives whole
     start_pairing()
     parts = ["a", "b", "c", "d", "e"].map(letter => letter.repeat(40_000))
     _ = send("bea", parts.flat_map(part => keys(1, part)) + give(2))
-    expect receive("caio") == []
+    expect receive("cid") == []
     expect keys_in(receive("ana")) == parts.join("")
-    expect receive("caio") == [:turn(2, 2)]
+    expect receive("cid") == [:turn(2, 2)]
   })
 }
 

@@ -15,12 +15,12 @@ test "anyone can point at a line, until they stop or leave" with scenarios {
     expect send("bea", frame('p', [3])) == [:refused("no_such_row")]
     expect send("bea", frame('p', [2])) == [:pointers([(1, 2)])]
     expect send("ana", frame('p', [0])).last() == :pointers([(0, 0), (1, 2)])
-    expect join("caio", invitation).last() == :pointers([(0, 0), (1, 2)])
+    expect join("cid", invitation).last() == :pointers([(0, 0), (1, 2)])
 
     _ = send("ana", frame('p'))
-    expect receive("caio") == [:pointers([(1, 2)])]
+    expect receive("cid") == [:pointers([(1, 2)])]
     close("bea")
-    expect receive("caio").last() == :pointers([])
+    expect receive("cid").last() == :pointers([])
   })
 }
 

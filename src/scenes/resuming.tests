@@ -24,9 +24,7 @@ test "only a member's own token resumes, and only in their session while it last
       guesses.push(resumption(invitation, guess, 1))
     }
 
-    for i, guess in guesses {
-      expect send("eve-{i}", guess) == [:goodbye("no_such_session")]
-    }
+    for i, guess in guesses { expect send("eve-{i}", guess) == no_session }
 
     expect receive("ana") == [] and receive("bea") == []
 
@@ -41,7 +39,7 @@ test "only a member's own token resumes, and only in their session while it last
     }
 
     expect bea.lines() == ["end", "", ""] and last.last() == :goodbye("host_left")
-    expect secrets.resume("bea again", 2) == [:goodbye("no_such_session")]
+    expect secrets.resume("bea again", 2) == no_session
   })
 }
 

@@ -183,7 +183,7 @@ test "a resize that's malformed, or a viewer's, is a bad frame whatever its size
     _ = join("bea", host("ana"))
     width = each(8, 501)
     expect send("bea", frame('s', [width, 3])) == [:goodbye("bad_frame")]
-    expect send("caio", frame('s', [width, 3])) == [:goodbye("bad_frame")]
+    expect send("cid", frame('s', [width, 3])) == [:goodbye("bad_frame")]
     _ = receive("ana")
     malformed = each(frame('s'), frame('s', [width]), frame('s', [width, 3, 0]))
     expect send("ana", malformed) == [:goodbye("bad_frame")]

@@ -29,7 +29,7 @@ test "a viewer who is behind when the host leaves gets 30 s to fetch the last sc
   with_server(() => {
     invitation = host("ana")
     first = join("bea", invitation)
-    _ = join("caio", invitation)
+    _ = join("cid", invitation)
     output("ana", "adeus")
     close("ana")
     wait(20s)
@@ -38,7 +38,7 @@ test "a viewer who is behind when the host leaves gets 30 s to fetch the last sc
     expect bea.follow("bea", first) == 2
     expect show(bea.rows) == "adeus...|........|........"
     wait(10s)
-    expect receive("caio").last() == :goodbye("timed_out")
+    expect receive("cid").last() == :goodbye("timed_out")
   })
 }
 
@@ -108,10 +108,10 @@ test "a viewer who is behind is told of a newcomer who took another's place, and
     // Bea is stuck in her first repaint while all this happens.
     invitation = host("ana", 250, 120)
     for _ in 0..6 { output("ana", "\u{1b}[31ma\u{1b}[32mb".repeat(2500)) }
-    _ = join("caio", invitation)
+    _ = join("cid", invitation)
     _ = write_bytes("bea", frame('j', [], "{invitation}bea"), 0s)
     wait(1s)
-    close("caio")
+    close("cid")
     _ = join("rui", invitation)
     _ = send("ana", give(3) + give(0))
 

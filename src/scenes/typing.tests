@@ -9,7 +9,7 @@ test "only the holder's keys are passed on, and only to the host" with scenarios
   with_server(() => {
     start_pairing()
     expect send("bea", keys(1, "ls") + keys(1, "\r")) == []
-    expect send("caio", keys(1, "rm")) == [:refused("not_your_turn")]
+    expect send("cid", keys(1, "rm")) == [:refused("not_your_turn")]
     expect keys_in(receive("ana")) == "ls\r"
     expect send("ana", keys(1, "cd")) == [:refused("not_your_turn")]
   })
@@ -18,7 +18,7 @@ test "only the holder's keys are passed on, and only to the host" with scenarios
 test "the holder and the host can pass the keyboard, and nobody else" with scenarios {
   with_server(() => {
     start_pairing()
-    expect send("caio", give(2)) == [:refused("not_yours_to_pass")]
+    expect send("cid", give(2)) == [:refused("not_yours_to_pass")]
     expect send("bea", give(7)) == [:refused("no_such_member")]
     expect send("bea", give(1) + give(2)) == [:turn(2, 2)]
     _ = receive("ana")
@@ -33,7 +33,7 @@ test "keys before a handover reach the host, and keys after it never do" with sc
     expect receive("ana") == [:keys("before"), :turn(2, 2)]
 
     // Bea gets the keyboard back while keys from her first turn are still on their way.
-    _ = send("caio", give(1))
+    _ = send("cid", give(1))
     _ = send("bea", keys(1, "late") + keys(3, "new"))
     expect keys_in(receive("ana")) == "new"
   })
@@ -56,7 +56,7 @@ test "the keyboard goes back to the host when its holder leaves" with scenarios 
   with_server(() => {
     start_pairing()
     close("bea")
-    expect receive("ana") == [:members([(0, "ana"), (2, "caio")]), :turn(0, 2)]
+    expect receive("ana") == [:members([(0, "ana"), (2, "cid")]), :turn(0, 2)]
   })
 }
 
@@ -68,7 +68,7 @@ test "when typing races with handovers, no key follows the end of its turn" with
       () => tasks.all(
         () => send("ana", give(0)),
         () => send("bea", keys(1, "b") + give(2) + keys(1, "x")),
-        () => send("caio", keys(2, "c")),
+        () => send("cid", keys(2, "c")),
       ),
     )
     seen = taken + receive("ana")
