@@ -56,7 +56,7 @@ test "when memory is full, an `h` is turned away, and an `i` is refused and chan
     expect send("dan", frame('h', [500, 200], "dan")) == [:goodbye("server_full")]
     expect receive("bea") == []
     output("ana", "x")
-    expect bea.follow("bea", receive("bea")) == 1 and bea.lines() == ["x", "", ""]
+    expect bea.catch_up("bea") == 1 and bea.lines() == ["x", "", ""]
     expect join("cid", invitation).first() == :welcome(2, invitation)
     expect send("ana", frame('a')).last() is some(:held(1, _))
     expect send("cid", frame('i')) == [:goodbye("bad_frame")]

@@ -1,7 +1,7 @@
 // A viewer's copy of the screen. It's written from PROTOCOL.md, and only shares the server's types.
 import cursor { Cursor }
 import ./cell { Cell, Color, Style }
-import ./client { Notice, frame, send }
+import ./client { Notice, frame, receive, send }
 import ./screen
 
 pub data Viewer { rows: List<List<Cell>> = [], cursor: screen.Cursor = screen.Cursor {} }
@@ -42,7 +42,7 @@ pub fn Viewer.apply(edit self, repaint: [u8]) {
 }
 
 // Applies and confirms the repaints among `notices` and any that follow. Returns how many came.
-pub fn Viewer.follow(edit self, name: Str, notices: [Notice]) -> Int {
+pub fn Viewer.follow(edit self, name: Str, notices: [Notice]) -> ignorable Int {
   var count = 0
   for notice in notices {
     :repaint(number, bytes) = notice else continue
@@ -52,6 +52,8 @@ pub fn Viewer.follow(edit self, name: Str, notices: [Notice]) -> Int {
 
   count
 }
+
+pub fn Viewer.catch_up(edit self, name: Str) -> ignorable Int { @follow(name, receive(name)) }
 
 pub fn Viewer.lines(self) -> List<Text> {
   @rows.map(cells => cells.map(cell => "{cell.char}").join("").trim_end())

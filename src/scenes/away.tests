@@ -3,7 +3,7 @@ import server/scenarios { close, wait }
 import ../client { frame, give, keys, receive, send }
 import ../main { with_server }
 import ../viewer { Viewer }
-import ./helpers { hold, host, join, no_session, output, start_holding, start_pairing }
+import ./helpers { hold, host, join, no_session, output, start_holding, start_pairing, watch }
 
 test "each `a` is answered with the same token, and counts the o, s, k and g frames before it"
     with scenarios {
@@ -89,7 +89,7 @@ test "a member who is away keeps their pointer and their place among the 64, and
 test "a member who stays away for the whole hold leaves, and a host who does ends the session"
     with scenarios {
   with_server(["--hold", "2"], () => {
-    var bea = Viewer {}, cid = Viewer {}
+    var bea = Viewer {}
     secrets = start_holding(edit bea)
     _ = send("ana", give(1))
     close("bea")
@@ -98,9 +98,9 @@ test "a member who stays away for the whole hold leaves, and a host who does end
     expect receive("ana") == [:members([(0, "ana")]), :away([]), :turn(0, 2)]
 
     expect secrets.resume("bea", 1) == no_session
-    _ = cid.follow("cid", join("cid", secrets.invitation))
+    var cid = watch("cid", secrets.invitation)
     output("ana", "bye")
-    _ = cid.follow("cid", receive("cid"))
+    cid.catch_up("cid")
     close("ana")
     wait(900ms)
     expect receive("cid") == []

@@ -6,7 +6,7 @@ import ../outputs { Pieces, output_of }
 import ../showing { show }
 import ../terminal { Terminal }
 import ../viewer { Viewer }
-import ./helpers { host, join, output, start_watching }
+import ./helpers { host, join, output, start_watching, watch }
 
 test "a frame can be cut after any byte, even inside its size" with scenarios {
   with_server(() => {
@@ -14,8 +14,7 @@ test "a frame can be cut after any byte, even inside its size" with scenarios {
     cut = each(1..=12)
     replies = send("ana", bytes[..cut]) + send("ana", bytes[cut..])
     [:welcome(0, invitation), ..] = replies else panic("no welcome")
-    var bea = Viewer {}
-    _ = bea.follow("bea", join("bea", invitation))
+    var bea = watch("bea", invitation)
     expect show(bea.rows) == "olá".pad_end(200, '.')
   })
 }
@@ -68,14 +67,13 @@ test "a bad first frame closes the connection" with scenarios {
 
 test "output before a bad frame is shown, whether or not they arrive together" with scenarios {
   with_server(() => {
-    var bea = Viewer {}
-    _ = bea.follow("bea", join("bea", host("ana")))
+    var bea = watch("bea", host("ana"))
     last_words = frame('o', [], "adeus")
     bytes = last_words + each(frame('z'), frame('c', [1]), frame('h', [8, 3], "ana"))
     cut = each(last_words.size, 0)
     _ = send("ana", bytes[..cut])
     expect send("ana", bytes[cut..]) == [:goodbye("bad_frame")]
-    _ = bea.follow("bea", receive("bea"))
+    bea.catch_up("bea")
     expect show(bea.rows) == "adeus...|........|........"
   })
 }
@@ -96,10 +94,9 @@ test "a host's first output is shown, even if with their `h` it looks like an HT
       ("ana.ferreira.consultores-do-porto", "GET /api/customers/1234 HTTP/1.1"),
       ("Ana Ferreira-dos-Santos-e-Silva", "/api/customers/1234/orders/5 HTTP/1.1"),
     )
-    var bea = Viewer {}
-    _ = bea.follow("bea", join("bea", host(name, 80, 50)))
+    var bea = watch("bea", host(name, 80, 50))
     output(name, "{line}\r\n$")
-    _ = bea.follow("bea", receive("bea"))
+    bea.catch_up("bea")
     expect bea.lines()[..3] == [line, "$", ""]
   })
 }
@@ -136,9 +133,9 @@ test "whatever a host's first frames look like, their output is shown and their 
       bytes = concat(["x".repeat(output_size - message.size), message])
       expect send(name, frame('o', [], bytes) + frame('o', [], output_of(pieces))) == []
 
-      var own = Terminal(width, height), bea = Viewer {}
+      var own = Terminal(width, height)
       own.write(bytes + output_of(pieces))
-      _ = bea.follow("bea-{i}", join("bea-{i}", invitation))
+      bea = watch("bea-{i}", invitation)
       expect bea == Viewer { rows: own.screen.rows, cursor: own.screen.cursor }
     }
   })
@@ -154,6 +151,6 @@ test "what a browser sends is a bad frame, and nothing after it is carried out" 
     }
 
     output("ana", "x")
-    expect bea.follow("bea", receive("bea")) == 1 and bea.lines() == ["x", "", ""]
+    expect bea.catch_up("bea") == 1 and bea.lines() == ["x", "", ""]
   })
 }

@@ -18,6 +18,13 @@ pub fn join(name: Str, invitation: Str) -> List<Notice> {
   send(name, frame('j', [], "{invitation}{name}"))
 }
 
+// Joins, and returns the screen once its one repaint is confirmed.
+pub fn watch(name: Str, invitation: Str) -> Viewer {
+  var viewer = Viewer {}
+  expect viewer.follow(name, join(name, invitation)) == 1
+  viewer
+}
+
 pub fn output(name: Str, text: Str) { _ = send(name, frame('o', [], text)) }
 
 // Sends `a`, and returns the token in the answer.

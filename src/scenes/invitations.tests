@@ -80,7 +80,7 @@ test "every member is told the new invitation, and only that one lets anyone joi
     var bea = Viewer {}, cid = Viewer {}
     first = start_watching(edit bea)
     output("ana", "one")
-    _ = bea.follow("bea", receive("bea"))
+    bea.catch_up("bea")
     second = reinvite("ana")
     expect second != first and receive("bea") == [:welcome(1, second)]
     expect join("eve", first) == no_session
@@ -88,7 +88,7 @@ test "every member is told the new invitation, and only that one lets anyone joi
 
     replies = join("cid", second)
     expect replies.filter(notice => notice is :welcome(..)) == [:welcome(2, second)]
-    _ = cid.follow("cid", replies)
+    cid.follow("cid", replies)
     expect cid.lines() == ["one", "", ""]
   })
 }
@@ -129,7 +129,7 @@ test "a new invitation leaves the turn, the pointers and an unfinished code alon
     _ = send("ana", give(1))
     expect send("bea", frame('p', [1]) + keys(1, "ls")) == [:turn(1, 1), :pointers([(1, 1)])]
     expect keys_in(send("ana", frame('o', [], "a\u{1b}["))) == "ls"
-    _ = bea.follow("bea", receive("bea"))
+    bea.catch_up("bea")
     invitation = reinvite("ana")
     expect receive("bea") == [:welcome(1, invitation)]
 

@@ -3,7 +3,7 @@ import server/scenarios { close }
 import ../client { frame, receive, send }
 import ../main { with_server }
 import ../viewer { Viewer }
-import ./helpers { host, join, output }
+import ./helpers { host, join, output, watch }
 
 test "anyone can point at a line, until they stop or leave" with scenarios {
   with_server(() => {
@@ -11,7 +11,7 @@ test "anyone can point at a line, until they stop or leave" with scenarios {
     first = join("bea", invitation)
     expect send("bea", frame('p', [0])) == [:refused("no_such_row")]  // She has no screen yet.
     var bea = Viewer {}
-    _ = bea.follow("bea", first)
+    bea.follow("bea", first)
     expect send("bea", frame('p', [3])) == [:refused("no_such_row")]
     expect send("bea", frame('p', [2])) == [:pointers([(1, 2)])]
     expect send("ana", frame('p', [0])).last() == :pointers([(0, 0), (1, 2)])
@@ -28,8 +28,7 @@ test "a pointer follows its line, whichever screen each member has" with scenari
   with_server(() => {
     invitation = host("ana")
     output("ana", "um\r\ndois\r\ntrês")
-    var bea = Viewer {}
-    _ = bea.follow("bea", join("bea", invitation))
+    var bea = watch("bea", invitation)
     output("ana", "\n")
     output("ana", "\n")
 

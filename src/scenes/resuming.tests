@@ -4,7 +4,7 @@ import server/scenarios { close, wait, write_bytes }
 import ../client { frame, give, keys, receive, resumption, send }
 import ../main { with_server }
 import ../viewer { Viewer }
-import ./helpers { both, hold, host, join, keys_in, no_session, output, start_holding }
+import ./helpers { both, hold, host, join, keys_in, no_session, output, start_holding, watch }
 
 test "only a member's own token resumes, and only in their session while it lasts" with scenarios {
   with_server(() => {
@@ -234,7 +234,7 @@ test "a viewer who resumes with 0 has no confirmed screen, and keeps their point
     var bea = Viewer {}
     secrets = start_holding(edit bea)
     output("ana", "one")
-    _ = bea.follow("bea", receive("bea"))
+    bea.catch_up("bea")
     _ = send("bea", frame('p', [1]))
     close("bea")
     expect send("eve", resumption(secrets.invitation, "0".repeat(32), 0)) == no_session
@@ -275,13 +275,13 @@ test "a typist who resumes is told which frames arrived, and whose turn it is" w
 test "a host who resumes has the same terminal, even partway through a concealed code"
     with scenarios {
   with_server(() => {
-    var bea = Viewer {}, cid = Viewer {}
+    var bea = Viewer {}
     secrets = start_holding(edit bea)
     output("ana", "pw \u{1b}[8mhun\u{1b}[")
-    _ = bea.follow("bea", receive("bea"))
+    bea.catch_up("bea")
     close("ana")
     expect receive("bea") == [:away([0])]
-    expect cid.follow("cid", join("cid", secrets.invitation)) == 1
+    var cid = watch("cid", secrets.invitation)
 
     expect secrets.resume("ana", 0) == [
       :welcome(0, secrets.invitation),
@@ -291,8 +291,8 @@ test "a host who resumes has the same terminal, even partway through a concealed
     ]
 
     for text in ["1m", "ter2", "\u{1b}[m", "!"] { output("ana", text) }
-    _ = bea.follow("bea", receive("bea"))
-    _ = cid.follow("cid", receive("cid"))
+    bea.catch_up("bea")
+    cid.catch_up("cid")
     expect bea.lines() == ["pw        !", "", ""] and cid == bea
   })
 }
@@ -330,10 +330,8 @@ test "a host's number counts the keys before their first `A`, which can't be sen
     expect send("early", resumption(invitation, token, 2)) == [:goodbye("cannot_resume")]
     expect send("again", resumption(invitation, token, 3))[1..3] == [:held(3, token), :keys("de")]
 
-    var bea = Viewer {}
     output("again", "y")
-    _ = bea.follow("bea", join("bea", invitation))
-    expect bea.lines() == ["xy", "", ""]
+    expect watch("bea", invitation).lines() == ["xy", "", ""]
   })
 }
 

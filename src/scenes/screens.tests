@@ -6,7 +6,7 @@ import ../outputs { Pieces, Small, output_of }
 import ../showing { show }
 import ../terminal { Terminal }
 import ../viewer { Viewer }
-import ./helpers { host, join, output }
+import ./helpers { host, join, output, watch }
 
 // Returns the rows that a viewer of a new session has after some output, in which `^` stands for
 // ESC. They have to be the same whether it comes in one frame or in a frame for each byte.
@@ -14,10 +14,9 @@ fn seen_after(text: Str, width: Int = 20) -> List<Text> {
   bytes = text.replace("^", "\u{1b}").into_bytes()
   var views = List<Viewer>()
   for frame_size in [bytes.size, 1] {
-    var bea = Viewer {}
-    _ = bea.follow("bea", join("bea", host("ana", width, 3)))
+    var bea = watch("bea", host("ana", width, 3))
     for part in bytes.chunks(frame_size) { _ = send("ana", frame('o', [], part)) }
-    _ = bea.follow("bea", receive("bea"))
+    bea.catch_up("bea")
     views.push(bea)
     for name in ["bea", "ana"] { close(name) }
   }
@@ -37,12 +36,11 @@ test "a viewer gets the screen so far, and then each change" with scenarios {
   with_server(() => {
     invitation = host("ana")
     output("ana", "um\r\ndois")
-    var bea = Viewer {}
-    expect bea.follow("bea", join("bea", invitation)) == 1
+    var bea = watch("bea", invitation)
     expect show(bea.rows) == "um......|dois....|........"
 
     for byte in "\r\ntrês\r\n\u{1b}[32m$".bytes { _ = send("ana", frame('o', [], [byte])) }
-    _ = bea.follow("bea", receive("bea"))
+    bea.catch_up("bea")
     expect show(bea.rows) == "dois....|três....|$......."
     expect bea.rows[2][0].style.foreground == :indexed(2)
 
@@ -56,8 +54,7 @@ test "a viewer gets the screen so far, and then each change" with scenarios {
 
 test "a viewer can confirm thousands of repaints" with scenarios {
   with_server(() => {
-    var bea = Viewer {}
-    _ = bea.follow("bea", join("bea", host("ana", 20, 3)))
+    var bea = watch("bea", host("ana", 20, 3))
     for change in 1..=2000 {
       output("ana", "\r{change}")
       [:repaint(number, bytes)] = receive("bea") else panic("no repaint {change}")
@@ -118,39 +115,36 @@ test "a repeat writes the character before it again" with scenarios {
 
 test "viewers follow the host's window as it's resized" with scenarios {
   with_server(() => {
-    var bea = Viewer {}
-    _ = bea.follow("bea", join("bea", host("ana")))
+    var bea = watch("bea", host("ana"))
     _ = send("ana", frame('o', [], "um\r\ndois\r\ntrês") + frame('s', [3, 2]))
-    _ = bea.follow("bea", receive("bea"))
+    bea.catch_up("bea")
     expect show(bea.rows) == "doi|trê"
   })
 }
 
 test "after a resize, the whole window scrolls" with scenarios {
   with_server(() => {
-    var bea = Viewer {}
-    _ = bea.follow("bea", join("bea", host("ana", 5, 2)))
+    var bea = watch("bea", host("ana", 5, 2))
     _ = send("ana", frame('o', [], "a\r\nb") + frame('s', [5, 4]) + frame('o', [], "\r\nc\r\nd"))
-    _ = bea.follow("bea", receive("bea"))
+    bea.catch_up("bea")
     expect show(bea.rows) == "a....|b....|c....|d...."
   })
 }
 
 test "a window that's too large is refused, and the session goes on" with scenarios {
   with_server(() => {
-    var bea = Viewer {}
-    _ = bea.follow("bea", join("bea", host("ana", 20, 3)))
+    var bea = watch("bea", host("ana", 20, 3))
     output("ana", "a")
     for size in [[501, 3], [20, 201], [1, 3]] {
       expect send("ana", frame('s', size)) == [:refused("bad_size")]
     }
 
     output("ana", "b")
-    _ = bea.follow("bea", receive("bea"))
+    bea.catch_up("bea")
     expect show(bea.rows) == ["ab", "", ""].map(row => row.pad_end(20, '.')).join("|")
 
     expect send("ana", frame('s', [500, 200])) == []
-    _ = bea.follow("bea", receive("bea"))
+    bea.catch_up("bea")
     expect bea.rows.size == 200 and show(bea.rows[..1]) == "ab".pad_end(500, '.')
   })
 }
@@ -159,20 +153,19 @@ const edge_sizes = [0, 1, 2, 3, 200, 201, 500, 501, 65_538, 1 << 60]
 
 test "a host's resize either works or changes nothing, even partway through a code" with scenarios {
   with_server(() => {
-    var bea = Viewer {}
-    _ = bea.follow("bea", join("bea", host("ana")))
+    var bea = watch("bea", host("ana"))
     output("ana", "\u{1b}[2;3ra\u{1b}[")
-    _ = bea.follow("bea", receive("bea"))
+    bea.catch_up("bea")
     width = each(edge_sizes)
     height = each(edge_sizes)
     replies = send("ana", frame('s', [width, height]))
     if 2 <= width <= 500 and 1 <= height <= 200 {
-      _ = bea.follow("bea", receive("bea"))
+      bea.catch_up("bea")
       expect replies == [] and bea.rows.size == height and bea.rows[0].size == width
     } else {
       expect replies == [:refused("bad_size")] and receive("bea") == []
       output("ana", "2b\r\nb\r\nc\r\nd")
-      _ = bea.follow("bea", receive("bea"))
+      bea.catch_up("bea")
       expect show(bea.rows) == "aaa.....|c.......|d......."
     }
   })
@@ -203,9 +196,9 @@ test "a fast and a slow viewer end up with the host's screen, however its bytes 
 ) with scenarios {
   with_server(() => {
     invitation = host("ana", 7, 4)
-    var own = Terminal(7, 4), on_the_way = List<u8>(), fast = Viewer {}, slow = Viewer {}
+    var own = Terminal(7, 4), on_the_way = List<u8>(), slow = Viewer {}
     var unread = join("slow", invitation)
-    _ = fast.follow("fast", join("fast", invitation))
+    var fast = watch("fast", invitation)
     for event in events {
       match event {
         :write(pieces, frame_size) => {
@@ -222,7 +215,7 @@ test "a fast and a slow viewer end up with the host's screen, however its bytes 
         :arrive(size) => {
           rest = on_the_way.split_off(min(1 + Int(size).pow(2), on_the_way.size))
           _ = send("ana", replace(edit on_the_way, rest))
-          _ = fast.follow("fast", receive("fast"))
+          fast.catch_up("fast")
         }
         :confirm => {
           for notice in replace(edit unread, []) + receive("slow") {
@@ -235,8 +228,8 @@ test "a fast and a slow viewer end up with the host's screen, however its bytes 
     }
 
     _ = send("ana", on_the_way)
-    _ = fast.follow("fast", receive("fast"))
-    _ = slow.follow("slow", unread + receive("slow"))
+    fast.catch_up("fast")
+    slow.follow("slow", unread + receive("slow"))
     expect fast == Viewer { rows: own.screen.rows, cursor: own.screen.cursor }
     expect slow == fast
   })

@@ -4,17 +4,17 @@ import ../client { frame, give, keys, receive, send }
 import ../main { with_server }
 import ../showing { show }
 import ../viewer { Viewer }
-import ./helpers { host, join, output }
+import ./helpers { host, join, output, watch }
 
 test "a viewer who is slow to confirm skips to the latest screen" with scenarios {
   with_server(() => {
     invitation = host("ana")
-    var fast = Viewer {}, slow = Viewer {}
+    var slow = Viewer {}
     first = join("slow", invitation)
-    _ = fast.follow("fast", join("fast", invitation))
+    var fast = watch("fast", invitation)
     for line in 1..=20 {
       output("ana", "\r\n{line}")
-      expect fast.follow("fast", receive("fast")) == 1
+      expect fast.catch_up("fast") == 1
     }
 
     expect not receive("slow").any(notice => notice is :repaint(..))
@@ -47,13 +47,12 @@ test "a viewer who stops reading holds up nobody, and is dropped after a minute"
     // This screen's repaint is more than a connection buffers.
     invitation = host("ana", 250, 60)
     for _ in 0..3 { output("ana", "\u{1b}[31ma\u{1b}[32mb".repeat(2500)) }
-    var bea = Viewer {}
-    _ = bea.follow("bea", join("bea", invitation))
+    var bea = watch("bea", invitation)
     _ = write_bytes("stuck", frame('j', [], "{invitation}stuck"), 0s)
 
     for digit in "123".chars {
       output("ana", "\u{1b}[H{digit}")
-      expect bea.follow("bea", receive("bea")) == 1
+      expect bea.catch_up("bea") == 1
       expect bea.rows[0][0].char == digit
     }
 
@@ -87,8 +86,7 @@ test "a stuck viewer who has the keyboard holds up neither the host nor the next
 
 test "a request that arrives during a large repaint is handled after it" with scenarios {
   with_server(() => {
-    var bea = Viewer {}
-    _ = bea.follow("bea", join("bea", host("ana", 500, 100)))
+    var bea = watch("bea", host("ana", 500, 100))
     point = frame('p', [7])
     cut = each(0, 2)
 
