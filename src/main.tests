@@ -2,8 +2,7 @@
 import runtime
 import server/scenarios { checkpoint, close, run_command, send_sigterm }
 import ./client { frame, receive, send }
-import ./viewer { Viewer }
-import ./scenes/helpers { host, join, output, reinvite, start_holding, start_watching }
+import ./scenes/helpers { host, join, output, reinvite, start_pairing }
 
 // Runs the real main on a simulated network and clock.
 pub fn with_server<E>(options: [Str] = [], scenario: fn() fails E) {
@@ -34,8 +33,7 @@ test "a shutdown says goodbye, and doesn't wait for an idle member" with scenari
 
 test "a shutdown doesn't wait for a member who is away" with scenarios {
   with_server(() => {
-    var bea = Viewer {}
-    _ = start_holding(edit bea)
+    start_pairing(has_tokens: true)
     close("ana")
     expect receive("bea") == [:away([0])]
     since = checkpoint()
@@ -49,14 +47,14 @@ test "a shutdown doesn't wait for a member who is away" with scenarios {
 test "when memory is full, an `h` is turned away, and an `i` is refused and changes nothing"
     with scenarios {
   with_server(() => {
-    var bea = Viewer {}
-    invitation = start_watching(edit bea)
+    var pairing = start_pairing()
+    invitation = pairing.invitation
     runtime.simulate_memory_shortage(true)
     expect send("ana", frame('i')) == [:refused("server_full")]
     expect send("dan", frame('h', [500, 200], "dan")) == [:goodbye("server_full")]
     expect receive("bea") == []
     output("ana", "x")
-    expect bea.catch_up("bea") == 1 and bea.lines() == ["x", "", ""]
+    expect pairing.bea.catch_up("bea") == 1 and pairing.bea.lines() == ["x", "", ""]
     expect join("cid", invitation).first() == :welcome(2, invitation)
     expect send("ana", frame('a')).last() is some(:held(1, _))
     expect send("cid", frame('i')) == [:goodbye("bad_frame")]

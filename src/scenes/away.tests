@@ -2,8 +2,7 @@
 import server/scenarios { close, wait }
 import ../client { frame, give, keys, receive, send }
 import ../main { with_server }
-import ../viewer { Viewer }
-import ./helpers { hold, host, join, no_session, output, start_holding, start_pairing, watch }
+import ./helpers { hold, host, join, no_session, output, start_pairing, start_typing, watch }
 
 test "each `a` is answered with the same token, and counts the o, s, k and g frames before it"
     with scenarios {
@@ -52,8 +51,7 @@ test "no digit of a token is fixed, or follows from another digit or from the in
 test "with a token, a timeout makes a member away, and `q` or a bad frame makes them leave"
     with scenarios {
   with_server(() => {
-    var bea = Viewer {}
-    _ = start_holding(edit bea)
+    start_pairing(has_tokens: true)
     (bytes, goodbye) = each(
       (frame('q'), "left"),
       (frame('z'), "bad_frame"),
@@ -72,33 +70,31 @@ test "with a token, a timeout makes a member away, and `q` or a bad frame makes 
 test "a member who is away keeps their pointer and their place among the 64, and can get the keyboard"
     with scenarios {
   with_server(() => {
-    var bea = Viewer {}
-    secrets = start_holding(edit bea)
+    pairing = start_pairing(has_tokens: true)
     _ = send("bea", frame('p', [1]))
     close("bea")
     expect receive("ana") == [:pointers([(1, 1)]), :away([1])]
     expect send("ana", give(1)) == [:turn(1, 1)]
     for i in 2..64 {
-      expect join("viewer-{i}", secrets.invitation).last() == :pointers([(1, 1)])
+      expect join("viewer-{i}", pairing.invitation).last() == :pointers([(1, 1)])
     }
 
-    expect join("late", secrets.invitation) == [:goodbye("session_full")]
+    expect join("late", pairing.invitation) == [:goodbye("session_full")]
   })
 }
 
 test "a member who stays away for the whole hold leaves, and a host who does ends the session"
     with scenarios {
   with_server(["--hold", "2"], () => {
-    var bea = Viewer {}
-    secrets = start_holding(edit bea)
+    pairing = start_pairing(has_tokens: true)
     _ = send("ana", give(1))
     close("bea")
     expect receive("ana") == [:away([1])]
     expect receive("ana") == []
     expect receive("ana") == [:members([(0, "ana")]), :away([]), :turn(0, 2)]
 
-    expect secrets.resume("bea", 1) == no_session
-    var cid = watch("cid", secrets.invitation)
+    expect pairing.resume("bea", 1) == no_session
+    var cid = watch("cid", pairing.invitation)
     output("ana", "bye")
     cid.catch_up("cid")
     close("ana")
@@ -111,7 +107,7 @@ test "a member who stays away for the whole hold leaves, and a host who does end
 
 test "each member who is away has 120 s of their own, and they're listed in order" with scenarios {
   with_server(() => {
-    start_pairing()
+    start_typing()
     for name in ["bea", "cid"] { _ = hold(name) }
     close("cid")
     wait(50s)
@@ -128,15 +124,14 @@ test "each member who is away has 120 s of their own, and they're listed in orde
 
 test "the hold starts afresh at each drop, but not at a resume that fails" with scenarios {
   with_server(() => {
-    var bea = Viewer {}
-    secrets = start_holding(edit bea)
+    pairing = start_pairing(has_tokens: true)
     close("bea")
     wait(100s)
-    _ = secrets.resume("bea", 1)
+    _ = pairing.resume("bea", 1)
     wait(10s)
     close("bea")
     wait(110s)
-    expect secrets.resume("bea", 7) == [:goodbye("cannot_resume")]
+    expect pairing.resume("bea", 7) == [:goodbye("cannot_resume")]
     expect receive("ana") == [:away([1]), :away([]), :away([1])]
     wait(10s)
     expect receive("ana") == [:members([(0, "ana")]), :away([])]

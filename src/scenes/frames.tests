@@ -6,7 +6,7 @@ import ../outputs { Pieces, output_of }
 import ../showing { show }
 import ../terminal { Terminal }
 import ../viewer { Viewer }
-import ./helpers { host, join, output, start_watching, watch }
+import ./helpers { host, join, output, start_pairing, watch }
 
 test "a frame can be cut after any byte, even inside its size" with scenarios {
   with_server(() => {
@@ -143,14 +143,13 @@ test "whatever a host's first frames look like, their output is shown and their 
 
 test "what a browser sends is a bad frame, and nothing after it is carried out" with scenarios {
   with_server(() => {
-    var bea = Viewer {}
-    _ = start_watching(edit bea)
+    var pairing = start_pairing()
     post = concat(["POST / HTTP/1.1\r\nHost: x\r\n\r\n"])
     for i, message in [post] + foreign_messages {
       expect send("eve-{i}", message + frame('h', [20, 3], "eve")) == [:goodbye("bad_frame")]
     }
 
     output("ana", "x")
-    expect bea.catch_up("bea") == 1 and bea.lines() == ["x", "", ""]
+    expect pairing.bea.catch_up("bea") == 1 and pairing.bea.lines() == ["x", "", ""]
   })
 }

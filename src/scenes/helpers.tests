@@ -47,40 +47,32 @@ pub fn keys_in(notices: [Notice]) -> Text {
   notices.filter_map(notice => if notice is :keys(typed) { copy typed } else { none }).join("")
 }
 
-// Ana hosts Bea (1) and Cid (2), and has given Bea the keyboard for turn 1.
-pub fn start_pairing() {
-  invitation = host("ana")
-  for name in ["bea", "cid"] { _ = join(name, invitation) }
+// A session that Ana hosts, with Bea's screen and any tokens by their members' names.
+pub data Pairing { invitation: Text, bea: Viewer, tokens: Map<Text, Text> }
+
+// Ana hosts 20 by 3 and writes `first`. Then Bea joins, and confirms repaint 1.
+pub fn start_pairing(first: Str = "", has_tokens: Bool = false) -> ignorable Pairing {
+  invitation = host("ana", 20, 3)
+  var tokens = Map<Text, Text>()
+  if has_tokens { tokens["ana"] = hold("ana") }
+  if not first.is_empty() { output("ana", first) }
+  bea = watch("bea", invitation)
+  if has_tokens { tokens["bea"] = hold("bea") }
+  _ = receive("ana")
+  Pairing { invitation, bea, tokens }
+}
+
+// Cid joins such a session as member 2, and Ana gives Bea the keyboard for turn 1.
+pub fn start_typing() {
+  _ = join("cid", start_pairing().invitation)
   _ = send("ana", give(1))
   for name in ["bea", "cid"] { expect receive(name).last() == :turn(1, 1) }
 }
 
-// Ana hosts 20 by 3, and Bea has confirmed repaint 1. Returns the invitation.
-pub fn start_watching(edit bea: Viewer) -> Text {
-  invitation = host("ana", 20, 3)
-  expect bea.follow("bea", join("bea", invitation)) == 1
-  _ = receive("ana")
-  invitation
-}
-
-pub data Secrets { invitation: Text, ana: Text, bea: Text }
-
-// Ana hosts 20 by 3 and writes `first`, and then Bea joins. Both have tokens, and Bea has confirmed
-// repaint 1.
-pub fn start_holding(edit bea: Viewer, first: Str = "") -> Secrets {
-  invitation = host("ana", 20, 3)
-  ana = hold("ana")
-  if not first.is_empty() { output("ana", first) }
-  expect bea.follow("bea", join("bea", invitation)) == 1
-  secrets = Secrets { invitation, ana, bea: hold("bea") }
-  _ = receive("ana")
-  secrets
-}
-
-// Resumes on the named connection, as Ana or as Bea according to how its name starts.
-pub fn Secrets.resume(self, name: Str, number: Int) -> List<Notice> {
-  replies =
-    send(name, resumption(@invitation, if name.starts_with("ana") { @ana } else { @bea }, number))
-  if replies is [:goodbye(_)] { close(name) }
+// Sends `r` with that member's token, on the connection that has their name unless `on` is another.
+pub fn Pairing.resume(self, member: Str, number: Int, on: Str? = none) -> List<Notice> {
+  connection = on else member
+  replies = send(connection, resumption(@invitation, @tokens[member], number))
+  if replies is [:goodbye(_)] { close(connection) }
   replies
 }

@@ -5,8 +5,8 @@ import ../client { Notice, frame, give, keys, receive, resumption, send }
 import ../main { with_server }
 import ../viewer { Viewer }
 import ./helpers {
-  Secrets, both, hold, host, join, keys_in, no_session, output, reinvite, start_holding,
-  start_pairing, start_watching,
+  Pairing, both, hold, host, join, keys_in, no_session, output, reinvite, start_pairing,
+  start_typing,
 }
 
 // Returns all that Eve is sent as she guesses at an invitation and then uses a session of her own.
@@ -66,7 +66,7 @@ test "an outsider can't tell that a session exists, or type into it" with scenar
     alone = what_eve_sees(() => {})
     expect keys_in(alone) == "rm"
     expect alone == what_eve_sees(() => {
-      start_pairing()
+      start_typing()
       _ = send("ana", frame('o', [], "secret") + frame('p', [1]))
       _ = send("bea", keys(1, "password"))
     })
@@ -77,10 +77,10 @@ test "an outsider can't tell that a session exists, or type into it" with scenar
 
 test "every member is told the new invitation, and only that one lets anyone join" with scenarios {
   with_server(() => {
-    var bea = Viewer {}, cid = Viewer {}
-    first = start_watching(edit bea)
+    var pairing = start_pairing()
+    first = pairing.invitation
     output("ana", "one")
-    bea.catch_up("bea")
+    pairing.bea.catch_up("bea")
     second = reinvite("ana")
     expect second != first and receive("bea") == [:welcome(1, second)]
     expect join("eve", first) == no_session
@@ -88,6 +88,7 @@ test "every member is told the new invitation, and only that one lets anyone joi
 
     replies = join("cid", second)
     expect replies.filter(notice => notice is :welcome(..)) == [:welcome(2, second)]
+    var cid = Viewer {}
     cid.follow("cid", replies)
     expect cid.lines() == ["one", "", ""]
   })
@@ -95,8 +96,7 @@ test "every member is told the new invitation, and only that one lets anyone joi
 
 test "no earlier invitation lets anyone join, whether or not members have tokens" with scenarios {
   with_server(() => {
-    var bea = Viewer {}
-    first = start_watching(edit bea)
+    first = start_pairing().invitation
     if each(false, true) {
       for name in ["ana", "bea"] { _ = hold(name) }
     }
@@ -124,62 +124,58 @@ test "no digit of a new invitation is fixed, or follows from another digit or th
 
 test "a new invitation leaves the turn, the pointers and an unfinished code alone" with scenarios {
   with_server(() => {
-    var bea = Viewer {}
-    _ = start_watching(edit bea)
+    var pairing = start_pairing()
     _ = send("ana", give(1))
     expect send("bea", frame('p', [1]) + keys(1, "ls")) == [:turn(1, 1), :pointers([(1, 1)])]
     expect keys_in(send("ana", frame('o', [], "a\u{1b}["))) == "ls"
-    bea.catch_up("bea")
+    pairing.bea.catch_up("bea")
     invitation = reinvite("ana")
     expect receive("bea") == [:welcome(1, invitation)]
 
     for text in ["1m", "b"] { output("ana", text) }
     [:repaint(3, bytes)] = send("bea", keys(1, " -l")) else panic("not just a repaint")
-    bea.apply(bytes)
+    pairing.bea.apply(bytes)
     expect receive("ana") == [:keys(" -l")]
-    expect bea.lines() == ["ab", "", ""]
-    expect not bea.rows[0][0].style.is_bold and bea.rows[0][1].style.is_bold
+    expect pairing.bea.lines() == ["ab", "", ""]
+    expect not pairing.bea.rows[0][0].style.is_bold and pairing.bea.rows[0][1].style.is_bold
     expect join("cid", invitation).last() == :pointers([(1, 1)])
   })
 }
 
 test "a new invitation doesn't wait for a repaint to be confirmed" with scenarios {
   with_server(() => {
-    var bea = Viewer {}
-    _ = start_watching(edit bea)
+    var pairing = start_pairing()
     output("ana", "x")
     [:repaint(2, second)] = receive("bea") else panic("no repaint")
-    bea.apply(second)
+    pairing.bea.apply(second)
     invitation = reinvite("ana")
     expect receive("bea") == [:welcome(1, invitation)]
     output("ana", "y")
     [:repaint(3, third)] = send("bea", frame('c', [2])) else panic("no repaint")
-    expect bea.lines() == ["x", "", ""] and third.ends_with("\0\u{1}\u{4}y\0")
-    bea.apply(third)
-    expect bea.lines() == ["xy", "", ""]
+    expect pairing.bea.lines() == ["x", "", ""] and third.ends_with("\0\u{1}\u{4}y\0")
+    pairing.bea.apply(third)
+    expect pairing.bea.lines() == ["xy", "", ""]
   })
 }
 
 test "an `i` isn't counted, and tokens work with the new invitation" with scenarios {
   with_server(() => {
-    var bea = Viewer {}
-    secrets = start_holding(edit bea)
+    var pairing = start_pairing(has_tokens: true)
     replies = send("ana", frame('o', [], "x") + frame('i') + frame('a'))
     [:welcome(0, invitation), answer] = replies else panic("no welcome")
-    expect answer == :held(1, secrets.ana)
+    expect answer == :held(1, pairing.tokens["ana"])
     news = receive("bea")
-    expect news.has(:welcome(1, invitation)) and bea.follow("bea", news) == 1
+    expect news.has(:welcome(1, invitation)) and pairing.bea.follow("bea", news) == 1
     close("bea")
-    expect Secrets { ..secrets, invitation }.resume("bea", 2)
-      == [:welcome(1, invitation), :held(0, secrets.bea), both, :turn(0, 0)]
+    expect Pairing { ..pairing, invitation }.resume("bea", 2)
+      == [:welcome(1, invitation), :held(0, pairing.tokens["bea"]), both, :turn(0, 0)]
   })
 }
 
 test "an `i` from a viewer, with a body or as a first frame is bad, and replaces nothing"
     with scenarios {
   with_server(() => {
-    var bea = Viewer {}
-    invitation = start_watching(edit bea)
+    invitation = start_pairing().invitation
     if each(false, true) {
       _ = send("ana", give(1))
       _ = receive("bea")
@@ -210,8 +206,7 @@ test "all 64 members get the new invitation, and only it reveals that they're 64
 test "a new invitation is told to no other session or former member, and ends with its host"
     with scenarios {
   with_server(() => {
-    var bea = Viewer {}
-    first = start_watching(edit bea)
+    first = start_pairing().invitation
     other = host("dan")
     _ = join("gone", first)
     _ = write_bytes("gone", frame('q'), 0s)
@@ -267,8 +262,7 @@ test "a join that races with an `i` is told the new invitation just if it gets i
 test "a member who missed new invitations resumes with the one they have, and is told the latest"
     with scenarios {
   with_server(() => {
-    var bea = Viewer {}
-    secrets = start_holding(edit bea)
+    pairing = start_pairing(has_tokens: true)
     if each(false, true) {
       close("bea")
       _ = receive("ana")
@@ -277,22 +271,21 @@ test "a member who missed new invitations resumes with the one they have, and is
     // Ana never acts on hers either, as if they had been lost on the way.
     latest = List.filled_by(3, _ => reinvite("ana"))[2]
     for attempt in 0..2 {
-      expect secrets.resume("bea {attempt}", 1)
-        == [:welcome(1, latest), :held(0, secrets.bea), both, :turn(0, 0)]
-      expect secrets.resume("ana {attempt}", 0)
-        == [:welcome(0, latest), :held(0, secrets.ana), both, :turn(0, 0)]
+      expect pairing.resume("bea", 1, on: "bea {attempt}")
+        == [:welcome(1, latest), :held(0, pairing.tokens["bea"]), both, :turn(0, 0)]
+      expect pairing.resume("ana", 0, on: "ana {attempt}")
+        == [:welcome(0, latest), :held(0, pairing.tokens["ana"]), both, :turn(0, 0)]
     }
 
-    expect join("eve", secrets.invitation) == no_session
+    expect join("eve", pairing.invitation) == no_session
   })
 }
 
 test "a replaced invitation resumes only with the token of a member who may have no later one"
     with scenarios {
   with_server(() => {
-    var bea = Viewer {}
-    secrets = start_holding(edit bea)
-    first = secrets.invitation
+    pairing = start_pairing(has_tokens: true)
+    first = pairing.invitation
     close("bea")
     _ = receive("ana")
     second = reinvite("ana")
@@ -308,22 +301,22 @@ test "a replaced invitation resumes only with the token of a member who may have
       resumption(first, third, 1),
       resumption(first, cid, 1),  // He came later.
       resumption(first, cid, 7),
-      resumption(second, secrets.bea, 1),  // She was never sent it.
-      resumption(other, secrets.bea, 1),
-      resumption("0".repeat(32), secrets.bea, 1),
+      resumption(second, pairing.tokens["bea"], 1),  // She was never sent it.
+      resumption(other, pairing.tokens["bea"], 1),
+      resumption("0".repeat(32), pairing.tokens["bea"], 1),
     ]
     for i, guess in guesses { expect send("eve-{i}", guess) == no_session }
     expect receive("ana") == [] and receive("cid") == []
 
     // A resume that fails doesn't use up her old invitation, but one that succeeds does.
-    informed = Secrets { ..secrets, invitation: third }
+    informed = Pairing { ..pairing, invitation: third }
     expect informed.resume("bea", 7) == [:goodbye("cannot_resume")]
-    expect secrets.resume("bea", 1).first() == :welcome(1, third)
-    expect informed.resume("bea 2", 1).first() == :welcome(1, third)
-    expect secrets.resume("bea 3", 1) == no_session
+    expect pairing.resume("bea", 1).first() == :welcome(1, third)
+    expect informed.resume("bea", 1, on: "bea 2").first() == :welcome(1, third)
+    expect pairing.resume("bea", 1, on: "bea 3") == no_session
 
     _ = send("ana", frame('q'))
-    expect secrets.resume("ana again", 0) == no_session
+    expect pairing.resume("ana", 0, on: "ana again") == no_session
   })
 }
 
@@ -348,14 +341,13 @@ test "a member who is behind is sent the new invitation ahead of their token" wi
 test "when `i` frames race with a resume, each invitation that the member is sent still resumes"
     with scenarios {
   with_server(() => {
-    var bea = Viewer {}
-    secrets = start_holding(edit bea)
+    pairing = start_pairing(has_tokens: true)
     (_, _, replies) = simulate(
       only: [],
       () => tasks.all(
         () => send("ana", frame('i')),
         () => send("ana", frame('i')),
-        () => secrets.resume("bea again", 1),
+        () => pairing.resume("bea", 1, on: "bea again"),
       ),
     )
     _ = receive("ana")
@@ -363,7 +355,8 @@ test "when `i` frames race with a resume, each invitation that the member is sen
     expect replies.first() is some(:welcome(1, _))
     for i, notice in replies + receive("bea again") {
       :welcome(_, invitation) = notice else continue
-      expect Secrets { ..secrets, invitation }.resume("bea {i}", 1).first() == :welcome(1, latest)
+      expect Pairing { ..pairing, invitation }.resume("bea", 1, on: "bea {i}").first()
+        == :welcome(1, latest)
     }
   })
 }

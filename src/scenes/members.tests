@@ -3,7 +3,7 @@ import tasks
 import server/scenarios { close, wait }
 import ../client { frame, keys, receive, send }
 import ../main { with_server }
-import ./helpers { host, join, start_pairing }
+import ./helpers { host, join, start_typing }
 
 test "members are told who comes and goes, and the session ends with its host" with scenarios {
   with_server(() => {
@@ -47,7 +47,7 @@ test "a session has room for 64 members" with scenarios {
 test "a member who quits is answered and gone, and nothing after their `q` is carried out"
     with scenarios {
   with_server(() => {
-    start_pairing()
+    start_typing()
     expect send("bea", keys(1, "ls") + keys(0, "rm") + frame('q') + keys(1, "late"))
       == [:refused("not_your_turn"), :goodbye("left")]
     expect receive("ana") == [:keys("ls"), :members([(0, "ana"), (2, "cid")]), :turn(0, 2)]

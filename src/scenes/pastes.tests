@@ -4,8 +4,7 @@ import server/scenarios { close, send_sigterm, wait, write_bytes }
 import ../client { Notice, Socket, frame, give, keys, receive, resumption, send }
 import ../main { with_server }
 import ../outputs { Pieces, Small, output_of }
-import ../viewer { Viewer }
-import ./helpers { hold, join, keys_in, start_holding, start_pairing }
+import ./helpers { hold, join, keys_in, start_pairing, start_typing }
 
 // This is more than a host's connection and queue can hold, so its typist is made to wait.
 const paste_parts: List<Text> = "abcde".char_list().map(letter => "{letter}".repeat(40_000))
@@ -127,7 +126,7 @@ fn start_stalling() -> Socket {
 
 test "a paste that's more than the host can take is held back, and arrives whole" with scenarios {
   with_server(() => {
-    start_pairing()
+    start_typing()
     parts = ["a", "b", "c", "d", "e"].map(letter => letter.repeat(40_000))
     _ = send("bea", parts.flat_map(part => keys(1, part)) + give(2))
     expect receive("cid") == []
@@ -138,7 +137,7 @@ test "a paste that's more than the host can take is held back, and arrives whole
 
 test "a host who takes the keyboard during a paste stops the rest of it" with scenarios {
   with_server(() => {
-    start_pairing()
+    start_typing()
     parts = "abcdefghijklmnop".char_list().map(letter => "{letter}".repeat(40_000))
 
     // The host goes on reading while the handover travels, so the paste has to outlast that.
@@ -160,7 +159,7 @@ test "a host who takes the keyboard during a paste stops the rest of it" with sc
 
 test "a paste that's held back still arrives after its typist has left" with scenarios {
   with_server(() => {
-    start_pairing()
+    start_typing()
     parts = ["a", "b", "c", "d"].map(letter => letter.repeat(40_000))
     _ = send("bea", parts.flat_map(part => keys(1, part)))
     close("bea")
@@ -172,9 +171,8 @@ test "a paste that's held back still arrives after its typist has left" with sce
 test "keys that are held for a host who is away aren't counted, and their typist can drop too"
     with scenarios {
   with_server(() => {
-    var bea = Viewer {}
-    secrets = start_holding(edit bea)
-    _ = join("cid", secrets.invitation)
+    pairing = start_pairing(has_tokens: true)
+    _ = join("cid", pairing.invitation)
     _ = hold("cid")
     _ = send("ana", give(1))
     close("ana")
@@ -183,30 +181,29 @@ test "keys that are held for a host who is away aren't counted, and their typist
     close("bea")
     expect receive("cid").last() == :away([0, 1])
 
-    expect secrets.resume("bea", 1)[1] == :held(1, secrets.bea)
+    expect pairing.resume("bea", 1)[1] == :held(1, pairing.tokens["bea"])
     expect receive("cid") == [:away([0])]
     expect send("bea", parts[1..].flat_map(part => keys(1, part)) + frame('a')) == []
-    expect keys_in(secrets.resume("ana", 0)) == parts.join("")
-    expect receive("bea").has(:held(3, secrets.bea))
+    expect keys_in(pairing.resume("ana", 0)) == parts.join("")
+    expect receive("bea").has(:held(3, pairing.tokens["bea"]))
   })
 }
 
 test "a host who stopped reading resumes at once, and gets the whole of a paste once"
     with scenarios {
   with_server(() => {
-    var bea = Viewer {}
-    secrets = start_holding(edit bea)
+    pairing = start_pairing(has_tokens: true)
     _ = send("ana", give(1))
     parts = "abcdefghijklmno".char_list().map(letter => "{letter}".repeat(60_000))
     (_, seen) = tasks.all(
       () => send("bea", parts.flat_map(part => keys(1, part))),
       () => {
         wait(500ms)
-        secrets.resume("ana again", 0)
+        pairing.resume("ana", 0, on: "ana again")
       },
     )
 
-    expect seen.first() == :welcome(0, secrets.invitation)
+    expect seen.first() == :welcome(0, pairing.invitation)
     expect keys_in(seen + receive("ana again")) == parts.join("")
     expect write_bytes("ana", [], 1s).bytes().ends_with(frame('B', [], "replaced"))
     expect receive("ana again") == []

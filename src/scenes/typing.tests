@@ -3,11 +3,11 @@ import tasks
 import server/scenarios { close }
 import ../client { give, keys, receive, send }
 import ../main { with_server }
-import ./helpers { host, join, keys_in, start_pairing }
+import ./helpers { host, join, keys_in, start_typing }
 
 test "only the holder's keys are passed on, and only to the host" with scenarios {
   with_server(() => {
-    start_pairing()
+    start_typing()
     expect send("bea", keys(1, "ls") + keys(1, "\r")) == []
     expect send("cid", keys(1, "rm")) == [:refused("not_your_turn")]
     expect keys_in(receive("ana")) == "ls\r"
@@ -17,7 +17,7 @@ test "only the holder's keys are passed on, and only to the host" with scenarios
 
 test "the holder and the host can pass the keyboard, and nobody else" with scenarios {
   with_server(() => {
-    start_pairing()
+    start_typing()
     expect send("cid", give(2)) == [:refused("not_yours_to_pass")]
     expect send("bea", give(7)) == [:refused("no_such_member")]
     expect send("bea", give(1) + give(2)) == [:turn(2, 2)]
@@ -28,7 +28,7 @@ test "the holder and the host can pass the keyboard, and nobody else" with scena
 
 test "keys before a handover reach the host, and keys after it never do" with scenarios {
   with_server(() => {
-    start_pairing()
+    start_typing()
     _ = send("bea", keys(1, "before") + give(2) + keys(1, "after") + keys(2, "guess"))
     expect receive("ana") == [:keys("before"), :turn(2, 2)]
 
@@ -54,7 +54,7 @@ test "a typist who loses the keyboard and gets it straight back is told the new 
 
 test "the keyboard goes back to the host when its holder leaves" with scenarios {
   with_server(() => {
-    start_pairing()
+    start_typing()
     close("bea")
     expect receive("ana") == [:members([(0, "ana"), (2, "cid")]), :turn(0, 2)]
   })
@@ -62,7 +62,7 @@ test "the keyboard goes back to the host when its holder leaves" with scenarios 
 
 test "when typing races with handovers, no key follows the end of its turn" with scenarios {
   with_server(() => {
-    start_pairing()
+    start_typing()
     (taken, _, _) = simulate(
       only: [],
       () => tasks.all(
