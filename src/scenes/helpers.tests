@@ -27,6 +27,12 @@ pub fn watch(name: Str, invitation: Str) -> Viewer {
 
 pub fn output(name: Str, text: Str) { _ = send(name, frame('o', [], text)) }
 
+// Draws 500 by 200 cells in alternating colors. Their repaint blocks a viewer who isn't reading,
+// since it's several times what a connection buffers, and each write by a test reads only that.
+pub fn fill_largest_screen(name: Str) {
+  for _ in 0..20 { output(name, "\u{1b}[31ma\u{1b}[32mb".repeat(2500)) }
+}
+
 // Sends `a`, and returns the token in the answer.
 pub fn hold(name: Str) -> Text {
   for notice in send(name, frame('a')) {

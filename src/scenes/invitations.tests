@@ -5,8 +5,8 @@ import ../client { Notice, frame, give, keys, receive, resumption, send }
 import ../main { with_server }
 import ../viewer { Viewer }
 import ./helpers {
-  Pairing, both, hold, host, join, keys_in, no_session, output, reinvite, start_pairing,
-  start_typing,
+  Pairing, both, fill_largest_screen, hold, host, join, keys_in, no_session, output, reinvite,
+  start_pairing, start_typing,
 }
 
 // Returns all that Eve is sent as she guesses at an invitation and then uses a session of her own.
@@ -224,8 +224,8 @@ test "a new invitation is told to no other session or former member, and ends wi
 test "a stuck viewer doesn't hold up a new invitation, and then gets only the latest"
     with scenarios {
   with_server(() => {
-    first = host("ana", 250, 120)
-    for _ in 0..6 { output("ana", "\u{1b}[31ma\u{1b}[32mb".repeat(2500)) }
+    first = host("ana", 500, 200)
+    fill_largest_screen("ana")
     _ = write_bytes("bea", frame('j', [], "{first}bea"), 0s)
     wait(1s)
     _ = receive("ana")
@@ -322,8 +322,8 @@ test "a replaced invitation resumes only with the token of a member who may have
 
 test "a member who is behind is sent the new invitation ahead of their token" with scenarios {
   with_server(() => {
-    first = host("ana", 500, 160)
-    for _ in 0..16 { output("ana", "\u{1b}[31ma\u{1b}[32mb".repeat(2500)) }
+    first = host("ana", 500, 200)
+    fill_largest_screen("ana")
     _ = write_bytes("bea", frame('j', [], "{first}bea") + frame('a'), 0s)
     wait(1s)
     _ = receive("ana")

@@ -4,7 +4,9 @@ import server/scenarios { close, wait, write_bytes }
 import ../client { frame, give, keys, receive, resumption, send }
 import ../main { with_server }
 import ../viewer { Viewer }
-import ./helpers { both, hold, host, join, keys_in, no_session, output, start_pairing, watch }
+import ./helpers {
+  both, fill_largest_screen, hold, host, join, keys_in, no_session, output, start_pairing, watch,
+}
 
 test "only a member's own token resumes, and only in their session while it lasts" with scenarios {
   with_server(() => {
@@ -58,13 +60,12 @@ test "a resume replaces an open connection, on which nothing has any more effect
 test "a resume doesn't wait for a stuck connection, whose unread frames then do nothing"
     with scenarios {
   with_server(() => {
-    // A write reads a few buffers' worth, so this repaint is well over that.
-    invitation = host("ana", 500, 160)
+    invitation = host("ana", 500, 200)
     _ = hold("ana")
     _ = join("old", invitation)
     token = hold("old")
     _ = send("ana", give(1))
-    for _ in 0..16 { output("ana", "\u{1b}[31ma\u{1b}[32mb".repeat(2500)) }
+    fill_largest_screen("ana")
     _ = write_bytes("old", frame('c', [1]), 0s)
     wait(1s)
     late = each(

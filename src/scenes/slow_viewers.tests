@@ -4,7 +4,7 @@ import ../client { frame, give, keys, receive, send }
 import ../main { with_server }
 import ../showing { show }
 import ../viewer { Viewer }
-import ./helpers { host, join, output, watch }
+import ./helpers { fill_largest_screen, host, join, output, watch }
 
 test "a viewer who is slow to confirm skips to the latest screen" with scenarios {
   with_server(() => {
@@ -44,9 +44,8 @@ test "a viewer who is behind when the host leaves gets 30 s to fetch the last sc
 
 test "a viewer who stops reading holds up nobody, and is dropped after a minute" with scenarios {
   with_server(() => {
-    // This screen's repaint is more than a connection buffers.
-    invitation = host("ana", 250, 60)
-    for _ in 0..3 { output("ana", "\u{1b}[31ma\u{1b}[32mb".repeat(2500)) }
+    invitation = host("ana", 500, 200)
+    fill_largest_screen("ana")
     var bea = watch("bea", invitation)
     _ = write_bytes("stuck", frame('j', [], "{invitation}stuck"), 0s)
 
@@ -64,9 +63,8 @@ test "a viewer who stops reading holds up nobody, and is dropped after a minute"
 test "a stuck viewer who has the keyboard holds up neither the host nor the next typist"
     with scenarios {
   with_server(() => {
-    // A write also reads what's buffered, so this repaint is more than twice that.
-    invitation = host("ana", 250, 120)
-    for _ in 0..6 { output("ana", "\u{1b}[31ma\u{1b}[32mb".repeat(2500)) }
+    invitation = host("ana", 500, 200)
+    fill_largest_screen("ana")
     _ = write_bytes("stuck", frame('j', [], "{invitation}stuck"), 0s)
     wait(1s)
     _ = join("bea", invitation)
@@ -86,13 +84,13 @@ test "a stuck viewer who has the keyboard holds up neither the host nor the next
 
 test "a request that arrives during a large repaint is handled after it" with scenarios {
   with_server(() => {
-    var bea = watch("bea", host("ana", 500, 100))
+    var bea = watch("bea", host("ana", 500, 200))
     point = frame('p', [7])
     cut = each(0, 2)
 
     // The second repaint is the whole screen, and Bea only starts on it as she sends the rest.
     output("ana", "x")
-    for _ in 0..10 { output("ana", "\u{1b}[31ma\u{1b}[32mb".repeat(2500)) }
+    fill_largest_screen("ana")
     _ = receive("bea")
     _ = write_bytes("bea", frame('c', [2]) + point[..cut], 0s)
     wait(1s)
@@ -104,8 +102,8 @@ test "a viewer who is behind is told of a newcomer who took another's place, and
     with scenarios {
   with_server(() => {
     // Bea is stuck in her first repaint while all this happens.
-    invitation = host("ana", 250, 120)
-    for _ in 0..6 { output("ana", "\u{1b}[31ma\u{1b}[32mb".repeat(2500)) }
+    invitation = host("ana", 500, 200)
+    fill_largest_screen("ana")
     _ = join("cid", invitation)
     _ = write_bytes("bea", frame('j', [], "{invitation}bea"), 0s)
     wait(1s)
