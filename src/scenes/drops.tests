@@ -1,39 +1,24 @@
 // Generated sessions whose connections drop at any byte, against a model.
 import server/scenarios { close }
-import ../client { Notice, frame, give, keys, receive, resumption, send }
+import ../client { Notice, frame, receive, resumption, send }
 import ../main { with_server }
-import ../outputs { Pieces, Small, output_of }
+import ../outputs { Small }
 import ../terminal { Terminal }
 import ../viewer { Viewer }
+import ./actions { Action }
 import ./helpers { hold, host, join, no_session }
 
-type Act =
-  | write(List<u8>)
-  | resize(width: Int, height: Int)
-  | press(turn: Int, key: Text)
-  | pass(to: Int)
-
-fn frame_for(act: Act) -> List<u8> {
-  match act {
-    :write(bytes) => frame('o', [], bytes)
-    :resize(width, height) => frame('s', [width, height])
-    :press(turn, key) => keys(turn, key)
-    :pass(to) => give(to)
-  }
-}
+type Counted = Action where it is :write(_) | :resize(..) | :press(..) | :pass(_)
 
 // What the frames that have wholly arrived should have done, each once and in order.
 data Model { own: Terminal, holder: Int = 0, turn: Int = 0, typed: Text = "" }
 
-fn Model.apply(edit self, member: Int, act: Act) {
-  match act {
-    :write(bytes) => @own.write(bytes)
-    :resize(width, height) => @own.resize(width, height)
-    :press(turn, key) => if member == @holder and turn == @turn { @typed.add(key) }
-    :pass(to) => if (member == 0 or member == @holder) and to != @holder {
-      @holder = to
-      @turn += 1
-    }
+fn Model.apply(edit self, member: Int, action: Counted) {
+  action.draw_on(edit @own)
+  if action is :press(turn, typed) and member == @holder and turn == @turn { @typed.add(typed) }
+  if action is :pass(to) and (member == 0 or member == @holder) and to != @holder {
+    @holder = to
+    @turn += 1
   }
 }
 
@@ -43,7 +28,7 @@ data Flaky {
   token: Text,
   name: Text,
   invitation: Text,  // From the last `W` that it read.
-  acts: List<Act> = [],
+  actions: List<Counted> = [],
   arrived: Int = 0,                 // How many of those have reached the server.
   outgoing: List<(u8, Bool)> = [],  // Each byte on its way, and whether it ends one of those.
   incoming: List<Notice> = [],
@@ -58,9 +43,9 @@ fn Flaky.put(edit self, bytes: [u8], is_counted: Bool) {
   for at, byte in bytes { @outgoing.push((byte, is_counted and at == bytes.size - 1)) }
 }
 
-fn Flaky.start(edit self, act: Act) {
-  @acts.push(act)
-  @put(frame_for(act), is_counted: true)
+fn Flaky.start(edit self, action: Counted) {
+  @actions.push(action)
+  @put(action.bytes(), is_counted: true)
 }
 
 fn Flaky.deliver(edit self, edit model: Model, size: Int) {
@@ -68,7 +53,7 @@ fn Flaky.deliver(edit self, edit model: Model, size: Int) {
   delivered = replace(edit @outgoing, rest)
   @incoming.append(send(@name, delivered.map(((byte, _)) => byte)))
   for _ in 0..delivered.count(((_, is_end)) => is_end) {
-    model.apply(@member, @acts[@arrived])
+    model.apply(@member, @actions[@arrived])
     @arrived += 1
   }
 }
@@ -111,7 +96,7 @@ fn Flaky.resume(edit self, latest: Str, trouble: Trouble) {
 
   late = replace(edit @outgoing, []).map(((byte, _)) => byte)
   if not is_closed { expect send(earlier, late).last() == :goodbye("replaced") }
-  for act in copy @acts[@arrived..] { @put(frame_for(act), is_counted: true) }
+  for action in copy @actions[@arrived..] { @put(action.bytes(), is_counted: true) }
 }
 
 fn Flaky.send_resumption(edit self, number: Int) {
@@ -128,8 +113,6 @@ fn Flaky.reinvite(edit self, edit model: Model) -> Text {
   invitation
 }
 
-type Deed = write(Pieces) | resize(Small, Small) | press | pass(to_host: Bool)
-
 type Trouble =
   | steady
   | closed
@@ -141,7 +124,7 @@ type Trouble =
 data Round {
   is_reinvited: Bool,
   is_host: Bool,
-  deed: Deed,
+  action: Counted,
   arriving: Small,
   read: Small,
   trouble: Trouble,
@@ -165,11 +148,10 @@ test "wherever connections drop, each frame takes effect once and the host gets 
       }
 
       edit client = clients[Int(not round.is_host)]
-      client.start(match round.deed {
-        :write(pieces) if round.is_host => :write(output_of(pieces))
-        :resize(width, height) if round.is_host => :resize(2 + width, 1 + height)
-        :pass(to_host) => :pass(Int(not to_host))
-        :write(_) | :resize(..) | :press => :press(model.turn, "{at},")
+      client.start(match round.action {
+        :write(_) | :resize(..) if round.is_host => round.action
+        :pass(to) => :pass(to % 2)
+        else => :press(model.turn, "{at},")
       })
 
       client.deliver(edit model, Int(round.arriving).pow(2))

@@ -2,10 +2,11 @@
 import server/scenarios { close }
 import ../client { Notice, frame, receive, send }
 import ../main { with_server }
-import ../outputs { Pieces, Small, output_of }
+import ../outputs { Small }
 import ../showing { show }
 import ../terminal { Terminal }
 import ../viewer { Viewer }
+import ./actions { Drawing }
 import ./helpers { host, join, output, watch }
 
 // Returns the rows that a viewer of a new session has after some output, in which `^` stands for
@@ -183,47 +184,38 @@ test "a resize that's malformed, or a viewer's, is a bad frame whatever its size
   })
 }
 
-type Event =
-  | write(Pieces, frame_size: Small)
-  | resize(width: Small, height: Small)
-  | arrive(Small)  // That many more of the host's bytes reach the server.
-  | confirm        // The slow viewer gets around to the repaint that it was last sent.
+// The host draws, and then the viewers may get some of it.
+data Round {
+  drawing: Drawing,
+  frame_size: Small,
+  arriving: Small?,    // That many more of the host's bytes reach the server.
+  is_confirmed: Bool,  // The slow viewer gets around to the repaint that it was last sent.
+}
 
-type Events = List<Event> where it.size <= 16
+type Rounds = List<Round> where it.size <= 16
 
 test "a fast and a slow viewer end up with the host's screen, however its bytes were cut" (
-  events: Events,
+  rounds: Rounds,
 ) with scenarios {
   with_server(() => {
     invitation = host("ana", 7, 4)
     var own = Terminal(7, 4), on_the_way = List<u8>(), slow = Viewer {}
     var unread = join("slow", invitation)
     var fast = watch("fast", invitation)
-    for event in events {
-      match event {
-        :write(pieces, frame_size) => {
-          bytes = output_of(pieces)
-          own.write(bytes)
-          for part in bytes.chunks(1 + Int(frame_size).pow(3)) {
-            on_the_way.append(frame('o', [], part))
-          }
-        }
-        :resize(width, height) => {
-          own.resize(2 + width, 1 + height)
-          on_the_way.append(frame('s', [2 + width, 1 + height]))
-        }
-        :arrive(size) => {
-          rest = on_the_way.split_off(min(1 + Int(size).pow(2), on_the_way.size))
-          _ = send("ana", replace(edit on_the_way, rest))
-          fast.catch_up("fast")
-        }
-        :confirm => {
-          for notice in replace(edit unread, []) + receive("slow") {
-            :repaint(number, bytes) = notice else continue
-            slow.apply(bytes)
-            unread = send("slow", frame('c', [number]))
-          }
-        }
+    for round in rounds {
+      round.drawing.draw_on(edit own)
+      on_the_way.append(round.drawing.bytes(max_size: 1 + Int(round.frame_size).pow(3)))
+      if round.arriving is some(size) {
+        rest = on_the_way.split_off(min(1 + Int(size).pow(2), on_the_way.size))
+        _ = send("ana", replace(edit on_the_way, rest))
+        fast.catch_up("fast")
+      }
+
+      if not round.is_confirmed { continue }
+      for notice in replace(edit unread, []) + receive("slow") {
+        :repaint(number, bytes) = notice else continue
+        slow.apply(bytes)
+        unread = send("slow", frame('c', [number]))
       }
     }
 

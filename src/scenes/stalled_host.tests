@@ -3,7 +3,7 @@ import tasks
 import server/scenarios { close, send_sigterm, wait }
 import ../client { Notice, Socket, frame, give, keys, receive, resumption, send }
 import ../main { with_server }
-import ../outputs { Pieces, Small, output_of }
+import ./actions { Action }
 import ./helpers { hold, join, keys_in, watch }
 
 // This is more than a host's connection and queue can hold, so its typist is made to wait.
@@ -107,32 +107,8 @@ test "a host who is behind at a shutdown gets whole frames, and then the goodbye
   })
 }
 
-// Any of a host's frames, other than keys that may have to wait for room.
-type Step =
-  | write(Pieces)
-  | resize(width: Small, height: Small)
-  | pass(to: Small)
-  | point(row: Small)
-  | stop_pointing
-  | press_out_of_turn
-  | reinvite
-  | hold
-
-type Steps = List<Step> where it.size <= 8
+type Actions = List<Action> where it.size <= 8
 type Ending = stay | quit | bad_frame | close
-
-fn Step.bytes(self) -> List<u8> {
-  match self {
-    :write(pieces) => frame('o', [], output_of(pieces))
-    :resize(width, height) => frame('s', [width, height])
-    :pass(to) => give(to % 4)
-    :point(row) => frame('p', [row])
-    :stop_pointing => frame('p')
-    :press_out_of_turn => keys(99, "x")
-    :reinvite => frame('i')
-    :hold => frame('a')
-  }
-}
 
 fn without_secrets(notice: Notice) -> Notice {
   match notice {
@@ -146,11 +122,12 @@ fn without_secrets(notice: Notice) -> Notice {
 data Effects { news: List<List<Notice>>, answers: List<Notice> }
 
 // Ana reads nothing until she has sent all her frames.
-fn effects_of(steps: Steps, ending: Ending, has_token: Bool, backlog: Backlog) -> Effects {
+fn effects_of(actions: Actions, ending: Ending, has_token: Bool, backlog: Backlog) -> Effects {
   ana = stall_host(backlog, has_token)
   var news = List<List<Notice>>()
-  for step in steps {
-    ana.write(step.bytes())
+  for action in actions {
+    // Her own keys might have to wait for room, so she only types out of turn.
+    ana.write(if action is :press(..) { keys(99, "x") } else { action.bytes() })
     news.push(receive("cid").map(notice => without_secrets(notice)))
     for notice in news[news.size - 1] {
       if notice is :repaint(number, _) { expect send("cid", frame('c', [number])) == [] }
@@ -173,15 +150,15 @@ fn effects_of(steps: Steps, ending: Ending, has_token: Bool, backlog: Backlog) -
 }
 
 test "whatever a host sends does the same, and as soon, however many keys wait for them" (
-  steps: Steps,
+  actions: Actions,
   ending: Ending,
   has_token: Bool,
 ) with scenarios {
   with_server(() => {
-    expected = effects_of(steps, ending, has_token, :nothing)
-    expect effects_of(steps, ending, has_token, :paste) == expected
+    expected = effects_of(actions, ending, has_token, :nothing)
+    expect effects_of(actions, ending, has_token, :paste) == expected
     if has_token {
-      expect effects_of(steps, ending, has_token, :missed_keys) == expected
+      expect effects_of(actions, ending, has_token, :missed_keys) == expected
     }
   })
 }
