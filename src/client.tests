@@ -57,6 +57,17 @@ pub fn Socket.read(self) -> List<Notice> {
   notices_in(bytes)
 }
 
+// Reads at that pace until nothing has arrived for a second.
+pub fn Socket.read_slowly(self, bytes_per_second: Int) -> List<Notice> {
+  var bytes = List<u8>()
+  while tasks.limit_waits(1s, () => Net.read(@connection, edit bytes, bytes_per_second))
+      is :ok(size) {
+    _ = tasks.sleep(1s * size / bytes_per_second)
+  }
+
+  notices_in(bytes)
+}
+
 fn notices_in(bytes: [u8]) -> List<Notice> {
   var frames = cursor.new(bytes), notices = List<Notice>()
   while not frames.is_at_end() {

@@ -19,6 +19,14 @@ test "a frame can be cut after any byte, even inside its size" with scenarios {
   })
 }
 
+test "a number may have spare bytes" with scenarios {
+  with_server(() => {
+    replies = send("ana", [0x68, 0x86, 0x80, 0x00, 0x94, 0x00, 0x03, 0x41, 0x6e, 0x61])
+    [:welcome(0, invitation), ..] = replies else panic("no welcome")
+    expect watch("bea", invitation).rows.map(cells => cells.size) == [20, 20, 20]
+  })
+}
+
 test "a member may be silent, but not partway through a frame" with scenarios {
   with_server(() => {
     _ = host("ana")

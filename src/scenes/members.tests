@@ -54,3 +54,19 @@ test "a member who quits is answered and gone, and nothing after their `q` is ca
     expect send("cid", frame('q', [0])).last() == :goodbye("bad_frame")
   })
 }
+
+test "a name has up to 64 bytes, and no character that's unsafe to print" with scenarios {
+  with_server(() => {
+    invitation = host("ana", 20, 3)
+    longest = "ç".repeat(32)
+    for name in ["a\u{7f}b", "a\u{9b}b", "a\u{202e}b", "{longest}a"] {
+      for first in [frame('h', [20, 3], name), frame('j', [], "{invitation}{name}")] {
+        expect send("eve", first) == [:goodbye("bad_frame")]
+        close("eve")
+      }
+    }
+
+    expect send("bea", frame('j', [], "{invitation}{longest}")).first() == :welcome(1, invitation)
+    expect receive("ana") == [:members([(0, "ana"), (1, longest)])]
+  })
+}

@@ -1,9 +1,9 @@
 // Pastes that are more than the host can take at once.
 import tasks
-import server/scenarios { close, wait, write_bytes }
-import ../client { frame, give, keys, receive, send }
+import server/scenarios { checkpoint, close, wait, write_bytes }
+import ../client { Socket, frame, give, keys, receive, resumption, send }
 import ../main { with_server }
-import ./helpers { hold, join, keys_in, start_pairing, start_typing }
+import ./helpers { fill_largest_screen, hold, host, join, keys_in, start_pairing, start_typing }
 
 test "a paste that's more than the host can take is held back, and arrives whole" with scenarios {
   with_server(() => {
@@ -88,5 +88,44 @@ test "a host who stopped reading resumes at once, and gets the whole of a paste 
     expect keys_in(seen + receive("ana again")) == parts.join("")
     expect write_bytes("ana", [], 1s).bytes().ends_with(frame('B', [], "replaced"))
     expect receive("ana again") == []
+  })
+}
+
+test "a host who takes two minutes to read the keys that they missed isn't dropped" with scenarios {
+  with_server(() => {
+    pairing = start_pairing(has_tokens: true)
+    _ = send("ana", give(1))
+    parts = "abcdefghijklmnopqrst".char_list().map(letter => "{letter}".repeat(50_000))
+    for part in parts {
+      _ = send("bea", keys(1, part))
+      expect receive("ana") == [:keys(part)]
+    }
+
+    close("ana")
+    since = checkpoint()
+    ana = Socket()
+    ana.write(resumption(pairing.invitation, pairing.tokens["ana"], 0))
+    read = ana.read_slowly(bytes_per_second: 8000)
+    expect checkpoint().at - since.at > 120_000
+    expect keys_in(read) == parts.join("") and read.last() == :turn(1, 1)
+    expect receive("bea").last() == :away([])
+  })
+}
+
+test "a viewer who is stuck in a repaint can finish writing a paste, which arrives once they read"
+    with scenarios {
+  with_server(() => {
+    invitation = host("ana", 500, 200)
+    fill_largest_screen("ana")
+    bea = Socket()
+    bea.write(frame('j', [], "{invitation}bea"))
+    _ = receive("ana")
+    expect send("ana", give(1)) == [:turn(1, 1)]
+    parts = ["a", "b", "c", "d"].map(letter => letter.repeat(60_000))
+    for part in parts { bea.write(keys(1, part)) }
+    expect receive("ana") == []
+
+    expect bea.read().any(notice => notice is :repaint(..))
+    expect keys_in(receive("ana")) == parts.join("")
   })
 }

@@ -132,6 +132,17 @@ test "after a resize, the whole window scrolls" with scenarios {
   })
 }
 
+test "a resize to the same size leaves the scrolling region as it was" with scenarios {
+  with_server(() => {
+    var bea = watch("bea", host("ana", 20, 3))
+    output("ana", "a\r\nb\r\nc\u{1b}[2;3r\u{1b}[3;1H")
+    expect send("ana", frame('s', [20, 3])) == []
+    output("ana", "\nd")
+    bea.catch_up("bea")
+    expect bea.lines() == ["a", "c", "d"]
+  })
+}
+
 test "a window that's too large is refused, and the session goes on" with scenarios {
   with_server(() => {
     var bea = watch("bea", host("ana", 20, 3))

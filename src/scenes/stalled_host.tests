@@ -61,6 +61,20 @@ test "a host's frames wait behind their own keys that have no room, until they r
   })
 }
 
+test "a host who closes behind their own keys that have no room still gets whole frames"
+    with scenarios {
+  with_server(() => {
+    ana = stall_host()
+    own = "z".repeat(40_000)
+    ana.write(give(0) + keys(2, own))
+    wait(1s)
+    ana.close_sending_side()
+    wait(1s)
+    expect keys_in(ana.read()).ends_with(own)
+    expect receive("cid").last() == :goodbye("host_left")
+  })
+}
+
 test "a host's frames wait behind 10,000 unread answers, and none is lost" with scenarios {
   with_server(() => {
     ana = stall_host()
