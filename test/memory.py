@@ -1,10 +1,11 @@
 #!/usr/bin/env python3
-"""Runs the built server with little memory, with largest.py's client."""
+"""Runs the built server with little memory."""
 import sys
 import time
 
 sys.dont_write_bytecode = True
-from largest import Client, costliest_screen, join, new_host, running_server
+from client import Goodbye, join, new_host
+from support import costliest_screen, running_server
 
 HOLD = 5
 
@@ -13,8 +14,8 @@ def fill_with_hosts_who_are_away():
     for count in range(100):
         try:
             host = new_host()
-        except AssertionError as goodbye:
-            assert goodbye.args == (b"server_full",) and count >= 30, (goodbye, count)
+        except Goodbye as goodbye:
+            assert goodbye.reason == b"server_full" and count >= 30, (goodbye, count)
             return
         host.hold()
         host.close()
@@ -22,7 +23,7 @@ def fill_with_hosts_who_are_away():
 
 
 def a_session_outlasts_a_full_memory():
-    ana = Client(b"h", bytes([20, 3]) + b"ana")
+    ana = new_host(20, 3)
     bea = join(ana)
     bea.follow()
     fill_with_hosts_who_are_away()

@@ -1,35 +1,55 @@
 #!/usr/bin/env python3
-"""Pastes megabytes to hosts of the built server who aren't reading, with largest.py's client."""
+"""Pastes megabytes to hosts of the built server who are behind, or aren't reading."""
+import socket
 import sys
 import threading
 import time
 
 sys.dont_write_bytecode = True
-from largest import Client, join, running_server
-from reinviting import is_refused
+from client import MAX_BODY, join, new_host
+from support import goodbye_for, running_server, start_typing
 
 
-def start_pasting(frame_count, size=(20, 3), has_token=False):
-    """Returns Ana, Bea and Cid, and the parts that Bea has begun to paste for turn 1."""
-    ana = Client(b"h", bytes(size) + b"ana")
-    if has_token:
-        ana.hold()
-    bea, cid = join(ana), join(ana)
-    bea.follow()
-    cid.follow()
-    ana.send(b"g", b"\1")
-    for member in (ana, bea, cid):
-        while member.next(b"T") != b"\1\1":
-            pass
+def numbered_parts(count):
+    """Returns that many parts of 60,000 bytes, in which no line is like another."""
+    return [b"".join(b"%059d\n" % (1000 * i + line) for line in range(1000)) for i in range(count)]
 
-    parts = [b"".join(b"%059d\n" % (1000 * i + line) for line in range(1000)) for i in range(frame_count)]
-    bea.pasting = threading.Thread(target=lambda: [bea.send(b"k", b"\1" + part) for part in parts], daemon=True)
-    bea.pasting.start()
-    return ana, bea, cid, parts
+
+def paste(typist, parts):
+    for part in parts:
+        typist.send(b"k", b"\1" + part)
+
+
+def in_background(work, *arguments):
+    thread = threading.Thread(target=work, args=arguments, daemon=True)
+    thread.start()
+    return thread
+
+
+def a_large_paste_arrives_whole(is_typist_leaving, has_tokens=False):
+    host = new_host()
+    typist = start_typing(host, has_tokens)
+    parts = [bytes([i]) * (MAX_BODY - 1) for i in range(256)]
+
+    def paste_and_leave():
+        paste(typist, parts)
+        if is_typist_leaving:
+            if has_tokens:
+                typist.send(b"q", b"")
+            typist.socket.shutdown(socket.SHUT_WR)
+
+    in_background(paste_and_leave)
+    time.sleep(0.5)  # The host falls behind.
+    pasted = b"".join(parts)
+    assert host.read_keys(len(pasted)) == pasted
 
 
 def a_host_with_blocking_writes_gets_a_whole_paste(has_token):
-    ana, bea, _, parts = start_pasting(100, (80, 24), has_token)
+    ana = new_host(80, 24)
+    if has_token:
+        ana.hold()
+    bea, parts = start_typing(ana), numbered_parts(100)
+    in_background(paste, bea, parts)
     ana.socket.settimeout(20)
     pasted, received = b"".join(parts), bytearray()
     while len(received) < len(pasted):
@@ -43,9 +63,14 @@ def a_host_with_blocking_writes_gets_a_whole_paste(has_token):
 
 
 def a_host_who_isnt_reading_stops_a_paste():
-    ana, bea, cid, parts = start_pasting(200)
+    ana = new_host(20, 3)
+    bea, parts = start_typing(ana), numbered_parts(200)
+    cid = join(ana)
+    cid.follow()
+    ana.next(b"M")
+    pasting = in_background(paste, bea, parts)
     time.sleep(3)
-    assert bea.pasting.is_alive()
+    assert pasting.is_alive()
     ana.write("stop")
     ana.send(b"g", b"\0")
     ana.send(b"i", b"")
@@ -55,7 +80,7 @@ def a_host_who_isnt_reading_stops_a_paste():
     news = dict(cid.next_frame() for _ in range(3))
     assert time.monotonic() - start < 1
     assert b"stop" in news[b"R"] and news[b"T"] == b"\0\2" and news[b"W"][1:] != ana.invitation
-    assert is_refused(ana)
+    assert goodbye_for(join, ana) == b"no_such_session"
 
     frames = []
     while (frame := ana.next_frame()) != (b"T", b"\0\2"):
@@ -74,6 +99,9 @@ def a_host_who_isnt_reading_stops_a_paste():
 
 if __name__ == "__main__":
     with running_server():
+        a_large_paste_arrives_whole(is_typist_leaving=False)
+        a_large_paste_arrives_whole(is_typist_leaving=True)
+        a_large_paste_arrives_whole(is_typist_leaving=True, has_tokens=True)
         a_host_with_blocking_writes_gets_a_whole_paste(has_token=False)
         a_host_with_blocking_writes_gets_a_whole_paste(has_token=True)
         a_host_who_isnt_reading_stops_a_paste()

@@ -1,19 +1,12 @@
 #!/usr/bin/env python3
-"""Replaces invitations on the built server very many times, with largest.py's client."""
+"""Replaces invitations on the built server very many times."""
 import sys
 
 sys.dont_write_bytecode = True
-from largest import MAX_MEMBERS, costliest_screen, join, new_host, running_server
+from client import MAX_MEMBERS, join, new_host
+from support import costliest_screen, goodbye_for, running_server
 
 FLOOD, KEPT = 200_000, 500_000
-
-
-def is_refused(host):
-    try:
-        join(host)
-    except AssertionError as goodbye:
-        return goodbye.args == (b"no_such_session",)
-    return False
 
 
 def nobody_loses_their_seat_to_a_flood_of_invitations():
@@ -27,7 +20,7 @@ def nobody_loses_their_seat_to_a_flood_of_invitations():
     viewers[0].close()
 
     host.socket.sendall(b"i\0" * FLOOD)
-    assert host.hold() == count and is_refused(host)
+    assert host.hold() == count and goodbye_for(join, host) == b"no_such_session"
 
     # No client has taken note of a later `W`, so each resumes with the first invitation.
     first, host = host.invitation, host.resumed(0)
@@ -49,7 +42,7 @@ def a_session_with_many_kept_invitations_ends_cleanly():
     host = host.resumed(0)
     host.send(b"q", b"")
     assert host.next(b"B") == b"left"
-    assert is_refused(host)
+    assert goodbye_for(join, host) == b"no_such_session"
 
 
 if __name__ == "__main__":

@@ -1,21 +1,20 @@
 #!/usr/bin/env python3
-"""Drops and resumes connections to the built server, at the largest sizes, with largest.py's client."""
+"""Drops and resumes connections to the built server, at the largest sizes."""
 import os
 import socket
 import sys
 import time
 
 sys.dont_write_bytecode = True
-from largest import (
-    BLANK, DEFAULT_STYLE, HEIGHT, MAX_BODY, MAX_MEMBERS, WIDTH,
-    a_large_paste_arrives_whole, costliest_screen, join, new_host, running_server, start_pairing,
-)
+from client import BLANK, DEFAULT_STYLE, HEIGHT, MAX_BODY, MAX_MEMBERS, WIDTH, join, new_host
+from support import costliest_screen, running_server, start_typing
 
 MAX_REWIND = 1048576
 
 
 def a_held_paste_and_its_q_outlive_the_typists_sending_side():
-    host, typist = start_pairing(has_tokens=True)
+    host = new_host()
+    typist = start_typing(host, has_tokens=True)
     host.close()
     assert typist.next(b"D") == b"\0"
     for part in (b"a", b"b"):
@@ -29,7 +28,8 @@ def a_held_paste_and_its_q_outlive_the_typists_sending_side():
 
 
 def a_stuck_host_resumes_from_as_far_back_as_they_can():
-    host, typist = start_pairing(has_tokens=True)
+    host = new_host()
+    typist = start_typing(host, has_tokens=True)
     pasted = os.urandom(MAX_REWIND)
     for at in range(0, len(pasted), MAX_BODY - 1):
         typist.send(b"k", b"\1" + pasted[at:at + MAX_BODY - 1])
@@ -92,14 +92,9 @@ def a_full_session_resumes_with_the_largest_screen():
     assert fresh.rows == viewers[1].rows
 
 
-def main():
+if __name__ == "__main__":
     with running_server():
-        a_large_paste_arrives_whole(is_typist_leaving=True, has_tokens=True)
         a_held_paste_and_its_q_outlive_the_typists_sending_side()
         a_stuck_host_resumes_from_as_far_back_as_they_can()
         a_host_resumes_while_their_old_connection_is_drawing()
         a_full_session_resumes_with_the_largest_screen()
-
-
-if __name__ == "__main__":
-    main()
