@@ -60,10 +60,11 @@ class Goodbye(Exception):
 
 
 class Client:
-    def __init__(self, letter, body, is_slow=False):
+    def __init__(self, letter, body, buffer_size=None):
         self.socket = socket.socket()
-        if is_slow:  # What it hasn't read yet stays with the server, as it does on a slow link.
-            self.socket.setsockopt(socket.SOL_SOCKET, socket.SO_RCVBUF, 2048)
+        if buffer_size:  # What it hasn't read yet stays with the server, as it does on a slow link.
+            self.socket.setsockopt(socket.SOL_SOCKET, socket.SO_RCVBUF, buffer_size)
+            self.socket.setsockopt(socket.SOL_SOCKET, socket.SO_SNDBUF, buffer_size)
         self.socket.settimeout(60)
         self.socket.connect(("127.0.0.1", PORT))
         self.socket.setsockopt(socket.IPPROTO_TCP, socket.TCP_NODELAY, 1)
@@ -139,5 +140,5 @@ def new_host(width=WIDTH, height=HEIGHT):
     return Client(b"h", varint(width) + varint(height) + b"host")
 
 
-def join(host, is_slow=False):
-    return Client(b"j", host.invitation + b"v" * 64, is_slow)
+def join(host, buffer_size=None):
+    return Client(b"j", host.invitation + b"v" * 64, buffer_size)

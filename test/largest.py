@@ -78,7 +78,7 @@ def output_just_before_the_host_leaves_is_shown():
 def a_slow_viewer_gets_the_last_screen_whatever_they_send():
     requests = [(b"p", b"\0"), (b"p", b""), (b"k", b"\0x"), (b"g", b"\0"), (b"c", b"\2"), (b"z", b"")]
     host = new_host()
-    viewers = [join(host, is_slow=True) for _ in requests]
+    viewers = [join(host, buffer_size=2048) for _ in requests]
     for viewer in viewers:
         viewer.follow()
 

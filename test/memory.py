@@ -5,7 +5,7 @@ import time
 
 sys.dont_write_bytecode = True
 from client import Goodbye, join, new_host
-from support import costliest_screen, running_server
+from support import costliest_screen, goodbye_for, running_server
 
 HOLD = 5
 
@@ -20,6 +20,17 @@ def fill_with_hosts_who_are_away():
         host.hold()
         host.close()
     raise AssertionError("no host was turned away")
+
+
+def fill_with_invitations(host):
+    """The host needs a token, so that each one is kept."""
+    for _ in range(1_000_000):
+        host.send(b"i", b"")
+        letter, body = host.next_frame()
+        if letter != b"W":
+            break
+        host.invitation = body[1:]
+    assert (letter, body) == (b"N", b"server_full")
 
 
 def a_session_outlasts_a_full_memory():
@@ -45,13 +56,7 @@ def the_largest_host_goes_on_once_even_an_i_is_refused():
     ana = new_host()
     ana.hold()
     fill_with_hosts_who_are_away()
-    for _ in range(1_000_000):  # Each is kept, since she has a token.
-        ana.send(b"i", b"")
-        letter, body = ana.next_frame()
-        if letter != b"W":
-            break
-        ana.invitation = body[1:]
-    assert (letter, body) == (b"N", b"server_full")
+    fill_with_invitations(ana)
 
     bea = join(ana)
     output, rows = costliest_screen(1)
@@ -60,8 +65,20 @@ def the_largest_host_goes_on_once_even_an_i_is_refused():
     assert ana.resumed(0).invitation == ana.invitation
 
 
+def the_memory_of_kept_invitations_comes_back_once_their_session_ends():
+    ana = new_host(20, 3)
+    ana.hold()
+    fill_with_invitations(ana)
+    assert goodbye_for(new_host, 20, 3) == b"server_full"
+    ana.send(b"q", b"")
+    time.sleep(3)
+    assert goodbye_for(new_host, 20, 3) is None
+
+
 if __name__ == "__main__":
     with running_server("--hold", str(HOLD), STET_MEMORY="256M"):
         a_session_outlasts_a_full_memory()
     with running_server(STET_MEMORY="256M"):
         the_largest_host_goes_on_once_even_an_i_is_refused()
+    with running_server(STET_MEMORY="64M"):
+        the_memory_of_kept_invitations_comes_back_once_their_session_ends()

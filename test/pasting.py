@@ -97,6 +97,21 @@ def a_host_who_isnt_reading_stops_a_paste():
     assert ana.next_frame()[0] == b"A"
 
 
+def a_viewer_who_isnt_reading_finishes_writing_a_paste():
+    ana = new_host()
+    ana.write("\x1b[31ma\x1b[32mb" * 50_000)
+    ana.hold()  # By the time that this is answered, the screen has been drawn.
+    bea, parts = join(ana, buffer_size=4096), numbered_parts(4)
+    ana.send(b"g", b"\1")
+    while ana.next(b"T") != b"\1\1":
+        pass
+
+    bea.socket.settimeout(20)
+    paste(bea, parts)
+    bea.follow()
+    assert ana.read_keys(240_000) == b"".join(parts)
+
+
 if __name__ == "__main__":
     with running_server():
         a_large_paste_arrives_whole(is_typist_leaving=False)
@@ -105,3 +120,4 @@ if __name__ == "__main__":
         a_host_with_blocking_writes_gets_a_whole_paste(has_token=False)
         a_host_with_blocking_writes_gets_a_whole_paste(has_token=True)
         a_host_who_isnt_reading_stops_a_paste()
+        a_viewer_who_isnt_reading_finishes_writing_a_paste()
