@@ -7,7 +7,7 @@ import server/scenarios { write_bytes }
 
 pub type Notice =
   | welcome(member: Int, invitation: Text)
-  | held(count: Int, token: Text)
+  | receipt(count: Int, token: Text)
   | members(List<(Int, Text)>)
   | away(List<Int>)
   | repaint(number: Int, bytes: List<u8>)
@@ -82,7 +82,7 @@ fn read_notice(letter: u8, body: [u8]) -> Notice {
   var fields = cursor.new(body)
   match letter {
     'W' => :welcome(number(edit fields), fields.rest.utf8_lossy())
-    'A' => :held(number(edit fields), fields.rest.utf8_lossy())
+    'A' => :receipt(number(edit fields), fields.rest.utf8_lossy())
     'M' => {
       var members = List<(Int, Text)>()
       while not fields.is_at_end() {

@@ -51,7 +51,7 @@ fn main() {
       talk.send_goodbye,
       background: () => {
         _ = tasks.all(
-          () => sessions.end_holds(Duration.from_seconds(hold)),
+          () => sessions.remove_overdue_members(Duration.from_seconds(hold)),
           sessions.forget_invitations,
         )
       },

@@ -56,7 +56,7 @@ test "when memory is full, an `h` is turned away, and an `i` is refused and chan
     output("ana", "x")
     expect pairing.bea.catch_up("bea") == 1 and pairing.bea.lines() == ["x", "", ""]
     expect join("cid", invitation).first() == :welcome(2, invitation)
-    expect send("ana", frame('a')).last() is some(:held(1, _))
+    expect send("ana", frame('a')).last() is some(:receipt(1, _))
     expect send("cid", frame('i')) == [:goodbye("bad_frame")]
 
     runtime.simulate_memory_shortage(false)

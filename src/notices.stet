@@ -27,7 +27,7 @@ pub type Refusal =
   | server_full
 
 // The answer to one request.
-pub type Reply = refused(Refusal) | held(count: Int, token: Text)
+pub type Reply = refused(Refusal) | receipt(count: Int, token: Text)
 
 pub fn welcome(member: MemberId, invitation: Str) -> List<u8> {
   claim has_only(result, 'W') and bodies_in(result, 'W') == [welcome_body(member, invitation)]
@@ -87,7 +87,7 @@ pub fn pointers(shown: [Pointer]) -> List<u8> {
 pub fn reply(answer: Reply) -> List<u8> {
   match answer {
     :refused(reason) => frame('N', reason.name)
-    :held(count, token) => {
+    :receipt(count, token) => {
       var body = List<u8>()
       put_numbers(edit body, [count])
       body.extend(token)

@@ -17,7 +17,7 @@ import ./wire { bodies_in, is_whole }
 // Two bytes of output can clear a whole screen, so other tasks get their turn this often.
 const output_slice_size = 64
 
-// Held keys don't wait forever, since any frame's keys fit once the host has caught up.
+// Blocked keys don't wait forever, since any frame's keys fit once the host has caught up.
 claim requests.max_body_size <= keyboard.max_pending_size
 
 pub unique type Participant {
@@ -32,19 +32,21 @@ pub unique type Participant {
 
   // Keys that the host has no room for yet. They wait, and later requests wait behind them, since a
   // paste with a piece missing could be a different command.
-  pub readonly held_keys: Keystrokes? = none,
+  pub readonly blocked_keys: Keystrokes? = none,
   pub readonly is_quitting: Bool = false,
 }
   claim every method except [take_frames, handle] { identical(@feed, old @feed) }
   claim every method except [handle] { @is_quitting == old @is_quitting }
 
-  // Held keys are only let go by offering them again, and are kept if there's still no room.
-  claim every method except [handle, retry_held_keys, type_keys] { @held_keys == old @held_keys }
+  // Blocked keys are only let go by offering them again, and are kept if there's still no room.
+  claim every method except [handle, retry_blocked_keys, type_keys] {
+    @blocked_keys == old @blocked_keys
+  }
 
   // Only a request changes the terminal, and the change is owed to the viewers until it's
   // published.
   claim every pub method except [handle] { @terminal == old @terminal }
-  claim every method except [publish, publish_to_save, hold, handle] {
+  claim every method except [publish, publish_to_save, answer_with_token, handle] {
     @has_unpublished_output or (not old @has_unpublished_output and @terminal == old @terminal)
   }
 
@@ -102,7 +104,7 @@ pub fn admit(first: Request) -> Participant {
 pub fn Participant.greeting(self, first: Request) -> List<u8> {
   var frames = notices.welcome(@seat.member, @feed.invitation)
   :resume(_, _, number) = first else return frames
-  frames.append(notices.reply(:held(@count, @seat.token else panic("a resume has a token"))))
+  frames.append(notices.reply(:receipt(@count, @seat.token else panic("a resume has a token"))))
   if @terminal is not none {
     // Only whole frames reach a host whose connection keeps dropping, so these are no larger than
     // usual.
@@ -203,30 +205,30 @@ fn Participant.to_save(self, count: Int) -> Progress? {
   if @seat.token is none { none } else { @progress(count) }
 }
 
-fn Participant.hold(edit self) {
+fn Participant.answer_with_token(edit self) {
   claim @terminal == old @terminal
   claim @has_unpublished_output == old @has_unpublished_output or Participant.publish called
   claim if succeeds {
     @seat.token is some(token)
-      and @replies == old @replies + [:held(old @count, token)]
+      and @replies == old @replies + [:receipt(old @count, token)]
       and (old @seat.token else token) == token
   }
 
-  if @seat.token is some(known) { return @replies.push(:held(@count, known)) }
+  if @seat.token is some(known) { return @replies.push(:receipt(@count, known)) }
   @publish()
   @published = @terminal.map(own => Frozen.of(own))
-  token = @seat.hold(@progress(@count))
-  @replies.push(:held(@count, token))
+  token = @seat.issue_token(@progress(@count))
+  @replies.push(:receipt(@count, token))
 }
 
 pub fn Participant.handle(edit self, request: Request) {
-  proved require @held_keys is none
+  proved require @blocked_keys is none
   claim if succeeds { Participant.type_keys.calls.size == Int(request is :keys(_)) }
   claim before Participant.type_keys(_, strokes) { request == :keys(strokes) }
   claim if Session.type_keys failed :host_is_behind {
-    succeeds and @held_keys is some(strokes) and request == :keys(strokes)
+    succeeds and @blocked_keys is some(strokes) and request == :keys(strokes)
   } else {
-    @held_keys is none
+    @blocked_keys is none
   }
 
   // A request is only a bad frame if PROTOCOL.md says that this member may not send it now.
@@ -235,7 +237,7 @@ pub fn Participant.handle(edit self, request: Request) {
       :host(..) | :join(..) | :resume(..) => true
       :output(_) | :resize(..) | :resize_past_limits | :replace_invitation => old @terminal is none
       :confirm(_) => Feed.confirm returned false
-      :keys(_) | :give_keyboard(_) | :point(_) | :stop_pointing | :hold | :quit => false
+      :keys(_) | :give_keyboard(_) | :point(_) | :stop_pointing | :ask_for_token | :quit => false
     }
   }
 
@@ -251,11 +253,11 @@ pub fn Participant.handle(edit self, request: Request) {
       and Seat.change never called
   }
 
-  // Each `o`, `s`, `k` and `g` is counted once, unless its keys are held, and nothing else is.
+  // Each `o`, `s`, `k` and `g` is counted once, unless its keys are blocked, and nothing else is.
   spec is_counted =
     request is :output(_) | :resize(..) | :resize_past_limits | :keys(_) | :give_keyboard(_)
   claim if succeeds {
-    @count == old @count + Int(is_counted and @held_keys is none)
+    @count == old @count + Int(is_counted and @blocked_keys is none)
   }
 
   // A change to the terminal is owed to the viewers until it's published.
@@ -313,24 +315,25 @@ pub fn Participant.handle(edit self, request: Request) {
     :point(row) => @point_at(row)
     :stop_pointing => @seat.change(shared => shared.point(@seat.member, none))
     :replace_invitation => @replace_invitation()
-    :hold => @hold()
+    :ask_for_token => @answer_with_token()
     :quit => @is_quitting = true
   }
 }
 
-pub fn Participant.retry_held_keys(edit self) {
-  claim Participant.type_keys.calls.size == Int(old @held_keys is not none)
-  claim before Participant.type_keys(_, strokes) { old @held_keys == strokes }
-  claim @held_keys == if Session.type_keys failed :host_is_behind { old @held_keys } else { none }
+pub fn Participant.retry_blocked_keys(edit self) {
+  claim Participant.type_keys.calls.size == Int(old @blocked_keys is not none)
+  claim before Participant.type_keys(_, strokes) { old @blocked_keys == strokes }
+  claim @blocked_keys
+    == if Session.type_keys failed :host_is_behind { old @blocked_keys } else { none }
   claim if succeeds {
-    @count == old @count + Int(old @held_keys is not none and @held_keys is none)
+    @count == old @count + Int(old @blocked_keys is not none and @blocked_keys is none)
   }
 
-  @type_keys(@held_keys.take() else return)
+  @type_keys(@blocked_keys.take() else return)
 }
 
 fn Participant.type_keys(edit self, strokes: Keystrokes) {
-  proved require @held_keys is none  // So no keys overtake those, or take their place.
+  proved require @blocked_keys is none  // So no keys overtake those, or take their place.
 
   // The keys are offered once and unchanged, in this member's name and with the turn they gave.
   claim Seat.change.calls.size == 1
@@ -343,9 +346,9 @@ fn Participant.type_keys(edit self, strokes: Keystrokes) {
 
   // They're kept for another try just if there was no room for them.
   claim if Session.type_keys failed :host_is_behind {
-    @held_keys == strokes
+    @blocked_keys == strokes
   } else {
-    @held_keys is none
+    @blocked_keys is none
   }
 
   typed_in = Turn { holder: @seat.member, number: strokes.turn }
@@ -356,11 +359,11 @@ fn Participant.type_keys(edit self, strokes: Keystrokes) {
   }) catch TypingError(e) {
     match e {
       :not_your_turn => @refuse(:not_your_turn)
-      :host_is_behind => @held_keys = strokes
+      :host_is_behind => @blocked_keys = strokes
     }
   }
 
-  if @held_keys is none { @count += 1 }
+  if @blocked_keys is none { @count += 1 }
 }
 
 fn Participant.give_keyboard(edit self, to: MemberId) {

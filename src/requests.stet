@@ -22,7 +22,7 @@ pub type Request =
   | point(row: Size)
   | stop_pointing
   | replace_invitation
-  | hold
+  | ask_for_token
   | quit
 
 pub data BadFrame {}
@@ -89,7 +89,7 @@ pub spec fn means(frame: Frame, request: Request) -> Bool {
     :point(row) => letter == 'p' and body.size > 0 and row == number
     :stop_pointing => letter == 'p' and body.size == 0
     :replace_invitation => letter == 'i'
-    :hold => letter == 'a'
+    :ask_for_token => letter == 'a'
     :quit => letter == 'q'
   }
 }
@@ -180,7 +180,7 @@ fn read_request(letter: u8, edit fields: Cursor) -> Request {
     'g' => :give_keyboard(read_number(edit fields))
     'p' => if fields.is_at_end() { :stop_pointing } else { :point(read_number(edit fields)) }
     'i' => :replace_invitation
-    'a' => :hold
+    'a' => :ask_for_token
     'q' => :quit
     else => fail BadFrame {}
   }

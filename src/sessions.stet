@@ -24,11 +24,11 @@ const invitations_unwanted = tasks.Notify.new()
 type SessionId = Int
 
 // The version counts changes, so that a connection can tell whether it has seen the latest.
-data Entry { session: Session, version: Int = 0, holds: Map<MemberId, Hold> = Map() }
+data Entry { session: Session, version: Int = 0, tokens: Map<MemberId, TokenRecord> = Map() }
 
 // What's kept for a member who has a token. It's outside the Session, which every member looks at.
 // `connection` goes up at each resume, which shuts out every Seat that came before.
-data Hold {
+data TokenRecord {
   token: Text,
   connection: Int = 0,
   earliest_invitation: Int = 0,  // The number of the one that they last resumed with.
@@ -168,10 +168,10 @@ pub fn resume(invitation: [u8], token: [u8], number: Int) -> (Seat, Progress) fa
   }
 
   text = invitation.utf8() else fail ResumeError.no_such_session
-  (id, member, hold) =
+  (id, member, record) =
     shared_state.change(Sessions, (state, tx) => state.resume(edit tx, text, token, number))
-  seat = Seat { id, member, token: hold.token, connection: hold.connection }
-  (seat, hold.progress.value)
+  seat = Seat { id, member, token: record.token, connection: record.connection }
+  (seat, record.progress.value)
 }
 
 fn State.resume(
@@ -180,7 +180,7 @@ fn State.resume(
   invitation: Str,
   token: [u8],
   number: Int,
-) -> (SessionId, MemberId, Hold) fails ResumeError {
+) -> (SessionId, MemberId, TokenRecord) fails ResumeError {
   spec found = (old @invitations).get(invitation)
   claim if found is some(known) {
     others_are_unchanged(self, old self, known.id) and (fails or result.0 == known.id)
@@ -193,7 +193,7 @@ fn State.resume(
     (id, owner, kept) = result
     (old @entries).get(id) is some(before)
       and not before.session.is_over()
-      and before.holds.get(owner) is some(saved)
+      and before.tokens.get(owner) is some(saved)
       and saved.token.bytes == token
       and kept.token == saved.token
       and kept.progress.count == saved.progress.count
@@ -232,7 +232,7 @@ fn State.resume(
       and (old @entries).get(known.id) is some(before)
       and not before.session.is_over()
       and before.owner_of(token) is some(owner)
-      and before.holds[owner].progress.feed.wants_repaints
+      and before.tokens[owner].progress.feed.wants_repaints
       and (old self).lets_resume(invitation, known.id, owner) {
     succeeds and result.2.progress.feed.has_no_screen()
   }
@@ -249,36 +249,36 @@ fn State.resume(
   edit entry = @entries.get_to_edit(id) else fail ResumeError.no_such_session
   if entry.session.is_over() { fail ResumeError.no_such_session }
   member = entry.owner_of(token) else fail ResumeError.no_such_session
-  var hold = copy entry.holds[member], progress = copy hold.progress.value
-  is_kept = given.kept_for.has(member) and given.number >= hold.earliest_invitation
+  var record = copy entry.tokens[member], progress = copy record.progress.value
+  is_kept = given.kept_for.has(member) and given.number >= record.earliest_invitation
   if invitation != entry.session.invitation and not is_kept { fail ResumeError.no_such_session }
   if not progress.resume(number) { fail ResumeError.cannot_resume }
   progress.feed.greet_with(entry.session.invitation)
-  hold.earliest_invitation = given.number
-  hold.connection += 1
-  hold.progress = Frozen.of(progress)
-  entry.holds[member] = hold
+  record.earliest_invitation = given.number
+  record.connection += 1
+  record.progress = Frozen.of(progress)
+  entry.tokens[member] = record
   entry.session.come_back(member)
   entry.announce_change(edit tx, id)
-  (id, member, hold)
+  (id, member, record)
 }
 
 fn Entry.owner_of(self, token: [u8]) -> MemberId? {
   claim if result is some(owner) {
-    @holds.get(owner) is some(saved) and saved.token.bytes == token
+    @tokens.get(owner) is some(saved) and saved.token.bytes == token
   } else {
-    every _, saved in @holds { saved.token.bytes != token }
+    every _, saved in @tokens { saved.token.bytes != token }
   }
 
-  for member, hold in @holds {
-    if sha256.constant_time_eq(hold.token, token) { return member }
+  for member, record in @tokens {
+    if sha256.constant_time_eq(record.token, token) { return member }
   }
 
   none
 }
 
 // Draws the member's token, and saves their progress for the first time.
-pub fn Seat.hold(edit self, progress: Progress) -> Text fails Replaced {
+pub fn Seat.issue_token(edit self, progress: Progress) -> Text fails Replaced {
   require @token is none
   claim if succeeds {
     @token == result
@@ -292,11 +292,14 @@ pub fn Seat.hold(edit self, progress: Progress) -> Text fails Replaced {
     claim others_are_unchanged(state, old state, @id)
     claim succeeds == (old state).seats(self)
     claim if succeeds {
-      state.has_saved(self, progress) and state.entries.at(@id).holds[@member].token == token
+      state.has_saved(self, progress) and state.entries.at(@id).tokens[@member].token == token
     }
 
     state.check(self)
-    state.entries.at_to_edit(@id).holds[@member] = Hold { token, progress: Frozen.of(progress) }
+    state.entries.at_to_edit(@id).tokens[@member] = TokenRecord {
+      token,
+      progress: Frozen.of(progress),
+    }
   })
 
   @token = token
@@ -330,14 +333,14 @@ fn State.replace_invitation(edit self, edit tx: Tx, id: SessionId, fresh: Str) {
 
   // It's the only one that lets anyone join now, and nothing else in the session has changed.
   claim every text: Text { @invites_to(text, id) == (text == fresh) }
-  claim identical(@entries.at(id).holds, (old @entries).at(id).holds)
+  claim identical(@entries.at(id).tokens, (old @entries).at(id).tokens)
     and @entries.at(id).session.is_same_but_for_invitation((old @entries).at(id).session)
 
   // Just the members with a token who were last sent the old one keep it to resume with, and no
   // earlier one is taken from anybody.
   spec before = (old @entries).at(id)
-  claim every member, hold in before.holds {
-    if hold.progress.feed.invitation == before.session.invitation {
+  claim every member, record in before.tokens {
+    if record.progress.feed.invitation == before.session.invitation {
       @invitations.get(before.session.invitation) is some(kept)
         and kept.id == id
         and kept.number == (old @invitations).at(before.session.invitation).number
@@ -347,8 +350,8 @@ fn State.replace_invitation(edit self, edit tx: Tx, id: SessionId, fresh: Str) {
 
   claim if @invitations.get(before.session.invitation) is some(kept) {
     every member in kept.kept_for {
-      before.holds.get(member) is some(hold)
-        and hold.progress.feed.invitation == before.session.invitation
+      before.tokens.get(member) is some(record)
+        and record.progress.feed.invitation == before.session.invitation
     }
   }
 
@@ -362,16 +365,16 @@ fn State.replace_invitation(edit self, edit tx: Tx, id: SessionId, fresh: Str) {
   replaced = copy entry.session.invitation
 
   // A `W` is saved as sent with no wait after the look that it came from, so this misses nobody.
-  kept_for = entry.holds.filter_map((member, hold) => {
-    if hold.progress.feed.invitation == replaced { member } else { none }
+  kept_for = entry.tokens.filter_map((member, record) => {
+    if record.progress.feed.invitation == replaced { member } else { none }
   })
 
   entry.session.replace_invitation(fresh)
   entry.announce_change(edit tx, id)
-  record = @take_invitation(id, replaced)
-  var next = Invitation { id, number: record.number + 1, previous: record.previous }
+  latest = @take_invitation(id, replaced)
+  var next = Invitation { id, number: latest.number + 1, previous: latest.previous }
   if not kept_for.is_empty() {
-    @invitations.put(replaced, Invitation { ..record, kept_for })
+    @invitations.put(replaced, Invitation { ..latest, kept_for })
     next.previous = replaced
   }
 
@@ -395,13 +398,14 @@ pub fn Seat.go_away(self) {
 
 fn State.is_seated(self, id: SessionId, member: MemberId, connection: Int) -> Bool {
   entry = @entries.get(id) else return false
-  entry.session.has(member) and connection == (entry.holds.get(member)?.connection else 0)
+  entry.session.has(member) and connection == (entry.tokens.get(member)?.connection else 0)
 }
 
 fn State.seats(self, seat: Seat) -> Bool {
   // Once a member has resumed, only their latest connection has the seat.
   claim if @entries.get(seat.id) is some(entry) and entry.session.has(seat.member) {
-    entry.holds.get(seat.member) is not some(hold) or result == (seat.connection == hold.connection)
+    entry.tokens.get(seat.member) is not some(record)
+      or result == (seat.connection == record.connection)
   } else {
     not result
   }
@@ -433,32 +437,32 @@ fn State.disconnect(
   claim others_are_unchanged(self, old self, id)
   claim if not (old self).is_seated(id, member, connection) {
     identical(self, old self)
-  } else if (old @entries).at(id).holds.has(member) {
+  } else if (old @entries).at(id).tokens.has(member) {
     @is_seated(id, member, connection)
       and @entries.at(id).session.away_since.has(member)
-      and identical(@entries.at(id).holds, (old @entries).at(id).holds)
+      and identical(@entries.at(id).tokens, (old @entries).at(id).tokens)
   } else {
     @entries.get(id) is not some(left) or not left.session.has(member)
   }
 
   if not @is_seated(id, member, connection) { return }
-  if not @entries.at(id).holds.has(member) { return @leave(edit tx, id, member) }
+  if not @entries.at(id).tokens.has(member) { return @leave(edit tx, id, member) }
   edit entry = @entries.at_to_edit(id)
   entry.announce_change(edit tx, id)
   entry.session.go_away(member, now)
 }
 
 // Has each member leave once they've been away for `hold`, until it's canceled.
-pub fn end_holds(hold: Duration) {
+pub fn remove_overdue_members(hold: Duration) {
   loop {
     // A change panics when memory is nearly full, and here that would end the server.
-    pause = tasks.isolated(() => end_due_holds(hold)) catch _ { retry_interval }
+    pause = tasks.isolated(() => remove_those_overdue(hold)) catch _ { retry_interval }
     if tasks.sleep(pause) is not :woke { return }
   }
 }
 
 // Returns how long it is until another can be due. A member who drops later has all of `hold`.
-fn end_due_holds(hold: Duration) -> Duration {
+fn remove_those_overdue(hold: Duration) -> Duration {
   now = Clock.monotonic()
   shared_state.change(Sessions, (state, tx) => {
     var first_drop = now
@@ -484,7 +488,7 @@ fn State.leave(edit self, edit tx: Tx, id: SessionId, member: MemberId) {
   edit entry = @entries.get_to_edit(id) else return
   entry.announce_change(edit tx, id)
   entry.session.leave(member)
-  _ = entry.holds.swap_remove(member)
+  _ = entry.tokens.swap_remove(member)
   if entry.session.members.is_empty() { @close(edit tx, id) }
 }
 
@@ -563,7 +567,7 @@ pub fn Seat.change<E>(self, progress: Progress? = none, f: pure fn(edit Session)
     state.check(self)
     edit entry = state.entries.at_to_edit(@id)
     f(edit entry.session)
-    if progress is some(made) { entry.holds[@member].progress = Frozen.of(made) }
+    if progress is some(made) { entry.tokens[@member].progress = Frozen.of(made) }
     entry.announce_change(edit tx, @id)
   })
 }
@@ -576,7 +580,7 @@ pub fn Seat.save(self, progress: Progress) fails Replaced {
     claim if succeeds { state.has_saved(self, progress) }
 
     state.check(self)
-    state.entries.at_to_edit(@id).holds[@member].progress = Frozen.of(progress)
+    state.entries.at_to_edit(@id).tokens[@member].progress = Frozen.of(progress)
   })
 }
 
@@ -608,8 +612,8 @@ fn State.entry_of(self, seat: Seat) -> read Entry { @entries.at(seat.id) }
 
 spec fn State.has_saved(self, seat: Seat, progress: Progress) -> Bool {
   @entries.get(seat.id) is some(entry)
-    and entry.holds.get(seat.member) is some(hold)
-    and identical(hold.progress.value, progress)
+    and entry.tokens.get(seat.member) is some(record)
+    and identical(record.progress.value, progress)
 }
 
 // It's that session's invitation now.
@@ -625,7 +629,7 @@ spec fn State.lets_resume(self, invitation: Str, id: SessionId, member: MemberId
     or (@invitations.get(invitation) is some(replaced)
       and replaced.id == id
       and replaced.kept_for.has(member)
-      and replaced.number >= @entries.at(id).holds[member].earliest_invitation)
+      and replaced.number >= @entries.at(id).tokens[member].earliest_invitation)
 }
 
 // Every other session is as it was, and so are its invitations.

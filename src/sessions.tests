@@ -1,10 +1,10 @@
 import ./feed { Feed }
 import ./sent_keys { SentKeys }
 
-fn hold_having(invitation: Str) -> Hold {
+fn record_having(invitation: Str) -> TokenRecord {
   feed = Feed(invitation, wants_repaints: false)
   progress = Progress { count: 0, feed, terminal: none, sent_keys: SentKeys() }
-  Hold { token: "token", progress: Frozen.of(progress) }
+  TokenRecord { token: "token", progress: Frozen.of(progress) }
 }
 
 test "a replaced invitation is kept only if it was sent with a token, and goes with its session" (
@@ -16,7 +16,7 @@ test "a replaced invitation is kept only if it was sent with a token, and goes w
   id = state.open(Session("0", "ana", Screen(2, 1)))
   for at, is_sent in are_sent {
     if is_sent {
-      state.entries.at_to_edit(id).holds[session.host] = hold_having("{at}")
+      state.entries.at_to_edit(id).tokens[session.host] = record_having("{at}")
       expected.add("{at}")
     }
 
@@ -34,7 +34,7 @@ test "a session with thousands of kept invitations ends in a small change, and t
   var state = State {}, tx = Tx.for_test()
   id = state.open(Session("0", "ana", Screen(2, 1)))
   for at in 0..2500 {
-    state.entries.at_to_edit(id).holds[session.host] = hold_having("{at}")
+    state.entries.at_to_edit(id).tokens[session.host] = record_having("{at}")
     state.replace_invitation(edit tx, id, "{at + 1}")
   }
 

@@ -170,7 +170,7 @@ fn work_until_sent(edit connection: Connection, edit member: Participant, edit o
     if member.is_quitting { return }
 
     // Only the host's reading makes room for either of these.
-    if member.held_keys is not none or member.reply_count() >= max_waiting_replies {
+    if member.blocked_keys is not none or member.reply_count() >= max_waiting_replies {
       return outgoing.flush(edit connection)
     }
 
@@ -194,7 +194,7 @@ fn wait_for_work(edit connection: Connection, member: Participant, timeout: Dura
   connection.mark_idle()
   if listener.is_draining() { fail listener.EndReason.draining }
   changes = member.seat.changes()
-  if member.held_keys is none {
+  if member.blocked_keys is none {
     _ = connection.wait_for_more_input_or(changes, timeout, () => member.seat.has_news())
   } else {
     // This stops reading, which slows the typist to the host's pace. SIGTERM doesn't end it.
@@ -208,15 +208,15 @@ fn wait_for_work(edit connection: Connection, member: Participant, timeout: Dura
 fn handle_requests(edit connection: Connection, edit member: Participant) {
   claim if succeeds { has_followed(member, old member, connection, old connection) }
 
-  // No whole frame is left waiting for more input, other than behind held keys or a `q`.
+  // No whole frame is left waiting for more input, other than behind blocked keys or a `q`.
   claim if succeeds {
-    member.held_keys is not none or member.is_quitting or not has_frame(connection.buffered())
+    member.blocked_keys is not none or member.is_quitting or not has_frame(connection.buffered())
   }
 
   // Whatever was drawn is shown, even if a bad frame follows it.
   claim if succeeds or fails BadFrame(_) { not member.has_unpublished_output }
 
-  member.retry_held_keys()
+  member.retry_blocked_keys()
   handle_buffered(edit connection, edit member) catch BadFrame(bad) {
     member.publish()  // The output before it would have been shown if it had arrived by itself.
     fail bad
@@ -228,7 +228,7 @@ fn handle_requests(edit connection: Connection, edit member: Participant) {
 fn handle_buffered(edit connection: Connection, edit member: Participant) {
   claim if succeeds { has_followed(member, old member, connection, old connection) }
   claim if succeeds {
-    member.held_keys is not none or member.is_quitting or not has_frame(connection.buffered())
+    member.blocked_keys is not none or member.is_quitting or not has_frame(connection.buffered())
   }
 
   // Each request is carried out once, in its turn.
@@ -238,7 +238,7 @@ fn handle_buffered(edit connection: Connection, edit member: Participant) {
       and take_request.calls.size == Participant.handle.calls.size + 1
   }
 
-  while member.held_keys is none and not member.is_quitting {
+  while member.blocked_keys is none and not member.is_quitting {
     invariant has_followed(member, old member, connection, old connection)
 
     spec taken = connection.consumed[(old connection).consumed.size..]

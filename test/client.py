@@ -73,7 +73,7 @@ class Client:
         self.send(letter, body)
         self.member, self.invitation = (welcome := self.next(b"W"))[0], welcome[1:]
 
-    def hold(self):
+    def ask_for_token(self):
         """Sends `a`, and returns the count."""
         self.send(b"a", b"")
         return self.read_count()

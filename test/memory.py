@@ -17,7 +17,7 @@ def fill_with_hosts_who_are_away():
         except Goodbye as goodbye:
             assert goodbye.reason == b"server_full" and count >= 30, (goodbye, count)
             return
-        host.hold()
+        host.ask_for_token()
         host.close()
     raise AssertionError("no host was turned away")
 
@@ -54,7 +54,7 @@ def a_session_outlasts_a_full_memory():
 
 def the_largest_host_goes_on_once_even_an_i_is_refused():
     ana = new_host()
-    ana.hold()
+    ana.ask_for_token()
     fill_with_hosts_who_are_away()
     fill_with_invitations(ana)
 
@@ -67,7 +67,7 @@ def the_largest_host_goes_on_once_even_an_i_is_refused():
 
 def the_memory_of_kept_invitations_comes_back_once_their_session_ends():
     ana = new_host(20, 3)
-    ana.hold()
+    ana.ask_for_token()
     fill_with_invitations(ana)
     assert goodbye_for(new_host, 20, 3) == b"server_full"
     ana.send(b"q", b"")

@@ -47,7 +47,7 @@ def a_large_paste_arrives_whole(is_typist_leaving, has_tokens=False):
 def a_host_with_blocking_writes_gets_a_whole_paste(has_token):
     ana = new_host(80, 24)
     if has_token:
-        ana.hold()
+        ana.ask_for_token()
     bea, parts = start_typing(ana), numbered_parts(100)
     in_background(paste, bea, parts)
     ana.socket.settimeout(20)
@@ -58,8 +58,8 @@ def a_host_with_blocking_writes_gets_a_whole_paste(has_token):
         for _ in range(10):
             ana.send(b"o", keys)
     assert received == pasted
-    assert bea.hold() == len(parts)  # This also finds any refusal or goodbye.
-    ana.hold()
+    assert bea.ask_for_token() == len(parts)  # This also finds any refusal or goodbye.
+    ana.ask_for_token()
 
 
 def a_host_who_isnt_reading_stops_a_paste():
@@ -92,7 +92,7 @@ def a_host_who_isnt_reading_stops_a_paste():
 
     for _ in parts[accepted:]:
         assert bea.next(b"N") == b"not_your_turn"
-    assert bea.hold() == len(parts)
+    assert bea.ask_for_token() == len(parts)
     ana.send(b"a", b"")
     assert ana.next_frame()[0] == b"A"
 
@@ -100,7 +100,7 @@ def a_host_who_isnt_reading_stops_a_paste():
 def a_viewer_who_isnt_reading_finishes_writing_a_paste():
     ana = new_host()
     ana.write("\x1b[31ma\x1b[32mb" * 50_000)
-    ana.hold()  # By the time that this is answered, the screen has been drawn.
+    ana.ask_for_token()  # By the time that this is answered, the screen has been drawn.
     bea, parts = join(ana, buffer_size=4096), numbered_parts(4)
     ana.send(b"g", b"\1")
     while ana.next(b"T") != b"\1\1":

@@ -13,14 +13,14 @@ def nobody_loses_their_seat_to_a_flood_of_invitations():
     host = new_host()
     output, rows = costliest_screen(5)
     host.write(output)
-    count = host.hold()
+    count = host.ask_for_token()
     viewers = [join(host) for _ in range(MAX_MEMBERS - 1)]
     for viewer in viewers:
-        viewer.hold()
+        viewer.ask_for_token()
     viewers[0].close()
 
     host.socket.sendall(b"i\0" * FLOOD)
-    assert host.hold() == count and goodbye_for(join, host) == b"no_such_session"
+    assert host.ask_for_token() == count and goodbye_for(join, host) == b"no_such_session"
 
     # No client has taken note of a later `W`, so each resumes with the first invitation.
     first, host = host.invitation, host.resumed(0)
@@ -35,7 +35,7 @@ def nobody_loses_their_seat_to_a_flood_of_invitations():
 def a_session_with_many_kept_invitations_ends_cleanly():
     """Forgetting this many in one change is more than a connection's memory allows."""
     host = new_host()
-    host.hold()
+    host.ask_for_token()
     for _ in range(KEPT):
         host.send(b"i", b"")
         host.next(b"W")

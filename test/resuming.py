@@ -45,7 +45,7 @@ def a_stuck_host_resumes_from_as_far_back_as_they_can():
 
 def a_host_resumes_while_their_old_connection_is_drawing():
     host = new_host()
-    host.hold()
+    host.ask_for_token()
     viewer = join(host)
 
     # The flood is slow to draw, and leaves the screen as it was. A letter drawn twice would show.
@@ -58,20 +58,20 @@ def a_host_resumes_while_their_old_connection_is_drawing():
     again = host.resumed(len(received))
     for request in frames[again.count:]:
         again.send(*request)
-    assert received + again.read_keys(2 - len(received)) == b"xy" and again.hold() == len(frames)
+    assert received + again.read_keys(2 - len(received)) == b"xy" and again.ask_for_token() == len(frames)
     viewer.follow_until([[(char, DEFAULT_STYLE) for char in "abcd".ljust(WIDTH)]] + [[BLANK] * WIDTH] * (HEIGHT - 1))
     assert host.next(b"B") == b"replaced"
 
 
 def a_full_session_resumes_with_the_largest_screen():
     host = new_host()
-    host.hold()
+    host.ask_for_token()
     output, rows = costliest_screen(4)
     host.write("\x1b[?1049h" + output)
-    count = host.hold()
+    count = host.ask_for_token()
     viewers = [join(host) for _ in range(MAX_MEMBERS - 1)]
     for viewer in viewers:
-        viewer.hold()
+        viewer.ask_for_token()
     for viewer in viewers:
         viewer.close()
     while host.next(b"D") != bytes(range(1, MAX_MEMBERS)):

@@ -34,8 +34,8 @@ def start_typing(host, has_tokens=False):
     typist = join(host)
     typist.follow()
     if has_tokens:
-        host.hold()
-        typist.hold()
+        host.ask_for_token()
+        typist.ask_for_token()
     host.send(b"g", varint(typist.member))
     for member in (host, typist):
         while member.next(b"T") != bytes([typist.member, 1]):

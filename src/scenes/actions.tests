@@ -18,7 +18,7 @@ pub type Action =
   | point(row: Small)
   | stop_pointing
   | reinvite
-  | hold
+  | ask_for_token
 
 pub type Drawing = Action where it is :write(_) | :resize(..)
 
@@ -36,7 +36,7 @@ pub fn Action.bytes(self, max_size: Int? = none) -> List<u8> {
     :point(row) => frame('p', [row])
     :stop_pointing => frame('p')
     :reinvite => frame('i')
-    :hold => frame('a')
+    :ask_for_token => frame('a')
   }
 }
 

@@ -2,29 +2,31 @@
 import server/scenarios { close, wait }
 import ../client { frame, give, keys, receive, send }
 import ../main { with_server }
-import ./helpers { hold, host, join, no_session, output, start_pairing, start_typing, watch }
+import ./helpers {
+  ask_for_token, host, join, no_session, output, start_pairing, start_typing, watch,
+}
 
 test "each `a` is answered with the same token, and counts the o, s, k and g frames before it"
     with scenarios {
   with_server(() => {
     _ = join("bea", host("ana"))
     output("ana", "")
-    token = hold("ana")
+    token = ask_for_token("ana")
     ask = frame('a')
     counted =
       frame('o', [], "x") + frame('s', [9, 3]) + frame('s', [1, 1]) + ask + give(0) + give(7)
     expect send("ana", ask + counted + keys(0, "") + keys(5, "x") + frame('p') + ask) == [
-      :held(1, token),
+      :receipt(1, token),
       :refused("bad_size"),
-      :held(4, token),
+      :receipt(4, token),
       :refused("no_such_member"),
       :refused("not_your_turn"),
-      :held(8, token),
+      :receipt(8, token),
     ]
 
-    expect not receive("bea").any(notice => notice is :held(..))
-    hers = hold("bea")
-    expect send("bea", frame('c', [1]) + frame('p', [9]) + ask).has(:held(0, hers))
+    expect not receive("bea").any(notice => notice is :receipt(..))
+    hers = ask_for_token("bea")
+    expect send("bea", frame('c', [1]) + frame('p', [9]) + ask).has(:receipt(0, hers))
     expect send("bea", frame('a', [0])) == [:goodbye("bad_frame")]
   })
 }
@@ -35,7 +37,7 @@ test "no digit of a token is fixed, or follows from another digit or from the in
     invitation = host("ana")
     tokens = List.filled_by(48, i => {
       _ = join("viewer-{i}", invitation)
-      hold("viewer-{i}")
+      ask_for_token("viewer-{i}")
     })
 
     expect tokens.all(token => token.size == 32 and token != invitation)
@@ -108,13 +110,13 @@ test "a member who stays away for the whole hold leaves, and a host who does end
 test "each member who is away has 120 s of their own, and they're listed in order" with scenarios {
   with_server(() => {
     start_typing()
-    for name in ["bea", "cid"] { _ = hold(name) }
+    for name in ["bea", "cid"] { _ = ask_for_token(name) }
     close("cid")
     wait(50s)
     close("bea")
     wait(68s)
     expect receive("ana") == []  // She has no token yet.
-    expect send("ana", frame('a')) is [:held(..), :away([1, 2])]
+    expect send("ana", frame('a')) is [:receipt(..), :away([1, 2])]
     expect receive("ana") == [:members([(0, "ana"), (1, "bea")]), :away([1])]
     wait(48s)
     expect receive("ana") == []

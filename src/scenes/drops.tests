@@ -6,7 +6,7 @@ import ../outputs { Small }
 import ../terminal { Terminal }
 import ../viewer { Viewer }
 import ./actions { Action }
-import ./helpers { hold, host, join, no_session }
+import ./helpers { ask_for_token, host, join, no_session }
 
 type Counted = Action where it is :write(_) | :resize(..) | :press(..) | :pass(_)
 
@@ -92,7 +92,7 @@ fn Flaky.resume(edit self, latest: Str, trouble: Trouble) {
     @send_resumption(0)
   }
 
-  expect @incoming.first_items(2) == [:welcome(@member, latest), :held(@arrived, @token)]
+  expect @incoming.first_items(2) == [:welcome(@member, latest), :receipt(@arrived, @token)]
 
   late = replace(edit @outgoing, []).map(((byte, _)) => byte)
   if not is_closed { expect send(earlier, late).last() == :goodbye("replaced") }
@@ -137,9 +137,12 @@ test "wherever connections drop, each frame takes effect once and the host gets 
 ) with scenarios {
   with_server(() => {
     var invitation = host("ana", 7, 4), replaced = List<Text>()
-    ana = Flaky { member: 0, token: hold("ana"), name: "ana", invitation }
+    ana = Flaky { member: 0, token: ask_for_token("ana"), name: "ana", invitation }
     incoming = join("bea", invitation)
-    var clients = [ana, Flaky { member: 1, token: hold("bea"), name: "bea", invitation, incoming }]
+    var clients = [
+      ana,
+      Flaky { member: 1, token: ask_for_token("bea"), name: "bea", invitation, incoming },
+    ]
     var model = Model { own: Terminal(7, 4) }
     for at, round in rounds {
       if round.is_reinvited {

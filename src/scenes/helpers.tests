@@ -34,9 +34,9 @@ pub fn fill_largest_screen(name: Str) {
 }
 
 // Sends `a`, and returns the token in the answer.
-pub fn hold(name: Str) -> Text {
+pub fn ask_for_token(name: Str) -> Text {
   for notice in send(name, frame('a')) {
-    if notice is :held(_, token) { return token }
+    if notice is :receipt(_, token) { return token }
   }
 
   panic("no token")
@@ -60,10 +60,10 @@ pub data Pairing { invitation: Text, bea: Viewer, tokens: Map<Text, Text> }
 pub fn start_pairing(first: Str = "", has_tokens: Bool = false) -> ignorable Pairing {
   invitation = host("ana", 20, 3)
   var tokens = Map<Text, Text>()
-  if has_tokens { tokens["ana"] = hold("ana") }
+  if has_tokens { tokens["ana"] = ask_for_token("ana") }
   if not first.is_empty() { output("ana", first) }
   bea = watch("bea", invitation)
-  if has_tokens { tokens["bea"] = hold("bea") }
+  if has_tokens { tokens["bea"] = ask_for_token("bea") }
   _ = receive("ana")
   Pairing { invitation, bea, tokens }
 }

@@ -5,8 +5,8 @@ import ../client { Notice, frame, give, keys, receive, resumption, send }
 import ../main { with_server }
 import ../viewer { Viewer }
 import ./helpers {
-  Pairing, both, fill_largest_screen, hold, host, join, keys_in, no_session, output, reinvite,
-  start_pairing, start_typing,
+  Pairing, ask_for_token, both, fill_largest_screen, host, join, keys_in, no_session, output,
+  reinvite, start_pairing, start_typing,
 }
 
 // Returns all that Eve is sent as she guesses at an invitation and then uses a session of her own.
@@ -98,7 +98,7 @@ test "no earlier invitation lets anyone join, whether or not members have tokens
   with_server(() => {
     first = start_pairing().invitation
     if each(false, true) {
-      for name in ["ana", "bea"] { _ = hold(name) }
+      for name in ["ana", "bea"] { _ = ask_for_token(name) }
     }
 
     issued = [first] + List.filled_by(3, _ => reinvite("ana"))
@@ -163,12 +163,12 @@ test "an `i` isn't counted, and tokens work with the new invitation" with scenar
     var pairing = start_pairing(has_tokens: true)
     replies = send("ana", frame('o', [], "x") + frame('i') + frame('a'))
     [:welcome(0, invitation), answer] = replies else panic("no welcome")
-    expect answer == :held(1, pairing.tokens["ana"])
+    expect answer == :receipt(1, pairing.tokens["ana"])
     news = receive("bea")
     expect news.has(:welcome(1, invitation)) and pairing.bea.follow("bea", news) == 1
     close("bea")
     expect Pairing { ..pairing, invitation }.resume("bea", 2)
-      == [:welcome(1, invitation), :held(0, pairing.tokens["bea"]), both, :turn(0, 0)]
+      == [:welcome(1, invitation), :receipt(0, pairing.tokens["bea"]), both, :turn(0, 0)]
   })
 }
 
@@ -272,9 +272,9 @@ test "a member who missed new invitations resumes with the one they have, and is
     latest = List.filled_by(3, _ => reinvite("ana"))[2]
     for attempt in 0..2 {
       expect pairing.resume("bea", 1, on: "bea {attempt}")
-        == [:welcome(1, latest), :held(0, pairing.tokens["bea"]), both, :turn(0, 0)]
+        == [:welcome(1, latest), :receipt(0, pairing.tokens["bea"]), both, :turn(0, 0)]
       expect pairing.resume("ana", 0, on: "ana {attempt}")
-        == [:welcome(0, latest), :held(0, pairing.tokens["ana"]), both, :turn(0, 0)]
+        == [:welcome(0, latest), :receipt(0, pairing.tokens["ana"]), both, :turn(0, 0)]
     }
 
     expect join("eve", pairing.invitation) == no_session
@@ -291,9 +291,9 @@ test "a replaced invitation resumes only with the token of a member who may have
     second = reinvite("ana")
     third = reinvite("ana")
     _ = join("cid", third)
-    cid = hold("cid")
+    cid = ask_for_token("cid")
     other = host("dan")
-    _ = hold("dan")
+    _ = ask_for_token("dan")
     _ = reinvite("dan")
     _ = receive("ana")
     guesses = [
@@ -334,7 +334,7 @@ test "a member who is behind is sent the new invitation ahead of their token" wi
     token = seen.last_items(32)
     expect seen.ends_with(frame('W', [1], second) + frame('A', [0], token))
     _ = reinvite("ana")
-    expect send("bea again", resumption(second, token, 1))[1] == :held(0, token.utf8_lossy())
+    expect send("bea again", resumption(second, token, 1))[1] == :receipt(0, token.utf8_lossy())
   })
 }
 

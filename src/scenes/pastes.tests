@@ -3,7 +3,9 @@ import tasks
 import server/scenarios { checkpoint, close, wait, write_bytes }
 import ../client { Socket, frame, give, keys, receive, resumption, send }
 import ../main { with_server }
-import ./helpers { fill_largest_screen, hold, host, join, keys_in, start_pairing, start_typing }
+import ./helpers {
+  ask_for_token, fill_largest_screen, host, join, keys_in, start_pairing, start_typing,
+}
 
 test "a paste that's more than the host can take is held back, and arrives whole" with scenarios {
   with_server(() => {
@@ -54,7 +56,7 @@ test "keys that are held for a host who is away aren't counted, and their typist
   with_server(() => {
     pairing = start_pairing(has_tokens: true)
     _ = join("cid", pairing.invitation)
-    _ = hold("cid")
+    _ = ask_for_token("cid")
     _ = send("ana", give(1))
     close("ana")
     parts = ["a", "b", "c"].map(letter => letter.repeat(40_000))
@@ -62,11 +64,11 @@ test "keys that are held for a host who is away aren't counted, and their typist
     close("bea")
     expect receive("cid").last() == :away([0, 1])
 
-    expect pairing.resume("bea", 1)[1] == :held(1, pairing.tokens["bea"])
+    expect pairing.resume("bea", 1)[1] == :receipt(1, pairing.tokens["bea"])
     expect receive("cid") == [:away([0])]
     expect send("bea", parts[1..].flat_map(part => keys(1, part)) + frame('a')) == []
     expect keys_in(pairing.resume("ana", 0)) == parts.join("")
-    expect receive("bea").has(:held(3, pairing.tokens["bea"]))
+    expect receive("bea").has(:receipt(3, pairing.tokens["bea"]))
   })
 }
 

@@ -5,7 +5,8 @@ import ../client { frame, give, keys, receive, resumption, send }
 import ../main { with_server }
 import ../viewer { Viewer }
 import ./helpers {
-  both, fill_largest_screen, hold, host, join, keys_in, no_session, output, start_pairing, watch,
+  ask_for_token, both, fill_largest_screen, host, join, keys_in, no_session, output, start_pairing,
+  watch,
 }
 
 test "only a member's own token resumes, and only in their session while it lasts" with scenarios {
@@ -16,7 +17,7 @@ test "only a member's own token resumes, and only in their session while it last
     var guesses: List<List<u8>> = [
       resumption(invitation, invitation, 1),
       resumption(host("rui"), token, 1),
-      resumption(invitation, hold("rui"), 0),
+      resumption(invitation, ask_for_token("rui"), 0),
       resumption(invitation, List.filled(32, u8(0xff)), 1),
       resumption(List.filled(32, u8(0xff)), token, 1),
     ]
@@ -50,7 +51,7 @@ test "a resume replaces an open connection, on which nothing has any more effect
     _ = send("ana", give(1))
     _ = receive("bea")
     expect pairing.resume("bea", 1, on: "bea again")[1..]
-      == [:held(0, pairing.tokens["bea"]), both, :turn(1, 1)]
+      == [:receipt(0, pairing.tokens["bea"]), both, :turn(1, 1)]
     expect send("bea", keys(1, "late")) == [:goodbye("replaced")]
     close("bea")
     expect receive("ana") == []
@@ -61,9 +62,9 @@ test "a resume doesn't wait for a stuck connection, whose unread frames then do 
     with scenarios {
   with_server(() => {
     invitation = host("ana", 500, 200)
-    _ = hold("ana")
+    _ = ask_for_token("ana")
     _ = join("old", invitation)
-    token = hold("old")
+    token = ask_for_token("old")
     _ = send("ana", give(1))
     fill_largest_screen("ana")
     _ = write_bytes("old", frame('c', [1]), 0s)
@@ -80,7 +81,7 @@ test "a resume doesn't wait for a stuck connection, whose unread frames then do 
     _ = write_bytes("old", late, 0s)
 
     expect send("new", resumption(invitation, token, 1))[..2]
-      == [:welcome(1, invitation), :held(0, token)]
+      == [:welcome(1, invitation), :receipt(0, token)]
     has_left = each(false, true)
     if has_left {
       for name in ["new", "ana"] { _ = send(name, frame('q')) }
@@ -90,7 +91,7 @@ test "a resume doesn't wait for a stuck connection, whose unread frames then do 
     close("old")
     if not has_left {
       expect receive("ana") == []
-      expect send("new", frame('c', [3]) + frame('a')) == [:held(0, token)]
+      expect send("new", frame('c', [3]) + frame('a')) == [:receipt(0, token)]
     }
   })
 }
@@ -112,7 +113,7 @@ test "when resumes race with each other and with typing, the count says which ke
 
     kept = [0, 1].filter(i => (replies[i] + receive(names[i])).last() != :goodbye("replaced"))
     [winner] = kept else panic("{kept.size} connections have the seat")
-    :held(count, _) = replies[winner][1] else panic("no count")
+    :receipt(count, _) = replies[winner][1] else panic("no count")
     _ = send(names[winner], strokes[count..].flat_map(key => keys(1, key)))
     seen = receive("ana")
     expect keys_in(seen) == "abc" and seen.all(notice => notice is :keys(_))
@@ -133,7 +134,7 @@ test "a viewer who resumes is the same member, and is sent only what they missed
     expect bytes == concat([[20, 3, 2, 4, 1], [1, 1, 0, 2], [2, 0, 20], "four ", [0]])
     expect replies == [
       :welcome(1, pairing.invitation),
-      :held(0, pairing.tokens["bea"]),
+      :receipt(0, pairing.tokens["bea"]),
       both,
       :turn(0, 0),
       :repaint(2, bytes),
@@ -192,7 +193,7 @@ test "a viewer who had applied no repaint resumes with 0, and gets the whole scr
     invitation = host("ana")
     output("ana", "olá")
     _ = join("bea", invitation)
-    token = hold("bea")
+    token = ask_for_token("bea")
     close("bea")
     var bea = Viewer {}
     replies = send("bea", resumption(invitation, token, 0))
@@ -215,7 +216,7 @@ test "a viewer who is replaced by their own late `r` gets their seat back with 0
 
     replies = pairing.resume("bea", 0, on: "bea again")
     expect replies.first() == :welcome(1, pairing.invitation)
-    expect replies[1..4] == [:held(0, pairing.tokens["bea"]), both, :turn(1, 1)]
+    expect replies[1..4] == [:receipt(0, pairing.tokens["bea"]), both, :turn(1, 1)]
     expect replies[4] is :repaint(number, _) and number > 2
     pairing.bea = Viewer {}
     expect pairing.bea.follow("bea again", replies) == 1 and pairing.bea.lines() == ["x", "", ""]
@@ -252,15 +253,15 @@ test "a typist who resumes is told which frames arrived, and whose turn it is" w
     _ = send("ana", give(1))
     _ = send("bea", keys(1, "ls") + keys(1, " -l")[..3])
     close("bea")
-    expect pairing.resume("bea", 1)[1..] == [:held(1, pairing.tokens["bea"]), both, :turn(1, 1)]
+    expect pairing.resume("bea", 1)[1..] == [:receipt(1, pairing.tokens["bea"]), both, :turn(1, 1)]
     _ = send("bea", keys(1, " -l"))
     expect keys_in(receive("ana")) == "ls -l"
 
     close("bea")
     _ = send("ana", give(0) + give(1))
-    expect pairing.resume("bea", 1)[1..] == [:held(2, pairing.tokens["bea"]), both, :turn(1, 3)]
+    expect pairing.resume("bea", 1)[1..] == [:receipt(2, pairing.tokens["bea"]), both, :turn(1, 3)]
     expect send("bea", keys(1, "rm")) == [:refused("not_your_turn")]
-    expect send("bea", frame('a')) == [:held(3, pairing.tokens["bea"])]
+    expect send("bea", frame('a')) == [:receipt(3, pairing.tokens["bea"])]
     expect keys_in(receive("ana")) == ""
   })
 }
@@ -277,7 +278,7 @@ test "a host who resumes has the same terminal, even partway through a concealed
 
     expect pairing.resume("ana", 0) == [
       :welcome(0, pairing.invitation),
-      :held(1, pairing.tokens["ana"]),
+      :receipt(1, pairing.tokens["ana"]),
       :members([(0, "ana"), (1, "bea"), (2, "cid")]),
       :turn(0, 0),
     ]
@@ -305,7 +306,7 @@ test "a host who resumes gets the keys that they missed, ahead of the turn" with
     }
 
     expect pairing.resume("ana", 3)[1..]
-      == [:held(1, pairing.tokens["ana"]), :keys("def"), :keys("ghi"), both, :turn(0, 2)]
+      == [:receipt(1, pairing.tokens["ana"]), :keys("def"), :keys("ghi"), both, :turn(0, 2)]
     expect pairing.resume("ana", 9, on: "ana again")[2..] == [both, :turn(0, 2)]
   })
 }
@@ -315,11 +316,12 @@ test "a host's number counts the keys before their first `A`, which can't be sen
   with_server(() => {
     invitation = host("ana")
     _ = send("ana", keys(0, "abc"))
-    [:held(2, token), :keys("de")] =
+    [:receipt(2, token), :keys("de")] =
       send("ana", frame('o', [], "x") + frame('a') + keys(0, "de")) else panic("no token")
-    _ = hold("ana")
+    _ = ask_for_token("ana")
     expect send("early", resumption(invitation, token, 2)) == [:goodbye("cannot_resume")]
-    expect send("again", resumption(invitation, token, 3))[1..3] == [:held(3, token), :keys("de")]
+    expect send("again", resumption(invitation, token, 3))[1..3]
+      == [:receipt(3, token), :keys("de")]
 
     output("again", "y")
     expect watch("bea", invitation).lines() == ["xy", "", ""]
@@ -351,6 +353,6 @@ test "a host's 0 is a count of keys, and can be too far back" with scenarios {
     close("ana")
     expect pairing.resume("ana", 0) == [:goodbye("cannot_resume")]
     expect pairing.resume("ana", 2_000_000)[1..]
-      == [:held(1, pairing.tokens["ana"]), both, :turn(1, 1)]
+      == [:receipt(1, pairing.tokens["ana"]), both, :turn(1, 1)]
   })
 }

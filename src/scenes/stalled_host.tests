@@ -4,7 +4,7 @@ import server/scenarios { close, send_sigterm, wait }
 import ../client { Notice, Socket, frame, give, keys, receive, resumption, send }
 import ../main { with_server }
 import ./actions { Action }
-import ./helpers { hold, join, keys_in, watch }
+import ./helpers { ask_for_token, join, keys_in, watch }
 
 // This is more than a host's connection and queue can hold, so its typist is made to wait.
 const paste_parts: List<Text> = "abcde".char_list().map(letter => "{letter}".repeat(40_000))
@@ -24,12 +24,12 @@ fn stall_host(backlog: Backlog = :paste, has_token: Bool = false) -> Socket {
   ana.write(frame('o', [], "$"))
   wait(1s)
   _ = watch("cid", invitation)
-  _ = hold("cid")
+  _ = ask_for_token("cid")
   ana.write(give(1) + if has_token { frame('a') } else { [] })
-  token = ana.read().first_where(notice => notice is :held(..)).map(notice => copy notice)
+  token = ana.read().first_where(notice => notice is :receipt(..)).map(notice => copy notice)
   if backlog is not :nothing { _ = send("bea", paste_parts.flat_map(part => keys(1, part))) }
   if backlog is :missed_keys {
-    some(:held(_, known)) = token else panic("no token")
+    some(:receipt(_, known)) = token else panic("no token")
     _ = ana.read()
     again = Socket()
     again.write(resumption(invitation, known, 0))
@@ -127,7 +127,7 @@ type Ending = stay | quit | bad_frame | close
 fn without_secrets(notice: Notice) -> Notice {
   match notice {
     :welcome(member, _) => :welcome(member, "")
-    :held(count, _) => :held(count, "")
+    :receipt(count, _) => :receipt(count, "")
     else => notice
   }
 }
@@ -159,7 +159,7 @@ fn effects_of(actions: Actions, ending: Ending, has_token: Bool, backlog: Backlo
   read = ana.read()[if backlog is :missed_keys { 2 } else { 0 }..]
   expect_whole_parts_ahead_of_the_turn(read, is_any: backlog is not :nothing)
   for name in ["bea", "cid"] { close(name) }
-  answers = read.filter(notice => notice is :refused(_) | :held(..) | :goodbye(_))
+  answers = read.filter(notice => notice is :refused(_) | :receipt(..) | :goodbye(_))
   Effects { news, answers: answers.map(notice => without_secrets(notice)) }
 }
 
