@@ -6,6 +6,7 @@ import cli
 import net
 import tasks
 import server/listener
+import ./memory
 import ./participant
 import ./session
 import ./sessions { Sessions }
@@ -25,10 +26,10 @@ claim never uses listener.Connection.skip except [talk.take_request]
 claim never uses participant.Participant.handle except [talk.handle_buffered]
 
 // Adding a row panics when memory is nearly full, so the methods that may add one need room first.
-claim before sessions.State.open inside sessions.open { last sessions.has_memory returned true }
+claim before sessions.State.open inside sessions.open { last memory.has_room_for returned true }
 
 claim before sessions.State.replace_invitation inside sessions.Seat.replace_invitation {
-  last sessions.has_memory returned true
+  last memory.has_room_for returned true
 }
 
 type HoldSeconds = Int where 1 <= it <= 3600

@@ -4,13 +4,14 @@ import tasks
 import server/listener
 import ./feed { Feed }
 import ./keyboard { Turn, TypingError }
+import ./memory { NoMemory }
 import ./notices { Refusal, Reply }
 import ./progress { Progress }
 import ./requests { BadFrame, Keystrokes, Request }
 import ./screen { Height, Width }
 import ./sent_keys { SentKeys }
 import ./session { MemberId, PassError, Session }
-import ./sessions { NoMemory, Seat }
+import ./sessions { Seat }
 import ./terminal { Terminal, after_output, resized }
 import ./wire { bodies_in, is_whole }
 

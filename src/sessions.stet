@@ -1,21 +1,15 @@
 // The table of sessions, which all connections share. A Seat is the only way to reach a session.
 import codec
-import serving
 import sha256
 import shared_state { Queue, SharedState, Table, Tx, Visitor }
 import tasks
+import ./memory { NoMemory, work_and_pause }
 import ./progress { Progress }
 import ./screen { Screen }
 import ./session { JoinError, MemberId, Name, Session }
 
 pub const secret_size = 32  // The size of an invitation, and of a token.
-const retry_interval = 1s
 const forget_batch_size = 1000
-
-// How full memory may be, in percent of its limit, for a new session and for a new invitation. From
-// 75, connections start to be stopped, so the rest is left for the sessions that are already there.
-const max_use_to_open = 55
-const max_use_to_reinvite = 60
 
 const session_changed = tasks.Notify.new()
 const invitations_unwanted = tasks.Notify.new()
@@ -48,9 +42,6 @@ pub type ResumeError = no_such_session | cannot_resume
 
 // The Seat is no longer its member's, and can't see or change anything.
 pub data Replaced {}
-
-// The server has no room for another session or invitation, and nothing has changed.
-pub data NoMemory {}
 
 pub shared port Sessions = SharedState<State>
 
@@ -86,7 +77,7 @@ pub unique type Seat {
 
 // Returns the host's seat, and the invitation.
 pub fn open(host_name: Name, first_screen: Screen) -> (Seat, Text) fails NoMemory {
-  claim fails == (has_memory returned false)
+  claim fails == (memory.has_room_for returned false)
 
   // An invitation spells out 128 bits that were drawn for it, so it can't be guessed.
   claim if succeeds {
@@ -99,7 +90,7 @@ pub fn open(host_name: Name, first_screen: Screen) -> (Seat, Text) fails NoMemor
     }
   }
 
-  if not has_memory(max_use_to_open) { fail NoMemory {} }
+  if not memory.has_room_for(:session) { fail NoMemory {} }
   invitation = new_secret()
   opened = Session(invitation, host_name, first_screen)
   id = shared_state.change(Sessions, (state, _) => state.open(opened))
@@ -117,8 +108,6 @@ fn State.open(edit self, opened: Session) -> SessionId {
   @invitations.put(opened.invitation, Invitation { id })
   id
 }
-
-fn has_memory(max_use: Int) -> Bool { not serving.lasts_past(max_use, 0) }
 
 fn new_secret() -> Text { codec.hex(Random.bytes(secret_size / 2)) }
 
@@ -241,7 +230,7 @@ fn State.resume(
   claim if succeeds {
     (id, owner, kept) = result
     not @entries.at(id).session.away_since.has(owner)
-      and every other: Int { other == kept.connection or not @is_seated(id, owner, other) }
+      and every other: Int { other == kept.connection or not @has_seat(id, owner, other) }
   }
 
   given = copy @invitations.get(invitation) else fail ResumeError.no_such_session
@@ -290,12 +279,12 @@ pub fn Seat.issue_token(edit self, progress: Progress) -> Text fails Replaced {
   token = new_secret()
   shared_state.change(Sessions, (state, _) => {
     claim others_are_unchanged(state, old state, @id)
-    claim succeeds == (old state).seats(self)
+    claim succeeds == (old state).has_seat(@id, @member, @connection)
     claim if succeeds {
       state.has_saved(self, progress) and state.entries.at(@id).tokens[@member].token == token
     }
 
-    state.check(self)
+    state.fail_if_replaced(self)
     state.entries.at_to_edit(@id).tokens[@member] = TokenRecord {
       token,
       progress: Frozen.of(progress),
@@ -308,7 +297,7 @@ pub fn Seat.issue_token(edit self, progress: Progress) -> Text fails Replaced {
 
 // Draws a new invitation for the session, and wakes its members so that they're told.
 pub fn Seat.replace_invitation(self) fails Replaced | NoMemory {
-  claim (fails NoMemory(_)) == (has_memory returned false)
+  claim (fails NoMemory(_)) == (memory.has_room_for returned false)
   claim if fails NoMemory(_) { shared_state.change never called }
 
   // It's as hard to guess as the first.
@@ -316,13 +305,13 @@ pub fn Seat.replace_invitation(self) fails Replaced | NoMemory {
     any Random.bytes(_) returned drawn { drawn.size == 16 and codec.hex_decoded(given) == drawn }
   }
 
-  if not has_memory(max_use_to_reinvite) { fail NoMemory {} }
+  if not memory.has_room_for(:invitation) { fail NoMemory {} }
   fresh = new_secret()
   shared_state.change(Sessions, (state, tx) => {
-    claim succeeds == (old state).seats(self)
+    claim succeeds == (old state).has_seat(@id, @member, @connection)
     claim if succeeds { state.invites_to(fresh, @id) } else { identical(state, old state) }
 
-    state.check(self)
+    state.fail_if_replaced(self)
     state.replace_invitation(edit tx, @id, fresh)
   })
 }
@@ -384,9 +373,9 @@ fn State.replace_invitation(edit self, edit tx: Tx, id: SessionId, fresh: Str) {
 // The member leaves at once, even if they have a token.
 pub fn Seat.leave(self) fails Replaced {
   shared_state.change(Sessions, (state, tx) => {
-    claim succeeds == (old state).seats(self)
+    claim succeeds == (old state).has_seat(@id, @member, @connection)
 
-    state.check(self)
+    state.fail_if_replaced(self)
     state.leave(edit tx, @id, @member)
   })
 }
@@ -396,25 +385,20 @@ pub fn Seat.go_away(self) {
   if @token is not none { disconnect(@id, @member, @connection) }
 }
 
-fn State.is_seated(self, id: SessionId, member: MemberId, connection: Int) -> Bool {
-  entry = @entries.get(id) else return false
-  entry.session.has(member) and connection == (entry.tokens.get(member)?.connection else 0)
-}
-
-fn State.seats(self, seat: Seat) -> Bool {
+fn State.has_seat(self, id: SessionId, member: MemberId, connection: Int) -> Bool {
   // Once a member has resumed, only their latest connection has the seat.
-  claim if @entries.get(seat.id) is some(entry) and entry.session.has(seat.member) {
-    entry.tokens.get(seat.member) is not some(record)
-      or result == (seat.connection == record.connection)
+  claim if @entries.get(id) is some(entry) and entry.session.has(member) {
+    entry.tokens.get(member) is not some(record) or result == (connection == record.connection)
   } else {
     not result
   }
 
-  @is_seated(seat.id, seat.member, seat.connection)
+  entry = @entries.get(id) else return false
+  entry.session.has(member) and connection == (entry.tokens.get(member)?.connection else 0)
 }
 
-fn State.check(self, seat: Seat) fails Replaced {
-  if not @seats(seat) { fail Replaced {} }
+fn State.fail_if_replaced(self, seat: Seat) fails Replaced {
+  if not @has_seat(seat.id, seat.member, seat.connection) { fail Replaced {} }
 }
 
 fn disconnect(id: SessionId, member: MemberId, connection: Int) {
@@ -435,17 +419,17 @@ fn State.disconnect(
   now: MonotonicTime,
 ) {
   claim others_are_unchanged(self, old self, id)
-  claim if not (old self).is_seated(id, member, connection) {
+  claim if not (old self).has_seat(id, member, connection) {
     identical(self, old self)
   } else if (old @entries).at(id).tokens.has(member) {
-    @is_seated(id, member, connection)
+    @has_seat(id, member, connection)
       and @entries.at(id).session.away_since.has(member)
       and identical(@entries.at(id).tokens, (old @entries).at(id).tokens)
   } else {
     @entries.get(id) is not some(left) or not left.session.has(member)
   }
 
-  if not @is_seated(id, member, connection) { return }
+  if not @has_seat(id, member, connection) { return }
   if not @entries.at(id).tokens.has(member) { return @leave(edit tx, id, member) }
   edit entry = @entries.at_to_edit(id)
   entry.announce_change(edit tx, id)
@@ -454,11 +438,7 @@ fn State.disconnect(
 
 // Has each member leave once they've been away for `hold`, until it's canceled.
 pub fn remove_overdue_members(hold: Duration) {
-  loop {
-    // A change panics when memory is nearly full, and here that would end the server.
-    pause = tasks.isolated(() => remove_those_overdue(hold)) catch _ { retry_interval }
-    if tasks.sleep(pause) is not :woke { return }
-  }
+  while work_and_pause(() => remove_those_overdue(hold)) {}
 }
 
 // Returns how long it is until another can be due. A member who drops later has all of `hold`.
@@ -511,14 +491,12 @@ pub fn forget_invitations() {
       forever,
       () => shared_state.read(Sessions, state => not state.unwanted.is_empty()),
     )
-    pause = tasks.isolated(() => {
+    is_awake = work_and_pause(() => {
       shared_state.change(Sessions, (state, _) => state.forget_batch())
       0s
-    }) catch _ {
-      retry_interval
-    }
+    })
 
-    if tasks.sleep(pause) is not :woke { return }
+    if not is_awake { return }
   }
 }
 
@@ -561,10 +539,13 @@ pub fn Seat.change<E>(self, progress: Progress? = none, f: pure fn(edit Session)
     fails E | Replaced {
   shared_state.change(Sessions, (state, tx) => {
     claim others_are_unchanged(state, old state, @id)
-    claim if not (old state).seats(self) { fails and identical(state, old state) }
+    claim if not (old state).has_seat(@id, @member, @connection) {
+      fails and identical(state, old state)
+    }
+
     claim if succeeds and progress is some(made) { state.has_saved(self, made) }
 
-    state.check(self)
+    state.fail_if_replaced(self)
     edit entry = state.entries.at_to_edit(@id)
     f(edit entry.session)
     if progress is some(made) { entry.tokens[@member].progress = Frozen.of(made) }
@@ -576,10 +557,10 @@ pub fn Seat.change<E>(self, progress: Progress? = none, f: pure fn(edit Session)
 pub fn Seat.save(self, progress: Progress) fails Replaced {
   shared_state.change(Sessions, (state, _) => {
     claim others_are_unchanged(state, old state, @id)
-    claim succeeds == (old state).seats(self)
+    claim succeeds == (old state).has_seat(@id, @member, @connection)
     claim if succeeds { state.has_saved(self, progress) }
 
-    state.check(self)
+    state.fail_if_replaced(self)
     state.entries.at_to_edit(@id).tokens[@member].progress = Frozen.of(progress)
   })
 }
@@ -597,9 +578,9 @@ pub fn Seat.has_news(self) -> Bool {
 // Returns a copy of the session as it is now.
 pub fn Seat.look(edit self) -> Session fails Replaced {
   (version, latest) = shared_state.read(Sessions, state => {
-    claim succeeds == state.seats(self)
+    claim succeeds == state.has_seat(@id, @member, @connection)
 
-    state.check(self)
+    state.fail_if_replaced(self)
     entry = state.entry_of(self)
     (entry.version, copy entry.session)
   })

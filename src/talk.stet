@@ -2,12 +2,13 @@
 import net
 import tasks
 import server/listener { Connection }
+import ./memory { NoMemory }
 import ./notices { Goodbye }
 import ./outbox { Outbox }
 import ./participant { Participant }
 import ./requests { BadFrame, Request }
 import ./session { JoinError, Session }
-import ./sessions { NoMemory, Replaced, ResumeError, Seat }
+import ./sessions { Replaced, ResumeError, Seat }
 import ./terminal { Terminal, after_output, resized }
 import ./wire { Frame, after_number, first_number, frames_in, has_frame, is_whole }
 
