@@ -11,7 +11,6 @@ import ./wire { after_number, bodies_in, first_number, has_number, has_only, is_
 
 // A viewer has one repaint on its way at most, so each is paced by their own connection.
 pub type Feed {
-  pub readonly wants_repaints: Bool,  // The host has a terminal of their own.
   pub readonly invitation: Text,
   members: List<Member> = [],
   away: List<MemberId> = [],
@@ -23,22 +22,22 @@ pub type Feed {
   confirmed_number: Int = 0,
 }
   claim @repaint_count >= 0
-  claim every method except [confirm, resume] { @confirmed == old @confirmed }
-  claim every method except [catch_up, resume] { @members == old @members and @turn == old @turn }
+  claim every method except [confirm, rewind_to] { @confirmed == old @confirmed }
+  claim every method except [catch_up, start_again] {
+    @members == old @members and @turn == old @turn
+  }
   claim 0 <= @confirmed_number <= @repaint_count
 
   // A repaint's number is never used again.
   claim every method { @repaint_count >= old @repaint_count }
-  claim every method except [confirm, resume] { @confirmed_number == old @confirmed_number }
-  claim every method except [catch_up, resume] { @away == old @away }
-  claim every method { @wants_repaints == old @wants_repaints }
+  claim every method except [confirm, rewind_to] { @confirmed_number == old @confirmed_number }
+  claim every method except [catch_up, start_again] { @away == old @away }
 
-pub fn Feed.new(invitation: Str, wants_repaints: Bool) -> Feed {
+pub fn Feed.new(invitation: Str) -> Feed {
   claim result.confirmed is none and result.unconfirmed is none and result.repaint_count == 0
-  claim result.wants_repaints == wants_repaints and result.members == [] and result.turn is none
-  claim result.invitation == invitation
+  claim result.members == [] and result.turn is none and result.invitation == invitation
 
-  Feed { wants_repaints, invitation }
+  Feed { invitation }
 }
 
 // Returns a `W` if the invitation has been replaced since the member was last sent one.
@@ -64,13 +63,14 @@ pub spec fn Feed.has_invited(
       == if before.invitation == @invitation { [] } else { [welcome_body(member, @invitation)] }
 }
 
-// Returns the other frames that bring the member up to date.
-pub fn Feed.catch_up(edit self, latest: Session, has_token: Bool) -> List<u8> {
+// Returns the other frames that bring the member up to date. The host gets no repaints, since they
+// have the terminal itself.
+pub fn Feed.catch_up(edit self, latest: Session, is_host: Bool, has_token: Bool) -> List<u8> {
   claim is_whole(result) and bodies_in(result, 'K') == [] and bodies_in(result, 'W') == []
   claim @invitation == old @invitation
   claim @has_told(old self, bodies_in(result, 'M'), bodies_in(result, 'T'), latest)
   claim @has_told_away(old self, bodies_in(result, 'D'), latest, has_token)
-  claim @has_repainted(old self, bodies_in(result, 'R'), latest.snapshot)
+  claim @has_repainted(old self, bodies_in(result, 'R'), latest.snapshot, is_host)
   claim @pointers == latest.pointers_on((@unconfirmed else @confirmed else latest.snapshot).screen)
 
   var frames = List<u8>()
@@ -89,7 +89,7 @@ pub fn Feed.catch_up(edit self, latest: Session, has_token: Bool) -> List<u8> {
     frames.append(notices.turn(latest.keyboard.turn))
   }
 
-  if @unconfirmed is none and not @has_sent(latest.snapshot) {
+  if not is_host and @unconfirmed is none and not @has_sent(latest.snapshot) {
     frames.append(@start_repaint(latest.snapshot))
   }
 
@@ -140,10 +140,15 @@ pub spec fn Feed.has_told_away(
 
 // A viewer who has confirmed all their repaints, and hasn't got the latest screen, is sent one that
 // turns the screen they confirmed into it. Nobody else is sent any.
-pub spec fn Feed.has_repainted(self, before: Feed, bodies: [List<u8>], latest: Snapshot) -> Bool {
-  is_due = before.wants_repaints
-    and before.unconfirmed is none
-    and before.confirmed?.version != latest.version
+pub spec fn Feed.has_repainted(
+  self,
+  before: Feed,
+  bodies: [List<u8>],
+  latest: Snapshot,
+  is_host: Bool,
+) -> Bool {
+  is_due =
+    not is_host and before.unconfirmed is none and before.confirmed?.version != latest.version
   if is_due {
     @has_started(before, bodies, latest)
   } else {
@@ -177,9 +182,9 @@ fn Feed.start_repaint(edit self, latest: Snapshot) -> List<u8> {
   notices.repaint(@repaint_count, difference)
 }
 
-// Returns whether the member needs no more repaints to reach that snapshot.
+// Returns whether the viewer needs no more repaints to reach that snapshot.
 pub fn Feed.has_sent(self, snapshot: Snapshot) -> Bool {
-  not @wants_repaints or (@unconfirmed?.version else @confirmed?.version) == snapshot.version
+  (@unconfirmed?.version else @confirmed?.version) == snapshot.version
 }
 
 // Returns false if that isn't the repaint that's waiting to be confirmed.
@@ -199,47 +204,44 @@ pub fn Feed.confirm(edit self, number: Int) -> Bool {
   true
 }
 
-// Starts afresh for a new connection, on which the member has applied the repaint with that number.
-// Returns false unless it's the last one confirmed, the one that's waiting to be, or 0 for none.
-pub fn Feed.resume(edit self, number: Int) -> Bool {
+// Goes back to the screen of a viewer who has applied the repaint with that number. Returns false
+// unless it's the last one confirmed, the one that's waiting to be, or 0 for none.
+pub fn Feed.rewind_to(edit self, number: Int) -> Bool {
   spec is_confirmed = number == old @confirmed_number
   spec is_waiting = old @unconfirmed is not none and number == old @repaint_count
   claim result == (number == 0 or is_confirmed or is_waiting)
   claim if not result {
     identical(self, old self)
   } else if number == 0 {
-    @has_no_screen() and @starts_from(0)
+    @confirmed is none and @has_confirmed(0)
   } else {
     @confirmed == (if is_confirmed { old @confirmed } else { old @unconfirmed })
-      and @starts_from(number)
+      and @has_confirmed(number)
   }
 
-  if number == 0 {
-    @confirmed = none
-    @confirmed_number = 0
-  } else if number != @confirmed_number and not @confirm(number) {
-    return false
-  }
+  if number != 0 { return number == @confirmed_number or @confirm(number) }
+  @confirmed = none
+  @confirmed_number = 0
+  true
+}
 
+// Starts afresh for a new connection, whose `W` will have that invitation.
+pub fn Feed.start_again(edit self, invitation: Str) {
+  claim @has_told_nothing() and @invitation == invitation
+
+  @invitation = invitation
   @unconfirmed = none
   @members = []
   @away = []
   @turn = none
   @pointers = []
-  true
 }
 
-// Notes the invitation that a new connection's `W` will have.
-pub fn Feed.greet_with(edit self, invitation: Str) { @invitation = invitation }
+pub spec fn Feed.has_confirmed(self, number: Int) -> Bool { @confirmed_number == number }
 
-// The member has confirmed that repaint, and has yet to be told anything on this connection.
-pub spec fn Feed.starts_from(self, number: Int) -> Bool {
-  @confirmed_number == number
-    and @unconfirmed is none
-    and @members == []
-    and @away == []
-    and @turn is none
-    and @pointers == []
+// Nothing has been sent on this connection since its `W`.
+pub spec fn Feed.has_told_nothing(self) -> Bool {
+  @unconfirmed is none and @members == [] and @away == [] and @turn is none and @pointers == []
 }
 
 // So the next repaint is the whole screen.

@@ -70,7 +70,7 @@ pub fn admit(first: Request) -> Participant {
   }
 
   claim if succeeds and first is not :resume(..) {
-    result.feed.wants_repaints == (first is :join(..))
+    (result.seat.member == session.host) == (first is :host(..))
       and (result.terminal is not none) == (first is :host(..))
   }
 
@@ -80,11 +80,11 @@ pub fn admit(first: Request) -> Participant {
     :host(width, height, name) => {
       own = Terminal(width, height)
       (seat, invitation) = sessions.open(name, own.screen)
-      Participant { seat, feed: Feed(invitation, wants_repaints: false), terminal: own }
+      Participant { seat, feed: Feed(invitation), terminal: own }
     }
     :join(invitation, name) => Participant {
       seat: sessions.join(invitation, name),
-      feed: Feed(invitation, wants_repaints: true),
+      feed: Feed(invitation),
     }
     :resume(invitation, token, number) => {
       (seat, saved) = sessions.resume(invitation, token, number)
@@ -101,12 +101,14 @@ pub fn admit(first: Request) -> Participant {
   }
 }
 
+pub fn Participant.is_host(self) -> Bool { @seat.member == session.host }
+
 // Returns the answer to the request that admitted the member.
 pub fn Participant.greeting(self, first: Request) -> List<u8> {
   var frames = notices.welcome(@seat.member, @feed.invitation)
   :resume(_, _, number) = first else return frames
   frames.append(notices.reply(:receipt(@count, @seat.token else panic("a resume has a token"))))
-  if @terminal is not none {
+  if @is_host() {
     // Only whole frames reach a host whose connection keeps dropping, so these are no larger than
     // usual.
     missed = @sent_keys.after(number)
@@ -123,7 +125,8 @@ pub fn Participant.reply_count(self) -> Int { @replies.size }
 pub fn Participant.take_frames(edit self, latest: Session) -> List<u8> {
   // The host is sent all the keys that wait, unchanged, and nobody else is sent any.
   spec waiting = latest.keyboard.pending
-  spec has_keys = old @seat.member == session.host and waiting.size > 0
+  spec is_host = old @seat.member == session.host
+  spec has_keys = is_host and waiting.size > 0
   claim if succeeds {
     is_whole(result) and bodies_in(result, 'K') == if has_keys { [waiting] } else { [] }
   }
@@ -145,7 +148,7 @@ pub fn Participant.take_frames(edit self, latest: Session) -> List<u8> {
   claim if succeeds {
     @feed.has_told(old @feed, bodies_in(result, 'M'), bodies_in(result, 'T'), latest)
       and @feed.has_told_away(old @feed, bodies_in(result, 'D'), latest, @seat.token is not none)
-      and @feed.has_repainted(old @feed, bodies_in(result, 'R'), latest.snapshot)
+      and @feed.has_repainted(old @feed, bodies_in(result, 'R'), latest.snapshot, is_host)
       and @feed.has_invited(old @feed, bodies_in(result, 'W'), old @seat.member, latest)
   }
 
@@ -162,7 +165,7 @@ pub fn Participant.take_frames(edit self, latest: Session) -> List<u8> {
 
   // Keys go first, so that the host never gets any from a turn that they've been told is over.
   typed = latest.keyboard.pending
-  if @seat.member == session.host and not typed.is_empty() {
+  if @is_host() and not typed.is_empty() {
     frames.append(notices.keys(typed))
     if @seat.token is none { @sent_keys.skip(typed.size) } else { @sent_keys.add(typed) }
     @seat.change(@to_save(@count), shared => {
@@ -172,7 +175,7 @@ pub fn Participant.take_frames(edit self, latest: Session) -> List<u8> {
     })
   }
 
-  frames.append(@feed.catch_up(latest, has_token: @seat.token is not none))
+  frames.append(@feed.catch_up(latest, is_host: @is_host(), has_token: @seat.token is not none))
   if @to_save(@count) is some(progress) { @seat.save(progress) }
   frames
 }
@@ -233,10 +236,11 @@ pub fn Participant.handle(edit self, request: Request) {
   }
 
   // A request is only a bad frame if PROTOCOL.md says that this member may not send it now.
+  spec is_host = old @seat.member == session.host
   claim if fails BadFrame(_) {
     match request {
       :host(..) | :join(..) | :resume(..) => true
-      :output(_) | :resize(..) | :resize_past_limits | :replace_invitation => old @terminal is none
+      :output(_) | :resize(..) | :resize_past_limits | :replace_invitation => not is_host
       :confirm(_) => Feed.confirm returned false
       :keys(_) | :give_keyboard(_) | :point(_) | :stop_pointing | :ask_for_token | :quit => false
     }
@@ -245,7 +249,7 @@ pub fn Participant.handle(edit self, request: Request) {
   // A resize that's refused is answered and counted, and changes nothing else, here or in the
   // session.
   claim if succeeds and request is :resize_past_limits {
-    old @terminal is not none
+    is_host
       and identical(self, Participant {
         ..old self,
         replies: old @replies + [:refused(:bad_size)],
@@ -270,7 +274,7 @@ pub fn Participant.handle(edit self, request: Request) {
 
   // Each `i` from the host replaces the invitation, and nothing else does. If there's no memory for
   // that, it's refused and changes nothing else.
-  spec is_replacing = request is :replace_invitation and old @terminal is not none
+  spec is_replacing = request is :replace_invitation and is_host
   claim Seat.replace_invitation.calls.size <= Int(is_replacing)
   claim if Seat.replace_invitation failed NoMemory(_) {
     succeeds and identical(self, Participant {
@@ -301,6 +305,8 @@ pub fn Participant.handle(edit self, request: Request) {
   let_others_run()
   match request {
     :host(..) | :join(..) | :resume(..) => fail BadFrame {}
+    :output(_) | :resize(..) | :resize_past_limits | :replace_invitation
+      if not @is_host() => fail BadFrame {}
     :output(bytes) => @write_output(bytes)
     :resize(width, height) => @resize(width, height)
     :resize_past_limits => @refuse_resize()
@@ -388,7 +394,7 @@ fn Participant.give_keyboard(edit self, to: MemberId) {
 
 // The row is on the screen that the member is looking at, which may have scrolled since.
 fn Participant.point_at(edit self, row: Size) {
-  found = if @terminal is some(own) { own.screen.line_ids.get(row) } else { @feed.line_at(row) }
+  found = if @is_host() { @terminal?.screen.line_ids.get(row) } else { @feed.line_at(row) }
   line = found else return @refuse(:no_such_row)
   @seat.change(shared => shared.point(@seat.member, line))
 }
@@ -398,7 +404,7 @@ fn Participant.write_output(edit self, output: [u8]) {
     old @terminal is some(before) and @terminal == after_output(before, output)
   }
 
-  edit own = @terminal else fail BadFrame {}
+  edit own = @terminal else panic("the host has a terminal")
   spec start = own
   spec var written: List<u8> = []
   @has_unpublished_output = true
@@ -416,20 +422,18 @@ fn Participant.write_output(edit self, output: [u8]) {
 }
 
 fn Participant.resize(edit self, width: Width, height: Height) {
-  edit own = @terminal else fail BadFrame {}
+  edit own = @terminal else panic("the host has a terminal")
   @has_unpublished_output = true
   own.resize(width, height)
   @count += 1
 }
 
 fn Participant.refuse_resize(edit self) {
-  if @terminal is none { fail BadFrame {} }
   @refuse(:bad_size)
   @count += 1
 }
 
 fn Participant.replace_invitation(edit self) {
-  if @terminal is none { fail BadFrame {} }
   @seat.replace_invitation() catch NoMemory(_) { @refuse(:server_full) }
 }
 

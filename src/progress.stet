@@ -2,6 +2,7 @@
 // and before they're sent anything, so a new connection can carry on from it without the old one.
 import ./feed { Feed }
 import ./sent_keys { SentKeys }
+import ./session { MemberId }
 import ./terminal { Terminal }
 
 pub data Progress {
@@ -11,14 +12,14 @@ pub data Progress {
   sent_keys: SentKeys,
 }
 
-// Goes back to what a new connection says it has. Returns false if that isn't possible.
-pub fn Progress.resume(edit self, number: Int) -> Bool {
-  claim if not old @feed.wants_repaints and not @sent_keys.can_rewind_to(number) {
-    not result
+// Goes back to the number in that member's `r`, which is a count of keys for the host and a repaint
+// for a viewer. Returns false if that isn't possible.
+pub fn Progress.rewind_to(edit self, member: MemberId, number: Int) -> Bool {
+  claim if member == session.host {
+    result == @sent_keys.can_rewind_to(number) and identical(self, old self)
   } else {
-    Feed.resume(number: if old @feed.wants_repaints { number } else { 0 }) returned result
+    Feed.rewind_to(number: number) returned result
   }
 
-  if @feed.wants_repaints { return @feed.resume(number) }
-  @sent_keys.can_rewind_to(number) and @feed.resume(0)
+  if member == session.host { @sent_keys.can_rewind_to(number) } else { @feed.rewind_to(number) }
 }

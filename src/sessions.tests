@@ -2,8 +2,7 @@ import ./feed { Feed }
 import ./sent_keys { SentKeys }
 
 fn record_having(invitation: Str) -> TokenRecord {
-  feed = Feed(invitation, wants_repaints: false)
-  progress = Progress { count: 0, feed, terminal: none, sent_keys: SentKeys() }
+  progress = Progress { count: 0, feed: Feed(invitation), terminal: none, sent_keys: SentKeys() }
   TokenRecord { token: "token", progress: Frozen.of(progress) }
 }
 

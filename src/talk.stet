@@ -142,7 +142,7 @@ fn send(edit connection: Connection, edit member: Participant, edit outgoing: Ou
     take_request failed _ or Participant.handle failed BadFrame(_)
   }
 
-  if member.terminal is none {
+  if not member.is_host() {
     outgoing.flush(edit connection)
   } else {
     _ = outgoing.send_some(connection)

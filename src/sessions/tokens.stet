@@ -106,9 +106,8 @@ fn State.resume(
       and kept.progress.count == saved.progress.count
       and kept.progress.terminal == saved.progress.terminal
       and kept.progress.sent_keys == saved.progress.sent_keys
-      and kept.progress.feed.starts_from(
-        if saved.progress.feed.wants_repaints { number } else { 0 }
-      )
+      and kept.progress.feed.has_told_nothing()
+      and (owner == session.host or kept.progress.feed.has_confirmed(number))
       and kept.connection == saved.connection + 1
   }
 
@@ -121,7 +120,7 @@ fn State.resume(
       and kept.earliest_invitation == found?.number
   }
 
-  claim before Progress.resume(_, from) { from == number }
+  claim before Progress.rewind_to(_, _, from) { from == number }
 
   // It always does while the session lasts, if the invitation and the number are good for them.
   claim if found is some(known)
@@ -130,7 +129,7 @@ fn State.resume(
     before.owner_of(token) is not some(owner)
       or not (old self).lets_resume(invitation, known.id, owner)
       or succeeds
-      or Progress.resume returned false
+      or Progress.rewind_to(member: owner) returned false
   }
 
   // Whatever has become of their screens, a viewer who has none can get their seat back.
@@ -139,7 +138,7 @@ fn State.resume(
       and (old @entries).get(known.id) is some(before)
       and not before.session.is_over()
       and before.owner_of(token) is some(owner)
-      and before.tokens[owner].progress.feed.wants_repaints
+      and owner != session.host
       and (old self).lets_resume(invitation, known.id, owner) {
     succeeds and result.2.progress.feed.has_no_screen()
   }
@@ -159,8 +158,8 @@ fn State.resume(
   var record = copy entry.tokens[member], progress = copy record.progress.value
   is_kept = given.kept_for.has(member) and given.number >= record.earliest_invitation
   if invitation != entry.session.invitation and not is_kept { fail ResumeError.no_such_session }
-  if not progress.resume(number) { fail ResumeError.cannot_resume }
-  progress.feed.greet_with(entry.session.invitation)
+  if not progress.rewind_to(member, number) { fail ResumeError.cannot_resume }
+  progress.feed.start_again(entry.session.invitation)
   record.earliest_invitation = given.number
   record.connection += 1
   record.progress = Frozen.of(progress)
