@@ -1,5 +1,7 @@
 // Carries out one member's requests. The host's terminal and each viewer's repaints are worked on
 // here, in that member's own task, and the shared session only holds the finished screen.
+part participant/saving
+
 import tasks
 import server/listener
 import ./feed { Feed }
@@ -26,7 +28,7 @@ pub unique type Participant {
   pub readonly feed: Feed,
   pub readonly terminal: Terminal? = none,  // Only the host has one.
   pub readonly has_unpublished_output: Bool = false,
-  published: Frozen<Terminal>? = none,  // The terminal as it was then, if the host has a token.
+  saved_terminal: Frozen<Terminal>? = none,  // As it was last published, if the host has a token.
   sent_keys: SentKeys = SentKeys(),
   replies: List<Reply> = [],
   count: Int = 0,  // How many `o`, `s`, `k` and `g` frames have been carried out or refused.
@@ -47,12 +49,12 @@ pub unique type Participant {
   // Only a request changes the terminal, and the change is owed to the viewers until it's
   // published.
   claim every pub method except [handle] { @terminal == old @terminal }
-  claim every method except [publish, publish_to_save, answer_with_token, handle] {
+  claim every method except [publish, answer_with_token, handle] {
     @has_unpublished_output or (not old @has_unpublished_output and @terminal == old @terminal)
   }
 
   // What's saved as the terminal is the terminal, once its output has been published.
-  claim if @published is some(saved) {
+  claim if @saved_terminal is some(saved) {
     @terminal is some(own) and (@has_unpublished_output or own == saved.value)
   }
 
@@ -92,7 +94,7 @@ pub fn admit(first: Request) -> Participant {
         seat,
         feed: saved.feed,
         terminal: saved.terminal.map(own => own.value),
-        published: saved.terminal,
+        saved_terminal: saved.terminal,
         sent_keys: saved.sent_keys,
         count: saved.count,
       }
@@ -167,62 +169,17 @@ pub fn Participant.take_frames(edit self, latest: Session) -> List<u8> {
   typed = latest.keyboard.pending
   if @is_host() and not typed.is_empty() {
     frames.append(notices.keys(typed))
-    if @seat.token is none { @sent_keys.skip(typed.size) } else { @sent_keys.add(typed) }
-    @seat.change(@to_save(@count), shared => {
+    if @has_token() { @sent_keys.add(typed) } else { @sent_keys.skip(typed.size) }
+    @change_and_save(@count, shared => {
       claim Session.mark_keys_delivered.calls.size == 1
 
       shared.mark_keys_delivered(typed.size)
     })
   }
 
-  frames.append(@feed.catch_up(latest, is_host: @is_host(), has_token: @seat.token is not none))
-  if @to_save(@count) is some(progress) { @seat.save(progress) }
+  frames.append(@feed.catch_up(latest, is_host: @is_host(), has_token: @has_token()))
+  @save()
   frames
-}
-
-fn Participant.progress(self, count: Int) -> Progress {
-  // Or it would count output that it doesn't have.
-  require not @has_unpublished_output and (@terminal is none or @published is not none)
-  claim @has_reached(result, count)
-
-  Progress { count, feed: @feed, terminal: @published, sent_keys: @sent_keys }
-}
-
-// The progress has that count, and is otherwise just where the member is.
-spec fn Participant.has_reached(self, progress: Progress, count: Int) -> Bool {
-  progress.count == count
-    and identical(progress.feed, @feed)
-    and progress.sent_keys == @sent_keys
-    and match progress.terminal {
-      some(saved) => @terminal == saved.value
-      none => @terminal is none
-    }
-}
-
-// If the member has a token, this has their progress with that count.
-spec fn Participant.is_saved_by(self, progress: Progress?, count: Int) -> Bool {
-  @seat.token is none or (progress is some(made) and @has_reached(made, count))
-}
-
-// Nothing is saved for a member without a token.
-fn Participant.to_save(self, count: Int) -> Progress? {
-  if @seat.token is none { none } else { @progress(count) }
-}
-
-fn Participant.answer_with_token(edit self) {
-  claim @terminal == old @terminal
-  claim @has_unpublished_output == old @has_unpublished_output or Participant.publish called
-  claim if succeeds {
-    @seat.token is some(token)
-      and @replies == old @replies + [:receipt(old @count, token)]
-      and (old @seat.token else token) == token
-  }
-
-  if @seat.token is some(known) { return @replies.push(:receipt(@count, known)) }
-  @publish()
-  @published = @terminal.map(own => Frozen.of(own))
-  token = @seat.issue_token(@progress(@count))
-  @replies.push(:receipt(@count, token))
 }
 
 pub fn Participant.handle(edit self, request: Request) {
@@ -303,28 +260,27 @@ pub fn Participant.handle(edit self, request: Request) {
   }
 
   let_others_run()
+
+  // These two are saved as counted, which they can't be ahead of the output that came before them.
+  if @has_token() and request is :keys(_) | :give_keyboard(_) { @publish() }
   match request {
     :host(..) | :join(..) | :resume(..) => fail BadFrame {}
     :output(_) | :resize(..) | :resize_past_limits | :replace_invitation
       if not @is_host() => fail BadFrame {}
     :output(bytes) => @write_output(bytes)
     :resize(width, height) => @resize(width, height)
-    :resize_past_limits => @refuse_resize()
+    :resize_past_limits => @refuse(:bad_size)
     :confirm(number) => if not @feed.confirm(number) { fail BadFrame {} }
-    :keys(strokes) => {
-      @publish_to_save()
-      @type_keys(strokes)
-    }
-    :give_keyboard(to) => {
-      @publish_to_save()
-      @give_keyboard(to)
-    }
+    :keys(strokes) => @type_keys(strokes)
+    :give_keyboard(to) => @give_keyboard(to)
     :point(row) => @point_at(row)
     :stop_pointing => @seat.change(shared => shared.point(@seat.member, none))
     :replace_invitation => @replace_invitation()
     :ask_for_token => @answer_with_token()
     :quit => @is_quitting = true
   }
+
+  if request.is_counted() and @blocked_keys is none { @count += 1 }
 }
 
 pub fn Participant.retry_blocked_keys(edit self) {
@@ -337,6 +293,7 @@ pub fn Participant.retry_blocked_keys(edit self) {
   }
 
   @type_keys(@blocked_keys.take() else return)
+  if @blocked_keys is none { @count += 1 }
 }
 
 fn Participant.type_keys(edit self, strokes: Keystrokes) {
@@ -359,7 +316,7 @@ fn Participant.type_keys(edit self, strokes: Keystrokes) {
   }
 
   typed_in = Turn { holder: @seat.member, number: strokes.turn }
-  @seat.change(@to_save(@count + 1), shared => {
+  @change_and_save(@count + 1, shared => {
     claim Session.type_keys.calls.size == 1
 
     shared.type_keys(typed_in, strokes.keys)
@@ -369,8 +326,6 @@ fn Participant.type_keys(edit self, strokes: Keystrokes) {
       :host_is_behind => @blocked_keys = strokes
     }
   }
-
-  if @blocked_keys is none { @count += 1 }
 }
 
 fn Participant.give_keyboard(edit self, to: MemberId) {
@@ -378,7 +333,7 @@ fn Participant.give_keyboard(edit self, to: MemberId) {
   claim Seat.change.calls.size == 1
   claim before Seat.change(_, saved, _) { (old self).is_saved_by(saved, old @count + 1) }
 
-  @seat.change(@to_save(@count + 1), shared => {
+  @change_and_save(@count + 1, shared => {
     claim Session.pass_keyboard.calls.size == 1
 
     shared.pass_keyboard(@seat.member, to)
@@ -388,8 +343,6 @@ fn Participant.give_keyboard(edit self, to: MemberId) {
       :no_such_member => :no_such_member
     })
   }
-
-  @count += 1
 }
 
 // The row is on the screen that the member is looking at, which may have scrolled since.
@@ -417,20 +370,12 @@ fn Participant.write_output(edit self, output: [u8]) {
     own.write(slice)
     let_others_run()
   }
-
-  @count += 1
 }
 
 fn Participant.resize(edit self, width: Width, height: Height) {
   edit own = @terminal else panic("the host has a terminal")
   @has_unpublished_output = true
   own.resize(width, height)
-  @count += 1
-}
-
-fn Participant.refuse_resize(edit self) {
-  @refuse(:bad_size)
-  @count += 1
 }
 
 fn Participant.replace_invitation(edit self) {
@@ -456,15 +401,7 @@ pub fn Participant.publish(edit self) {
 
   if replace(edit @has_unpublished_output, false) and @terminal is some(own) {
     drawn = Frozen.of(own.screen)
-    if @published is not none { @published = Frozen.of(own) }
-    @seat.change(@to_save(@count), shared => shared.show(drawn))
+    if @saved_terminal is not none { @saved_terminal = Frozen.of(own) }
+    @change_and_save(@count, shared => shared.show(drawn))
   }
-}
-
-// A frame can't be saved as counted ahead of the output that came before it.
-fn Participant.publish_to_save(edit self) {
-  claim @terminal == old @terminal
-  claim @has_unpublished_output == old @has_unpublished_output or Participant.publish called
-
-  if @seat.token is not none { @publish() }
 }

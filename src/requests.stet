@@ -25,6 +25,11 @@ pub type Request =
   | ask_for_token
   | quit
 
+// Returns whether it's one of those that the count in an `A` frame covers.
+pub fn Request.is_counted(self) -> Bool {
+  self is :output(_) | :resize(..) | :resize_past_limits | :keys(_) | :give_keyboard(_)
+}
+
 pub data BadFrame {}
 
 // Returns the first request in `input` and the size of its frame, or none if more has to arrive.
