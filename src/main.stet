@@ -6,6 +6,7 @@ import cli
 import net
 import tasks
 import server/listener
+import ./intake
 import ./memory
 import ./participant
 import ./session
@@ -22,8 +23,8 @@ claim never uses session.Session.replace_invitation except [sessions.Seat.replac
 claim never uses sessions.Seat.replace_invitation except [participant.Participant.handle]
 
 // Nor is there another way to take input, or to carry out a request.
-claim never uses listener.Connection.skip except [talk.take_request]
-claim never uses participant.Participant.handle except [talk.handle_buffered]
+claim never uses listener.Connection.skip except [intake.take_request]
+claim never uses participant.Participant.handle except [intake.handle_buffered]
 
 // Adding a row panics when memory is nearly full, so the methods that may add one need room first.
 claim before sessions.State.open inside sessions.open { last memory.has_room_for returned true }
