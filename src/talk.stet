@@ -1,4 +1,6 @@
 // Handles one connection, from its first frame to its goodbye.
+part talk/host, talk/viewer
+
 import net
 import tasks
 import server/listener { Connection }
@@ -11,12 +13,7 @@ import ./requests { BadFrame }
 import ./session { JoinError, Session }
 import ./sessions { Replaced, ResumeError, Seat }
 
-// How long a viewer has, once the host has left, to confirm a repaint and so get the last screen.
-const last_screen_timeout = 30s
 const poll_interval = 500ms
-
-// A host who has this many answers waiting has to read some before more of their frames are read.
-const max_waiting_replies = 10_000
 
 pub const options: listener.Options = listener.Options {
   read_timeout: 60s,
@@ -69,13 +66,13 @@ fn serve(edit connection: Connection, edit outgoing: Outbox) -> Goodbye {
   first = read_first_request(edit connection)
   var member = participant.admit(first)
   outgoing.add(member.greeting(first))
-  {
-    _ = send(edit connection, edit member, edit outgoing)
-    keep_up(edit connection, edit member, edit outgoing)
-  } catch BadFrame(bad) {
+  goodbye = keep_up(edit connection, edit member, edit outgoing) catch BadFrame(bad) {
     member.seat.leave()
     fail bad
   }
+
+  if goodbye is :left { member.seat.leave() }
+  goodbye
 }
 
 fn keep_up(
@@ -83,37 +80,29 @@ fn keep_up(
   edit member: Participant,
   edit outgoing: Outbox,
 ) -> Goodbye {
-  // Each batch of frames goes through the outbox, which is emptied before this waits for work.
+  // Each batch of frames goes through the outbox.
   claim never uses Participant.take_frames except [add_news]
   claim never uses Outbox.add except [add_news]
   claim never uses Connection.send_while_reading except [Outbox.flush]
-  claim before wait_for_work { last send returned false }
 
   claim if fails BadFrame(_) {
     take_request failed _ or Participant.handle failed BadFrame(_)
   }
 
-  var deadline: MonotonicTime? = none
-  loop {
-    latest = add_news(edit member, edit outgoing)
-    if member.is_quitting {
-      member.seat.leave()
-      return :left
-    }
-
-    has_worked = send(edit connection, edit member, edit outgoing)
-    if has_worked { continue }
-    if latest.is_over() {
-      if member.feed.has_sent(latest.snapshot) { return :host_left }
-      deadline = deadline else Clock.monotonic() + last_screen_timeout
-    }
-
-    // Until then a member may only watch, with no time limit. TCP keepalive drops a dead one.
-    timeout = deadline.map(time => time - Clock.monotonic()) else forever
-    if timeout <= 0s { return :timed_out }
-    wait_for_work(edit connection, member, timeout)
-    handle_requests(edit connection, edit member)
+  if not member.is_host() {
+    return keep_viewer_up(edit connection, edit member, edit outgoing)
   }
+
+  keep_host_up(edit connection, edit member, edit outgoing) catch e {
+    // A host who is behind hasn't been given the latest news. As after a `q`, they still get it.
+    if not outgoing.unsent.is_empty() and e is BadFrame(_) | listener.EndReason(:closed) {
+      _ = add_news(edit member, edit outgoing)
+    }
+
+    fail e
+  }
+
+  :left
 }
 
 // Adds all that the member has yet to be sent, and returns the session as they're told it.
@@ -133,64 +122,14 @@ fn add_news(edit member: Participant, edit outgoing: Outbox) -> Session {
   latest
 }
 
-// Sends all that's in the outbox, unless the member quits first. No more is added until then, which
-// slows a typist to the host's pace. Returns whether requests may have been carried out meanwhile.
-fn send(edit connection: Connection, edit member: Participant, edit outgoing: Outbox) -> Bool {
-  claim if succeeds { outgoing.unsent == [] or (result and member.is_quitting) }
-  claim if fails BadFrame(_) {
-    take_request failed _ or Participant.handle failed BadFrame(_)
-  }
+fn wait_for_work(
+  edit connection: Connection,
+  member: Participant,
+  outgoing: Outbox,
+  timeout: Duration,
+) {
+  proved require outgoing.unsent == []  // Nothing would send it during this wait.
 
-  if not member.is_host() {
-    outgoing.flush(edit connection)
-  } else {
-    _ = outgoing.send_some(connection)
-  }
-
-  if outgoing.unsent.is_empty() { return false }
-  work_until_sent(edit connection, edit member, edit outgoing) catch e {
-    // As after a `q`, the host still gets what they were due.
-    if e is BadFrame(_) | listener.EndReason(:closed) { _ = add_news(edit member, edit outgoing) }
-    fail e
-  }
-
-  true
-}
-
-// A host may not read until their own write is done, so their requests can't wait for ours.
-fn work_until_sent(edit connection: Connection, edit member: Participant, edit outgoing: Outbox) {
-  claim if succeeds { outgoing.unsent == [] or member.is_quitting }
-  claim if fails BadFrame(_) {
-    take_request failed _ or Participant.handle failed BadFrame(_)
-  }
-
-  var last_sent = Clock.monotonic()
-  loop {
-    handle_requests(edit connection, edit member)
-    if member.is_quitting { return }
-
-    // Only the host's reading makes room for either of these.
-    if member.blocked_keys is not none or member.reply_count() >= max_waiting_replies {
-      return outgoing.flush(edit connection)
-    }
-
-    if outgoing.send_some(connection) { last_sent = Clock.monotonic() }
-    if outgoing.unsent.is_empty() { return }
-    if Clock.monotonic() - last_sent >= options.write_timeout { fail listener.EndReason.aborted }
-    wait_for_input_or_room(edit connection, member)
-  }
-}
-
-// SIGTERM doesn't end this wait, and nor does a little room, so it's a short one.
-fn wait_for_input_or_room(edit connection: Connection, member: Participant) {
-  if listener.is_draining() { fail listener.EndReason.draining }
-  socket = connection.socket
-  ended = tasks.limit_waits(poll_interval, () => Net.wait_for_any([socket], [socket]))
-  if ended is :canceled | :malformed { fail listener.EndReason.aborted }
-  _ = connection.wait_for_more_input_or(member.seat.changes(), 0s, () => false)
-}
-
-fn wait_for_work(edit connection: Connection, member: Participant, timeout: Duration) {
   connection.mark_idle()
   if listener.is_draining() { fail listener.EndReason.draining }
   changes = member.seat.changes()
