@@ -1,4 +1,4 @@
-// Pastes that are more than the host can take at once.
+// Pastes that are more than a connection can take at once.
 import tasks
 import server/scenarios { checkpoint, close, wait, write_bytes }
 import ../client { Socket, frame, give, keys, receive, resumption, send }
